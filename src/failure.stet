@@ -1,0 +1,14 @@
+// The ways that a command can fail, apart from an error of the local disk.
+
+pub type Failure = no_store | store_exists | damaged_catalog | damaged_segment(first: Size)
+
+pub Failure is Shown {
+  fn text(self) -> LogLine {
+    match self {
+      :no_store => "there's no store in that folder; `init` makes one"
+      :store_exists => "there's a store in that folder already"
+      :damaged_catalog => "the catalog is damaged, or a later version wrote it"
+      :damaged_segment(first) => "the local segment that starts at record {first} is damaged"
+    }
+  }
+}

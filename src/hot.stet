@@ -1,0 +1,74 @@
+// The store's files on the local disk:
+//
+//     catalog         replaced whole at each change
+//     segments/FIRST  a segment's frames, named for its first record
+import bytes
+import io
+import ./catalog { Catalog, Extent }
+import ./checksummed
+import ./failure { Failure }
+
+pub type HotFolder { path: Path }
+
+pub fn HotFolder.new(path: Path) -> HotFolder { HotFolder { path } }
+
+// The padding makes a listing come out in order.
+fn file_name(extent: Extent) -> Text { extent.first.zero_pad(17) }
+
+fn HotFolder.segment_path(self, segment: Extent) -> Path { "{@path}/segments/{file_name(segment)}" }
+
+pub fn HotFolder.create(self, catalog: Catalog) {
+  io.make_folders(@path)
+  _lock = io.lock("{@path}/")
+  io.make_folders("{@path}/segments")
+
+  // Segments whose catalog was lost are still somebody's records.
+  if io.exists("{@path}/catalog") or not io.list_names("{@path}/segments").is_empty() {
+    fail Failure.store_exists
+  }
+
+  @save(catalog)
+}
+
+// This needs no lock, since it gets one whole version of the catalog.
+pub fn HotFolder.load(self) -> Catalog {
+  saved = io.read("{@path}/catalog") catch io.Error { reason: :missing, .. } {
+    fail Failure.no_store
+  }
+
+  contents = checksummed.unwrap(saved) else fail Failure.damaged_catalog
+  bytes.try_decode<Catalog>(contents) else fail Failure.damaged_catalog
+}
+
+fn HotFolder.save(self, catalog: Catalog) {
+  io.save("{@path}/catalog", checksummed.wrap(bytes.encode(catalog)))
+}
+
+// Every change to the catalog goes through here, one at a time. If `apply` fails, nothing is saved.
+pub fn HotFolder.change<T: Owned, E>(self, apply: fn(edit Catalog) -> T fails E) -> T {
+  _lock = io.lock("{@path}/") catch io.Error { reason: :missing, .. } { fail Failure.no_store }
+  var catalog = @load()
+  outcome = apply(edit catalog)
+  @save(catalog)
+  outcome
+}
+
+// Durably writes frames after the open segment's committed bytes. Call it inside `change`.
+pub fn HotFolder.extend_segment(self, open: Extent, frames: [u8]) {
+  file = io.open_to_write(@segment_path(open), create: open.is_empty())
+  if file.size() < open.size { fail Failure.damaged_segment(open.first) }
+
+  // Leftovers are cut off and not just written over, since a block whose sync once failed may
+  // never be saved otherwise.
+  file.resize(open.size)
+  file.write_at(open.size, frames)
+  file.sync()
+}
+
+// Frees what a crash left after the open segment's committed bytes. Call it inside `change`.
+pub fn HotFolder.trim_segment(self, open: Extent) {
+  path = @segment_path(open)
+  if io.stat(path) is some(stat) and stat.size > open.size {
+    io.open_to_write(path, create: false).resize(open.size)
+  }
+}
