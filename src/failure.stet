@@ -1,6 +1,12 @@
 // The ways that a command can fail, apart from an error of the local disk.
 
-pub type Failure = no_store | store_exists | damaged_catalog | damaged_segment(first: Size)
+pub type Failure =
+  | no_store
+  | store_exists
+  | damaged_catalog
+  | damaged_segment(first: Size)
+  | damaged_record(number: Size)
+  | no_such_record(number: Size)
 
 pub Failure is Shown {
   fn text(self) -> LogLine {
@@ -9,6 +15,8 @@ pub Failure is Shown {
       :store_exists => "there's a store in that folder already"
       :damaged_catalog => "the catalog is damaged, or a later version wrote it"
       :damaged_segment(first) => "the local segment that starts at record {first} is damaged"
+      :damaged_record(number) => "record {number} is damaged"
+      :no_such_record(number) => "there's no record {number} yet"
     }
   }
 }

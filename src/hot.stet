@@ -72,3 +72,11 @@ pub fn HotFolder.trim_segment(self, open: Extent) {
     io.open_to_write(path, create: false).resize(open.size)
   }
 }
+
+// Returns a segment's committed bytes, or fewer if its file has been cut short.
+pub fn HotFolder.read_segment(self, segment: Extent) -> List<u8> {
+  var stored = List.filled(segment.size, u8(0))
+  size = io.open(@segment_path(segment)).read_at(0, edit stored)
+  stored.truncate(size)
+  stored
+}

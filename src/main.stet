@@ -4,11 +4,31 @@
 import cli
 import io
 import ./catalog { Catalog }
+import ./delivery { Output }
 import ./hot { HotFolder }
 import ./input
-import ./options { Options }
+import ./options { Options, RecordRange }
 import ./policy { default_policy }
+import ./reader
+import ./selection { Range, Selection }
 import ./writer
+
+type LinePrinter { shows_numbers: Bool }
+
+LinePrinter is Output {
+  fn record(self, number: Size, bytes: [u8]) {
+    if @shows_numbers { Stdout.write("{number}\t") }
+    Stdout.write(bytes)
+    Stdout.write("\n")
+  }
+}
+
+fn print_records(hot: HotFolder, asked: [RecordRange], shows_numbers: Bool) {
+  record_count = hot.load().record_count()
+  var ranges = asked.map(range => range.resolved(record_count))
+  if asked.is_empty() { ranges.push(Range { first: 0, end: record_count }) }
+  with Output = LinePrinter { shows_numbers } { reader.read_records(hot, Selection.of(ranges)) }
+}
 
 fn append_input(hot: HotFolder) {
   _ = hot.load()  // A wrong folder is reported before any input is consumed.
@@ -23,6 +43,7 @@ fn run(options: Options) {
     :init(chosen) => hot.create(Catalog(chosen.applied_to(default_policy)))
     :append => append_input(hot)
     :seal => writer.seal(hot)
+    :read(ranges, read_options) => print_records(hot, ranges, read_options.numbers)
   }
 }
 

@@ -1,5 +1,7 @@
 // These tests run the real main on a simulated machine.
-import server/scenarios { CommandResult, remove_file, run_command, start_command, wait, write_file }
+import server/scenarios {
+  CommandResult, read_file_bytes, remove_file, run_command, start_command, wait, write_file,
+}
 
 const first_segment = "hot/segments/00000000000000000"
 
@@ -30,6 +32,12 @@ fn lines(first: Int, last: Int) -> Text {
   var text = ""
   for number in first..=last { text.add("r{number.zero_pad(4)}\n") }
   text
+}
+
+fn flip_byte(path: Str, at: Int) {
+  var contents = read_file_bytes(path) else panic("the test names a file that exists")
+  contents[at] ^= 1
+  write_file(path, contents)
 }
 
 test "records are numbered in order, and acknowledged a segment at a time" with scenarios {
@@ -79,5 +87,38 @@ test "an open segment that was cut short takes no more records" with scenarios {
       == refusal("the local segment that starts at record 0 is damaged")
     _ = output_of("seal")
     expect output_of("append", "a\n") == "appended 2-2\n"
+  })
+}
+
+test "ranges are read once each and in order, however they're given" with scenarios {
+  with_store("--segment-size 30", () => {
+    expect output_of("read") == ""
+    _ = output_of("append", lines(0, 9))
+    expect output_of("read") == lines(0, 9)
+    expect output_of("read 8- 2-4 3 1-2") == lines(1, 4) + lines(8, 9)
+    expect output_of("read -n 7") == "7\tr0007\n"
+    expect output_of("read 10-") == ""
+    expect hotcold("read 9-10") == refusal("there's no record 10 yet")
+    expect hotcold("read 11-") == refusal("there's no record 11 yet")
+    for range in ["5-4", "x", "1-2-3", "99999999999999999999"] {
+      expect hotcold("read {range}").exit_code == 2
+    }
+  })
+}
+
+test "a record keeps every byte of its line" with scenarios {
+  with_store("", () => {
+    _ = output_of("append", "\u{feff}a\r\n\n\tb")
+    expect output_of("read") == "\u{feff}a\r\n\n\tb\n"
+  })
+}
+
+test "a read stops at a damaged record, and the others can still be read" with scenarios {
+  with_store("", () => {
+    _ = output_of("append", lines(0, 3))
+    flip_byte(first_segment, 23)
+    expect hotcold("read")
+      == CommandResult { ..refusal("record 2 is damaged"), stdout: lines(0, 1) }
+    expect output_of("read 3") == lines(3, 3)
   })
 }

@@ -1,7 +1,9 @@
 // The command line.
 import cli
 import settings
+import ./failure { Failure }
 import ./policy { ByteCount, Policy }
+import ./selection { Range }
 
 // Keeps a log whose older segments move to slow bulk storage.
 pub data Options {
@@ -13,6 +15,16 @@ pub type Command =
   | init(PolicyOptions)  // make an empty store
   | append               // add each line of standard input as a record
   | seal                 // close the open segment
+  // print records, as in 7, 10-19 or 20-, or all of them
+  | read(ranges: List<RecordRange>, ReadOptions)
+
+pub data ReadOptions {
+  numbers: Bool,  // begin each line with the record's number and a tab
+}
+
+// `last` is none for a range that runs to the end of the log.
+pub data RecordRange { first: RecordNumber, last: RecordNumber? }
+pub type RecordNumber = Size where it < 1 << 56
 
 // A size such as 4096, 16K or 1.5G.
 pub data Amount { bytes: ByteCount }
@@ -22,6 +34,7 @@ pub data PolicyOptions {
 }
 
 pub Options is cli.Cli { hot as "HOT", command as "COMMAND" }
+pub ReadOptions is cli.Cli { numbers as "-n --numbers" }
 pub PolicyOptions is cli.Cli { segment_size as "--segment-size SIZE" }
 
 pub Amount is Shown, FromText {
@@ -32,6 +45,30 @@ pub Amount is Shown, FromText {
   fn read(text: Str) -> Amount? {
     Amount { bytes: try ByteCount.of(try settings.SizeBase.binary.parse_size(text)) }
   }
+}
+
+pub RecordRange is Shown, FromText {
+  misfit = "must be a record's number or a range, such as 7, 10-19 or 20-"
+
+  fn text(self) -> Text {
+    if @last is some(last) { "{@first}-{last}" } else { "{@first}-" }
+  }
+
+  fn read(text: Str) -> RecordRange? {
+    (before, after) = text.cut('-')
+    first = try RecordNumber.of(try before.parse_digits(10))
+    if after == "" { return RecordRange { first, last: none } }
+    last = try RecordNumber.of(try (after else before).parse_digits(10))
+    if first <= last { RecordRange { first, last } } else { none }
+  }
+}
+
+// Fails if it names a record that doesn't exist. A range with no end may start just past the last
+// record, so that a consumer can ask for whatever is new.
+pub fn RecordRange.resolved(self, record_count: Size) -> Range {
+  end = if @last is some(last) { last + 1 } else { max(@first, record_count) }
+  if end > record_count { fail Failure.no_such_record(max(@first, record_count)) }
+  Range { first: @first, end }
 }
 
 pub fn PolicyOptions.applied_to(self, policy: Policy) -> Policy {

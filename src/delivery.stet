@@ -1,0 +1,60 @@
+// A read's progress. Every record leaves through here, wherever it was found, and only the one
+// that's due next can leave. So a retry or a change of source can't repeat or skip a record.
+import cursor
+import ./catalog { Extent }
+import ./frames
+import ./selection { Selection }
+
+pub port Output {
+  record(number: Size, bytes: [u8])
+}
+
+// The numbers of the records that the current call has output.
+pub spec fn output_numbers() -> [Size] { Output.record.calls.map(call => call.args.number) }
+
+pub spec fn is_rising(numbers: [Size]) -> Bool {
+  every i in 1..numbers.size { numbers[i - 1] < numbers[i] }
+}
+
+pub type Delivery {
+  pub readonly selection: Selection,
+  pub readonly due: Size?,  // the next record to deliver, or none when the read is finished
+  pub readonly delivered: ProofOnly<List<Size>> = proof_only([]),
+}
+  claim is_rising(@delivered)
+  claim if @due is some(due) { @selection.has(due) }
+  claim every number: Size {
+    @delivered.has(number) == (@selection.has(number) and not (@due is some(due) and due <= number))
+  }
+
+pub fn Delivery.new(selection: Selection) -> Delivery {
+  claim result.selection == selection and result.delivered.is_empty()
+
+  Delivery { selection, due: selection.first_from(0) }
+}
+
+// Delivers the selected records of `extent` from `stored`, which should be its frames. It stops at
+// the first one that's damaged, which is then still due.
+pub fn Delivery.deliver_from(edit self, extent: Extent, stored: [u8]) {
+  claim @selection == old @selection
+  claim @delivered == old @delivered + output_numbers()
+
+  var input = cursor.new(stored)
+  for number in extent.first..extent.end {
+    if not @is_due_before(extent.end) { return }
+    frame = frames.next(edit input) else return
+    if @due == number { @deliver(number, frame.record(number) else return) }
+  }
+}
+
+pub fn Delivery.is_due_before(self, end: Size) -> Bool { @due is some(due) and due < end }
+
+fn Delivery.deliver(edit self, number: Size, record: [u8]) {
+  proved require @due == number
+  claim @selection == old @selection
+  claim output_numbers() == [number] and @delivered == old @delivered + [number]
+
+  Output.record(number, record)
+  @delivered = proof_only(@delivered + [number])
+  @due = @selection.first_from(number + 1)
+}
