@@ -1,0 +1,67 @@
+import system { FakeDisk }
+
+with Fs, Disk, FileInfo, FileControl = FakeDisk.new()
+
+fn new_bucket(faults: Faults, seed: Int = 1) -> ColdFolder {
+  io.make_folders("bucket")
+  ColdFolder("bucket", faults, seed)
+}
+
+fn upload_greeting() {
+  cold.put_part("greeting", 1, "world")
+  cold.put_part("greeting", 0, "hello ")
+  cold.assemble("greeting", 2)
+  cold.discard_parts("greeting")
+}
+
+test "parts become an object, and each request is slow and counted" {
+  var folder = new_bucket(Faults { latency: 1s })
+  start = Clock.monotonic()
+  with Cold = edit folder {
+    upload_greeting()
+    expect cold.fetch("greeting", 4, 3) == "o w".bytes
+    expect cold.fetch("greeting", 9, 5) == "ld".bytes
+  }
+
+  expect folder.usage == Usage { requests: 6, bytes: 16 }
+  expect Clock.monotonic() - start >= 6s
+  expect io.list_names("bucket") == ["greeting"]
+}
+
+test "retries get past lost requests and lost replies" {
+  var folder = new_bucket(Faults { fail_percent: 30 }, each(0..20))
+  with Cold = edit folder {
+    upload_greeting()
+    expect cold.fetch("greeting", 0, 11) == "hello world".bytes
+  }
+
+  expect folder.usage.requests == 5 + folder.usage.failures
+}
+
+test "an outage is given up on after ten attempts" {
+  var folder = new_bucket(Faults { fail_percent: 100 })
+  with Cold = edit folder {
+    expect cold.put_part("greeting", 0, "hello") fails :unavailable
+  }
+
+  expect folder.usage.requests == 10
+}
+
+test "corruption is silent" {
+  var folder = new_bucket(Faults { corrupt_percent: 100 })
+  with Cold = edit folder { upload_greeting() }
+  stored = io.read("bucket/greeting")
+  expect stored.size == 11 and stored != "hello world".bytes
+}
+
+test "what's missing isn't asked for again" {
+  var folder = new_bucket(Faults {})
+  with Cold = edit folder {
+    expect cold.fetch("greeting", 0, 1) fails :missing
+    expect cold.assemble("greeting", 1) fails :missing
+    io.remove_tree("bucket")
+    expect cold.put_part("greeting", 0, "hello") fails :no_bucket
+  }
+
+  expect folder.usage.requests == 3 and not io.exists("bucket")
+}
