@@ -1,0 +1,61 @@
+// A bundle's index stays on the local disk, and says where each block of its records is.
+import bytes { Bytes }
+import cursor
+import ./catalog { Extent }
+import ./checksummed
+import ./frames
+
+// Some neighboring records, whose frames begin at `offset` in their bundle.
+pub data Block { records: Extent, offset: Size }
+
+pub fn Block.end_offset(self) -> Int { @offset + @records.size }
+
+// What's saved of a block. The rest follows from the blocks before it.
+pub data Entry { count: Size, size: Size }
+
+pub type Index { first: Size, entries: List<Entry> = [] }
+
+Index is Bytes { is_saved = true }
+
+// Starts the index of a bundle that begins with this record.
+pub fn Index.new(first: Size) -> Index { Index { first } }
+
+// Cuts the next segment into blocks of at least `block_size` bytes, apart from its last. Returns
+// whether all of its records are sound.
+pub fn Index.add_segment(edit self, segment: Extent, stored: [u8], block_size: Size) -> Bool {
+  var input = cursor.new(stored), sound_count = 0
+  var block_first = segment.first, block_offset = 0
+  for number in segment.first..segment.end {
+    frame = frames.next(edit input) else break
+
+    // A block only ends after a sound record, since a damaged one's length can't be trusted.
+    if frame.record(number) is none { continue }
+    sound_count += 1
+    size = input.position() - block_offset
+    if size >= block_size and number + 1 < segment.end {
+      @entries.push(Entry { count: number + 1 - block_first, size })
+      (block_first, block_offset) = (number + 1, input.position())
+    }
+  }
+
+  @entries.push(Entry { count: segment.end - block_first, size: segment.size - block_offset })
+  sound_count == segment.end - segment.first
+}
+
+pub fn Index.encode(self) -> List<u8> { checksummed.wrap(bytes.encode(self)) }
+
+// Returns none if `saved` is damaged, or is the index of another bundle.
+pub fn decode_blocks(saved: [u8], bundle: Extent) -> List<Block>? {
+  index = try bytes.try_decode<Index>(try checksummed.unwrap(saved))
+  if index.first != bundle.first { return none }
+
+  var blocks = List<Block>(), first = bundle.first, offset = 0
+  for entry in index.entries {
+    end = first + entry.count
+    if end > bundle.end or offset + entry.size > bundle.size { return none }
+    blocks.push(Block { records: Extent { first, end, size: entry.size }, offset })
+    (first, offset) = (end, offset + entry.size)
+  }
+
+  if first == bundle.end and offset == bundle.size { blocks } else { none }
+}
