@@ -5,6 +5,13 @@ const mib = 1024 * kib
 
 pub type ByteCount = Size where it >= 1
 
+// What cold storage charges for each request and for each byte moved, in any one unit.
+pub data Prices { request: u32, byte: u32 }
+
+pub fn Prices.cost(self, requests: Int, bytes: Int) -> i128 {
+  i128(requests) * i128(@request) + i128(bytes) * i128(@byte)
+}
+
 pub data Policy { segment_size: ByteCount }
 
 pub const default_policy = Policy { segment_size: 8 * mib }
