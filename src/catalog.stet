@@ -1,7 +1,15 @@
 // The catalog says which records exist and where they are. Saving it is what commits a change, so
 // bytes that it doesn't mention are a crash's leftovers.
+//
+// A segment is open, then sealed, then part of an upload, then verified, and at last dropped from
+// the local disk. Segments go through each stage oldest first:
+//
+//     record 0            first_local()        verified_end()                    record_count()
+//     |---------------- bundles ---------------|--- upload ---|
+//                         |------------------- sealed -------------------|- open -|
 import bytes { Bytes }
 import ./policy { Policy }
+import ./upload { Stage, Upload }
 
 // The records from `first` up to, but not including, `end`, whose frames take `size` bytes.
 pub data Extent { first: Size, end: Size, size: Size } where first <= end
@@ -18,23 +26,36 @@ pub fn is_run(extents: [Extent], first: Size, end: Size) -> Bool {
 }
 
 pub type Catalog {
+  pub readonly bucket: Text,  // this store's own folder in cold storage
   pub policy: Policy,
-  pub readonly sealed: List<Extent>,  // local segments that will never change, oldest first
+  pub readonly bundles: List<Extent>,  // in cold storage, and verified
+  pub readonly upload: Upload?,
+  pub readonly sealed: List<Extent>,  // local segments that will never change
   pub readonly open: Extent,          // the local segment that appends go to
 }
+  claim is_run(@bundles, 0, end_of(@bundles))
   claim is_run(@sealed, first_of(@sealed, @open), @open.first)
+
+  // No record falls between the two places.
+  claim first_of(@sealed, @open) <= end_of(@bundles) <= @open.first
+  claim every method except [record_verified] { @bundles == old @bundles }
 
 pub Catalog is Bytes { is_saved = true }
 
 fn first_of(sealed: [Extent], open: Extent) -> Size { sealed.first()?.first else open.first }
 
-pub fn Catalog.new(policy: Policy) -> Catalog {
-  Catalog { policy, sealed: [], open: Extent { first: 0, end: 0, size: 0 } }
+fn end_of(bundles: [Extent]) -> Size { bundles.last()?.end else 0 }
+
+pub fn Catalog.new(bucket: Str, policy: Policy) -> Catalog {
+  open = Extent { first: 0, end: 0, size: 0 }
+  Catalog { bucket, policy, bundles: [], upload: none, sealed: [], open }
 }
 
 pub fn Catalog.record_count(self) -> Size { @open.end }
 
 pub fn Catalog.first_local(self) -> Size { first_of(@sealed, @open) }
+
+pub fn Catalog.verified_end(self) -> Size { end_of(@bundles) }
 
 pub fn Catalog.local_size(self) -> Int { @sealed.sum(segment => segment.size) + @open.size }
 
@@ -60,4 +81,40 @@ pub fn Catalog.seal(edit self) {
   if @open.is_empty() { return }
   @sealed.push(@open)
   @open = Extent { first: @open.end, end: @open.end, size: 0 }
+}
+
+// The oldest sealed segments with no verified copy, as many as it takes to reach the bundle size.
+pub fn Catalog.segments_to_bundle(self) -> List<Extent> {
+  var chosen = List<Extent>(), size = 0
+  for segment in @sealed {
+    if size >= @policy.bundle_size { break }
+    if segment.end <= @verified_end() { continue }
+    chosen.push(segment)
+    size += segment.size
+  }
+
+  chosen
+}
+
+pub fn Catalog.begin_upload(edit self, take upload: Upload) {
+  require @upload is none
+
+  @upload = upload
+}
+
+pub fn Catalog.record_stage(edit self, take stage: Stage) {
+  edit upload = @upload else panic("only the run that holds the upload lock can end an upload")
+  upload.stage = stage
+}
+
+pub fn Catalog.cancel_upload(edit self) { @upload = none }
+
+// Ends an upload that has been read back. Its segments may be dropped from now on.
+pub fn Catalog.record_verified(edit self, upload: Upload) {
+  require @upload == upload
+  require upload.bundle.first == @verified_end()
+  require upload.bundle.first < upload.bundle.end <= @open.first
+
+  @bundles.push(upload.bundle)
+  @upload = none
 }

@@ -2,13 +2,14 @@
 //
 // It exits with 1 if the command fails, and with 2 if the command line is wrong.
 import cli
+import codec
 import io
 import ./catalog { Catalog }
 import ./delivery { Output }
 import ./hot { HotFolder }
 import ./input
 import ./options { Options, RecordRange }
-import ./policy { default_policy }
+import ./policy { Policy, default_policy }
 import ./reader
 import ./selection { Range, Selection }
 import ./writer
@@ -30,6 +31,11 @@ fn print_records(hot: HotFolder, asked: [RecordRange], shows_numbers: Bool) {
   with Output = LinePrinter { shows_numbers } { reader.read_records(hot, Selection.of(ranges)) }
 }
 
+fn create_store(hot: HotFolder, policy: Policy) {
+  // A random name lets several stores share one cold folder.
+  hot.create(Catalog(codec.hex(Random.bytes(8)), policy))
+}
+
 fn append_input(hot: HotFolder) {
   _ = hot.load()  // A wrong folder is reported before any input is consumed.
   input.for_each_batch(records => {
@@ -40,7 +46,7 @@ fn append_input(hot: HotFolder) {
 fn run(options: Options) {
   hot = HotFolder(options.hot.path())
   match options.command {
-    :init(chosen) => hot.create(Catalog(chosen.applied_to(default_policy)))
+    :init(chosen) => create_store(hot, chosen.applied_to(default_policy))
     :append => append_input(hot)
     :seal => writer.seal(hot)
     :read(ranges, read_options) => print_records(hot, ranges, read_options.numbers)

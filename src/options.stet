@@ -2,7 +2,7 @@
 import cli
 import settings
 import ./failure { Failure }
-import ./policy { ByteCount, Policy }
+import ./policy { ByteCount, Policy, Prices }
 import ./selection { Range }
 
 // Keeps a log whose older segments move to slow bulk storage.
@@ -31,11 +31,22 @@ pub data Amount { bytes: ByteCount }
 
 pub data PolicyOptions {
   segment_size: Amount?,  // seal a segment at this size (8M at first)
+  bundle_size: Amount?,   // bundle segments until they reach this size (64M at first)
+  part_size: Amount?,     // upload this much in each request (8M at first)
+  block_size: Amount?,    // index a block of records of about this size (16K at first)
+  request_price: u32?,    // what cold storage charges for a request (50000 at first)
+  byte_price: u32?,       // what it charges for each byte moved (1 at first)
 }
 
 pub Options is cli.Cli { hot as "HOT", command as "COMMAND" }
 pub ReadOptions is cli.Cli { numbers as "-n --numbers" }
-pub PolicyOptions is cli.Cli { segment_size as "--segment-size SIZE" }
+
+pub PolicyOptions is cli.Cli {
+  segment_size as "--segment-size SIZE"
+  bundle_size as "--bundle-size SIZE"
+  part_size as "--part-size SIZE"
+  block_size as "--block-size SIZE"
+}
 
 pub Amount is Shown, FromText {
   misfit = "must be a size of at least 1 byte, such as 4096, 16K or 1.5G"
@@ -72,5 +83,14 @@ pub fn RecordRange.resolved(self, record_count: Size) -> Range {
 }
 
 pub fn PolicyOptions.applied_to(self, policy: Policy) -> Policy {
-  Policy { segment_size: @segment_size?.bytes else policy.segment_size }
+  Policy {
+    segment_size: @segment_size?.bytes else policy.segment_size,
+    bundle_size: @bundle_size?.bytes else policy.bundle_size,
+    part_size: @part_size?.bytes else policy.part_size,
+    block_size: @block_size?.bytes else policy.block_size,
+    prices: Prices {
+      request: @request_price else policy.prices.request,
+      byte: @byte_price else policy.prices.byte,
+    },
+  }
 }

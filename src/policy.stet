@@ -12,6 +12,18 @@ pub fn Prices.cost(self, requests: Int, bytes: Int) -> i128 {
   i128(requests) * i128(@request) + i128(bytes) * i128(@byte)
 }
 
-pub data Policy { segment_size: ByteCount }
+pub data Policy {
+  segment_size: ByteCount,
+  bundle_size: ByteCount,
+  part_size: ByteCount,
+  block_size: ByteCount,
+  prices: Prices,
+}
 
-pub const default_policy = Policy { segment_size: 8 * mib }
+pub const default_policy = Policy {
+  segment_size: 8 * mib,
+  bundle_size: 64 * mib,
+  part_size: 8 * mib,
+  block_size: 16 * kib,
+  prices: Prices { request: 50_000, byte: 1 },
+}
