@@ -14,6 +14,13 @@ import ./upload { Stage, Upload }
 // The records from `first` up to, but not including, `end`, whose frames take `size` bytes.
 pub data Extent { first: Size, end: Size, size: Size } where first <= end
 
+// It's shown as the range that `read` would take.
+pub Extent is Shown {
+  fn text(self) -> Text { "{@first}-{@end - 1}" }
+}
+
+pub Extent is Bytes
+
 pub fn Extent.is_empty(self) -> Bool { @first == @end }
 
 // Whether the extents hold each record from `first` up to `end` once, in order.

@@ -23,6 +23,8 @@ pub fn ColdFolder.new(bucket: Path, faults: Faults, seed: Int) -> ColdFolder {
   ColdFolder { bucket, faults, rng: random.new(seed) }
 }
 
+pub fn make_bucket(bucket: Path) { io.make_folders(bucket) }
+
 pub ColdFolder is Cold {
   fn put_part(edit self, object: Str, part: Size, bytes: [u8]) -> Cold.put_part {
     @serve((edit folder) => {

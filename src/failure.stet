@@ -7,6 +7,8 @@ pub type Failure =
   | damaged_segment(first: Size)
   | damaged_record(number: Size)
   | no_such_record(number: Size)
+  | changed_since_bundled(first: Size)
+  | unverified(first: Size)
 
 pub Failure is Shown {
   fn text(self) -> LogLine {
@@ -17,6 +19,9 @@ pub Failure is Shown {
       :damaged_segment(first) => "the local segment that starts at record {first} is damaged"
       :damaged_record(number) => "record {number} is damaged"
       :no_such_record(number) => "there's no record {number} yet"
+      :changed_since_bundled(first) =>
+        "the local segments from record {first} on have changed since they were bundled"
+      :unverified(first) => "the bundle that starts at record {first} keeps reading back wrong"
     }
   }
 }

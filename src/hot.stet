@@ -2,11 +2,13 @@
 //
 //     catalog         replaced whole at each change
 //     segments/FIRST  a segment's frames, named for its first record
+//     index/FIRST     a bundle's index, which outlives its segments
 import bytes
 import io
 import ./catalog { Catalog, Extent }
 import ./checksummed
 import ./failure { Failure }
+import ./index { Index }
 
 pub type HotFolder { path: Path }
 
@@ -17,16 +19,19 @@ fn file_name(extent: Extent) -> Text { extent.first.zero_pad(17) }
 
 fn HotFolder.segment_path(self, segment: Extent) -> Path { "{@path}/segments/{file_name(segment)}" }
 
-pub fn HotFolder.create(self, catalog: Catalog) {
+// `prepare` is called once it's known that the folder is free, and before the store exists.
+pub fn HotFolder.create(self, catalog: Catalog, prepare: fn() fails io.Error) {
   io.make_folders(@path)
   _lock = io.lock("{@path}/")
   io.make_folders("{@path}/segments")
+  io.make_folders("{@path}/index")
 
   // Segments whose catalog was lost are still somebody's records.
   if io.exists("{@path}/catalog") or not io.list_names("{@path}/segments").is_empty() {
     fail Failure.store_exists
   }
 
+  prepare()
   @save(catalog)
 }
 
@@ -73,10 +78,22 @@ pub fn HotFolder.trim_segment(self, open: Extent) {
   }
 }
 
-// Returns a segment's committed bytes, or fewer if its file has been cut short.
 pub fn HotFolder.read_segment(self, segment: Extent) -> List<u8> {
-  var stored = List.filled(segment.size, u8(0))
-  size = io.open(@segment_path(segment)).read_at(0, edit stored)
-  stored.truncate(size)
+  @read_segment_bytes(segment, 0, segment.size)
+}
+
+// If the file is missing or has been cut short, the lost bytes read as zeros. Every caller tests
+// checksums, so that's found and handled like any other damage.
+pub fn HotFolder.read_segment_bytes(self, segment: Extent, offset: Size, size: Size) -> List<u8> {
+  var stored = List.filled(size, u8(0))
+  file = io.open(@segment_path(segment)) catch io.Error { reason: :missing, .. } { return stored }
+  _ = file.read_at(offset, edit stored)
   stored
+}
+
+// One run uploads at a time. Never wait for this inside `change`, since its holder makes changes.
+pub fn HotFolder.lock_uploads(self) -> io.Lock { io.lock("{@path}/index/") }
+
+pub fn HotFolder.save_index(self, bundle: Extent, index: Index) {
+  io.save("{@path}/index/{file_name(bundle)}", index.encode())
 }

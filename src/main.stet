@@ -1,15 +1,18 @@
-// hotcold HOT COMMAND
+// hotcold HOT COLD COMMAND
 //
 // It exits with 1 if the command fails, and with 2 if the command line is wrong.
 import cli
 import codec
 import io
 import ./catalog { Catalog }
+import ./cold { Cold }
+import ./cold_folder { ColdFolder, Faults, Usage }
 import ./delivery { Output }
 import ./hot { HotFolder }
 import ./input
-import ./options { Options, RecordRange }
-import ./policy { Policy, default_policy }
+import ./offload
+import ./options { Command, OffloadOptions, Options, RecordRange }
+import ./policy { Policy, Prices, default_policy }
 import ./reader
 import ./selection { Range, Selection }
 import ./writer
@@ -31,26 +34,63 @@ fn print_records(hot: HotFolder, asked: [RecordRange], shows_numbers: Bool) {
   with Output = LinePrinter { shows_numbers } { reader.read_records(hot, Selection.of(ranges)) }
 }
 
-fn create_store(hot: HotFolder, policy: Policy) {
-  // A random name lets several stores share one cold folder.
-  hot.create(Catalog(codec.hex(Random.bytes(8)), policy))
+fn create_store(hot: HotFolder, cold_path: Path, policy: Policy) {
+  bucket = codec.hex(Random.bytes(8))  // A random name lets several stores share one cold folder.
+  hot.create(Catalog(bucket, policy), () => cold_folder.make_bucket("{cold_path}/{bucket}"))
+}
+
+fn upload_bundles(hot: HotFolder, options: OffloadOptions) {
+  goal: offload.Goal = if options.all { :every_segment } else { :full_bundles }
+  while offload.upload_bundle(hot, goal, options.accept_damage) is some(bundle) {
+    Console.print("verified {bundle}")
+  }
 }
 
 fn append_input(hot: HotFolder) {
-  _ = hot.load()  // A wrong folder is reported before any input is consumed.
   input.for_each_batch(records => {
-    writer.append(hot, records, added => Console.print("appended {added.first}-{added.end - 1}"))
+    writer.append(hot, records, added => Console.print("appended {added}"))
   })
+}
+
+fn run_on_store(hot: HotFolder, command: Command) {
+  match command {
+    :init(_) => {}  // It's done once the store exists.
+    :append => append_input(hot)
+    :seal => writer.seal(hot)
+    :offload(options) => upload_bundles(hot, options)
+    :read(ranges, options) => print_records(hot, ranges, options.numbers)
+  }
+}
+
+fn print_bill(usage: Usage, prices: Prices) {
+  if usage.requests == 0 { return }
+  requests = "{usage.requests.with_noun("request", "requests")} ({usage.failures} failed)"
+  cost = prices.cost(usage.requests, usage.bytes)
+  io.print_error("cold storage: {requests}, {usage.bytes} bytes, cost {cost}")
 }
 
 fn run(options: Options) {
   hot = HotFolder(options.hot.path())
-  match options.command {
-    :init(chosen) => create_store(hot, chosen.applied_to(default_policy))
-    :append => append_input(hot)
-    :seal => writer.seal(hot)
-    :read(ranges, read_options) => print_records(hot, ranges, read_options.numbers)
+  cold_path = options.cold.path()
+  if options.command is :init(chosen) {
+    create_store(hot, cold_path, chosen.applied_to(default_policy))
   }
+
+  catalog = hot.load()
+  faults = Faults {
+    latency: options.latency,
+    fail_percent: options.fail_percent,
+    corrupt_percent: options.corrupt_percent,
+  }
+
+  seed = options.seed else Random.below(1 << 62)
+  var storage = ColdFolder("{cold_path}/{catalog.bucket}", faults, seed)
+  with Cold = edit storage { run_on_store(hot, options.command) } catch e {
+    print_bill(storage.usage, catalog.policy.prices)  // A command that fails still has to pay.
+    fail e
+  }
+
+  print_bill(storage.usage, catalog.policy.prices)
 }
 
 fn main() -> u8 {

@@ -1,43 +1,6 @@
-// These tests run the real main on a simulated machine.
-import server/scenarios {
-  CommandResult, read_file_bytes, remove_file, run_command, start_command, wait, write_file,
-}
-
-const first_segment = "hot/segments/00000000000000000"
-
-fn hotcold(arguments: Str, input: Str = "") -> CommandResult {
-  run_command("hot {arguments}", input: input)
-}
-
-// Runs a command that has to succeed, and returns what it printed.
-fn output_of(arguments: Str, input: Str = "") -> Text {
-  result = hotcold(arguments, input)
-  expect result == CommandResult { ..result, exit_code: 0 }
-  result.stdout
-}
-
-fn refusal(message: Str) -> CommandResult {
-  CommandResult { exit_code: 1, stderr: "hotcold: {message}\n" }
-}
-
-fn with_store(policy: Str, scene: fn()) {
-  scenarios.run(main, autostart: false, () => {
-    expect hotcold("init {policy}") == CommandResult {}
-    scene()
-  })
-}
-
-// Records from `first` to `last`, whose frames take 10 bytes each.
-fn lines(first: Int, last: Int) -> Text {
-  var text = ""
-  for number in first..=last { text.add("r{number.zero_pad(4)}\n") }
-  text
-}
-
-fn flip_byte(path: Str, at: Int) {
-  var contents = read_file_bytes(path) else panic("the test names a file that exists")
-  contents[at] ^= 1
-  write_file(path, contents)
+import server/scenarios { CommandResult, remove_file, start_command, wait, write_file }
+import ./harness {
+  command_line, first_segment, flip_byte, hotcold, lines, output_of, refusal, with_store,
 }
 
 test "records are numbered in order, and acknowledged a segment at a time" with scenarios {
@@ -53,7 +16,7 @@ test "records are numbered in order, and acknowledged a segment at a time" with 
 
 test "a slow writer's lines are stored as they come, and don't hold up others" with scenarios {
   with_store("", () => {
-    slow = start_command("hot append")
+    slow = start_command(command_line("append"))
     slow.type_text("one\ntw")
     wait(2s)
     expect slow.stdout() == "appended 0-0\n"
@@ -120,5 +83,28 @@ test "a read stops at a damaged record, and the others can still be read" with s
     expect hotcold("read")
       == CommandResult { ..refusal("record 2 is damaged"), stdout: lines(0, 1) }
     expect output_of("read 3") == lines(3, 3)
+  })
+}
+
+test "offload uploads full bundles, or all of them, and prints the bill" with scenarios {
+  with_store("--segment-size 20 --bundle-size 40 --request-price 1000 --byte-price 2", () => {
+    _ = output_of("append", lines(0, 10))
+    expect output_of("offload") == "verified 0-3\nverified 4-7\n"
+    expect hotcold("offload --all") == CommandResult {
+      stdout: "verified 8-9\n",
+      stderr: "cold storage: 4 requests (0 failed), 40 bytes, cost 4080\n",
+    }
+
+    expect hotcold("offload --all") == CommandResult {}
+    expect harness.files_in("cold").size == 3
+  })
+}
+
+test "nothing is uploaded to the wrong cold folder" with scenarios {
+  with_store("--segment-size 10", () => {
+    _ = output_of("append", lines(0, 1))
+    result = scenarios.run_command("hot elsewhere offload --all")
+    expect result.exit_code == 1 and result.stderr.contains("the cold folder isn't the one")
+    expect harness.files_in("elsewhere").is_empty()
   })
 }

@@ -1,22 +1,34 @@
 // The command line.
 import cli
 import settings
+import ./cold_folder { Percent }
 import ./failure { Failure }
 import ./policy { ByteCount, Policy, Prices }
 import ./selection { Range }
 
 // Keeps a log whose older segments move to slow bulk storage.
 pub data Options {
-  hot: cli.File,  // the store's folder on the local disk
+  hot: cli.File,                 // the store's folder on the local disk
+  cold: cli.File,                // the folder that imitates bulk storage
+  latency: Duration = 20ms,      // how long each request to it takes
+  fail_percent: Percent = 2,     // how many requests in 100 fail
+  corrupt_percent: Percent = 0,  // how many transfers in 100 are silently damaged
+  seed: Int?,                    // have the same requests fail on every run
   command: Command,
 }
 
 pub type Command =
-  | init(PolicyOptions)  // make an empty store
-  | append               // add each line of standard input as a record
-  | seal                 // close the open segment
+  | init(PolicyOptions)      // make an empty store
+  | append                   // add each line of standard input as a record
+  | seal                     // close the open segment
+  | offload(OffloadOptions)  // bundle, upload and verify sealed segments
   // print records, as in 7, 10-19 or 20-, or all of them
   | read(ranges: List<RecordRange>, ReadOptions)
+
+pub data OffloadOptions {
+  all: Bool,            // also upload those that are too few to fill a bundle
+  accept_damage: Bool,  // upload a damaged segment as it is, so that later ones can follow
+}
 
 pub data ReadOptions {
   numbers: Bool,  // begin each line with the record's number and a tab
@@ -38,7 +50,8 @@ pub data PolicyOptions {
   byte_price: u32?,       // what it charges for each byte moved (1 at first)
 }
 
-pub Options is cli.Cli { hot as "HOT", command as "COMMAND" }
+pub Options is cli.Cli { hot as "HOT", cold as "COLD", command as "COMMAND" }
+pub OffloadOptions is cli.Cli
 pub ReadOptions is cli.Cli { numbers as "-n --numbers" }
 
 pub PolicyOptions is cli.Cli {

@@ -2,6 +2,6 @@
 # Drives the built program, $PROGRAM, on a real disk. It runs in an empty folder.
 set -eu
 
-"$PROGRAM" hot init
-test "$(seq 3 | "$PROGRAM" hot append)" = "appended 0-2"
+"$PROGRAM" hot cold init
+test "$(seq 3 | "$PROGRAM" hot cold append)" = "appended 0-2"
 "$PROGRAM" --help | grep -q usage

@@ -1,0 +1,49 @@
+// Helpers for the tests that run the real main on a simulated machine.
+import server/scenarios { CommandResult, read_file_bytes, run_command, write_file }
+import ./main
+
+pub const first_segment = "hot/segments/00000000000000000"
+
+// Cold storage is reliable unless the arguments say otherwise.
+pub fn command_line(arguments: Str) -> Text { "hot cold --fail-percent 0 {arguments}" }
+
+pub fn hotcold(arguments: Str, input: Str = "") -> CommandResult {
+  run_command(command_line(arguments), input: input)
+}
+
+// Runs a command that has to succeed, and returns what it printed.
+pub fn output_of(arguments: Str, input: Str = "") -> Text {
+  result = hotcold(arguments, input)
+  expect result == CommandResult { ..result, exit_code: 0 }
+  result.stdout
+}
+
+pub fn refusal(message: Str) -> CommandResult {
+  CommandResult { exit_code: 1, stderr: "hotcold: {message}\n" }
+}
+
+pub fn with_store(policy: Str, scene: fn()) {
+  scenarios.run(main.main, autostart: false, () => {
+    expect hotcold("init {policy}") == CommandResult {}
+    scene()
+  })
+}
+
+// Records from `first` to `last`, whose frames take 10 bytes each.
+pub fn lines(first: Int, last: Int) -> Text {
+  var text = ""
+  for number in first..=last { text.add("r{number.zero_pad(4)}\n") }
+  text
+}
+
+pub fn flip_byte(path: Str, at: Int) {
+  var contents = read_file_bytes(path) else panic("the test names a file that exists")
+  contents[at] ^= 1
+  write_file(path, contents)
+}
+
+// The paths of the files below a folder, in order.
+pub fn files_in(folder: Str) -> List<Text> {
+  paths = scenarios.main_host().edit_disk((edit disk) => disk.files.keys())
+  paths.filter(path => path.starts_with("{folder}/")).sorted()
+}

@@ -1,0 +1,147 @@
+// Moves sealed segments to cold storage, a bundle at a time. Each step is recorded in the catalog
+// once it's done, so a later run carries on where this one stopped. The catalog isn't locked
+// during a request, so appends go on meanwhile.
+import backoff { Backoff }
+import sha256
+import ./catalog { Catalog, Extent }
+import ./cold
+import ./failure { Failure }
+import ./hot { HotFolder }
+import ./index { Index }
+import ./upload { PartHasher, Stage, Upload, object_name }
+
+// A part may be damaged on its way back, so it's fetched this often before the copy is blamed.
+const read_back_attempts = 3
+
+pub type Goal = full_bundles | every_segment
+
+// Takes the next bundle as far as verified, and returns it. Returns none if the goal has been met.
+pub fn upload_bundle(hot: HotFolder, goal: Goal, accepts_damage: Bool = false) -> Extent? {
+  _lock = hot.lock_uploads()
+  catalog = hot.load()
+  if catalog.upload is none {
+    segments = catalog.segments_to_bundle()
+    is_full = segments.sum(segment => segment.size) >= catalog.policy.bundle_size
+    if segments.is_empty() or (goal is :full_bundles and not is_full) { return none }
+    begin_upload(hot, catalog, segments, accepts_damage)
+  }
+
+  finish_upload(hot)
+}
+
+// A bundle is just its segments end to end, so it's never written out on the small local disk.
+fn begin_upload(hot: HotFolder, catalog: Catalog, segments: [Extent], accepts_damage: Bool) {
+  var index = Index(segments[0].first), hasher = PartHasher(catalog.policy.part_size)
+  for segment in segments {
+    stored = hot.read_segment(segment)
+    is_sound = index.add_segment(segment, stored, catalog.policy.block_size)
+    if not is_sound and not accepts_damage { fail Failure.damaged_segment(segment.first) }
+    hasher.add(stored)
+  }
+
+  bundle = Extent {
+    first: segments[0].first,
+    end: segments[segments.size - 1].end,
+    size: segments.sum(segment => segment.size),
+  }
+
+  upload = hasher.into_upload(bundle)
+  hot.save_index(bundle, index)
+  hot.change((edit latest) => latest.begin_upload(upload))
+}
+
+fn finish_upload(hot: HotFolder) -> Extent {
+  var repairs = cold.patience()
+  loop {
+    catalog = hot.load()
+    upload = catalog.upload else panic("only the run that holds the upload lock can end an upload")
+    next_stage: Stage = match upload.stage {
+      :sending(unsent) if not unsent.is_empty() => {
+        send_part(hot, catalog, upload, unsent[0])
+        :sending(copy unsent[1..])
+      }
+      :sending(_) => if assemble(upload) {
+        :assembled
+      } else {
+        send_again(upload, upload.all_parts(), edit repairs)
+      }
+      :assembled => {
+        bad_parts = read_back(upload)
+        if bad_parts.is_empty() {
+          cold.discard_parts(object_name(upload.bundle))
+          hot.change((edit latest) => latest.record_verified(upload))
+          return upload.bundle
+        }
+
+        send_again(upload, bad_parts, edit repairs)
+      }
+    }
+
+    hot.change((edit latest) => latest.record_stage(next_stage))
+  }
+}
+
+fn send_again(upload: Upload, take parts: List<Size>, edit repairs: Backoff) -> Stage {
+  if not repairs.wait() { fail Failure.unverified(upload.bundle.first) }
+  :sending(parts)
+}
+
+// Returns false if cold storage has lost a part.
+fn assemble(upload: Upload) -> Bool {
+  cold.assemble(object_name(upload.bundle), upload.digests.size) catch :missing { return false }
+  true
+}
+
+fn send_part(hot: HotFolder, catalog: Catalog, upload: Upload, part: Size) {
+  segments = catalog.sealed.filter(segment => segment.first >= upload.bundle.first)
+  bytes = read_across(hot, segments, upload.offset_of(part), upload.size_of(part))
+  if sha256.sha256(bytes) != upload.digests[part] {
+    // This upload could never be verified. Bundling again will name the damaged segment.
+    hot.change((edit latest) => latest.cancel_upload())
+    fail Failure.changed_since_bundled(upload.bundle.first)
+  }
+
+  cold.put_part(object_name(upload.bundle), part, bytes)
+}
+
+// Reads from the segments as if they were one file.
+fn read_across(hot: HotFolder, segments: [Extent], offset: Size, size: Size) -> List<u8> {
+  var bytes = List<u8>(), start = 0
+  for segment in segments {
+    from = max(offset - start, 0)
+    to = min(offset + size - start, segment.size)
+    if from < to {
+      bytes.append(hot.read_segment_bytes(segment, from, to - from))
+    }
+
+    start += segment.size
+  }
+
+  bytes
+}
+
+// Reads the whole object back, and returns the parts that aren't what was bundled.
+fn read_back(upload: Upload) -> List<Size> {
+  var bad_parts = List<Size>()
+  for part in 0..upload.digests.size {
+    if not is_intact(upload, part) { bad_parts.push(part) }
+  }
+
+  bad_parts
+}
+
+fn is_intact(upload: Upload, part: Size) -> Bool {
+  for _ in 0..read_back_attempts {
+    bytes = cold.fetch(
+      object_name(upload.bundle),
+      upload.offset_of(part),
+      upload.size_of(part),
+    ) catch :missing {
+      return false
+    }
+
+    if sha256.sha256(bytes) == upload.digests[part] { return true }
+  }
+
+  false
+}

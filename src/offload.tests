@@ -1,0 +1,97 @@
+import io
+import system { FakeDisk }
+import ./cold { Cold }
+import ./cold_folder { ColdFolder, Faults }
+import ./policy { Policy, default_policy }
+import ./writer
+
+const object = "cold/00000000000000000-00000000000000003"
+const second_segment = "hot/segments/00000000000000002"
+
+with Fs, Disk, FileInfo, FileControl = FakeDisk.new(), Cold = ColdFolder("cold", Faults {}, 1)
+
+// Two sealed segments of 20 bytes, which make a bundle of three parts.
+fn new_store() -> HotFolder {
+  hot = HotFolder("hot")
+  policy = Policy { ..default_policy, segment_size: 20, part_size: 15 }
+  hot.create(Catalog("cold", policy), () => cold_folder.make_bucket("cold"))
+  writer.append(hot, List.filled(4, copy "hello".bytes), _ => {})
+  writer.seal(hot)
+  hot
+}
+
+// Starts the upload, and has cold storage fail once the first part has been sent.
+fn send_first_part(hot: HotFolder) {
+  io.make_folders("cold/00000000000000000-00000000000000003.parts/1")
+  expect upload_bundle(hot, :every_segment) fails cold.Error(:disk(_))
+  io.remove("cold/00000000000000000-00000000000000003.parts/1")
+  expect hot.load().upload?.stage == :sending([1, 2])
+}
+
+fn sent_parts() -> List<Size> { Cold.put_part.calls.map(call => call.args.part) }
+
+test "small segments become one object, which is sent in parts and read back" {
+  hot = new_store()
+  expect upload_bundle(hot, :full_bundles) is none
+  expect upload_bundle(hot, :every_segment) == Extent { first: 0, end: 4, size: 40 }
+  expect upload_bundle(hot, :every_segment) is none
+
+  expect Fs.files[object] == Fs.files["hot/segments/00000000000000000"] + Fs.files[second_segment]
+  expect io.list_names("cold").size == 1
+  expect sent_parts() == [0, 1, 2]
+  expect Cold.fetch.calls.map(call => (call.args.offset, call.args.size))
+    == [(0, 15), (15, 15), (30, 10)]
+}
+
+test "an interrupted upload goes on from the part that failed" {
+  hot = new_store()
+  send_first_part(hot)
+  expect upload_bundle(hot, :full_bundles) is not none
+  expect sent_parts() == [0, 1, 1, 2]
+}
+
+test "only the part that was stored wrong is sent again" {
+  hot = new_store()
+  send_first_part(hot)
+  Fs.files["{object}.parts/0"][3] ^= 1
+  expect upload_bundle(hot, :full_bundles) is not none
+  expect sent_parts() == [0, 1, 1, 2, 0]
+}
+
+test "damage on the way back doesn't cause a second upload" {
+  hot = new_store()
+  Cold.fetch.answer_next(:ok([1, 2, 3]))
+  expect upload_bundle(hot, :every_segment) is not none
+  expect sent_parts() == [0, 1, 2]
+}
+
+test "a part or an object that was acknowledged but not kept is sent again" {
+  hot = new_store()
+  if each(true, false) {
+    Cold.put_part.answer_next(:done)
+  } else {
+    Cold.assemble.answer_next(:done)
+  }
+
+  expect upload_bundle(hot, :every_segment) is not none
+  expect sent_parts() == [0, 1, 2, 0, 1, 2]
+}
+
+test "a copy that never reads back right isn't verified" {
+  hot = new_store()
+  with Cold = ColdFolder("cold", Faults { corrupt_percent: 100 }, 1) {
+    expect upload_bundle(hot, :every_segment) fails Failure(:unverified(0))
+  }
+
+  expect hot.load().verified_end() == 0
+  expect upload_bundle(hot, :every_segment) is not none
+}
+
+test "local damage isn't uploaded unless the operator accepts it" {
+  hot = new_store()
+  send_first_part(hot)
+  Fs.files[second_segment][3] ^= 1
+  expect upload_bundle(hot, :every_segment) fails Failure(:changed_since_bundled(0))
+  expect upload_bundle(hot, :every_segment) fails Failure(:damaged_segment(2))
+  expect upload_bundle(hot, :every_segment, accepts_damage: true) is not none
+}
