@@ -71,6 +71,9 @@ pub fn Catalog.segment_with(self, number: Size) -> Extent? {
   if @open.first <= number < @open.end { @open } else { extent_with(@sealed, number) }
 }
 
+// Returns the verified bundle that holds this record.
+pub fn Catalog.bundle_with(self, number: Size) -> Extent? { extent_with(@bundles, number) }
+
 fn extent_with(run: [Extent], number: Size) -> Extent? {
   extent = try run.get(run.partition_point(each => each.end <= number))
   if extent.first <= number { extent } else { none }

@@ -8,7 +8,7 @@ import io
 import ./catalog { Catalog, Extent }
 import ./checksummed
 import ./failure { Failure }
-import ./index { Index }
+import ./index { Block, Index, decode_blocks }
 
 pub type HotFolder { path: Path }
 
@@ -18,6 +18,8 @@ pub fn HotFolder.new(path: Path) -> HotFolder { HotFolder { path } }
 fn file_name(extent: Extent) -> Text { extent.first.zero_pad(17) }
 
 fn HotFolder.segment_path(self, segment: Extent) -> Path { "{@path}/segments/{file_name(segment)}" }
+
+fn HotFolder.index_path(self, bundle: Extent) -> Path { "{@path}/index/{file_name(bundle)}" }
 
 // `prepare` is called once it's known that the folder is free, and before the store exists.
 pub fn HotFolder.create(self, catalog: Catalog, prepare: fn() fails io.Error) {
@@ -95,5 +97,11 @@ pub fn HotFolder.read_segment_bytes(self, segment: Extent, offset: Size, size: S
 pub fn HotFolder.lock_uploads(self) -> io.Lock { io.lock("{@path}/index/") }
 
 pub fn HotFolder.save_index(self, bundle: Extent, index: Index) {
-  io.save("{@path}/index/{file_name(bundle)}", index.encode())
+  io.save(@index_path(bundle), index.encode())
+}
+
+// Returns none if the bundle's index is missing or damaged.
+pub fn HotFolder.load_blocks(self, bundle: Extent) -> List<Block>? {
+  saved = io.read(@index_path(bundle)) catch io.Error { reason: :missing, .. } { return none }
+  decode_blocks(saved, bundle)
 }

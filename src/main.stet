@@ -14,7 +14,7 @@ import ./offload
 import ./options { Command, OffloadOptions, Options, RecordRange }
 import ./policy { Policy, Prices, default_policy }
 import ./reader
-import ./selection { Range, Selection }
+import ./selection { Range }
 import ./writer
 
 type LinePrinter { shows_numbers: Bool }
@@ -31,7 +31,7 @@ fn print_records(hot: HotFolder, asked: [RecordRange], shows_numbers: Bool) {
   record_count = hot.load().record_count()
   var ranges = asked.map(range => range.resolved(record_count))
   if asked.is_empty() { ranges.push(Range { first: 0, end: record_count }) }
-  with Output = LinePrinter { shows_numbers } { reader.read_records(hot, Selection.of(ranges)) }
+  with Output = LinePrinter { shows_numbers } { reader.read_records(hot, ranges) }
 }
 
 fn create_store(hot: HotFolder, cold_path: Path, policy: Policy) {

@@ -1,16 +1,102 @@
-// Reads records. It takes no lock, since committed bytes never change.
-import ./delivery { Delivery }
+// Reads records from wherever they are. It takes no lock, since committed bytes never change, so a
+// slow read holds nobody up.
+import ./catalog { Catalog, Extent }
+import ./cold
+import ./delivery { Delivery, is_rising, output_numbers }
 import ./failure { Failure }
+import ./fetch_plan
 import ./hot { HotFolder }
-import ./selection { Selection }
+import ./index { Block }
+import ./policy { Prices }
+import ./selection { Range, Selection, covers }
+import ./upload { object_name }
 
-// Outputs the selected records, which all have to exist.
-pub fn read_records(hot: HotFolder, selection: Selection) {
-  catalog = hot.load()
-  var delivery = Delivery(selection)
-  while delivery.due is some(due) {
-    segment = catalog.segment_with(due) else fail Failure.no_such_record(due)
-    delivery.deliver_from(segment, hot.read_segment(segment))
-    if delivery.due == due { fail Failure.damaged_record(due) }
+pub fn read_records(hot: HotFolder, ranges: [Range]) {
+  // No record comes twice, out of order or unasked, even if the read fails.
+  claim is_rising(output_numbers())
+  claim every number in output_numbers() { covers(ranges, number) }
+
+  // None is left out, and a read that fails hasn't skipped any on the way.
+  claim every number: Size {
+    if covers(ranges, number) and (succeeds or output_numbers().any(later => later > number)) {
+      output_numbers().has(number)
+    }
   }
+
+  var delivery = Delivery(Selection.of(ranges)), catalog = hot.load()
+  while delivery.due is some(due) {
+    invariant delivery.delivered == output_numbers()
+    invariant every number: Int { delivery.selection.has(number) == covers(ranges, number) }
+
+    if catalog.segment_with(due) is some(segment) {
+      read_local(hot, edit delivery, edit catalog, segment)
+    } else {
+      bundle = catalog.bundle_with(due) else fail Failure.no_such_record(due)
+      read_cold(hot, edit delivery, bundle, catalog.first_local(), catalog.policy.prices)
+    }
+  }
+}
+
+// Falls back on the segment's cold copy, if it has one.
+fn read_local(hot: HotFolder, edit delivery: Delivery, edit catalog: Catalog, segment: Extent) {
+  claim delivery.selection == old delivery.selection
+  claim delivery.delivered == old delivery.delivered + output_numbers()
+
+  delivery.deliver_from(segment, hot.read_segment(segment)) catch e {
+    if segment.end > catalog.verified_end() { fail e }
+  }
+
+  if delivery.due is some(due) and due < segment.end {
+    // The segment is damaged, or it has been uploaded and dropped since the catalog was loaded.
+    catalog = hot.load()
+    bundle = catalog.bundle_with(due) else fail Failure.damaged_record(due)
+    end = max(segment.end, catalog.first_local())
+    read_cold(hot, edit delivery, bundle, end, catalog.policy.prices)
+  }
+}
+
+// Delivers the bundle's selected records before `end`. After damage on the way, it plans again from
+// the record that's due, so it doesn't pay again for the blocks that it has finished.
+fn read_cold(hot: HotFolder, edit delivery: Delivery, bundle: Extent, end: Size, prices: Prices) {
+  claim delivery.selection == old delivery.selection
+  claim delivery.delivered == old delivery.delivered + output_numbers()
+
+  blocks = blocks_of(hot, bundle)
+  var retries = cold.patience()
+  while delivery.due is some(due) and due < min(end, bundle.end) {
+    needed = blocks.filter(block => {
+      delivery.selection.overlaps(max(block.records.first, due), min(block.records.end, end))
+    })
+
+    fetch_blocks(edit delivery, bundle, needed, prices)
+    if delivery.due != due {
+      retries.reset()
+    } else if not retries.wait() {
+      fail Failure.damaged_record(due)
+    }
+  }
+}
+
+// Stops at the first record that doesn't arrive sound.
+fn fetch_blocks(edit delivery: Delivery, bundle: Extent, needed: [Block], prices: Prices) {
+  claim delivery.selection == old delivery.selection
+  claim delivery.delivered == old delivery.delivered + output_numbers()
+
+  for fetch in fetch_plan.plan(needed, prices) {
+    bytes = cold.fetch(object_name(bundle), fetch.offset, fetch.size)
+    for block in needed[fetch.from..fetch.to] {
+      rest = bytes.slice(block.offset - fetch.offset, bytes.size) else return
+      delivery.deliver_from(block.records, rest)
+      if delivery.is_due_before(block.records.end) { return }
+    }
+  }
+}
+
+// A bundle can be read without its index, as one large block.
+fn blocks_of(hot: HotFolder, bundle: Extent) -> List<Block> {
+  if hot.load_blocks(bundle) is some(blocks) { return blocks }
+  Log.line(
+    "hotcold: the index from record {bundle.first} is damaged, so its whole bundle is fetched"
+  )
+  [Block { records: bundle, offset: 0 }]
 }

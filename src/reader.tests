@@ -1,0 +1,104 @@
+import io
+import system { FakeDisk, FakeLog }
+import ./cold { Cold }
+import ./cold_folder { ColdFolder, Faults }
+import ./delivery { Output }
+import ./offload
+import ./policy { Policy, default_policy }
+import ./writer
+
+const object = "cold/00000000000000000-00000000000000019"
+
+type CheckedOutput {}
+
+CheckedOutput is Output {
+  fn record(self, number: Size, bytes: [u8]) { expect bytes == record_for(number) }
+}
+
+with Fs, Disk, FileInfo, FileControl = FakeDisk.new(), Cold = ColdFolder("cold", Faults {}, 1)
+with Output = CheckedOutput {}, Log = FakeLog.new()
+
+// Its frame takes 10 bytes.
+fn record_for(number: Size) -> List<u8> { "r{number.zero_pad(4)}".into_bytes() }
+
+// Records 0-19 are in a bundle, in blocks of two, and 20-24 are in the open segment. A request
+// costs as much as two blocks.
+fn new_store() -> HotFolder {
+  hot = HotFolder("hot")
+  prices = Prices { request: 40, byte: 1 }
+  policy = Policy { ..default_policy, segment_size: 100, block_size: 20, prices }
+  hot.create(Catalog("cold", policy), () => cold_folder.make_bucket("cold"))
+  writer.append(hot, List.filled_by(25, number => record_for(number)), _ => {})
+  _ = offload.upload_bundle(hot, :every_segment)
+  hot
+}
+
+fn lose_segment(first: Int) { io.remove("hot/segments/{first.zero_pad(17)}") }
+
+fn cold_store() -> HotFolder {
+  hot = new_store()
+  for first in [0, 10] { lose_segment(first) }
+  hot
+}
+
+fn delivered() -> List<Size> { Output.record.calls.map(call => call.args.number) }
+
+fn expect_read(hot: HotFolder, numbers: [Size]) {
+  read_records(hot, numbers.map(number => Range { first: number, end: number + 1 }))
+  expect delivered() == numbers
+}
+
+// The offset and size of each, after the one that read the upload back.
+fn fetches() -> List<(Size, Size)> {
+  Cold.fetch.calls[1..].map(call => (call.args.offset, call.args.size))
+}
+
+test "a local copy is preferred" {
+  expect_read(new_store(), [0, 19, 24])
+  expect fetches().is_empty()
+}
+
+test "only the needed blocks are fetched, with the gaps that are cheaper than a request" {
+  expect_read(cold_store(), [1, 7, 11, 15, 20])
+  expect fetches() == [(0, 20), (60, 20), (100, 60)]
+}
+
+test "the part of a bundle that's still local isn't fetched" {
+  hot = new_store()
+  lose_segment(0)
+  expect_read(hot, [9, 10, 11])
+  expect fetches() == [(80, 20)]
+}
+
+test "the cold copy stands in for a local one that's damaged or unreadable" {
+  hot = new_store()
+  segment = "hot/segments/00000000000000000"
+  if each(true, false) { Fs.files[segment][53] ^= 1 } else { Fs.denied = [segment] }
+  expect_read(hot, [4, 5, 6, 10])
+  expect fetches() == [(40, 40)]
+}
+
+test "after damage on the way, the read goes on from the record that's due" {
+  hot = cold_store()
+  var damaged = copy Fs.files[object][..60]
+  if each(true, false) { damaged[33] ^= 1 } else { damaged.truncate(33) }
+  Cold.fetch.answer_next(:ok(damaged))
+  expect_read(hot, [0, 1, 2, 3, 4, 5])
+  expect fetches() == [(0, 60), (20, 40)]
+}
+
+test "damage in cold storage stops only the reads that need that record" {
+  hot = cold_store()
+  Fs.files[object][33] ^= 1
+  expect_read(hot, [0, 4])
+  expect read_records(hot, [Range { first: 1, end: 9 }]) fails Failure(:damaged_record(3))
+  expect delivered() == [0, 4, 1, 2]
+}
+
+test "without its index, a bundle is fetched whole" {
+  hot = cold_store()
+  index: Path = "hot/index/00000000000000000"
+  if each(true, false) { io.remove(index) } else { io.save(index, "nonsense") }
+  expect_read(hot, [7])
+  expect fetches() == [(0, 200)]
+}
