@@ -128,3 +128,17 @@ pub fn Catalog.record_verified(edit self, upload: Upload) {
   @bundles.push(upload.bundle)
   @upload = none
 }
+
+// Returns the oldest local segment, if it has a verified copy.
+pub fn Catalog.droppable(self) -> Extent? {
+  oldest = try @sealed.first()
+  if oldest.end <= @verified_end() { oldest } else { none }
+}
+
+pub fn Catalog.drop_oldest(edit self) -> Extent? {
+  claim if result is some(segment) { segment.end <= @verified_end() }
+
+  oldest = try @droppable()
+  @sealed.remove(0)
+  oldest
+}

@@ -9,6 +9,8 @@ pub type Failure =
   | no_such_record(number: Size)
   | changed_since_bundled(first: Size)
   | unverified(first: Size)
+  | record_too_large(number: Size)
+  | disk_full
 
 pub Failure is Shown {
   fn text(self) -> LogLine {
@@ -22,6 +24,8 @@ pub Failure is Shown {
       :changed_since_bundled(first) =>
         "the local segments from record {first} on have changed since they were bundled"
       :unverified(first) => "the bundle that starts at record {first} keeps reading back wrong"
+      :record_too_large(number) => "record {number} would be larger than the whole local budget"
+      :disk_full => "the disk would have too little free space, even with every segment dropped"
     }
   }
 }

@@ -47,3 +47,8 @@ pub fn files_in(folder: Str) -> List<Text> {
   paths = scenarios.main_host().edit_disk((edit disk) => disk.files.keys())
   paths.filter(path => path.starts_with("{folder}/")).sorted()
 }
+
+// The first record of each segment that has a file.
+pub fn local_segments() -> List<Int> {
+  files_in("hot/segments").filter_map(path => path.trim_prefix("hot/segments/").to_int())
+}

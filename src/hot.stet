@@ -72,11 +72,30 @@ pub fn HotFolder.extend_segment(self, open: Extent, frames: [u8]) {
   file.sync()
 }
 
-// Frees what a crash left after the open segment's committed bytes. Call it inside `change`.
-pub fn HotFolder.trim_segment(self, open: Extent) {
-  path = @segment_path(open)
-  if io.stat(path) is some(stat) and stat.size > open.size {
-    io.open_to_write(path, create: false).resize(open.size)
+pub fn HotFolder.seal(self) { @change((edit catalog) => @seal_open(edit catalog)) }
+
+// This also frees what a crash left after the segment's committed bytes. Call it inside `change`.
+pub fn HotFolder.seal_open(self, edit catalog: Catalog) {
+  path = @segment_path(catalog.open)
+  if io.stat(path) is some(stat) and stat.size > catalog.open.size {
+    io.open_to_write(path, create: false).resize(catalog.open.size)
+  }
+
+  catalog.seal()
+}
+
+// The run that saved the catalog may have been killed before its rename was durable.
+pub fn HotFolder.sync_catalog(self) { io.sync(@path) }
+
+pub fn HotFolder.remove_segment(self, segment: Extent) { io.remove(@segment_path(segment)) }
+
+// Returns none if the file system doesn't say.
+pub fn HotFolder.free_space(self) -> Int? {
+  file = io.open("{@path}/catalog")
+  match Disk.free_space(file.handle) {
+    :ok(free) => free
+    :failed(:unsupported) => none
+    :failed(reason) => fail file.error(reason)
   }
 }
 

@@ -56,7 +56,7 @@ fn run_on_store(hot: HotFolder, command: Command) {
   match command {
     :init(_) => {}  // It's done once the store exists.
     :append => append_input(hot)
-    :seal => writer.seal(hot)
+    :seal => hot.seal()
     :offload(options) => upload_bundles(hot, options)
     :read(ranges, options) => print_records(hot, ranges, options.numbers)
   }

@@ -13,12 +13,15 @@ import ./upload { PartHasher, Stage, Upload, object_name }
 // A part may be damaged on its way back, so it's fetched this often before the copy is blamed.
 const read_back_attempts = 3
 
-pub type Goal = full_bundles | every_segment
+pub type Goal = full_bundles | every_segment | something_to_drop
 
 // Takes the next bundle as far as verified, and returns it. Returns none if the goal has been met.
 pub fn upload_bundle(hot: HotFolder, goal: Goal, accepts_damage: Bool = false) -> Extent? {
   _lock = hot.lock_uploads()
   catalog = hot.load()
+
+  // Another run may have done the work while this one waited for the lock.
+  if goal is :something_to_drop and catalog.droppable() is not none { return none }
   if catalog.upload is none {
     segments = catalog.segments_to_bundle()
     is_full = segments.sum(segment => segment.size) >= catalog.policy.bundle_size

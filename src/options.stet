@@ -42,6 +42,8 @@ pub type RecordNumber = Size where it < 1 << 56
 pub data Amount { bytes: ByteCount }
 
 pub data PolicyOptions {
+  budget: Amount?,        // keep at most this much in local segments (1G at first)
+  keep_free: Amount?,     // leave this much of the local disk free (16M at first)
   segment_size: Amount?,  // seal a segment at this size (8M at first)
   bundle_size: Amount?,   // bundle segments until they reach this size (64M at first)
   part_size: Amount?,     // upload this much in each request (8M at first)
@@ -55,6 +57,8 @@ pub OffloadOptions is cli.Cli
 pub ReadOptions is cli.Cli { numbers as "-n --numbers" }
 
 pub PolicyOptions is cli.Cli {
+  budget as "--budget SIZE"
+  keep_free as "--keep-free SIZE"
   segment_size as "--segment-size SIZE"
   bundle_size as "--bundle-size SIZE"
   part_size as "--part-size SIZE"
@@ -97,6 +101,8 @@ pub fn RecordRange.resolved(self, record_count: Size) -> Range {
 
 pub fn PolicyOptions.applied_to(self, policy: Policy) -> Policy {
   Policy {
+    budget: @budget?.bytes else policy.budget,
+    keep_free: @keep_free?.bytes else policy.keep_free,
     segment_size: @segment_size?.bytes else policy.segment_size,
     bundle_size: @bundle_size?.bytes else policy.bundle_size,
     part_size: @part_size?.bytes else policy.part_size,

@@ -13,6 +13,8 @@ pub fn Prices.cost(self, requests: Int, bytes: Int) -> i128 {
 }
 
 pub data Policy {
+  budget: ByteCount,     // for the local segments together
+  keep_free: ByteCount,  // on the local disk
   segment_size: ByteCount,
   bundle_size: ByteCount,
   part_size: ByteCount,
@@ -21,6 +23,8 @@ pub data Policy {
 }
 
 pub const default_policy = Policy {
+  budget: 1024 * mib,
+  keep_free: 16 * mib,
   segment_size: 8 * mib,
   bundle_size: 64 * mib,
   part_size: 8 * mib,

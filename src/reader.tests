@@ -5,6 +5,7 @@ import ./cold_folder { ColdFolder, Faults }
 import ./delivery { Output }
 import ./offload
 import ./policy { Policy, default_policy }
+import ./space
 import ./writer
 
 const object = "cold/00000000000000000-00000000000000019"
@@ -33,11 +34,9 @@ fn new_store() -> HotFolder {
   hot
 }
 
-fn lose_segment(first: Int) { io.remove("hot/segments/{first.zero_pad(17)}") }
-
 fn cold_store() -> HotFolder {
   hot = new_store()
-  for first in [0, 10] { lose_segment(first) }
+  space.make_room(hot, 200)
   hot
 }
 
@@ -59,13 +58,18 @@ test "a local copy is preferred" {
 }
 
 test "only the needed blocks are fetched, with the gaps that are cheaper than a request" {
-  expect_read(cold_store(), [1, 7, 11, 15, 20])
-  expect fetches() == [(0, 20), (60, 20), (100, 60)]
+  expect_read(cold_store(), [1, 7, 11, 19, 20])
+  expect fetches() == [(0, 20), (60, 60), (180, 20)]
 }
 
 test "the part of a bundle that's still local isn't fetched" {
   hot = new_store()
-  lose_segment(0)
+  if each(true, false) {
+    space.make_room(hot, 1)
+  } else {
+    io.remove("hot/segments/00000000000000000")
+  }
+
   expect_read(hot, [9, 10, 11])
   expect fetches() == [(80, 20)]
 }

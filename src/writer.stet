@@ -1,39 +1,53 @@
-// Appends records, and seals segments as they fill.
+// Appends records, seals segments as they fill, and makes room when space runs low.
 import ./catalog { Catalog, Extent }
 import ./frames
 import ./hot { HotFolder }
+import ./space { LowOnSpace }
 
 // Stores the records in order, a segment at a time, and acknowledges each group once it's durable.
+// It doesn't use cold storage while there's room.
 pub fn append(hot: HotFolder, records: [List<u8>], acknowledge: fn(Extent)) {
   var stored = 0
   while stored < records.size {
-    added = hot.change((edit catalog) => fill_segment(hot, edit catalog, records[stored..]))
-    acknowledge(added)
-    stored += added.end - added.first
+    outcome = hot.change(
+      (edit catalog) => fill_segment(hot, edit catalog, records[stored..])
+    ) catch LowOnSpace { shortfall } {
+      space.make_room(hot, shortfall) catch e {
+        Log.line("hotcold: local space is low, and none could be freed")
+        fail e
+      }
+
+      continue
+    }
+
+    if outcome is some(added) {
+      acknowledge(added)
+      stored += added.end - added.first
+    }
   }
 }
 
-pub fn seal(hot: HotFolder) { hot.change((edit catalog) => seal_open(hot, edit catalog)) }
-
-fn seal_open(hot: HotFolder, edit catalog: Catalog) {
-  hot.trim_segment(catalog.open)
-  catalog.seal()
-}
-
-// Writes as many of the records as fit in one segment. One that's too large gets its own.
-fn fill_segment(hot: HotFolder, edit catalog: Catalog, records: [List<u8>]) -> Extent {
-  segment_size = catalog.policy.segment_size
-  if catalog.open.size + frames.size_of(records[0]) > segment_size { seal_open(hot, edit catalog) }
-
+// Writes as many of the records as fit in the open segment, and returns them. An empty segment
+// takes one of any size. If none fit, it only seals the segment. That's committed before the next
+// file is made, so a crash can't leave a file that the catalog doesn't know of.
+fn fill_segment(hot: HotFolder, edit catalog: Catalog, records: [List<u8>]) -> Extent? {
   open = catalog.open
+  room = min(catalog.policy.segment_size, catalog.policy.budget) - open.size
+  if frames.size_of(records[0]) > room and not open.is_empty() {
+    space.check_room(catalog, 0, hot.free_space())  // Saving the catalog takes space too.
+    hot.seal_open(edit catalog)
+    return none
+  }
+
   var framed = List<u8>(), count = 0
   for record in records {
-    if count > 0 and open.size + framed.size + frames.size_of(record) > segment_size { break }
+    if count > 0 and framed.size + frames.size_of(record) > room { break }
     frames.put(edit framed, open.end + count, record)
     count += 1
   }
 
-  catalog.add_records(count, framed.size)
+  space.check_room(catalog, framed.size, hot.free_space())
   hot.extend_segment(open, framed)
+  catalog.add_records(count, framed.size)
   Extent { first: open.end, end: open.end + count, size: framed.size }
 }

@@ -1,0 +1,75 @@
+import server/scenarios { CommandResult, main_host }
+import ./harness { hotcold, lines, local_segments, output_of, refusal, with_store }
+
+fn set_free_space(bytes: Int) {
+  main_host().edit_disk((edit disk) => { disk.free_bytes = bytes })
+}
+
+test "verified segments stay until their space is needed, and go oldest first" with scenarios {
+  with_store("--segment-size 20 --budget 60", () => {
+    _ = output_of("append", lines(0, 5))
+    _ = output_of("offload --all")
+    expect local_segments() == [0, 2, 4]
+
+    expect hotcold("append", lines(6, 6)) == CommandResult { stdout: "appended 6-6\n" }
+    expect local_segments() == [2, 4, 6]
+    expect output_of("read") == lines(0, 6)
+  })
+}
+
+test "an input far larger than the budget is moved out as it comes in" with scenarios {
+  with_store("--segment-size {each(10, 999)} --budget 35", () => {
+    _ = output_of("append", lines(0, 29))
+    expect local_segments()[0] == 27
+    expect output_of("read") == lines(0, 29)
+  })
+}
+
+test "while nothing can be verified, appends stop at the budget and nothing is dropped"
+    with scenarios {
+  with_store("--segment-size 20 --budget 40", () => {
+    result =
+      hotcold("{each("--fail-percent", "--corrupt-percent")} 100 --seed 1 append", lines(0, 9))
+    expect result.exit_code == 1 and result.stdout == "appended 0-1\nappended 2-3\n"
+    expect result.stderr.contains("local space is low")
+    expect local_segments() == [0, 2]
+
+    _ = output_of("append", lines(4, 9))
+    expect output_of("read") == lines(0, 9)
+  })
+}
+
+test "a disk that's filling up has segments dropped, even within the budget" with scenarios {
+  with_store("--segment-size 20 --keep-free 100000", () => {
+    _ = output_of("append", lines(0, 4))
+    _ = output_of("offload --all")
+    set_free_space(100_005)
+    _ = output_of("append", lines(5, 5))
+    expect local_segments() == [2, 4]
+
+    set_free_space(50_000)
+    expect hotcold("append", lines(6, 6))
+      == refusal("the disk would have too little free space, even with every segment dropped")
+    expect local_segments() == [2, 4]
+  })
+}
+
+test "a disk that's completely full is recovered by dropping what's verified" with scenarios {
+  with_store("--segment-size 2000 --keep-free 1000", () => {
+    last = each(398, 399)  // The open segment has room, or has to be sealed first.
+    _ = output_of("append", lines(0, last))
+    _ = output_of("offload --all")
+    set_free_space(0)
+    _ = output_of("append", lines(last + 1, last + 1))
+    expect output_of("read") == lines(0, last + 1)
+  })
+}
+
+test "a record that's larger than the budget is refused" with scenarios {
+  with_store("--budget 15", () => {
+    expect output_of("append", "0123456789") == "appended 0-0\n"
+    expect hotcold("append", "0123456789a")
+      == refusal("record 1 would be larger than the whole local budget")
+    expect local_segments() == [0]
+  })
+}
