@@ -17,6 +17,16 @@ import ./reader
 import ./selection { Range }
 import ./writer
 
+// A segment is only removed if the saved catalog has a verified copy of it.
+claim before HotFolder.remove_segment(_, segment) {
+  last HotFolder.load returned catalog and segment.end <= catalog.verified_end()
+}
+
+// The catalog only says so once every part has been read back, with the digest that it should have.
+claim before Catalog.record_verified(_, upload) { offload.was_read_back(upload) }
+
+claim never uses io.remove except [HotFolder.remove_segment]
+
 type LinePrinter { shows_numbers: Bool }
 
 LinePrinter is Output {

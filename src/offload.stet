@@ -123,8 +123,23 @@ fn read_across(hot: HotFolder, segments: [Extent], offset: Size, size: Size) -> 
   bytes
 }
 
+spec fn was_fetched_intact(upload: Upload, part: Int) -> Bool {
+  any cold.fetch(object, offset, size) returned bytes {
+    object == object_name(upload.bundle)
+      and offset == part * upload.part_size
+      and offset + size == min((part + 1) * upload.part_size, upload.bundle.size)
+      and upload.digests.get(part) == sha256.sha256(bytes)
+  }
+}
+
+pub spec fn was_read_back(upload: Upload) -> Bool {
+  every part in 0..upload.digests.size { was_fetched_intact(upload, part) }
+}
+
 // Reads the whole object back, and returns the parts that aren't what was bundled.
 fn read_back(upload: Upload) -> List<Size> {
+  claim if succeeds and result.is_empty() { was_read_back(upload) }
+
   var bad_parts = List<Size>()
   for part in 0..upload.digests.size {
     if not is_intact(upload, part) { bad_parts.push(part) }
@@ -134,6 +149,8 @@ fn read_back(upload: Upload) -> List<Size> {
 }
 
 fn is_intact(upload: Upload, part: Size) -> Bool {
+  claim if succeeds and result { was_fetched_intact(upload, part) }
+
   for _ in 0..read_back_attempts {
     bytes = cold.fetch(
       object_name(upload.bundle),

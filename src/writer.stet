@@ -31,6 +31,11 @@ pub fn append(hot: HotFolder, records: [List<u8>], acknowledge: fn(Extent)) {
 // takes one of any size. If none fit, it only seals the segment. That's committed before the next
 // file is made, so a crash can't leave a file that the catalog doesn't know of.
 fn fill_segment(hot: HotFolder, edit catalog: Catalog, records: [List<u8>]) -> Extent? {
+  claim before HotFolder.extend_segment(_, _, bytes) {
+    (old catalog).sealed.sum(segment => segment.size) + (old catalog).open.size + bytes.size
+      <= (old catalog).policy.budget
+  }
+
   open = catalog.open
   room = min(catalog.policy.segment_size, catalog.policy.budget) - open.size
   if frames.size_of(records[0]) > room and not open.is_empty() {
