@@ -15,6 +15,7 @@ import ./options { Command, OffloadOptions, Options, RecordRange }
 import ./policy { Policy, Prices, default_policy }
 import ./reader
 import ./selection { Range }
+import ./status
 import ./writer
 
 // A segment is only removed if the saved catalog has a verified copy of it.
@@ -65,6 +66,9 @@ fn append_input(hot: HotFolder) {
 fn run_on_store(hot: HotFolder, command: Command) {
   match command {
     :init(_) => {}  // It's done once the store exists.
+    :set(chosen) =>
+      hot.change((edit catalog) => { catalog.policy = chosen.applied_to(catalog.policy) })
+    :status => Stdout.write(status.report(hot.load()))
     :append => append_input(hot)
     :seal => hot.seal()
     :offload(options) => upload_bundles(hot, options)

@@ -108,3 +108,38 @@ test "nothing is uploaded to the wrong cold folder" with scenarios {
     expect harness.files_in("elsewhere").is_empty()
   })
 }
+
+test "status shows every stage" with scenarios {
+  with_store("--segment-size 20 --bundle-size 40 --part-size 15 --budget 90", () => {
+    _ = output_of("append", lines(0, 10))
+    expect hotcold("--fail-percent 100 offload").exit_code == 1
+    expect output_of("status") == """
+      records    11
+      dropped    0-1, in cold storage only
+      verified   2-3, in both places
+      uploading  4-7, 0 of 3 parts sent
+      sealed     8-9, local only
+      open       10-10, local only
+      local      90 B in 5 segments
+      cold       40 B in 1 bundle
+      space      budget 90 B, keep free 16.0 MiB
+      sizes      segment 20 B, bundle 40 B, part 15 B, block 16.0 KiB
+      prices     50000 a request, 1 a byte
+
+      """
+  })
+}
+
+test "a new budget and new prices apply from the next command" with scenarios {
+  with_store("--block-size 1", () => {
+    _ = output_of("append", lines(0, 9))
+    _ = output_of("set --budget 20")
+    _ = output_of("append", lines(10, 10))
+    expect harness.local_segments() == [10]
+    expect hotcold("read 1 4").stderr
+      == "cold storage: 1 request (0 failed), 40 bytes, cost 50040\n"
+
+    _ = output_of("set --request-price 20")
+    expect hotcold("read 1 4").stderr == "cold storage: 2 requests (0 failed), 20 bytes, cost 60\n"
+  })
+}

@@ -19,6 +19,8 @@ pub data Options {
 
 pub type Command =
   | init(PolicyOptions)      // make an empty store
+  | set(PolicyOptions)       // change its sizes or prices from now on
+  | status                   // show which records are at each stage
   | append                   // add each line of standard input as a record
   | seal                     // close the open segment
   | offload(OffloadOptions)  // bundle, upload and verify sealed segments
