@@ -43,6 +43,9 @@ pub fn HotFolder.load(self) -> Catalog {
     fail Failure.no_store
   }
 
+  // The run that saved it may have stopped before its rename was durable. Nobody may act on a
+  // version, or be shown one, that a power cut could still undo.
+  io.sync(@path) catch io.Error { reason: :read_only, .. } {}
   contents = checksummed.unwrap(saved) else fail Failure.damaged_catalog
   bytes.try_decode<Catalog>(contents) else fail Failure.damaged_catalog
 }
@@ -83,9 +86,6 @@ pub fn HotFolder.seal_open(self, edit catalog: Catalog) {
 
   catalog.seal()
 }
-
-// The run that saved the catalog may have been killed before its rename was durable.
-pub fn HotFolder.sync_catalog(self) { io.sync(@path) }
 
 pub fn HotFolder.remove_segment(self, segment: Extent) { io.remove(@segment_path(segment)) }
 

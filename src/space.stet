@@ -39,7 +39,6 @@ pub fn make_room(hot: HotFolder, shortfall: Int) {
 // crash in between, reads fall back on the cold copies, and the next drop catches the catalog up.
 fn drop_segments(hot: HotFolder, shortfall: Int) {
   hot.change((edit catalog) => {
-    hot.sync_catalog()
     var freed = 0
     while freed < shortfall and catalog.drop_oldest() is some(segment) {
       hot.remove_segment(segment)

@@ -1,0 +1,79 @@
+// Tries a kill, a power cut and a failing disk at each file operation of the commands that write.
+import server/scenarios { check_all_or_nothing, power_loss }
+import ./harness { command_line, files_in, hotcold, lines, local_segments, output_of, with_store }
+import ./main
+
+const policy = "--segment-size 20 --bundle-size 40 --part-size 25 --budget 50"
+
+test "a store is made whole or not at all" with scenarios {
+  scenarios.run(main.main, autostart: false, () => {
+    result = simulate(() => hotcold("init"))
+    if result.exit_code != 0 { _ = hotcold("init") }
+    _ = output_of("append", lines(0, 0))
+    _ = output_of("seal")
+    power_loss()
+    expect output_of("offload --all") == "verified 0-0\n"
+  })
+}
+
+test "an append within a segment, or a seal, is all or nothing" with scenarios {
+  with_store("", () => {
+    _ = output_of("append", lines(0, 0))
+    check_all_or_nothing(command_line(each("append", "seal")), input: lines(1, 2), reads: [
+      command_line("read"),
+      command_line("status"),
+    ])
+  })
+}
+
+test "an append that has to upload and drop keeps every record that it acknowledged"
+    with scenarios {
+  with_store(policy, () => {
+    _ = output_of("append", lines(0, 2))
+    result = simulate(() => hotcold("append", lines(3, 7)))
+    if each(false, true) { power_loss() }
+
+    kept = output_of("read")
+    count = kept.count("\n")
+    expect kept == lines(0, count - 1) and count >= 3
+    for line in result.stdout.lines() {
+      expect line.cut('-').1?.to_int() is some(last) and last < count
+    }
+
+    expect result.exit_code != 0 or count == 8
+
+    _ = output_of("append", lines(count, 11))
+    power_loss()
+    expect output_of("read") == lines(0, 11)
+    expect local_segments() == [8, 10]
+  })
+}
+
+test "an offload can be finished after any failure, and leaves no parts behind" with scenarios {
+  with_store(policy, () => {
+    _ = output_of("append", lines(0, 4))
+    _ = simulate(() => hotcold("offload"))
+    _ = output_of("offload")
+    _ = output_of("--fail-percent 100 append", lines(5, 8))
+    power_loss()
+    expect local_segments() == [4, 6, 8]
+    expect output_of("read") == lines(0, 8)
+    expect files_in("cold").size == 1
+  })
+}
+
+test "a read that meets a disk error prints the start of its answer, and says so" with scenarios {
+  with_store(policy, () => {
+    _ = output_of("append", lines(0, 9))
+    var failures = 0
+    for call in 0..60 {
+      scenarios.main_host().edit_disk((edit disk) => { disk.failing_calls = [call] })
+      result = hotcold("read")
+      expect lines(0, 9).starts_with(result.stdout)
+      expect result.exit_code == if result.stdout == lines(0, 9) { 0 } else { 1 }
+      failures += result.exit_code
+    }
+
+    expect failures > 0
+  })
+}
