@@ -1,0 +1,78 @@
+// Runs several commands on one store at the same time.
+import sim
+import tasks
+import server/scenarios { check_concurrent }
+import ./harness { command_line, hotcold, lines, local_segments, output_of, with_store }
+
+const policy = "--segment-size 20 --bundle-size 40 --part-size 25 --budget 50"
+
+test "two appends, or an append and a seal, take turns" with scenarios {
+  with_store("", () => {
+    _ = output_of("append", lines(0, 0))
+    check_concurrent(
+      command_line(each("append", "seal")),
+      command_line(each("append", "seal")),
+      reads: [command_line("read"), command_line("status")],
+      first_input: "first\n",
+      second_input: "second\n",
+    )
+  })
+}
+
+test "a read loses nothing when its segments are uploaded and dropped under it" with scenarios {
+  with_store(policy, () => {
+    _ = output_of("append", lines(0, 6))
+    operation = each(1..=40)
+    (printed, dropped) = sim.pause_at_file_operation(
+      operation,
+      1m,
+      () => output_of("read 0-6"),
+      _ => {
+        _ = output_of("append", lines(7, 13))
+        local_segments()[0] > 6
+      },
+    )
+
+    expect printed == lines(0, 6) and dropped != false
+    if operation == 40 { expect dropped is none }  // So no operation was left out.
+  })
+}
+
+test "appends and reads don't wait for a slow upload" with scenarios {
+  with_store(policy, () => {
+    _ = output_of("append", lines(0, 2))
+    slow = scenarios.start_command(command_line("--latency 1m offload --all"))
+    scenarios.wait(1s)
+    _ = output_of("append", lines(3, 4))
+    expect output_of("read") == lines(0, 4) and slow.exit_code() is none
+    expect slow.wait_for_exit(10m) == 0 and output_of("read") == lines(0, 4)
+  })
+}
+
+test "two writers, two offloads and a reader at once lose and repeat nothing" with scenarios {
+  with_store(policy, () => {
+    _ = output_of("append", lines(0, 3))
+    commands: List<(Str, Text)> = [
+      ("append", lines(1000, 1002)),
+      ("append", lines(2000, 2002)),
+      ("offload --all", ""),
+      ("offload", ""),
+      ("read", ""),
+    ]
+
+    printed = simulate(only: [], () => {
+      tasks.map(commands, ((arguments, input)) => output_of(arguments, input))
+    })
+
+    log = output_of("read")
+    expect log.starts_with(lines(0, 3)) and log.count("\n") == 10
+    expect printed[4].starts_with(lines(0, 3)) and log.starts_with(printed[4])
+    for writer, prefix in ["r1", "r2"] {
+      expect log.lines().filter(line => line.starts_with(prefix)) == commands[writer].1.lines()
+
+      // The numbers that it was given are those of its own records.
+      ranges = printed[writer].replace("appended", "").replace("\n", "")
+      expect output_of("read {ranges}") == commands[writer].1
+    }
+  })
+}
