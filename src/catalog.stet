@@ -23,6 +23,12 @@ pub Extent is Bytes
 
 pub fn Extent.is_empty(self) -> Bool { @first == @end }
 
+// The fingerprint comes from the bundle's bytes. So if a store is copied or restored, and then
+// given other records, its uploads can't replace the original's.
+pub data Bundle { records: Extent, fingerprint: u64 }
+
+pub fn Bundle.object_name(self) -> Text { "{@records.first.zero_pad(17)}-{@fingerprint.hex(16)}" }
+
 // Whether the extents hold each record from `first` up to `end` once, in order.
 pub fn is_run(extents: [Extent], first: Size, end: Size) -> Bool {
   if extents.is_empty() { return first == end }
@@ -35,12 +41,12 @@ pub fn is_run(extents: [Extent], first: Size, end: Size) -> Bool {
 pub type Catalog {
   pub readonly bucket: Text,  // this store's own folder in cold storage
   pub policy: Policy,
-  pub readonly bundles: List<Extent>,  // in cold storage, and verified
+  pub readonly bundles: List<Bundle>,  // in cold storage, and verified
   pub readonly upload: Upload?,
   pub readonly sealed: List<Extent>,  // local segments that will never change
   pub readonly open: Extent,          // the local segment that appends go to
 }
-  claim is_run(@bundles, 0, end_of(@bundles))
+  claim is_run(@bundles.map(bundle => bundle.records), 0, end_of(@bundles))
   claim is_run(@sealed, first_of(@sealed, @open), @open.first)
 
   // No record falls between the two places.
@@ -51,7 +57,7 @@ pub Catalog is Bytes { is_saved = true }
 
 fn first_of(sealed: [Extent], open: Extent) -> Size { sealed.first()?.first else open.first }
 
-fn end_of(bundles: [Extent]) -> Size { bundles.last()?.end else 0 }
+fn end_of(bundles: [Bundle]) -> Size { bundles.last()?.records.end else 0 }
 
 pub fn Catalog.new(bucket: Str, policy: Policy) -> Catalog {
   open = Extent { first: 0, end: 0, size: 0 }
@@ -68,15 +74,14 @@ pub fn Catalog.local_size(self) -> Int { @sealed.sum(segment => segment.size) + 
 
 // Returns the local segment that holds this record.
 pub fn Catalog.segment_with(self, number: Size) -> Extent? {
-  if @open.first <= number < @open.end { @open } else { extent_with(@sealed, number) }
+  if @open.first <= number < @open.end { return @open }
+  segment = try @sealed.get(@sealed.partition_point(each => each.end <= number))
+  if segment.first <= number { segment } else { none }
 }
 
 // Returns the verified bundle that holds this record.
-pub fn Catalog.bundle_with(self, number: Size) -> Extent? { extent_with(@bundles, number) }
-
-fn extent_with(run: [Extent], number: Size) -> Extent? {
-  extent = try run.get(run.partition_point(each => each.end <= number))
-  if extent.first <= number { extent } else { none }
+pub fn Catalog.bundle_with(self, number: Size) -> Bundle? {
+  @bundles.get(@bundles.partition_point(bundle => bundle.records.end <= number))
 }
 
 // Commits `count` records that have been written at the end of the open segment.
@@ -122,10 +127,10 @@ pub fn Catalog.cancel_upload(edit self) { @upload = none }
 // Ends an upload that has been read back. Its segments may be dropped from now on.
 pub fn Catalog.record_verified(edit self, upload: Upload) {
   require @upload == upload
-  require upload.bundle.first == @verified_end()
-  require upload.bundle.first < upload.bundle.end <= @open.first
+  require upload.records.first == @verified_end()
+  require upload.records.first < upload.records.end <= @open.first
 
-  @bundles.push(upload.bundle)
+  @bundles.push(upload.bundle())
   @upload = none
 }
 

@@ -29,7 +29,14 @@ test "sealing twice makes no empty segment" {
 expect bytes.try_decode<Catalog>(bytes.encode(sample())) == sample()
 
 fn Catalog.verify_first_segment(edit self) {
-  upload = Upload { bundle: @sealed[0], part_size: 99, digests: [[0; 32]], stage: :sending([0]) }
+  upload = Upload {
+    records: @sealed[0],
+    fingerprint: 0,
+    part_size: 99,
+    digests: [[0; 32]],
+    stage: :sending([0]),
+  }
+
   @begin_upload(upload)
   @record_stage(:assembled)
   @record_verified(Upload { ..upload, stage: :assembled })

@@ -143,3 +143,13 @@ test "a new budget and new prices apply from the next command" with scenarios {
     expect hotcold("read 1 4").stderr == "cold storage: 2 requests (0 failed), 20 bytes, cost 60\n"
   })
 }
+
+test "a copy of a store can't overwrite the original's bundles" with scenarios {
+  with_store("--budget 20", () => {
+    expect scenarios.run_command("twin cold init").exit_code == 0
+    write_file("twin/catalog", scenarios.read_file_bytes("hot/catalog") else panic("init made it"))
+    _ = output_of("append", lines(0, 4))
+    expect scenarios.run_command("twin cold append", input: lines(10, 14)).exit_code == 0
+    expect output_of("read") == lines(0, 4)
+  })
+}

@@ -8,7 +8,7 @@ import ./cold
 import ./failure { Failure }
 import ./hot { HotFolder }
 import ./index { Index }
-import ./upload { PartHasher, Stage, Upload, object_name }
+import ./upload { PartHasher, Stage, Upload }
 
 // A part may be damaged on its way back, so it's fetched this often before the copy is blamed.
 const read_back_attempts = 3
@@ -42,14 +42,14 @@ fn begin_upload(hot: HotFolder, catalog: Catalog, segments: [Extent], accepts_da
     hasher.add(stored)
   }
 
-  bundle = Extent {
+  records = Extent {
     first: segments[0].first,
     end: segments[segments.size - 1].end,
     size: segments.sum(segment => segment.size),
   }
 
-  upload = hasher.into_upload(bundle)
-  hot.save_index(bundle, index)
+  upload = hasher.into_upload(records)
+  hot.save_index(records, index)
   hot.change((edit latest) => latest.begin_upload(upload))
 }
 
@@ -71,9 +71,9 @@ fn finish_upload(hot: HotFolder) -> Extent {
       :assembled => {
         bad_parts = read_back(upload)
         if bad_parts.is_empty() {
-          cold.discard_parts(object_name(upload.bundle))
+          cold.discard_parts(upload.object_name())
           hot.change((edit latest) => latest.record_verified(upload))
-          return upload.bundle
+          return upload.records
         }
 
         send_again(upload, bad_parts, edit repairs)
@@ -85,26 +85,27 @@ fn finish_upload(hot: HotFolder) -> Extent {
 }
 
 fn send_again(upload: Upload, take parts: List<Size>, edit repairs: Backoff) -> Stage {
-  if not repairs.wait() { fail Failure.unverified(upload.bundle.first) }
+  if not repairs.wait() { fail Failure.unverified(upload.records.first) }
   :sending(parts)
 }
 
 // Returns false if cold storage has lost a part.
 fn assemble(upload: Upload) -> Bool {
-  cold.assemble(object_name(upload.bundle), upload.digests.size) catch :missing { return false }
+  cold.assemble(upload.object_name(), upload.digests.size) catch :missing { return false }
   true
 }
 
 fn send_part(hot: HotFolder, catalog: Catalog, upload: Upload, part: Size) {
-  segments = catalog.sealed.filter(segment => segment.first >= upload.bundle.first)
+  segments = catalog.sealed.filter(segment => segment.first >= upload.records.first)
   bytes = read_across(hot, segments, upload.offset_of(part), upload.size_of(part))
   if sha256.sha256(bytes) != upload.digests[part] {
     // This upload could never be verified. Bundling again will name the damaged segment.
+    cold.discard_parts(upload.object_name())
     hot.change((edit latest) => latest.cancel_upload())
-    fail Failure.changed_since_bundled(upload.bundle.first)
+    fail Failure.changed_since_bundled(upload.records.first)
   }
 
-  cold.put_part(object_name(upload.bundle), part, bytes)
+  cold.put_part(upload.object_name(), part, bytes)
 }
 
 // Reads from the segments as if they were one file.
@@ -125,9 +126,9 @@ fn read_across(hot: HotFolder, segments: [Extent], offset: Size, size: Size) -> 
 
 spec fn was_fetched_intact(upload: Upload, part: Int) -> Bool {
   any cold.fetch(object, offset, size) returned bytes {
-    object == object_name(upload.bundle)
+    object == upload.object_name()
       and offset == part * upload.part_size
-      and offset + size == min((part + 1) * upload.part_size, upload.bundle.size)
+      and offset + size == min((part + 1) * upload.part_size, upload.records.size)
       and upload.digests.get(part) == sha256.sha256(bytes)
   }
 }
@@ -153,7 +154,7 @@ fn is_intact(upload: Upload, part: Size) -> Bool {
 
   for _ in 0..read_back_attempts {
     bytes = cold.fetch(
-      object_name(upload.bundle),
+      upload.object_name(),
       upload.offset_of(part),
       upload.size_of(part),
     ) catch :missing {

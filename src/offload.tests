@@ -5,7 +5,6 @@ import ./cold_folder { ColdFolder, Faults }
 import ./policy { Policy, default_policy }
 import ./writer
 
-const object = "cold/00000000000000000-00000000000000003"
 const second_segment = "hot/segments/00000000000000002"
 
 with Fs, Disk, FileInfo, FileControl = FakeDisk.new(), Cold = ColdFolder("cold", Faults {}, 1)
@@ -20,11 +19,18 @@ fn new_store() -> HotFolder {
   hot
 }
 
+// The object, or else the folder of its parts.
+fn first_in_bucket() -> Text { "cold/{io.list_names("cold")[0]}" }
+
 // Starts the upload, and has cold storage fail once the first part has been sent.
 fn send_first_part(hot: HotFolder) {
-  io.make_folders("cold/00000000000000000-00000000000000003.parts/1")
+  catalog = hot.load()
+  begin_upload(hot, catalog, catalog.sealed, accepts_damage: false)
+  upload = hot.load().upload else panic("it has just begun")
+  obstacle: Path = "cold/{upload.object_name()}.parts/1"
+  io.make_folders(obstacle)
   expect upload_bundle(hot, :every_segment) fails cold.Error(:disk(_))
-  io.remove("cold/00000000000000000-00000000000000003.parts/1")
+  io.remove(obstacle)
   expect hot.load().upload?.stage == :sending([1, 2])
 }
 
@@ -36,7 +42,8 @@ test "small segments become one object, which is sent in parts and read back" {
   expect upload_bundle(hot, :every_segment) == Extent { first: 0, end: 4, size: 40 }
   expect upload_bundle(hot, :every_segment) is none
 
-  expect Fs.files[object] == Fs.files["hot/segments/00000000000000000"] + Fs.files[second_segment]
+  expect Fs.files[first_in_bucket()]
+    == Fs.files["hot/segments/00000000000000000"] + Fs.files[second_segment]
   expect io.list_names("cold").size == 1
   expect sent_parts() == [0, 1, 2]
   expect Cold.fetch.calls.map(call => (call.args.offset, call.args.size))
@@ -53,7 +60,7 @@ test "an interrupted upload goes on from the part that failed" {
 test "only the part that was stored wrong is sent again" {
   hot = new_store()
   send_first_part(hot)
-  Fs.files["{object}.parts/0"][3] ^= 1
+  Fs.files["{first_in_bucket()}/0"][3] ^= 1
   expect upload_bundle(hot, :full_bundles) is not none
   expect sent_parts() == [0, 1, 1, 2, 0]
 }
@@ -94,4 +101,5 @@ test "local damage isn't uploaded unless the operator accepts it" {
   expect upload_bundle(hot, :every_segment) fails Failure(:changed_since_bundled(0))
   expect upload_bundle(hot, :every_segment) fails Failure(:damaged_segment(2))
   expect upload_bundle(hot, :every_segment, accepts_damage: true) is not none
+  expect io.list_names("cold").size == 1
 }

@@ -1,6 +1,6 @@
 // Reads records from wherever they are. It takes no lock, since committed bytes never change, so a
 // slow read holds nobody up.
-import ./catalog { Catalog, Extent }
+import ./catalog { Bundle, Catalog, Extent }
 import ./cold
 import ./delivery { Delivery, is_rising, output_numbers }
 import ./failure { Failure }
@@ -9,7 +9,6 @@ import ./hot { HotFolder }
 import ./index { Block }
 import ./policy { Prices }
 import ./selection { Range, Selection, covers }
-import ./upload { object_name }
 
 pub fn read_records(hot: HotFolder, ranges: [Range]) {
   // No record comes twice, out of order or unasked, even if the read fails.
@@ -57,13 +56,13 @@ fn read_local(hot: HotFolder, edit delivery: Delivery, edit catalog: Catalog, se
 
 // Delivers the bundle's selected records before `end`. After damage on the way, it plans again from
 // the record that's due, so it doesn't pay again for the blocks that it has finished.
-fn read_cold(hot: HotFolder, edit delivery: Delivery, bundle: Extent, end: Size, prices: Prices) {
+fn read_cold(hot: HotFolder, edit delivery: Delivery, bundle: Bundle, end: Size, prices: Prices) {
   claim delivery.selection == old delivery.selection
   claim delivery.delivered == old delivery.delivered + output_numbers()
 
   blocks = blocks_of(hot, bundle)
   var retries = cold.patience()
-  while delivery.due is some(due) and due < min(end, bundle.end) {
+  while delivery.due is some(due) and due < min(end, bundle.records.end) {
     needed = blocks.filter(block => {
       delivery.selection.overlaps(max(block.records.first, due), min(block.records.end, end))
     })
@@ -78,12 +77,12 @@ fn read_cold(hot: HotFolder, edit delivery: Delivery, bundle: Extent, end: Size,
 }
 
 // Stops at the first record that doesn't arrive sound.
-fn fetch_blocks(edit delivery: Delivery, bundle: Extent, needed: [Block], prices: Prices) {
+fn fetch_blocks(edit delivery: Delivery, bundle: Bundle, needed: [Block], prices: Prices) {
   claim delivery.selection == old delivery.selection
   claim delivery.delivered == old delivery.delivered + output_numbers()
 
   for fetch in fetch_plan.plan(needed, prices) {
-    bytes = cold.fetch(object_name(bundle), fetch.offset, fetch.size)
+    bytes = cold.fetch(bundle.object_name(), fetch.offset, fetch.size)
     for block in needed[fetch.from..fetch.to] {
       rest = bytes.slice(block.offset - fetch.offset, bytes.size) else return
       delivery.deliver_from(block.records, rest)
@@ -93,10 +92,10 @@ fn fetch_blocks(edit delivery: Delivery, bundle: Extent, needed: [Block], prices
 }
 
 // A bundle can be read without its index, as one large block.
-fn blocks_of(hot: HotFolder, bundle: Extent) -> List<Block> {
-  if hot.load_blocks(bundle) is some(blocks) { return blocks }
+fn blocks_of(hot: HotFolder, bundle: Bundle) -> List<Block> {
+  if hot.load_blocks(bundle.records) is some(blocks) { return blocks }
   Log.line(
-    "hotcold: the index from record {bundle.first} is damaged, so its whole bundle is fetched"
+    "hotcold: the index from record {bundle.records.first} is damaged, so its whole bundle is fetched"
   )
-  [Block { records: bundle, offset: 0 }]
+  [Block { records: bundle.records, offset: 0 }]
 }

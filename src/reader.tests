@@ -8,7 +8,7 @@ import ./policy { Policy, default_policy }
 import ./space
 import ./writer
 
-const object = "cold/00000000000000000-00000000000000019"
+fn object() -> Text { "cold/{io.list_names("cold")[0]}" }
 
 type CheckedOutput {}
 
@@ -84,7 +84,7 @@ test "the cold copy stands in for a local one that's damaged or unreadable" {
 
 test "after damage on the way, the read goes on from the record that's due" {
   hot = cold_store()
-  var damaged = copy Fs.files[object][..60]
+  var damaged = copy Fs.files[object()][..60]
   if each(true, false) { damaged[33] ^= 1 } else { damaged.truncate(33) }
   Cold.fetch.answer_next(:ok(damaged))
   expect_read(hot, [0, 1, 2, 3, 4, 5])
@@ -93,7 +93,7 @@ test "after damage on the way, the read goes on from the record that's due" {
 
 test "damage in cold storage stops only the reads that need that record" {
   hot = cold_store()
-  Fs.files[object][33] ^= 1
+  Fs.files[object()][33] ^= 1
   expect_read(hot, [0, 4])
   expect read_records(hot, [Range { first: 1, end: 9 }]) fails Failure(:damaged_record(3))
   expect delivered() == [0, 4, 1, 2]

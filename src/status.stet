@@ -25,10 +25,10 @@ fn stages(catalog: Catalog) -> Text {
   var text = stage_line("dropped", 0, catalog.first_local(), "in cold storage only")
   text += stage_line("verified", catalog.first_local(), verified_end, "in both places")
   if catalog.upload is some(upload) {
-    text += stage_line("uploading", verified_end, upload.bundle.end, progress(upload))
+    text += stage_line("uploading", verified_end, upload.records.end, progress(upload))
   }
 
-  bundled_end = catalog.upload?.bundle.end else verified_end
+  bundled_end = catalog.upload?.records.end else verified_end
   text += stage_line("sealed", bundled_end, catalog.open.first, "local only")
   text + stage_line("open", catalog.open.first, catalog.open.end, "local only")
 }
@@ -36,7 +36,9 @@ fn stages(catalog: Catalog) -> Text {
 pub fn report(catalog: Catalog) -> Text {
   policy = catalog.policy
   segment_count = catalog.sealed.size + if catalog.open.is_empty() { 0 } else { 1 }
-  cold_size = catalog.bundles.sum(bundle => bundle.size)
+  segments = segment_count.with_noun("segment", "segments")
+  bundles = catalog.bundles.size.with_noun("bundle", "bundles")
+  cold_size = catalog.bundles.sum(bundle => bundle.records.size)
   sizes = [
     ("segment", policy.segment_size),
     ("bundle", policy.bundle_size),
@@ -46,14 +48,8 @@ pub fn report(catalog: Catalog) -> Text {
 
   line("records", "{catalog.record_count()}")
     + stages(catalog)
-    + line(
-      "local",
-      "{size_text(catalog.local_size())} in {segment_count.with_noun("segment", "segments")}",
-    )
-    + line(
-      "cold",
-      "{size_text(cold_size)} in {catalog.bundles.size.with_noun("bundle", "bundles")}",
-    )
+    + line("local", "{size_text(catalog.local_size())} in {segments}")
+    + line("cold", "{size_text(cold_size)} in {bundles}")
     + line("space", "budget {size_text(policy.budget)}, keep free {size_text(policy.keep_free)}")
     + line("sizes", sizes.map(((name, size)) => "{name} {size_text(size)}").join(", "))
     + line("prices", "{policy.prices.request} a request, {policy.prices.byte} a byte")

@@ -1,6 +1,6 @@
 // A bundle on its way to cold storage.
 import sha256 { Sha256 }
-import ./catalog { Extent }
+import ./catalog { Bundle, Extent }
 import ./policy { ByteCount }
 
 pub type Digest = [u8; 32]
@@ -11,18 +11,25 @@ pub type Stage =
 
 // The digests are taken from the same bytes whose checksums were tested for the index. So damage
 // after that is caught, whether it happens on the local disk, on the way or in cold storage.
-pub data Upload { bundle: Extent, part_size: ByteCount, digests: List<Digest>, stage: Stage }
-  where digests.size == (bundle.size + part_size - 1) / part_size
+pub data Upload {
+  records: Extent,
+  fingerprint: u64,
+  part_size: ByteCount,
+  digests: List<Digest>,
+  stage: Stage,
+} where digests.size == (records.size + part_size - 1) / part_size
 
-pub fn object_name(bundle: Extent) -> Text {
-  "{bundle.first.zero_pad(17)}-{(bundle.end - 1).zero_pad(17)}"
-}
+pub fn Upload.bundle(self) -> Bundle { Bundle { records: @records, fingerprint: @fingerprint } }
+
+pub fn Upload.object_name(self) -> Text { @bundle().object_name() }
 
 pub fn Upload.all_parts(self) -> List<Size> { List.filled_by(@digests.size, part => part) }
 
 pub fn Upload.offset_of(self, part: Size) -> Size { part * @part_size }
 
-pub fn Upload.size_of(self, part: Size) -> Size { min(@part_size, @bundle.size - @offset_of(part)) }
+pub fn Upload.size_of(self, part: Size) -> Size {
+  min(@part_size, @records.size - @offset_of(part))
+}
 
 // Hashes a bundle's parts as its segments go by. A part may span several segments.
 pub type PartHasher {
@@ -49,8 +56,11 @@ fn PartHasher.end_part(edit self) {
 }
 
 // Returns the upload of the bytes that were added, with every part still to be sent.
-pub fn PartHasher.into_upload(take self, bundle: Extent) -> Upload {
+pub fn PartHasher.into_upload(take self, records: Extent) -> Upload {
   if @current.size() > 0 { @end_part() }
   unsent: List<Size> = List.filled_by(@digests.size, part => part)
-  Upload { bundle, part_size: @part_size, digests: @digests, stage: :sending(unsent) }
+  var whole = Sha256.new()
+  for digest in @digests { whole.add(digest) }
+  fingerprint = whole.digest().be64(0) else panic("a digest has 32 bytes")
+  Upload { records, fingerprint, part_size: @part_size, digests: @digests, stage: :sending(unsent) }
 }
