@@ -27,7 +27,7 @@ claim before HotFolder.remove_segment(_, segment) {
 claim before Catalog.record_verified(_, upload) { offload.was_read_back(upload) }
 
 claim never uses io.remove except [HotFolder.remove_segment]
-claim never uses HotFolder.extend_segment except [writer.append]
+claim never uses HotFolder.extend_segment except [writer.fill_segment]
 
 type LinePrinter { shows_numbers: Bool }
 
