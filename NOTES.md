@@ -19,3 +19,28 @@
    never raises my bill.
 4. Once I'm told that a record was appended, no crash, power cut or failed request loses it.
 5. An append never takes the local segments over their budget.
+
+## Other rules
+- A record is a line's bytes without its LF, so a CR is kept. It may be empty, and the last line
+  needs no LF.
+- A record that's larger than a segment gets its own. One that's larger than the budget is refused.
+- `append` commits at least about once a second, and at the end of each segment. Two appends at once
+  may interleave at those points.
+- An append that fails has stored the start of its input: all that it acknowledged, and perhaps one
+  group more. `status` gives the count.
+- The budget counts segments only. The catalog and the indexes come out of the disk's free space. A
+  lower budget takes effect at the next append.
+- A bundle takes whole segments until it reaches the bundle size. A smaller one is made only by
+  `offload --all`, or when an append needs room.
+- A request is tried ten times, and so is an upload that reads back wrong. Failed requests are
+  charged too. A bill is for one command, and no total is kept.
+- A gap that costs exactly as much as a request isn't fetched. No fetch spans two bundles.
+- Overlapping ranges are merged, and records come in the log's order. A read that names a record
+  that doesn't exist yet prints nothing and fails, but `N-` may start just past the end.
+- A verified cold copy silently stands in for a local segment that's damaged or missing. If a
+  bundle's index is damaged or missing, a read warns and fetches the whole bundle.
+- A damaged segment with no cold copy stops uploads, until it's restored or
+  `offload --all --accept-damage` sends it as it is. Its damaged records still fail to read.
+- An open segment whose file was cut short or lost takes no more records until `seal` closes it.
+- Stores may share a cold folder. A store uploads only to the folder that it was made with, which
+  may be moved.
