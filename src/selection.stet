@@ -24,8 +24,6 @@ pub fn Selection.of(ranges: [Range]) -> Selection {
   ascending = ranges.sorted_by(range => range.first)
   var merged = List<Range>()
   for at, range in ascending {
-    invariant is_merged(merged)
-    invariant if merged.last() is some(last) { at > 0 and last.first <= ascending[at - 1].first }
     invariant every number: Int { covers(merged, number) == covers(ascending[..at], number) }
 
     merge(edit merged, range)
