@@ -72,6 +72,14 @@ pub fn discard_parts(object: Str) {
 }
 
 pub fn fetch(object: Str, offset: Size, size: Size) -> List<u8> {
+  // It asks for just these bytes, and doesn't pay again once it has an answer.
+  claim before Cold.fetch(asked, from, count) {
+    asked == object and from == offset and count == size and not Cold.fetch returned :ok(_)
+  }
+
+  claim if succeeds { last Cold.fetch returned :ok(bytes) and bytes == result }
+  claim never uses Cold except [Cold.fetch]
+
   with_retries(() => match Cold.fetch(object, offset, size) {
     :ok(bytes) => bytes
     :failed(e) => fail e

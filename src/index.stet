@@ -44,13 +44,32 @@ pub fn Index.add_segment(edit self, segment: Extent, stored: [u8], block_size: S
 
 pub fn Index.encode(self) -> List<u8> { checksummed.wrap(bytes.encode(self)) }
 
+// The blocks share out the records from `first` up to `end`, and `size` bytes, in order.
+pub spec fn lie_end_to_end(blocks: [Block], first: Int, end: Int, size: Int) -> Bool {
+  last = blocks.last() else return first == end and size == 0
+  blocks[0].records.first == first
+    and blocks[0].offset == 0
+    and last.records.end == end
+    and last.offset + last.records.size == size
+    and every at in 1..blocks.size {
+      blocks[at].records.first == blocks[at - 1].records.end
+        and blocks[at].offset == blocks[at - 1].offset + blocks[at - 1].records.size
+    }
+}
+
 // Returns none if `saved` is damaged, or is the index of another bundle.
 pub fn decode_blocks(saved: [u8], bundle: Extent) -> List<Block>? {
+  claim if result is some(blocks) {
+    lie_end_to_end(blocks, bundle.first, bundle.end, bundle.size)
+  }
+
   index = try bytes.try_decode<Index>(try checksummed.unwrap(saved))
   if index.first != bundle.first { return none }
 
   var blocks = List<Block>(), first = bundle.first, offset = 0
   for entry in index.entries {
+    invariant lie_end_to_end(blocks, bundle.first, first, offset)
+
     end = first + entry.count
     if end > bundle.end or offset + entry.size > bundle.size { return none }
     blocks.push(Block { records: Extent { first, end, size: entry.size }, offset })

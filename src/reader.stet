@@ -1,14 +1,19 @@
 // Reads records from wherever they are. It takes no lock, since committed bytes never change, so a
 // slow read holds nobody up.
 import ./catalog { Bundle, Catalog, Extent }
-import ./cold
+import ./cold { Cold }
 import ./delivery { Delivery, is_rising, output_numbers }
 import ./failure { Failure }
 import ./fetch_plan
 import ./hot { HotFolder }
-import ./index { Block }
+import ./index { Block, lie_end_to_end }
 import ./policy { Prices }
 import ./selection { Range, Selection, covers }
+
+spec fn was_tried_locally(end: Size) -> Bool {
+  (any HotFolder.read_segment(_, segment) returned _ { segment.end == end })
+    or any HotFolder.read_segment(_, segment) failed _ { segment.end == end }
+}
 
 pub fn read_records(hot: HotFolder, ranges: [Range]) {
   // No record comes twice, out of order or unasked, even if the read fails.
@@ -22,10 +27,29 @@ pub fn read_records(hot: HotFolder, ranges: [Range]) {
     }
   }
 
+  // It goes to cold storage at the store's prices, and only for records that have been dropped, or
+  // whose local segment it has just tried.
+  claim before read_cold(_, _, bundle, end, prices) {
+    last HotFolder.load returned catalog
+      and catalog.bundles.has(bundle)
+      and prices == catalog.policy.prices
+      and (end == catalog.first_local() or was_tried_locally(end))
+  }
+
+  // The records that it counts as needed there are those that were asked for and not yet output.
+  claim before fetch_blocks(progress, _, _, _) {
+    progress.delivered == output_numbers()
+      and every number: Int { progress.selection.has(number) == covers(ranges, number) }
+  }
+
+  claim never uses Cold except [fetch_blocks]
+  claim never uses fetch_blocks except [read_cold]
+
   var delivery = Delivery(Selection.of(ranges)), catalog = hot.load()
   while delivery.due is some(due) {
     invariant delivery.delivered == output_numbers()
     invariant every number: Int { delivery.selection.has(number) == covers(ranges, number) }
+    invariant last HotFolder.load returned latest and identical(latest, catalog)
 
     if catalog.segment_with(due) is some(segment) {
       read_local(hot, edit delivery, edit catalog, segment)
@@ -54,11 +78,27 @@ fn read_local(hot: HotFolder, edit delivery: Delivery, edit catalog: Catalog, se
   }
 }
 
+spec fn is_needed(block: Block, delivery: Delivery, end: Size) -> Bool {
+  any number in block.records.first..min(block.records.end, end) {
+    delivery.selection.has(number) and not delivery.delivered.has(number)
+  }
+}
+
 // Delivers the bundle's selected records before `end`. After damage on the way, it plans again from
 // the record that's due, so it doesn't pay again for the blocks that it has finished.
 fn read_cold(hot: HotFolder, edit delivery: Delivery, bundle: Bundle, end: Size, prices: Prices) {
   claim delivery.selection == old delivery.selection
   claim delivery.delivered == old delivery.delivered + output_numbers()
+
+  // It plans for all of the bundle's blocks that are still needed, and for no others.
+  claim before fetch_blocks(progress, fetched, needed, planned_prices) {
+    fetched == bundle
+      and planned_prices == prices
+      and progress.selection == old delivery.selection
+      and progress.delivered == old delivery.delivered + output_numbers()
+      and last blocks_of(_, bundle) returned blocks
+      and needed == blocks.filter(block => is_needed(block, progress, end))
+  }
 
   blocks = blocks_of(hot, bundle)
   var retries = cold.patience()
@@ -81,6 +121,16 @@ fn fetch_blocks(edit delivery: Delivery, bundle: Bundle, needed: [Block], prices
   claim delivery.selection == old delivery.selection
   claim delivery.delivered == old delivery.delivered + output_numbers()
 
+  // The fetches are the plan's, each once and in its order.
+  claim before cold.fetch(object, offset, size) {
+    object == bundle.object_name()
+      and last fetch_plan.plan(needed, prices) returned planned
+      and planned.get(cold.fetch.calls.size) is some(fetch)
+      and (offset, size) == (fetch.offset, fetch.size)
+  }
+
+  claim never uses Cold except [cold.fetch]
+
   for fetch in fetch_plan.plan(needed, prices) {
     bytes = cold.fetch(bundle.object_name(), fetch.offset, fetch.size)
     for block in needed[fetch.from..fetch.to] {
@@ -93,6 +143,10 @@ fn fetch_blocks(edit delivery: Delivery, bundle: Bundle, needed: [Block], prices
 
 // A bundle can be read without its index, as one large block.
 fn blocks_of(hot: HotFolder, bundle: Bundle) -> List<Block> {
+  claim if succeeds {
+    lie_end_to_end(result, bundle.records.first, bundle.records.end, bundle.records.size)
+  }
+
   if hot.load_blocks(bundle.records) is some(blocks) { return blocks }
   Log.line(
     "hotcold: the index from record {bundle.records.first} is damaged, so its whole bundle is fetched"
