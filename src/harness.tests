@@ -52,3 +52,8 @@ pub fn files_in(folder: Str) -> List<Text> {
 pub fn local_segments() -> List<Int> {
   files_in("hot/segments").filter_map(path => path.trim_prefix("hot/segments/").to_int())
 }
+
+// What the segments' files really hold, whatever the catalog says.
+pub fn local_size() -> Int {
+  files_in("hot/segments").filter_map(path => read_file_bytes(path)).sum(contents => contents.size)
+}
