@@ -38,12 +38,20 @@ pub fn Delivery.new(selection: Selection) -> Delivery {
 pub fn Delivery.deliver_from(edit self, extent: Extent, stored: [u8]) {
   claim @selection == old @selection
   claim @delivered == old @delivered + output_numbers()
+  claim before Output.record(number, record) { frames.holds_record(stored, number, record) }
 
   var input = cursor.new(stored)
   for number in extent.first..extent.end {
+    invariant input.rest.size <= stored.size
+    invariant input.rest == stored[stored.size - input.rest.size..]
+
     if not @is_due_before(extent.end) { return }
     frame = frames.next(edit input) else return
-    if @due == number { @deliver(number, frame.record(number) else return) }
+    if @due != number { continue }
+    record = frame.record(number) else return
+    prove frame.ends_at(stored, stored.size - input.rest.size)
+    proof frames.sound_frame_is_held(frame, stored, stored.size - input.rest.size, number, record)
+    @deliver(number, record)
   }
 }
 

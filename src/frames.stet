@@ -14,6 +14,23 @@ fn checksum(number: Size, record: [u8]) -> u32 {
   crc.crc32c(crc.crc32c(0, u64(number).le_bytes()), record)
 }
 
+// The format, as the claims see it.
+pub spec fn checksum_of(number: Size, record: [u8]) -> u32 {
+  crc.crc32c_of(crc.crc32c_of(0, u64(number).le_bytes()), record)
+}
+
+// `stored` has these bytes, and just after them their checksum as the record with this number.
+pub spec fn holds_record(stored: [u8], number: Size, record: [u8]) -> Bool {
+  any at in 0..stored.size { has_at(stored, at, record, checksum_of(number, record)) }
+}
+
+pub spec fn has_at(stored: [u8], at: Int, payload: [u8], crc_value: u32) -> Bool {
+  0 <= at
+    and at + payload.size + 4 <= stored.size
+    and stored[at..at + payload.size] == payload
+    and little_endian(stored[at + payload.size..at + payload.size + 4]) == crc_value
+}
+
 pub fn put(edit out: List<u8>, number: Size, record: [u8]) {
   cursor.put_length_prefixed(edit out, record)
   out.put_le32(checksum(number, record))
@@ -30,13 +47,42 @@ pub fn size_of(record: [u8]) -> Size {
   varint_size + record.size + checksum_size
 }
 
+pub spec fn Frame.ends_at(self, stored: [u8], end: Int) -> Bool {
+  has_at(stored, end - 4 - @payload.size, @payload, @checksum)
+}
+
+pub spec fn Frame.is_copy_of(self, number: Size, record: [u8]) -> Bool {
+  @payload == record and @checksum == checksum_of(number, record)
+}
+
 // Returns none if the input ends before the frame does.
 pub fn next(edit input: Cursor) -> Frame? {
+  claim if result is some(frame) {
+    used = old input.rest.size - input.rest.size
+    used > 0 and input.rest == (old input.rest)[used..] and frame.ends_at(old input.rest, used)
+  }
+
   payload = input.length_prefixed() catch _ { return none }
   Frame { payload, checksum: input.le32() catch _ { return none } }
 }
 
 // Returns none unless the frame is an undamaged copy of the record with this number.
 pub fn Frame.record(self, number: Size) -> [u8]? {
+  claim if result is some(record) { @is_copy_of(number, record) }
+
   if @checksum == checksum(number, @payload) { @payload } else { none }
+}
+
+pub proof fn sound_frame_is_held(frame: Frame, stored: [u8], end: Int, number: Size, record: [u8]) {
+  require frame.ends_at(stored, end), frame.is_copy_of(number, record)
+  claim holds_record(stored, number, record)
+}
+
+pub proof fn holds_what_its_end_holds(stored: [u8], from: Int) {
+  require 0 <= from <= stored.size
+  claim every number: Size {
+    every record: List<u8> {
+      if holds_record(stored[from..], number, record) { holds_record(stored, number, record) }
+    }
+  }
 }

@@ -2,9 +2,10 @@
 // slow read holds nobody up.
 import ./catalog { Bundle, Catalog, Extent }
 import ./cold { Cold }
-import ./delivery { Delivery, is_rising, output_numbers }
+import ./delivery { Delivery, Output, is_rising, output_numbers }
 import ./failure { Failure }
 import ./fetch_plan
+import ./frames { holds_record }
 import ./hot { HotFolder }
 import ./index { Block, lie_end_to_end }
 import ./policy { Prices }
@@ -13,6 +14,10 @@ import ./selection { Range, Selection, covers }
 spec fn was_tried_locally(end: Size) -> Bool {
   (any HotFolder.read_segment(_, segment) returned _ { segment.end == end })
     or any HotFolder.read_segment(_, segment) failed _ { segment.end == end }
+}
+
+spec fn was_fetched(number: Size, record: [u8]) -> Bool {
+  any cold.fetch(_, _, _) returned bytes { holds_record(bytes, number, record) }
 }
 
 pub fn read_records(hot: HotFolder, ranges: [Range]) {
@@ -25,6 +30,12 @@ pub fn read_records(hot: HotFolder, ranges: [Range]) {
     if covers(ranges, number) and (succeeds or output_numbers().any(later => later > number)) {
       output_numbers().has(number)
     }
+  }
+
+  // A record's bytes were read or fetched, along with the checksum that they have under its number.
+  claim before Output.record(number, record) {
+    (any HotFolder.read_segment(_, _) returned stored { holds_record(stored, number, record) })
+      or was_fetched(number, record)
   }
 
   // It goes to cold storage at the store's prices, and only for records that have been dropped, or
@@ -120,6 +131,7 @@ fn read_cold(hot: HotFolder, edit delivery: Delivery, bundle: Bundle, end: Size,
 fn fetch_blocks(edit delivery: Delivery, bundle: Bundle, needed: [Block], prices: Prices) {
   claim delivery.selection == old delivery.selection
   claim delivery.delivered == old delivery.delivered + output_numbers()
+  claim before Output.record(number, record) { was_fetched(number, record) }
 
   // The fetches are the plan's, each once and in its order.
   claim before cold.fetch(object, offset, size) {
@@ -135,6 +147,7 @@ fn fetch_blocks(edit delivery: Delivery, bundle: Bundle, needed: [Block], prices
     bytes = cold.fetch(bundle.object_name(), fetch.offset, fetch.size)
     for block in needed[fetch.from..fetch.to] {
       rest = bytes.slice(block.offset - fetch.offset, bytes.size) else return
+      proof frames.holds_what_its_end_holds(bytes, block.offset - fetch.offset)
       delivery.deliver_from(block.records, rest)
       if delivery.is_due_before(block.records.end) { return }
     }
