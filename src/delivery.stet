@@ -16,6 +16,12 @@ pub spec fn is_rising(numbers: [Size]) -> Bool {
   every i in 1..numbers.size { numbers[i - 1] < numbers[i] }
 }
 
+// `stored` begins with the extent's frames, just as they were written for these records.
+spec fn is_intact(extent: Extent, stored: [u8], records: [List<u8>]) -> Bool {
+  records.size == extent.end - extent.first
+    and frames.frames_of(extent.first, records).is_prefix_of(stored)
+}
+
 pub type Delivery {
   pub readonly selection: Selection,
   pub readonly due: Size?,  // the next record to deliver, or none when the read is finished
@@ -40,10 +46,36 @@ pub fn Delivery.deliver_from(edit self, extent: Extent, stored: [u8]) {
   claim @delivered == old @delivered + output_numbers()
   claim before Output.record(number, record) { frames.holds_record(stored, number, record) }
 
+  // If nothing is damaged, it gives each record the bytes that were stored for it, and doesn't
+  // stop.
+  claim before Output.record(number, record) {
+    every records: List<List<u8>> {
+      if is_intact(extent, stored, records) { records.get(number - extent.first) == record }
+    }
+  }
+
+  claim every records: List<List<u8>> {
+    if is_intact(extent, stored, records) and not (old self).is_due_before(extent.first) {
+      not @is_due_before(extent.end)
+    }
+  }
+
   var input = cursor.new(stored)
   for number in extent.first..extent.end {
     invariant input.rest.size <= stored.size
     invariant input.rest == stored[stored.size - input.rest.size..]
+    invariant (old self).is_due_before(extent.first) or not @is_due_before(number)
+    invariant every records: List<List<u8>> {
+      if is_intact(extent, stored, records) {
+        frames.frames_of(number, records[number - extent.first..]).is_prefix_of(input.rest)
+      }
+    }
+
+    prove every records: List<List<u8>> {
+      if is_intact(extent, stored, records) {
+        frames.frame_of(number, records[number - extent.first]).is_prefix_of(input.rest)
+      }
+    }
 
     if not @is_due_before(extent.end) { return }
     frame = frames.next(edit input) else return

@@ -2,6 +2,7 @@
 // frames, and a bundle is a run of segments, so the same code reads both.
 import crc
 import cursor { Cursor }
+import leb128
 
 const checksum_size = 4
 
@@ -15,8 +16,18 @@ fn checksum(number: Size, record: [u8]) -> u32 {
 }
 
 // The format, as the claims see it.
-pub spec fn checksum_of(number: Size, record: [u8]) -> u32 {
-  crc.crc32c_of(crc.crc32c_of(0, u64(number).le_bytes()), record)
+pub spec fn checksum_of(number: Int, record: [u8]) -> u32 {
+  crc.crc32c_of(crc.crc32c_of(0, u64.wrap(number).le_bytes()), record)
+}
+
+pub spec fn frame_of(number: Int, record: [u8]) -> [u8] {
+  leb128.encoding(record.size) + record + checksum_of(number, record).le_bytes()
+}
+
+// The frames of these records, numbered from `first`.
+pub spec fn frames_of(first: Int, records: [List<u8>]) -> [u8] {
+  record = records.first() else return []
+  frame_of(first, record) + frames_of(first + 1, records[1..])
 }
 
 // `stored` has these bytes, and just after them their checksum as the record with this number.
@@ -32,6 +43,8 @@ pub spec fn has_at(stored: [u8], at: Int, payload: [u8], crc_value: u32) -> Bool
 }
 
 pub fn put(edit out: List<u8>, number: Size, record: [u8]) {
+  claim out == old out + frame_of(number, record)
+
   cursor.put_length_prefixed(edit out, record)
   out.put_le32(checksum(number, record))
 }
@@ -62,6 +75,25 @@ pub fn next(edit input: Cursor) -> Frame? {
     used > 0 and input.rest == (old input.rest)[used..] and frame.ends_at(old input.rest, used)
   }
 
+  // What `put` wrote reads back.
+  claim every number: Size {
+    every record: List<u8> {
+      if frame_of(number, record).is_prefix_of(old input.rest) {
+        result is some(frame)
+          and frame.is_copy_of(number, record)
+          and old input.rest == frame_of(number, record) + input.rest
+      }
+    }
+  }
+
+  prove every number: Size {
+    every record: List<u8> {
+      if frame_of(number, record).is_prefix_of(input.rest) { parses_as(input.rest, number, record) }
+    }
+  } by {
+    frame_parses(input.rest, number, record)
+  }
+
   payload = input.length_prefixed() catch _ { return none }
   Frame { payload, checksum: input.le32() catch _ { return none } }
 }
@@ -69,6 +101,9 @@ pub fn next(edit input: Cursor) -> Frame? {
 // Returns none unless the frame is an undamaged copy of the record with this number.
 pub fn Frame.record(self, number: Size) -> [u8]? {
   claim if result is some(record) { @is_copy_of(number, record) }
+  claim every record: List<u8> {
+    if @is_copy_of(number, record) { result == record }
+  }
 
   if @checksum == checksum(number, @payload) { @payload } else { none }
 }
@@ -85,4 +120,17 @@ pub proof fn holds_what_its_end_holds(stored: [u8], from: Int) {
       if holds_record(stored[from..], number, record) { holds_record(stored, number, record) }
     }
   }
+}
+
+spec fn parses_as(stored: [u8], number: Size, record: [u8]) -> Bool {
+  start = leb128.encoding(record.size).size
+  start > 0
+    and leb128.end(stored, 0) == start
+    and Int(leb128.first(stored)) == record.size
+    and has_at(stored, start, record, checksum_of(number, record))
+}
+
+proof fn frame_parses(stored: [u8], number: Size, record: [u8]) {
+  require frame_of(number, record).is_prefix_of(stored), record.size <= 1 << 56
+  claim parses_as(stored, number, record)
 }
