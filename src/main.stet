@@ -14,7 +14,7 @@ import ./offload
 import ./options { Command, OffloadOptions, Options, RecordRange }
 import ./policy { Policy, Prices, default_policy }
 import ./reader
-import ./selection { Range }
+import ./selection { Range, covers }
 import ./status
 import ./writer
 
@@ -26,6 +26,17 @@ claim before HotFolder.remove_segment(_, segment) {
 // The catalog only says so once every part has been read back, with the digest that it should have.
 claim before Catalog.record_verified(_, upload) { offload.was_read_back(upload) }
 
+// A read is for exactly the records that the command line names.
+claim before reader.read_records(_, ranges) {
+  any cli.read<Options>(_, _, _, _, _) returned options {
+    options.command is :read(asked, _)
+      and last HotFolder.load returned catalog
+      and every number: Int {
+        covers(ranges, number) == is_asked_for(number, asked, catalog.record_count())
+      }
+  }
+}
+
 claim never uses io.remove except [HotFolder.remove_segment]
 claim never uses HotFolder.extend_segment except [writer.fill_segment]
 
@@ -33,13 +44,25 @@ type LinePrinter { shows_numbers: Bool }
 
 LinePrinter is Output {
   fn record(self, number: Size, bytes: [u8]) {
+    claim io.printed() == (if @shows_numbers { "{number}\t".bytes } else { [] }) + bytes + ['\n']
+
     if @shows_numbers { Stdout.write("{number}\t") }
     Stdout.write(bytes)
     Stdout.write("\n")
   }
 }
 
+// With no ranges, the whole log is asked for.
+spec fn is_asked_for(number: Int, asked: [RecordRange], record_count: Int) -> Bool {
+  if asked.is_empty() { return 0 <= number < record_count }
+  any range in asked { range.names(number, record_count) }
+}
+
 fn print_records(hot: HotFolder, asked: [RecordRange], shows_numbers: Bool) {
+  claim reader.read_records.calls.size <= 1
+  claim if succeeds { reader.read_records returned _ }
+  claim never uses Stdout except [LinePrinter.record]
+
   record_count = hot.load().record_count()
   var ranges = asked.map(range => range.resolved(record_count))
   if asked.is_empty() { ranges.push(Range { first: 0, end: record_count }) }

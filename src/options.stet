@@ -77,6 +77,23 @@ pub Amount is Shown, FromText {
   }
 }
 
+spec fn spells(text: [u8], number: Int) -> Bool {
+  not text.is_empty()
+    and (every byte in text { '0' <= byte <= '9' })
+    and value_of_digits(text, 10) == number
+}
+
+// The three ways to write a range: 7, 10-19 and 20-.
+spec fn is_typed_as(range: RecordRange, text: [u8]) -> Bool {
+  dash = text.find('-') else return spells(text, range.first) and range.last == range.first
+  spells(text[..dash], range.first)
+    and if range.last is some(last) {
+      spells(text[dash + 1..], last) and range.first <= last
+    } else {
+      dash + 1 == text.size
+    }
+}
+
 pub RecordRange is Shown, FromText {
   misfit = "must be a record's number or a range, such as 7, 10-19 or 20-"
 
@@ -85,6 +102,8 @@ pub RecordRange is Shown, FromText {
   }
 
   fn read(text: Str) -> RecordRange? {
+    claim every range: RecordRange { (result == range) == is_typed_as(range, text.bytes) }
+
     (before, after) = text.cut('-')
     first = try RecordNumber.of(try before.parse_digits(10))
     if after == "" { return RecordRange { first, last: none } }
@@ -93,9 +112,20 @@ pub RecordRange is Shown, FromText {
   }
 }
 
+pub spec fn RecordRange.names(self, number: Int, record_count: Int) -> Bool {
+  @first <= number and if @last is some(last) { number <= last } else { number < record_count }
+}
+
 // Fails if it names a record that doesn't exist. A range with no end may start just past the last
 // record, so that a consumer can ask for whatever is new.
 pub fn RecordRange.resolved(self, record_count: Size) -> Range {
+  claim succeeds == if @last is some(last) { last < record_count } else { @first <= record_count }
+  claim if succeeds {
+    every number: Int {
+      (result.first <= number < result.end) == @names(number, record_count)
+    }
+  }
+
   end = if @last is some(last) { last + 1 } else { max(@first, record_count) }
   if end > record_count { fail Failure.no_such_record(max(@first, record_count)) }
   Range { first: @first, end }
