@@ -72,6 +72,17 @@ pub fn Catalog.verified_end(self) -> Size { end_of(@bundles) }
 
 pub fn Catalog.local_size(self) -> Int { @sealed.sum(segment => segment.size) + @open.size }
 
+// Each bundle is where it was, and so is each local segment that has no verified copy.
+pub spec fn Catalog.keeps_records_of(self, was: Catalog) -> Bool {
+  @bucket == was.bucket
+    and was.bundles.is_prefix_of(@bundles)
+    and (every segment in was.sealed { @sealed.has(segment) or segment.end <= @verified_end() })
+    and (@sealed.has(was.open)
+      or (@open.first == was.open.first
+        and @open.end >= was.open.end
+        and @open.size >= was.open.size))
+}
+
 // Returns the local segment that holds this record.
 pub fn Catalog.segment_with(self, number: Size) -> Extent? {
   if @open.first <= number < @open.end { return @open }

@@ -2,6 +2,8 @@
 import crc
 
 pub fn wrap(take contents: List<u8>) -> List<u8> {
+  claim unwrap(result) == old contents
+
   checksum = crc.crc32c(0, contents)
   contents.put_le32(checksum)
   contents

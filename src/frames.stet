@@ -134,3 +134,10 @@ proof fn frame_parses(stored: [u8], number: Size, record: [u8]) {
   require frame_of(number, record).is_prefix_of(stored), record.size <= 1 << 56
   claim parses_as(stored, number, record)
 }
+
+pub proof fn one_more_frame(first: Int, records: [List<u8>]) {
+  require records.size > 0
+  claim frames_of(first, records)
+    == frames_of(first, records[..records.size - 1])
+      + frame_of(first + records.size - 1, records[records.size - 1])
+}

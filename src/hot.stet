@@ -17,19 +17,23 @@ pub fn HotFolder.new(path: Path) -> HotFolder { HotFolder { path } }
 // The padding makes a listing come out in order.
 fn file_name(extent: Extent) -> Text { extent.first.zero_pad(17) }
 
+fn HotFolder.catalog_path(self) -> Path { "{@path}/catalog" }
+
 fn HotFolder.segment_path(self, segment: Extent) -> Path { "{@path}/segments/{file_name(segment)}" }
 
 fn HotFolder.index_path(self, bundle: Extent) -> Path { "{@path}/index/{file_name(bundle)}" }
 
 // `prepare` is called once it's known that the folder is free, and before the store exists.
 pub fn HotFolder.create(self, catalog: Catalog, prepare: fn() fails io.Error) {
+  claim before HotFolder.save(_, _) { io.exists(@catalog_path()) returned false }
+
   io.make_folders(@path)
   _lock = io.lock("{@path}/")
   io.make_folders("{@path}/segments")
   io.make_folders("{@path}/index")
 
   // Segments whose catalog was lost are still somebody's records.
-  if io.exists("{@path}/catalog") or not io.list_names("{@path}/segments").is_empty() {
+  if io.exists(@catalog_path()) or not io.list_names("{@path}/segments").is_empty() {
     fail Failure.store_exists
   }
 
@@ -37,11 +41,23 @@ pub fn HotFolder.create(self, catalog: Catalog, prepare: fn() fails io.Error) {
   @save(catalog)
 }
 
+spec fn decodes_to(saved: [u8], catalog: Catalog) -> Bool {
+  checksummed.unwrap(saved) is some(contents) and bytes.try_decode<Catalog>(contents) == catalog
+}
+
 // This needs no lock, since it gets one whole version of the catalog.
 pub fn HotFolder.load(self) -> Catalog {
-  saved = io.read("{@path}/catalog") catch io.Error { reason: :missing, .. } {
-    fail Failure.no_store
+  claim if succeeds {
+    last io.read(path, _) returned saved and path == @catalog_path() and decodes_to(saved, result)
   }
+
+  claim if succeeds {
+    after io.read(_, _) returned _ {
+      io.sync(@path) returned _ or io.sync(@path) failed io.Error { reason: :read_only, .. }
+    }
+  }
+
+  saved = io.read(@catalog_path()) catch io.Error { reason: :missing, .. } { fail Failure.no_store }
 
   // The run that saved it may have stopped before its rename was durable. Nobody may act on a
   // version, or be shown one, that a power cut could still undo.
@@ -51,11 +67,20 @@ pub fn HotFolder.load(self) -> Catalog {
 }
 
 fn HotFolder.save(self, catalog: Catalog) {
-  io.save("{@path}/catalog", checksummed.wrap(bytes.encode(catalog)))
+  claim if succeeds {
+    last io.save(path, saved, true) returned _
+      and path == @catalog_path()
+      and decodes_to(saved, catalog)
+  }
+
+  io.save(@catalog_path(), checksummed.wrap(bytes.encode(catalog)))
 }
 
 // Every change to the catalog goes through here, one at a time. If `apply` fails, nothing is saved.
 pub fn HotFolder.change<T: Owned, E>(self, apply: fn(edit Catalog) -> T fails E) -> T {
+  claim before HotFolder.load(_) { io.lock(shared: false) returned _ } except [apply]
+  claim before HotFolder.save(_, _) { HotFolder.load returned _ }
+
   _lock = io.lock("{@path}/") catch io.Error { reason: :missing, .. } { fail Failure.no_store }
   var catalog = @load()
   outcome = apply(edit catalog)
@@ -63,8 +88,29 @@ pub fn HotFolder.change<T: Owned, E>(self, apply: fn(edit Catalog) -> T fails E)
   outcome
 }
 
+spec fn HotFolder.is_file_of(self, segment: Extent, file: io.File) -> Bool {
+  file.name == @segment_path(segment).display()
+}
+
+spec fn HotFolder.was_synced(self, segment: Extent) -> Bool {
+  any io.File.sync(file) returned _ { @is_file_of(segment, file) }
+}
+
 // Durably writes frames after the open segment's committed bytes. Call it inside `change`.
 pub fn HotFolder.extend_segment(self, open: Extent, frames: [u8]) {
+  claim if succeeds {
+    last io.File.write_at(file, open.size, frames) returned _ and @is_file_of(open, file)
+  }
+
+  // The sync comes last, and a new file's name is durable too.
+  claim if succeeds {
+    after io.File.write_at(_, _, _) returned _ { @was_synced(open) and io.File.resize never called }
+  }
+
+  claim if succeeds and open.is_empty() {
+    io.open_to_write(@segment_path(open), create: true, durable: true) returned _
+  }
+
   file = io.open_to_write(@segment_path(open), create: open.is_empty())
   if file.size() < open.size { fail Failure.damaged_segment(open.first) }
 
@@ -91,7 +137,7 @@ pub fn HotFolder.remove_segment(self, segment: Extent) { io.remove(@segment_path
 
 // Returns none if the file system doesn't say.
 pub fn HotFolder.free_space(self) -> Int? {
-  file = io.open("{@path}/catalog")
+  file = io.open(@catalog_path())
   match Disk.free_space(file.handle) {
     :ok(free) => free
     :failed(:unsupported) => none

@@ -4,7 +4,7 @@
 import cli
 import codec
 import io
-import ./catalog { Catalog }
+import ./catalog { Catalog, Extent }
 import ./cold { Cold }
 import ./cold_folder { ColdFolder, Faults, Usage }
 import ./delivery { Output }
@@ -16,7 +16,7 @@ import ./policy { Policy, Prices, default_policy }
 import ./reader
 import ./selection { Range, covers }
 import ./status
-import ./writer
+import ./writer { Receipts }
 
 // A segment is only removed if the saved catalog has a verified copy of it.
 claim before HotFolder.remove_segment(_, segment) {
@@ -25,6 +25,21 @@ claim before HotFolder.remove_segment(_, segment) {
 
 // The catalog only says so once every part has been read back, with the digest that it should have.
 claim before Catalog.record_verified(_, upload) { offload.was_read_back(upload) }
+
+// No catalog that's saved forgets a record, or counts one whose bytes aren't durable yet.
+claim before HotFolder.save(hot, now) inside HotFolder.change, HotFolder.create {
+  not HotFolder.load called
+    or (last HotFolder.load(hot) returned was
+      and now.keeps_records_of(was)
+      and is_written(was, now))
+}
+
+spec fn is_written(was: Catalog, now: Catalog) -> Bool {
+  now.record_count() == was.record_count()
+    or (last HotFolder.extend_segment(_, was.open, framed) returned _
+      and now.open.first == was.open.first
+      and now.open.size == was.open.size + framed.size)
+}
 
 // A read is for exactly the records that the command line names.
 claim before reader.read_records(_, ranges) {
@@ -39,6 +54,8 @@ claim before reader.read_records(_, ranges) {
 
 claim never uses io.remove except [HotFolder.remove_segment]
 claim never uses HotFolder.extend_segment except [writer.fill_segment]
+claim never uses Receipts except [writer.append]
+claim never uses Output except [reader.read_records]
 
 type LinePrinter { shows_numbers: Bool }
 
@@ -81,10 +98,16 @@ fn upload_bundles(hot: HotFolder, options: OffloadOptions) {
   }
 }
 
+type ReceiptPrinter {}
+
+ReceiptPrinter is Receipts {
+  fn acknowledge(self, added: Extent) { Console.print("appended {added}") }
+}
+
 fn append_input(hot: HotFolder) {
-  input.for_each_batch(records => {
-    writer.append(hot, records, added => Console.print("appended {added}"))
-  })
+  claim never uses Stdout except [ReceiptPrinter.acknowledge]
+
+  with Receipts = ReceiptPrinter {} { input.for_each_batch(records => writer.append(hot, records)) }
 }
 
 fn run_on_store(hot: HotFolder, command: Command) {

@@ -14,7 +14,7 @@ fn new_store() -> HotFolder {
   hot = HotFolder("hot")
   policy = Policy { ..default_policy, segment_size: 20, part_size: 15 }
   hot.create(Catalog("cold", policy), () => cold_folder.make_bucket("cold"))
-  writer.append(hot, List.filled(4, copy "hello".bytes), _ => {})
+  writer.append(hot, List.filled(4, copy "hello".bytes))
   hot.seal()
   hot
 }

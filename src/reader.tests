@@ -29,7 +29,7 @@ fn new_store() -> HotFolder {
   prices = Prices { request: 40, byte: 1 }
   policy = Policy { ..default_policy, segment_size: 100, block_size: 20, prices }
   hot.create(Catalog("cold", policy), () => cold_folder.make_bucket("cold"))
-  writer.append(hot, List.filled_by(25, number => record_for(number)), _ => {})
+  writer.append(hot, List.filled_by(25, number => record_for(number)))
   _ = offload.upload_bundle(hot, :every_segment)
   hot
 }

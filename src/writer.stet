@@ -4,11 +4,41 @@ import ./frames
 import ./hot { HotFolder }
 import ./space { LowOnSpace }
 
+pub port Receipts {
+  acknowledge(added: Extent)
+}
+
+spec fn acknowledged_count() -> Int {
+  Receipts.acknowledge.calls.sum(call => call.args.added.end - call.args.added.first)
+}
+
+// The latest write put the group's frames at the end of the log, and the latest catalog has them.
+spec fn was_committed(hot: HotFolder, added: Extent, group: [List<u8>]) -> Bool {
+  last HotFolder.extend_segment(hot, open, framed) returned _
+    and open.end == added.first
+    and framed == frames.frames_of(added.first, group)
+    and last HotFolder.save(hot, saved) returned _
+    and saved.open.first == open.first
+    and saved.open.end == added.end
+    and saved.open.size == open.size + framed.size
+}
+
 // Stores the records in order, a segment at a time, and acknowledges each group once it's durable.
 // It doesn't use cold storage while there's room.
-pub fn append(hot: HotFolder, records: [List<u8>], acknowledge: fn(Extent)) {
+pub fn append(hot: HotFolder, records: [List<u8>]) {
+  // A range is only acknowledged once the next of the records are durable under its numbers.
+  claim before Receipts.acknowledge(added) {
+    done = acknowledged_count()
+    records.slice(done, done + added.end - added.first) is some(group)
+      and was_committed(hot, added, group)
+  }
+
+  claim if succeeds { acknowledged_count() == records.size }
+
   var stored = 0
   while stored < records.size {
+    invariant stored == acknowledged_count() and 0 <= stored <= records.size
+
     outcome = hot.change(
       (edit catalog) => fill_segment(hot, edit catalog, records[stored..])
     ) catch LowOnSpace { shortfall } {
@@ -21,7 +51,7 @@ pub fn append(hot: HotFolder, records: [List<u8>], acknowledge: fn(Extent)) {
     }
 
     if outcome is some(added) {
-      acknowledge(added)
+      Receipts.acknowledge(added)
       stored += added.end - added.first
     }
   }
@@ -45,7 +75,10 @@ fn fill_segment(hot: HotFolder, edit catalog: Catalog, records: [List<u8>]) -> E
   }
 
   var framed = List<u8>(), count = 0
-  for record in records {
+  for at, record in records {
+    invariant count == at and framed == frames.frames_of(open.end, records[..count])
+
+    proof frames.one_more_frame(open.end, records[..count + 1])
     if count > 0 and framed.size + frames.size_of(record) > room { break }
     frames.put(edit framed, open.end + count, record)
     count += 1
