@@ -17,6 +17,10 @@ pub fn HotFolder.new(path: Path) -> HotFolder { HotFolder { path } }
 // The padding makes a listing come out in order.
 fn file_name(extent: Extent) -> Text { extent.first.zero_pad(17) }
 
+pub proof fn segments_have_their_own_names(a: Extent, b: Extent) {
+  claim if a.first != b.first { file_name(a) != file_name(b) }
+}
+
 fn HotFolder.catalog_path(self) -> Path { "{@path}/catalog" }
 
 fn HotFolder.segment_path(self, segment: Extent) -> Path { "{@path}/segments/{file_name(segment)}" }
@@ -67,6 +71,8 @@ pub fn HotFolder.load(self) -> Catalog {
 }
 
 fn HotFolder.save(self, catalog: Catalog) {
+  claim before io.save(path, _, _) { path == @catalog_path() }
+  claim never uses files except [io.save]
   claim if succeeds {
     last io.save(path, saved, true) returned _
       and path == @catalog_path()
@@ -98,6 +104,17 @@ spec fn HotFolder.was_synced(self, segment: Extent) -> Bool {
 
 // Durably writes frames after the open segment's committed bytes. Call it inside `change`.
 pub fn HotFolder.extend_segment(self, open: Extent, frames: [u8]) {
+  // It changes nothing but what follows this segment's committed bytes.
+  claim before io.File.resize(file, size) { @is_file_of(open, file) and size == open.size }
+  claim before io.File.write_at(file, at, _) { @is_file_of(open, file) and at == open.size }
+  claim never uses files except [
+    files.read,
+    io.open_to_write,
+    io.File.resize,
+    io.File.write_at,
+    io.File.sync,
+  ]
+
   claim if succeeds {
     last io.File.write_at(file, open.size, frames) returned _ and @is_file_of(open, file)
   }
@@ -125,6 +142,12 @@ pub fn HotFolder.seal(self) { @change((edit catalog) => @seal_open(edit catalog)
 
 // This also frees what a crash left after the segment's committed bytes. Call it inside `change`.
 pub fn HotFolder.seal_open(self, edit catalog: Catalog) {
+  claim before io.File.resize(file, size) {
+    @is_file_of(old catalog.open, file) and size == old catalog.open.size
+  }
+
+  claim never uses files except [files.read, io.open_to_write, io.File.resize]
+
   path = @segment_path(catalog.open)
   if io.stat(path) is some(stat) and stat.size > catalog.open.size {
     io.open_to_write(path, create: false).resize(catalog.open.size)
@@ -133,7 +156,12 @@ pub fn HotFolder.seal_open(self, edit catalog: Catalog) {
   catalog.seal()
 }
 
-pub fn HotFolder.remove_segment(self, segment: Extent) { io.remove(@segment_path(segment)) }
+pub fn HotFolder.remove_segment(self, segment: Extent) {
+  claim before io.remove(path, _) { path == @segment_path(segment) }
+  claim never uses files except [io.remove]
+
+  io.remove(@segment_path(segment))
+}
 
 // Returns none if the file system doesn't say.
 pub fn HotFolder.free_space(self) -> Int? {
@@ -162,6 +190,9 @@ pub fn HotFolder.read_segment_bytes(self, segment: Extent, offset: Size, size: S
 pub fn HotFolder.lock_uploads(self) -> io.Lock { io.lock("{@path}/index/") }
 
 pub fn HotFolder.save_index(self, bundle: Extent, index: Index) {
+  claim before io.save(path, _, _) { path == @index_path(bundle) }
+  claim never uses files except [io.save]
+
   io.save(@index_path(bundle), index.encode())
 }
 

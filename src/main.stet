@@ -20,11 +20,25 @@ import ./writer { Receipts }
 
 // A segment is only removed if the saved catalog has a verified copy of it.
 claim before HotFolder.remove_segment(_, segment) {
-  last HotFolder.load returned catalog and segment.end <= catalog.verified_end()
+  last HotFolder.load returned catalog
+    and catalog.sealed.has(segment)
+    and segment.end <= catalog.verified_end()
 }
 
 // The catalog only says so once every part has been read back, with the digest that it should have.
 claim before Catalog.record_verified(_, upload) { offload.was_read_back(upload) }
+
+// Only the open segment is cut or written to, and only past what the latest catalog has of it.
+claim before HotFolder.extend_segment(_, open, _) inside HotFolder.change { is_open_now(open) }
+
+claim before HotFolder.seal_open(_, sealing) inside HotFolder.change { is_open_now(sealing.open) }
+
+spec fn is_open_now(segment: Extent) -> Bool {
+  last HotFolder.load returned catalog
+    and segment == catalog.open
+    and not HotFolder.extend_segment called
+    and not HotFolder.save called
+}
 
 // No catalog that's saved forgets a record, or counts one whose bytes aren't durable yet.
 claim before HotFolder.save(hot, now) inside HotFolder.change, HotFolder.create {
@@ -51,6 +65,22 @@ claim before reader.read_records(_, ranges) {
       }
   }
 }
+
+// These are the only ways to change a file, and each of HotFolder's has claims about which one.
+claim never uses files except [
+  files.read,
+  io.lock,
+  io.sync,
+  io.make_folders,
+  HotFolder.save,
+  HotFolder.save_index,
+  HotFolder.extend_segment,
+  HotFolder.seal_open,
+  HotFolder.remove_segment,
+  cold.put_part,
+  cold.assemble,
+  cold.discard_parts,
+]
 
 claim never uses io.remove except [HotFolder.remove_segment]
 claim never uses HotFolder.extend_segment except [writer.fill_segment]
