@@ -53,6 +53,13 @@ pub type Catalog {
   claim first_of(@sealed, @open) <= end_of(@bundles) <= @open.first
   claim every method except [record_verified] { @bundles == old @bundles }
 
+  // An upload keeps the digests that it began with.
+  claim every method except [begin_upload] {
+    if @upload is some(now) {
+      (old @upload) is some(was) and now == Upload { ..was, stage: now.stage }
+    }
+  }
+
 pub Catalog is Bytes { is_saved = true }
 
 fn first_of(sealed: [Extent], open: Extent) -> Size { sealed.first()?.first else open.first }
@@ -109,10 +116,23 @@ pub fn Catalog.seal(edit self) {
   @open = Extent { first: @open.end, end: @open.end, size: 0 }
 }
 
+// They're some of the sealed segments, with none left out between them.
+pub spec fn Catalog.has_sealed_run(self, segments: [Extent]) -> Bool {
+  (every segment in segments { @sealed.has(segment) })
+    and every at in 1..segments.size { segments[at - 1].end == segments[at].first }
+}
+
 // The oldest sealed segments with no verified copy, as many as it takes to reach the bundle size.
 pub fn Catalog.segments_to_bundle(self) -> List<Extent> {
+  claim @has_sealed_run(result)
+
   var chosen = List<Extent>(), size = 0
-  for segment in @sealed {
+  for at, segment in @sealed {
+    invariant @has_sealed_run(chosen)
+    invariant if chosen.last() is some(last) {
+      at > 0 and last == @sealed[at - 1] and last.end > @verified_end()
+    }
+
     if size >= @policy.bundle_size { break }
     if segment.end <= @verified_end() { continue }
     chosen.push(segment)

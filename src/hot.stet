@@ -174,12 +174,24 @@ pub fn HotFolder.free_space(self) -> Int? {
 }
 
 pub fn HotFolder.read_segment(self, segment: Extent) -> List<u8> {
+  claim if succeeds {
+    HotFolder.read_segment_bytes(self, segment, 0, segment.size) returned result
+  }
+
   @read_segment_bytes(segment, 0, segment.size)
 }
 
 // If the file is missing or has been cut short, the lost bytes read as zeros. Every caller tests
 // checksums, so that's found and handled like any other damage.
 pub fn HotFolder.read_segment_bytes(self, segment: Extent, offset: Size, size: Size) -> List<u8> {
+  claim if succeeds { result.size == size }
+  claim never uses files except [files.read]
+  claim every contents: List<u8> {
+    if succeeds and io.open never failed and io.holds(@segment_path(segment).display(), contents) {
+      every at in offset..min(offset + size, contents.size) { result[at - offset] == contents[at] }
+    }
+  }
+
   var stored = List.filled(size, u8(0))
   file = io.open(@segment_path(segment)) catch io.Error { reason: :missing, .. } { return stored }
   _ = file.read_at(offset, edit stored)

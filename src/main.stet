@@ -28,6 +28,26 @@ claim before HotFolder.remove_segment(_, segment) {
 // The catalog only says so once every part has been read back, with the digest that it should have.
 claim before Catalog.record_verified(_, upload) { offload.was_read_back(upload) }
 
+// Assembling replaces the object, so what was read back before that doesn't count.
+claim before Catalog.record_verified(_, upload) inside offload.finish_upload {
+  (after cold.assemble(_, _) returned _ { offload.was_read_back(upload) })
+    and after cold.assemble(_, _) failed _ { offload.was_read_back(upload) }
+}
+
+// Those digests come from `offload.begin_upload`, which takes them of the catalog's own segments.
+claim before offload.begin_upload(_, _, segments, _) {
+  last HotFolder.load returned catalog and catalog.has_sealed_run(segments)
+}
+
+claim never uses Catalog.begin_upload except [offload.begin_upload]
+
+// The only object that's ever written is that of the upload under way.
+claim before cold.assemble(object, _) {
+  last HotFolder.load returned catalog
+    and catalog.upload is some(upload)
+    and object == upload.object_name()
+}
+
 // Only the open segment is cut or written to, and only past what the latest catalog has of it.
 claim before HotFolder.extend_segment(_, open, _) inside HotFolder.change { is_open_now(open) }
 

@@ -32,10 +32,31 @@ pub fn upload_bundle(hot: HotFolder, goal: Goal, accepts_damage: Bool = false) -
   finish_upload(hot)
 }
 
+spec fn bytes_read() -> [u8] {
+  HotFolder.read_segment.calls.flat_map(call => call.result else [])
+}
+
 // A bundle is just its segments end to end, so it's never written out on the small local disk.
 fn begin_upload(hot: HotFolder, catalog: Catalog, segments: [Extent], accepts_damage: Bool) {
+  // The digests are of all that was read from these segments, each once and in order.
+  claim before HotFolder.read_segment(_, segment) {
+    segments.get(HotFolder.read_segment.calls.size) == segment
+  }
+
+  claim before Catalog.begin_upload(_, upload) {
+    HotFolder.read_segment.calls.size == segments.size
+      and segments.first()?.first == upload.records.first
+      and segments.last()?.end == upload.records.end
+      and upload.has_digests_of(bytes_read())
+  }
+
+  claim before Catalog.begin_upload(_, _) { accepts_damage or not Index.add_segment returned false }
+
   var index = Index(segments[0].first), hasher = PartHasher(catalog.policy.part_size)
-  for segment in segments {
+  for at, segment in segments {
+    invariant HotFolder.read_segment.calls.size == at and hasher.added == bytes_read()
+    invariant hasher.added.size == segments[..at].sum(each => each.size)
+
     stored = hot.read_segment(segment)
     is_sound = index.add_segment(segment, stored, catalog.policy.block_size)
     if not is_sound and not accepts_damage { fail Failure.damaged_segment(segment.first) }

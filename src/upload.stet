@@ -31,33 +31,70 @@ pub fn Upload.size_of(self, part: Size) -> Size {
   min(@part_size, @records.size - @offset_of(part))
 }
 
+spec fn are_digests_of(digests: [Digest], contents: [u8], part_size: Int) -> Bool {
+  every part, digest in digests {
+    from = part * part_size
+    to = min(from + part_size, contents.size)
+    0 <= from < to and digest == sha256.sha256_of(contents[from..to])
+  }
+}
+
+pub spec fn Upload.has_digests_of(self, contents: [u8]) -> Bool {
+  contents.size == @records.size and are_digests_of(@digests, contents, @part_size)
+}
+
 // Hashes a bundle's parts as its segments go by. A part may span several segments.
 pub type PartHasher {
   part_size: ByteCount,
   digests: List<Digest> = [],
   current: Sha256 = Sha256.new(),
+  pub readonly added: ProofOnly<List<u8>> = proof_only([]),
 }
+  claim @digests.size * @part_size <= @added.size < (@digests.size + 1) * @part_size
+  claim are_digests_of(@digests, @added, @part_size)
+  claim @current.has_input(@added[@digests.size * @part_size..])
 
 pub fn PartHasher.new(part_size: ByteCount) -> PartHasher { PartHasher { part_size } }
 
 pub fn PartHasher.add(edit self, bytes: [u8]) {
+  claim @added == old @added + bytes
+
   var rest = bytes
   while not rest.is_empty() {
+    invariant @added + rest == old @added + bytes
+
     piece = rest.first_items(@part_size - @current.size())
-    @current.add(piece)
+    @add_to_part(piece)
     rest = rest[piece.size..]
-    if @current.size() == @part_size { @end_part() }
   }
 }
 
-fn PartHasher.end_part(edit self) {
+fn PartHasher.add_to_part(edit self, piece: [u8]) {
+  proved require @current.size() + piece.size <= @part_size
+  claim @added == old @added + piece
+
+  spec begun = @added[@digests.size * @part_size..]
+  prove @current.size() == begun.size
+  @current.add(piece)
+  @added = proof_only(@added + piece)
+  proof @current.add_appends_input(old @current, begun, piece)
+  prove @added[@digests.size * @part_size..] == begun + piece
+  prove @current.size() == begun.size + piece.size
+  prove are_digests_of(@digests, @added, @part_size)
+  if @current.size() < @part_size { return }
+
+  proof @current.digest_matches_spec(begun + piece)
   @digests.push(@current.digest())
   @current = Sha256.new()
 }
 
 // Returns the upload of the bytes that were added, with every part still to be sent.
 pub fn PartHasher.into_upload(take self, records: Extent) -> Upload {
-  if @current.size() > 0 { @end_part() }
+  claim result.records == records
+  claim if old @added.size == records.size { result.has_digests_of(old @added) }
+
+  proof @current.digest_matches_spec(@added[@digests.size * @part_size..])
+  if @current.size() > 0 { @digests.push(@current.digest()) }
   unsent: List<Size> = List.filled_by(@digests.size, part => part)
   var whole = Sha256.new()
   for digest in @digests { whole.add(digest) }
