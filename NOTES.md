@@ -10,6 +10,9 @@
   leave the disk with less free space than a set reserve.
 - **What if space is low and cold storage is down?** The append is refused. Nothing unverified is
   dropped, and the budget isn't broken.
+- **May a store be copied, and both copies used?** Each upload gets a name of its own, so yes, unless
+  `status` showed an upload under way when the copy was made. Both would resume that one, and a
+  damaged part from one could replace what the other has verified.
 
 ## Rules that must always hold
 1. A local segment is removed only after its remote copy has been read back and verified.

@@ -153,3 +153,21 @@ test "a copy of a store can't overwrite the original's bundles" with scenarios {
     expect output_of("read") == lines(0, 4)
   })
 }
+
+test "a copy's bad upload of the same records leaves the original's bundle alone" with scenarios {
+  with_store("--budget 20", () => {
+    _ = output_of("append", lines(0, 1))
+    _ = output_of("seal")
+    expect scenarios.run_command("twin cold init").exit_code == 0
+    for path in harness.files_in("hot") {
+      contents = scenarios.read_file_bytes(path) else panic("it was just listed")
+      write_file(path.replace("hot/", "twin/"), contents)
+    }
+
+    _ = output_of("append", lines(2, 2))
+    expect harness.local_segments() == [2]
+    upload = scenarios.run_command("twin cold --corrupt-percent 100 --seed 1 offload --all")
+    expect upload.stderr.contains("keeps reading back wrong")
+    expect output_of("read") == lines(0, 2)
+  })
+}

@@ -69,7 +69,7 @@ fn begin_upload(hot: HotFolder, catalog: Catalog, segments: [Extent], accepts_da
     size: segments.sum(segment => segment.size),
   }
 
-  upload = hasher.into_upload(records)
+  upload = hasher.into_upload(records, salt: Random.bytes(8))
   hot.save_index(records, index)
   hot.change((edit latest) => latest.begin_upload(upload))
 }

@@ -89,7 +89,7 @@ fn PartHasher.add_to_part(edit self, piece: [u8]) {
 }
 
 // Returns the upload of the bytes that were added, with every part still to be sent.
-pub fn PartHasher.into_upload(take self, records: Extent) -> Upload {
+pub fn PartHasher.into_upload(take self, records: Extent, salt: [u8]) -> Upload {
   claim result.records == records
   claim if old @added.size == records.size { result.has_digests_of(old @added) }
 
@@ -97,6 +97,7 @@ pub fn PartHasher.into_upload(take self, records: Extent) -> Upload {
   if @current.size() > 0 { @digests.push(@current.digest()) }
   unsent: List<Size> = List.filled_by(@digests.size, part => part)
   var whole = Sha256.new()
+  whole.add(salt)
   for digest in @digests { whole.add(digest) }
   fingerprint = whole.digest().be64(0) else panic("a digest has 32 bytes")
   Upload { records, fingerprint, part_size: @part_size, digests: @digests, stage: :sending(unsent) }

@@ -10,7 +10,7 @@ test "the parts make up the bundle, wherever its segments end" (
     whole.extend(segment)
   }
 
-  upload = hasher.into_upload(Extent { first: 0, end: 1, size: whole.size })
+  upload = hasher.into_upload(Extent { first: 0, end: 1, size: whole.size }, salt: [])
   var rebuilt = List<u8>()
   for part in upload.all_parts() {
     bytes = whole[upload.offset_of(part)..][..upload.size_of(part)]
