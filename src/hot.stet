@@ -181,8 +181,9 @@ pub fn HotFolder.read_segment(self, segment: Extent) -> List<u8> {
   @read_segment_bytes(segment, 0, segment.size)
 }
 
-// If the file is missing or has been cut short, the lost bytes read as zeros. Every caller tests
-// checksums, so that's found and handled like any other damage.
+// If the file is missing or has been cut short, the lost bytes read as 0xff. Every caller tests
+// checksums, so that's found and handled like any other damage. Zeros wouldn't do, since they're a
+// sound empty record for one number in 2^32, while a run of 0xff is never a frame.
 pub fn HotFolder.read_segment_bytes(self, segment: Extent, offset: Size, size: Size) -> List<u8> {
   claim if succeeds { result.size == size }
   claim never uses files except [files.read]
@@ -192,7 +193,7 @@ pub fn HotFolder.read_segment_bytes(self, segment: Extent, offset: Size, size: S
     }
   }
 
-  var stored = List.filled(size, u8(0))
+  var stored = List.filled(size, u8(0xff))
   file = io.open(@segment_path(segment)) catch io.Error { reason: :missing, .. } { return stored }
   _ = file.read_at(offset, edit stored)
   stored

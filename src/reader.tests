@@ -106,3 +106,16 @@ test "without its index, a bundle is fetched whole" {
   expect_read(hot, [7])
   expect fetches() == [(0, 200)]
 }
+
+test "a missing segment isn't taken for an empty record" {
+  number = 3_753_373_677  // An empty record with this number is stored as five zeros.
+  var catalog = Catalog("cold", default_policy)
+  catalog.add_records(number, 10 * number)
+  catalog.seal()
+  catalog.add_records(1, 10)
+  hot = HotFolder("hot")
+  hot.create(catalog, () => {})
+  expect read_records(hot, [Range { first: number, end: number + 1 }]) fails Failure(
+    :damaged_record(_)
+  )
+}
