@@ -1,6 +1,8 @@
 // Tries a kill, a power cut and a failing disk at each file operation of the commands that write.
 import server/scenarios { check_all_or_nothing, power_loss }
-import ./harness { command_line, files_in, hotcold, lines, local_segments, output_of, with_store }
+import ./harness {
+  command_line, files_in, hotcold, lines, local_segments, local_size, output_of, with_store,
+}
 import ./main
 
 const policy = "--segment-size 20 --bundle-size 40 --part-size 25 --budget 50"
@@ -46,6 +48,28 @@ test "an append that has to upload and drop keeps every record that it acknowled
     power_loss()
     expect output_of("read") == lines(0, 11)
     expect local_segments() == [8, 10]
+  })
+}
+
+test "what a killed append left behind stays cut off once its segment is sealed" with scenarios {
+  with_store("", () => {
+    _ = output_of("append", lines(0, 0))
+    _ = simulate(only: [:crash], () => hotcold("append", lines(1, 2)))
+    _ = output_of("seal")
+    power_loss()
+    expect local_size() == 10 * output_of("read").count("\n")
+  })
+}
+
+test "leftovers stay cut off even if the first seal is interrupted" with scenarios {
+  with_store("", () => {
+    _ = output_of("append", lines(0, 0))
+    committed = scenarios.read_file_bytes(harness.first_segment) else panic("it was just written")
+    scenarios.write_file(harness.first_segment, concat([committed, "leftovers"]))
+    _ = simulate(() => hotcold("seal"))
+    _ = output_of("seal")
+    power_loss()
+    expect local_size() == 10 and output_of("read") == lines(0, 0)
   })
 }
 

@@ -146,13 +146,17 @@ pub fn HotFolder.seal_open(self, edit catalog: Catalog) {
     @is_file_of(old catalog.open, file) and size == old catalog.open.size
   }
 
-  claim never uses files except [files.read, io.open_to_write, io.File.resize]
+  claim before Catalog.seal(_) { io.sync(@segment_path(old catalog.open)) returned _ }
+  claim never uses files except [files.read, io.open_to_write, io.File.resize, io.sync]
 
   path = @segment_path(catalog.open)
   if io.stat(path) is some(stat) and stat.size > catalog.open.size {
     io.open_to_write(path, create: false).resize(catalog.open.size)
   }
 
+  // Otherwise a power cut could bring those bytes back, where the budget no longer counts them. The
+  // cut may have been made by an earlier run, which was then killed.
+  io.sync(path)
   catalog.seal()
 }
 
