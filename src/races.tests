@@ -1,4 +1,5 @@
 // Runs several commands on one store at the same time.
+import random
 import sim
 import tasks
 import server/scenarios { check_concurrent }
@@ -38,6 +39,32 @@ test "a read loses nothing when its segments are uploaded and dropped under it" 
   })
 }
 
+test "an append or an offload can be held up anywhere while another one runs" with scenarios {
+  with_store(policy, () => {
+    _ = output_of("append", lines(0, 4))
+    (held, other) = (each("append", "offload"), each("append", "offload"))
+    operation = each(1..=300)
+    (first, second) = sim.pause_at_file_operation(
+      operation,
+      1s,
+      () => output_of(held, "first\n"),
+      _ => output_of(other, "other\n"),
+    )
+
+    if operation == 300 { expect second is none }  // So no operation was left out.
+    var added = 0
+    for (printed, line) in [(first, "first\n"), (second else "", "other\n")] {
+      range = printed.trim().strip_prefix("appended ") else continue
+      expect output_of("read {range}") == line
+      added += 1
+    }
+
+    log = output_of("read")
+    expect log.starts_with(lines(0, 4)) and log.count("\n") == 5 + added
+    expect harness.local_size() <= 50 and harness.files_in("cold").size == 1
+  })
+}
+
 test "appends and reads don't wait for a slow upload" with scenarios {
   with_store(policy, () => {
     _ = output_of("append", lines(0, 2))
@@ -49,7 +76,8 @@ test "appends and reads don't wait for a slow upload" with scenarios {
   })
 }
 
-test "two writers, two offloads and a reader at once lose and repeat nothing" with scenarios {
+test "two writers, two offloads and a reader at once lose and repeat nothing" (seed: u32)
+    with scenarios {
   with_store(policy, () => {
     _ = output_of("append", lines(0, 3))
     commands: List<(Str, Text)> = [
@@ -60,8 +88,15 @@ test "two writers, two offloads and a reader at once lose and repeat nothing" wi
       ("read", ""),
     ]
 
+    // They start together, or spread out so that some arrive during another's upload or drop.
+    spread_ms = each(1, 50, 200, 400)
+    var rng = random.new(seed)
+    delays = commands.map(_ => 1ms * rng.below(spread_ms))
     printed = simulate(only: [], () => {
-      tasks.map(commands, ((arguments, input)) => output_of(arguments, input))
+      tasks.map_index(commands.size, at => {
+        sim.sleep(delays[at])
+        output_of(commands[at].0, commands[at].1)
+      })
     })
 
     log = output_of("read")
