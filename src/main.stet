@@ -41,7 +41,7 @@ claim before offload.begin_upload(_, _, segments, _) {
 
 claim never uses Catalog.begin_upload except [offload.begin_upload]
 
-// The only object that's ever written is that of the upload under way.
+// The only object that's ever assembled is that of the upload under way.
 claim before cold.assemble(object, _) {
   last HotFolder.load returned catalog
     and catalog.upload is some(upload)
@@ -58,32 +58,6 @@ spec fn is_open_now(segment: Extent) -> Bool {
     and segment == catalog.open
     and not HotFolder.extend_segment called
     and not HotFolder.save called
-}
-
-// No catalog that's saved forgets a record, or counts one whose bytes aren't durable yet.
-claim before HotFolder.save(hot, now) inside HotFolder.change, HotFolder.create {
-  not HotFolder.load called
-    or (last HotFolder.load(hot) returned was
-      and now.keeps_records_of(was)
-      and is_written(was, now))
-}
-
-spec fn is_written(was: Catalog, now: Catalog) -> Bool {
-  now.record_count() == was.record_count()
-    or (last HotFolder.extend_segment(_, was.open, framed) returned _
-      and now.open.first == was.open.first
-      and now.open.size == was.open.size + framed.size)
-}
-
-// A read is for exactly the records that the command line names.
-claim before reader.read_records(_, ranges) {
-  any cli.read<Options>(_, _, _, _, _) returned options {
-    options.command is :read(asked, _)
-      and last HotFolder.load returned catalog
-      and every number: Int {
-        covers(ranges, number) == is_asked_for(number, asked, catalog.record_count())
-      }
-  }
 }
 
 // These are the only ways to change a file, and each of HotFolder's has claims about which one.
@@ -103,6 +77,41 @@ claim never uses files except [
 ]
 
 claim never uses io.remove except [HotFolder.remove_segment]
+
+// No catalog that's saved forgets a record, or counts one whose bytes aren't durable yet.
+claim before HotFolder.save(hot, now) inside HotFolder.change, HotFolder.create {
+  not HotFolder.load called
+    or (last HotFolder.load(hot) returned was
+      and now.keeps_records_of(was)
+      and is_written(was, now))
+}
+
+spec fn is_written(was: Catalog, now: Catalog) -> Bool {
+  now.record_count() == was.record_count()
+    or (last HotFolder.extend_segment(_, was.open, framed) returned _
+      and now.open.first == was.open.first
+      and now.open.size == was.open.size + framed.size)
+}
+
+// Every write keeps the saved catalog's budget.
+claim before HotFolder.extend_segment(_, _, framed) {
+  last HotFolder.load returned catalog
+    and catalog.sealed.sum(segment => segment.size) + catalog.open.size + framed.size
+      <= catalog.policy.budget
+}
+
+// A read is for exactly the records that the command line names.
+claim before reader.read_records(_, ranges) {
+  any cli.read<Options>(_, _, _, _, _) returned options {
+    options.command is :read(asked, _)
+      and last HotFolder.load returned catalog
+      and every number: Int {
+        covers(ranges, number) == is_asked_for(number, asked, catalog.record_count())
+      }
+  }
+}
+
+// Records go in and out only by way of the functions that have claims about them.
 claim never uses HotFolder.extend_segment except [writer.fill_segment]
 claim never uses Receipts except [writer.append]
 claim never uses Output except [reader.read_records]
