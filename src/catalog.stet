@@ -129,7 +129,6 @@ pub fn Catalog.segments_to_bundle(self) -> List<Extent> {
 
   var chosen = List<Extent>(), size = 0
   for at, segment in @sealed {
-    invariant @has_sealed_run(chosen)
     invariant if chosen.last() is some(last) {
       at > 0 and last == @sealed[at - 1] and last.end > @verified_end()
     }

@@ -87,6 +87,13 @@ pub fn Delivery.deliver_from(edit self, extent: Extent, stored: [u8]) {
   }
 }
 
+// Whether any record from `first` up to `end` is selected, and hasn't been delivered.
+pub fn Delivery.owes_any(self, first: Size, end: Size) -> Bool {
+  claim result == any number in first..end { @selection.has(number) and not @delivered.has(number) }
+
+  @due is some(due) and @selection.overlaps(max(first, due), end)
+}
+
 pub fn Delivery.is_due_before(self, end: Size) -> Bool { @due is some(due) and due < end }
 
 fn Delivery.deliver(edit self, number: Size, record: [u8]) {

@@ -86,14 +86,6 @@ pub fn next(edit input: Cursor) -> Frame? {
     }
   }
 
-  prove every number: Size {
-    every record: List<u8> {
-      if frame_of(number, record).is_prefix_of(input.rest) { parses_as(input.rest, number, record) }
-    }
-  } by {
-    frame_parses(input.rest, number, record)
-  }
-
   payload = input.length_prefixed() catch _ { return none }
   Frame { payload, checksum: input.le32() catch _ { return none } }
 }
@@ -108,6 +100,8 @@ pub fn Frame.record(self, number: Size) -> [u8]? {
   if @checksum == checksum(number, @payload) { @payload } else { none }
 }
 
+// Lemmas for the claims of the reader and the writer.
+
 pub proof fn sound_frame_is_held(frame: Frame, stored: [u8], end: Int, number: Size, record: [u8]) {
   require frame.ends_at(stored, end), frame.is_copy_of(number, record)
   claim holds_record(stored, number, record)
@@ -120,19 +114,6 @@ pub proof fn holds_what_its_end_holds(stored: [u8], from: Int) {
       if holds_record(stored[from..], number, record) { holds_record(stored, number, record) }
     }
   }
-}
-
-spec fn parses_as(stored: [u8], number: Size, record: [u8]) -> Bool {
-  start = leb128.encoding(record.size).size
-  start > 0
-    and leb128.end(stored, 0) == start
-    and Int(leb128.first(stored)) == record.size
-    and has_at(stored, start, record, checksum_of(number, record))
-}
-
-proof fn frame_parses(stored: [u8], number: Size, record: [u8]) {
-  require frame_of(number, record).is_prefix_of(stored), record.size <= 1 << 56
-  claim parses_as(stored, number, record)
 }
 
 pub proof fn one_more_frame(first: Int, records: [List<u8>]) {

@@ -17,6 +17,7 @@ pub fn HotFolder.new(path: Path) -> HotFolder { HotFolder { path } }
 // The padding makes a listing come out in order.
 fn file_name(extent: Extent) -> Text { extent.first.zero_pad(17) }
 
+// So a claim that only one segment's file is changed leaves the others out.
 pub proof fn segments_have_their_own_names(a: Extent, b: Extent) {
   claim if a.first != b.first { file_name(a) != file_name(b) }
 }

@@ -39,7 +39,7 @@ pub fn read_records(hot: HotFolder, ranges: [Range]) {
   }
 
   // It goes to cold storage at the store's prices, and only for records that have been dropped, or
-  // whose local segment it has just tried.
+  // whose local segment it has tried.
   claim before read_cold(_, _, bundle, end, prices) {
     last HotFolder.load returned catalog
       and catalog.bundles.has(bundle)
@@ -114,10 +114,8 @@ fn read_cold(hot: HotFolder, edit delivery: Delivery, bundle: Bundle, end: Size,
   blocks = blocks_of(hot, bundle)
   var retries = cold.patience()
   while delivery.due is some(due) and due < min(end, bundle.records.end) {
-    needed = blocks.filter(block => {
-      delivery.selection.overlaps(max(block.records.first, due), min(block.records.end, end))
-    })
-
+    needed =
+      blocks.filter(block => delivery.owes_any(block.records.first, min(block.records.end, end)))
     fetch_blocks(edit delivery, bundle, needed, prices)
     if delivery.due != due {
       retries.reset()

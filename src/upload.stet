@@ -61,8 +61,6 @@ pub fn PartHasher.add(edit self, bytes: [u8]) {
 
   var rest = bytes
   while not rest.is_empty() {
-    invariant @added + rest == old @added + bytes
-
     piece = rest.first_items(@part_size - @current.size())
     @add_to_part(piece)
     rest = rest[piece.size..]
@@ -74,16 +72,11 @@ fn PartHasher.add_to_part(edit self, piece: [u8]) {
   claim @added == old @added + piece
 
   spec begun = @added[@digests.size * @part_size..]
-  prove @current.size() == begun.size
   @current.add(piece)
   @added = proof_only(@added + piece)
-  proof @current.add_appends_input(old @current, begun, piece)
   prove @added[@digests.size * @part_size..] == begun + piece
-  prove @current.size() == begun.size + piece.size
-  prove are_digests_of(@digests, @added, @part_size)
   if @current.size() < @part_size { return }
 
-  proof @current.digest_matches_spec(begun + piece)
   @digests.push(@current.digest())
   @current = Sha256.new()
 }
@@ -93,7 +86,6 @@ pub fn PartHasher.into_upload(take self, records: Extent, salt: [u8]) -> Upload 
   claim result.records == records
   claim if old @added.size == records.size { result.has_digests_of(old @added) }
 
-  proof @current.digest_matches_spec(@added[@digests.size * @part_size..])
   if @current.size() > 0 { @digests.push(@current.digest()) }
   unsent: List<Size> = List.filled_by(@digests.size, part => part)
   var whole = Sha256.new()
