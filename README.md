@@ -50,23 +50,44 @@ then writer, offload, space and reader.
 
 ## What's proved
 
-- A segment's file is removed only if the catalog that was just loaded counts its records as
-  verified, and the catalog leaves no gap between cold and local records.
-- A bundle is recorded as verified only after each of its parts was fetched back with the SHA-256
-  that's recorded for it. That those are the digests of the segments' bytes is only tested.
-- A read that succeeds outputs each record number in its ranges exactly once and in order, and no
-  others. One that fails has output the start of that. That the bytes belong to the number is
-  checked on every read, by a CRC-32C. Parsing the ranges and printing the lines are only tested.
-- A plan of fetches covers each block that it's given once, joins neighbors exactly when the bytes
-  between them cost less than a request, and never costs more than fetching each alone. Choosing the
-  blocks and carrying out the plan are only tested.
-- An append writes only what keeps the local segments within the budget, by the catalog's sizes.
-  That the files have those sizes is only tested.
+The numbers are those of the rules in NOTES.md. Each proof is about the calls that one command
+makes, so none covers other commands running beside it, or what a disk does in a power cut.
+
+1. **Removal.** A segment's file is removed only if the catalog that was just loaded has it as sealed
+   and verified. Only the open segment is cut or written to, and only past its committed bytes. The
+   only other files written are the catalog, the indexes and cold storage's.
+   - A bundle is recorded as verified only after each of its parts was fetched back with its SHA-256,
+     since the object was last assembled. Those digests are of the bytes read from its segments'
+     files, end to end, and an upload keeps them from stage to stage.
+   - That the upload which was read back is still the catalog's is checked on every call.
+2. **Reading.** A read that succeeds outputs each record in the typed ranges exactly once and in
+   order, and no others. One that fails has output the start of that. Each record's bytes were read
+   or fetched along with their CRC-32C under that number, and are printed unchanged.
+   - Undamaged frames give back the records that were appended. That a read goes to the right
+     frames, and so succeeds, is only tested. A CRC-32C misses about one random damage in 2^32.
+   - What each range's text means is proved. Splitting the command line into them is only tested.
+3. **Joining.** A read's fetches are its plan's, in order, at the catalog's prices. The plan is for
+   just the blocks with a record that's still owed, and that was dropped or tried locally. It joins
+   neighbors exactly when the bytes between them cost less than a request, and never costs more than
+   fetching each block alone.
+   - The blocks cover their bundle end to end. Their sizes, planning again only after damage, and
+     the printed bill are only tested.
+4. **Durability.** A range is acknowledged only after the next of the given records were written
+   under those numbers, their file was synced, and a catalog that has them was then saved durably.
+   A batch that succeeds acknowledges all of its records. No saved catalog forgets a bundle or an
+   unverified segment of the one it was loaded from, or leaves a gap between cold and local records.
+   - Splitting the input into batches of lines, and the text of `appended`, are only tested.
+5. **Budget.** An append writes only what keeps the local segments within the budget, by the
+   catalog's sizes. That the files have those sizes is only tested.
 
 ## What's only tested
 
 - Acknowledged records survive a kill, a power cut or a disk error at each file operation of a
-  simulated machine, and real kills of the built program. Interrupted uploads resume.
-- The program agrees with a plain list while requests fail and bytes are corrupted.
-- Writers, uploads and readers can run at once, even when a segment is dropped under a reader.
-- The reserve of free disk space, the bill, and the handling of damaged files.
+  simulated machine, also while requests fail and bytes are corrupted. They survive several crashes
+  in a row, and real kills of the built program. Interrupted uploads resume.
+- The program agrees with a plain list while requests fail and bytes are corrupted. When nothing
+  fails, each read's bill is exactly what the list predicts.
+- Writers, uploads and readers can run at once: five commands in hundreds of orders, and two with
+  one held up at each of its file operations, even when a segment is dropped under a reader.
+- The reserve of free disk space, the cold folder's imitation of a service, copied stores, and the
+  handling of damaged files.
