@@ -1,4 +1,5 @@
 // Runs several commands on one store at the same time.
+import io
 import random
 import sim
 import tasks
@@ -109,5 +110,27 @@ test "two writers, two offloads and a reader at once lose and repeat nothing" (s
       ranges = printed[writer].replace("appended", "").replace("\n", "")
       expect output_of("read {ranges}") == commands[writer].1
     }
+  })
+}
+
+// Starts a new log, as an operator would: the store is moved to "old", and another takes its place.
+fn replace_store() {
+  scenarios.main_host().run_function(() => io.rename("hot", "old"))
+  _ = output_of("init {policy}")
+}
+
+test "an append that outlives its store doesn't lose records in the next one" with scenarios {
+  with_store(policy, () => {
+    running = scenarios.start_command(command_line("append"))
+    running.type_text("first\n")
+    scenarios.wait(2s)
+    replace_store()
+    running.type_text(lines(0, 9))
+    running.close_input()
+    expect running.wait_for_exit(1m) is not none
+
+    expect output_of("read") == ""
+    expect running.exit_code() == 1 and running.stdout() == "appended 0-0\n"
+    expect running.stderr() == "hotcold: another store has taken this one's place\n"
   })
 }
