@@ -134,3 +134,28 @@ test "an append that outlives its store doesn't lose records in the next one" wi
     expect running.stderr() == "hotcold: another store has taken this one's place\n"
   })
 }
+
+test "whichever command is waiting when its store is replaced, both stores stay whole"
+    with scenarios {
+  with_store(policy, () => {
+    _ = output_of("append", lines(0, 8))
+    command = each("append", "offload --all", "read")
+    running = scenarios.start_command(command_line("--latency 1s {command}"))
+    running.type_text(lines(9, 14))
+    running.close_input()
+
+    // That's during each of its requests in turn, and then after its last.
+    seconds = each(0..=20)
+    scenarios.wait(1s * seconds + 500ms)
+    if seconds == 20 { expect running.exit_code() == 0 }
+    replace_store()
+    _ = output_of("append", lines(100, 108))
+    expect running.wait_for_exit(1m) is some(0 | 1)
+
+    expect output_of("read") == lines(100, 108)
+    kept = scenarios.run_command("old cold --fail-percent 0 read")
+    expect kept.exit_code == 0 and lines(0, 14).starts_with(kept.stdout)
+    expect kept.stdout.starts_with(lines(0, 8))
+    if command == "read" { expect lines(0, 8).starts_with(running.stdout()) }
+  })
+}
