@@ -3,6 +3,7 @@
 pub type Failure =
   | no_store
   | store_exists
+  | store_replaced
   | damaged_catalog
   | damaged_segment(first: Size)
   | damaged_record(number: Size)
@@ -17,6 +18,7 @@ pub Failure is Shown {
     match self {
       :no_store => "there's no store in that folder; `init` makes one"
       :store_exists => "there's a store in that folder already"
+      :store_replaced => "another store has taken this one's place"
       :damaged_catalog => "the catalog is damaged, or a later version wrote it"
       :damaged_segment(first) => "the local segment that starts at record {first} is damaged"
       :damaged_record(number) => "record {number} is damaged"

@@ -10,9 +10,10 @@ import ./checksummed
 import ./failure { Failure }
 import ./index { Block, Index, decode_blocks }
 
-pub type HotFolder { path: Path }
+// The bucket says which store this is, since another may be made at its path while a command runs.
+pub type HotFolder { path: Path, pub readonly bucket: Text }
 
-pub fn HotFolder.new(path: Path) -> HotFolder { HotFolder { path } }
+pub fn HotFolder.new(path: Path, bucket: Str) -> HotFolder { HotFolder { path, bucket } }
 
 // The padding makes a listing come out in order.
 fn file_name(extent: Extent) -> Text { extent.first.zero_pad(17) }
@@ -22,7 +23,9 @@ pub proof fn segments_have_their_own_names(a: Extent, b: Extent) {
   claim if a.first != b.first { file_name(a) != file_name(b) }
 }
 
-fn HotFolder.catalog_path(self) -> Path { "{@path}/catalog" }
+fn catalog_in(folder: Path) -> Path { "{folder}/catalog" }
+
+fn HotFolder.catalog_path(self) -> Path { catalog_in(@path) }
 
 fn HotFolder.segment_path(self, segment: Extent) -> Path { "{@path}/segments/{file_name(segment)}" }
 
@@ -50,25 +53,40 @@ spec fn decodes_to(saved: [u8], catalog: Catalog) -> Bool {
   checksummed.unwrap(saved) is some(contents) and bytes.try_decode<Catalog>(contents) == catalog
 }
 
-// This needs no lock, since it gets one whole version of the catalog.
-pub fn HotFolder.load(self) -> Catalog {
+// Reads the catalog of whichever store is in the folder. This needs no lock, since it gets one
+// whole version.
+pub fn read_catalog(folder: Path) -> Catalog {
   claim if succeeds {
-    last io.read(path, _) returned saved and path == @catalog_path() and decodes_to(saved, result)
+    last io.read(path, _) returned saved
+      and path == catalog_in(folder)
+      and decodes_to(saved, result)
   }
 
   claim if succeeds {
     after io.read(_, _) returned _ {
-      io.sync(@path) returned _ or io.sync(@path) failed io.Error { reason: :read_only, .. }
+      io.sync(folder) returned _ or io.sync(folder) failed io.Error { reason: :read_only, .. }
     }
   }
 
-  saved = io.read(@catalog_path()) catch io.Error { reason: :missing, .. } { fail Failure.no_store }
+  saved = io.read(catalog_in(folder)) catch io.Error { reason: :missing, .. } {
+    fail Failure.no_store
+  }
 
   // The run that saved it may have stopped before its rename was durable. Nobody may act on a
   // version, or be shown one, that a power cut could still undo.
-  io.sync(@path) catch io.Error { reason: :read_only, .. } {}
+  io.sync(folder) catch io.Error { reason: :read_only, .. } {}
   contents = checksummed.unwrap(saved) else fail Failure.damaged_catalog
   bytes.try_decode<Catalog>(contents) else fail Failure.damaged_catalog
+}
+
+pub fn HotFolder.load(self) -> Catalog {
+  claim if succeeds {
+    last read_catalog(@path) returned result and result.bucket == @bucket
+  }
+
+  catalog = read_catalog(@path)
+  if catalog.bucket != @bucket { fail Failure.store_replaced }
+  catalog
 }
 
 fn HotFolder.save(self, catalog: Catalog) {

@@ -8,7 +8,7 @@ import ./catalog { Catalog, Extent }
 import ./cold { Cold }
 import ./cold_folder { ColdFolder, Faults, Usage }
 import ./delivery { Output }
-import ./hot { HotFolder }
+import ./hot { HotFolder, read_catalog }
 import ./input
 import ./offload
 import ./options { Command, OffloadOptions, Options, RecordRange }
@@ -145,8 +145,9 @@ fn print_records(hot: HotFolder, asked: [RecordRange], shows_numbers: Bool) {
   with Output = LinePrinter { shows_numbers } { reader.read_records(hot, ranges) }
 }
 
-fn create_store(hot: HotFolder, cold_path: Path, policy: Policy) {
+fn create_store(hot_path: Path, cold_path: Path, policy: Policy) {
   bucket = codec.hex(Random.bytes(8))  // A random name lets several stores share one cold folder.
+  hot = HotFolder(hot_path, bucket)
   hot.create(Catalog(bucket, policy), () => cold_folder.make_bucket("{cold_path}/{bucket}"))
 }
 
@@ -190,13 +191,14 @@ fn print_bill(usage: Usage, prices: Prices) {
 }
 
 fn run(options: Options) {
-  hot = HotFolder(options.hot.path())
+  hot_path = options.hot.path()
   cold_path = options.cold.path()
   if options.command is :init(chosen) {
-    create_store(hot, cold_path, chosen.applied_to(default_policy))
+    create_store(hot_path, cold_path, chosen.applied_to(default_policy))
   }
 
-  catalog = hot.load()
+  catalog = read_catalog(hot_path)
+  hot = HotFolder(hot_path, catalog.bucket)
   faults = Faults {
     latency: options.latency,
     fail_percent: options.fail_percent,
@@ -204,7 +206,7 @@ fn run(options: Options) {
   }
 
   seed = options.seed else Random.below(1 << 62)
-  var storage = ColdFolder("{cold_path}/{catalog.bucket}", faults, seed)
+  var storage = ColdFolder("{cold_path}/{hot.bucket}", faults, seed)
   with Cold = edit storage { run_on_store(hot, options.command) } catch e {
     print_bill(storage.usage, catalog.policy.prices)  // A command that fails still has to pay.
     fail e

@@ -11,7 +11,7 @@ with Fs, Disk, FileInfo, FileControl = FakeDisk.new(), Cold = ColdFolder("cold",
 
 // Two sealed segments of 20 bytes, which make a bundle of three parts.
 fn new_store() -> HotFolder {
-  hot = HotFolder("hot")
+  hot = HotFolder("hot", "cold")
   policy = Policy { ..default_policy, segment_size: 20, part_size: 15 }
   hot.create(Catalog("cold", policy), () => cold_folder.make_bucket("cold"))
   writer.append(hot, List.filled(4, copy "hello".bytes))

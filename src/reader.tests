@@ -25,7 +25,7 @@ fn record_for(number: Size) -> List<u8> { "r{number.zero_pad(4)}".into_bytes() }
 // Records 0-19 are in a bundle, in blocks of two, and 20-24 are in the open segment. A request
 // costs as much as two blocks.
 fn new_store() -> HotFolder {
-  hot = HotFolder("hot")
+  hot = HotFolder("hot", "cold")
   prices = Prices { request: 40, byte: 1 }
   policy = Policy { ..default_policy, segment_size: 100, block_size: 20, prices }
   hot.create(Catalog("cold", policy), () => cold_folder.make_bucket("cold"))
@@ -113,7 +113,7 @@ test "a missing segment isn't taken for an empty record" {
   catalog.add_records(number, 10 * number)
   catalog.seal()
   catalog.add_records(1, 10)
-  hot = HotFolder("hot")
+  hot = HotFolder("hot", "cold")
   hot.create(catalog, () => {})
   expect read_records(hot, [Range { first: number, end: number + 1 }]) fails Failure(
     :damaged_record(_)
