@@ -15,3 +15,27 @@ test "an append under an old catalog doesn't cut off the records that came later
     expect output_of("read") == lines(0, 0)
   })
 }
+
+test "no command destroys records that an old catalog doesn't know of" with scenarios {
+  with_store("--segment-size 20 --bundle-size 40 --budget 50", () => {
+    backed_up = each(0..=8)
+    _ = output_of("append", lines(0, backed_up - 1))
+    if each(false, true) { _ = output_of("seal") }
+    backup = saved_catalog()
+
+    // The log goes on into another segment, and perhaps drops all that the backup knows of.
+    last = backed_up + each(2, 9)
+    _ = output_of("append", lines(backed_up, last))
+    latest = saved_catalog()
+    before = output_of("read")
+
+    write_file("hot/catalog", backup)
+    command = each("append", "seal", "offload --all --accept-damage", "set --budget 10", "read")
+    _ = hotcold(command, lines(100, 104))
+
+    write_file("hot/catalog", latest)
+    after = hotcold("read")
+    expect after.stdout == before and before == lines(0, last)
+    expect not after.stderr.contains("damaged")
+  })
+}
