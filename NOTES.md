@@ -45,6 +45,8 @@
 - A damaged segment with no cold copy stops uploads, until it's restored or
   `offload --all --accept-damage` sends it as it is. Its damaged records still fail to read.
 - An open segment whose file was cut short or lost takes no more records until `seal` closes it.
+- Only `read` and `status` work under a catalog that's older than a segment's file, as after a
+  restore. To go on from there and give up the newer records, move the later segments' files away.
 - A running command fails once it finds another store in its folder. It looks each time that it
   reads the catalog, so move a store only while its commands are stopped or waiting.
 - Stores may share a cold folder. A store uploads only to the folder that it was made with, which

@@ -5,6 +5,7 @@ pub type Failure =
   | store_exists
   | store_replaced
   | damaged_catalog
+  | outdated_catalog(first: Int)
   | damaged_segment(first: Size)
   | damaged_record(number: Size)
   | no_such_record(number: Size)
@@ -20,6 +21,8 @@ pub Failure is Shown {
       :store_exists => "there's a store in that folder already"
       :store_replaced => "another store has taken this one's place"
       :damaged_catalog => "the catalog is damaged, or a later version wrote it"
+      :outdated_catalog(first) =>
+        "the catalog is older than the segment that starts at record {first}"
       :damaged_segment(first) => "the local segment that starts at record {first} is damaged"
       :damaged_record(number) => "record {number} is damaged"
       :no_such_record(number) => "there's no record {number} yet"

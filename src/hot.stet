@@ -89,6 +89,17 @@ pub fn HotFolder.load(self) -> Catalog {
   catalog
 }
 
+// A catalog from a backup would take newer records for a crash's leftovers, and cut them off. It
+// gives itself away, since a segment's file is only made once the saved catalog has it as open.
+pub fn HotFolder.check_catalog_is_current(self) {
+  names = io.list_names("{@path}/segments")  // This comes first, as others may be appending.
+  open = @load().open
+  if names.filter_map(name => name.to_int()).first_where(first => first > open.first)
+      is some(later) {
+    fail Failure.outdated_catalog(later)
+  }
+}
+
 fn HotFolder.save(self, catalog: Catalog) {
   claim before io.save(path, _, _) { path == @catalog_path() }
   claim never uses files except [io.save]
