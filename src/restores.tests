@@ -1,5 +1,6 @@
 // Puts a store back from a backup of its catalog.
-import server/scenarios { read_file_bytes, write_file }
+import io
+import server/scenarios { main_host, read_file_bytes, write_file }
 import ./harness { hotcold, lines, output_of, refusal, with_store }
 
 fn saved_catalog() -> List<u8> { read_file_bytes("hot/catalog") else panic("init made it") }
@@ -37,5 +38,19 @@ test "no command destroys records that an old catalog doesn't know of" with scen
     after = hotcold("read")
     expect after.stdout == before and before == lines(0, last)
     expect not after.stderr.contains("damaged")
+  })
+}
+
+test "a store goes on from its catalog alone, as on a new disk" with scenarios {
+  with_store("--budget 20", () => {
+    _ = output_of("append", lines(0, 1))
+    _ = output_of("seal")
+    _ = output_of("offload --all")
+    backup = saved_catalog()
+    main_host().run_function(() => io.remove_tree("hot"))
+    write_file("hot/catalog", backup)
+
+    _ = output_of("append", lines(2, 6))
+    expect output_of("read") == lines(0, 6)
   })
 }
