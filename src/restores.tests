@@ -54,3 +54,22 @@ test "a store goes on from its catalog alone, as on a new disk" with scenarios {
     expect output_of("read") == lines(0, 6)
   })
 }
+
+test "every command works after the loss of anything that cold storage also has" with scenarios {
+  with_store("--segment-size 20 --budget 40", () => {
+    _ = output_of("append", lines(0, 5))
+    _ = output_of("seal")
+    _ = output_of("offload --all")
+    for name in ["index", "segments"] {
+      main_host().run_function(() => match each(0..3) {
+        0 => {}
+        1 => for file in io.list_names("hot/{name}") { io.remove("hot/{name}/{file}") }
+        else => io.remove_tree("hot/{name}")
+      })
+    }
+
+    _ = output_of(each("append", "seal", "offload --all", "set --budget 30", "status", "read"))
+    _ = output_of("append", lines(6, 12))
+    expect output_of("read") == lines(0, 12)
+  })
+}
