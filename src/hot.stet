@@ -31,14 +31,19 @@ fn HotFolder.segment_path(self, segment: Extent) -> Path { "{@path}/segments/{fi
 
 fn HotFolder.index_path(self, bundle: Extent) -> Path { "{@path}/index/{file_name(bundle)}" }
 
+// A store that was restored from its catalog has neither.
+pub fn HotFolder.make_subfolders(self) {
+  io.make_folders("{@path}/segments")
+  io.make_folders("{@path}/index")
+}
+
 // `prepare` is called once it's known that the folder is free, and before the store exists.
 pub fn HotFolder.create(self, catalog: Catalog, prepare: fn() fails io.Error) {
   claim before HotFolder.save(_, _) { io.exists(@catalog_path()) returned false }
 
   io.make_folders(@path)
   _lock = io.lock("{@path}/")
-  io.make_folders("{@path}/segments")
-  io.make_folders("{@path}/index")
+  @make_subfolders()
 
   // Segments whose catalog was lost are still somebody's records.
   if io.exists(@catalog_path()) or not io.list_names("{@path}/segments").is_empty() {

@@ -171,7 +171,11 @@ fn append_input(hot: HotFolder) {
 }
 
 fn run_on_store(hot: HotFolder, command: Command) {
-  if command is not (:status | :read(_, _)) { hot.check_catalog_is_current() }
+  if command is not (:status | :read(_, _)) {
+    hot.make_subfolders()
+    hot.check_catalog_is_current()
+  }
+
   match command {
     :init(_) => {}  // It's done once the store exists.
     :set(chosen) =>
