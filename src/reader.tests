@@ -107,6 +107,13 @@ test "without its index, a bundle is fetched whole" {
   expect fetches() == [(0, 200)]
 }
 
+test "an index that can't be read counts as damaged" {
+  hot = cold_store()
+  Fs.denied = ["hot/index/00000000000000000"]
+  expect_read(hot, [7])
+  expect fetches() == [(0, 200)]
+}
+
 test "a missing segment isn't taken for an empty record" {
   number = 3_753_373_677  // An empty record with this number is stored as five zeros.
   var catalog = Catalog("cold", default_policy)
