@@ -114,6 +114,27 @@ test "an index that can't be read counts as damaged" {
   expect fetches() == [(0, 200)]
 }
 
+test "a verified record is read whatever has happened to its segment and its index" {
+  hot = new_store()
+  for folder in ["segments", "index"] {
+    file = "hot/{folder}/00000000000000000"
+    path: Path = "hot/{folder}/00000000000000000"
+    match each(0..6) {
+      0 => {}
+      1 => io.remove(path)
+      2 => Fs.files[file].truncate(9)
+      3 => Fs.files[file][3] ^= 1
+      4 => Fs.denied.push(file)
+      else => {
+        io.remove(path)
+        io.make_folders(path)
+      }
+    }
+  }
+
+  expect_read(hot, [0, 7, 19])
+}
+
 test "a missing segment isn't taken for an empty record" {
   number = 3_753_373_677  // An empty record with this number is stored as five zeros.
   var catalog = Catalog("cold", default_policy)
