@@ -40,8 +40,8 @@
 - A gap that costs exactly as much as a request isn't fetched. No fetch spans two bundles.
 - Overlapping ranges are merged, and records come in the log's order. A read that names a record
   that doesn't exist yet prints nothing and fails, but `N-` may start just past the end.
-- A verified cold copy silently stands in for a local segment that's damaged or missing. If a
-  bundle's index is damaged or missing, a read warns and fetches the whole bundle.
+- A verified cold copy silently stands in for a local segment that's damaged, missing or
+  unreadable. If that's so of a bundle's index, a read warns and fetches the whole bundle.
 - A damaged segment with no cold copy stops uploads, until it's restored or
   `offload --all --accept-damage` sends it as it is. Its damaged records still fail to read.
 - An open segment whose file was cut short or lost takes no more records until `seal` closes it.

@@ -248,8 +248,8 @@ pub fn HotFolder.save_index(self, bundle: Extent, index: Index) {
   io.save(@index_path(bundle), index.encode())
 }
 
-// Returns none if the bundle's index is missing or damaged.
+// Returns none if the bundle's index is missing, damaged or unreadable.
 pub fn HotFolder.load_blocks(self, bundle: Extent) -> List<Block>? {
-  saved = io.read(@index_path(bundle)) catch io.Error { reason: :missing, .. } { return none }
+  saved = io.read(@index_path(bundle)) catch _ { return none }
   decode_blocks(saved, bundle)
 }
