@@ -1,12 +1,14 @@
 // A read's progress. Every record leaves through here, wherever it was found, and only the one
 // that's due next can leave. So a retry or a change of source can't repeat or skip a record.
 import cursor
+import io
 import ./catalog { Extent }
 import ./frames
 import ./selection { Selection }
 
 pub port Output {
   record(number: Size, bytes: [u8])
+  flush() fails io.Error  // fails if any record was lost on its way out
 }
 
 // The numbers of the records that the current call has output.

@@ -1,6 +1,8 @@
 // Helpers for the tests that run the real main on a simulated machine.
 import server/scenarios { CommandResult, read_file_bytes, run_command, write_file }
+import ./catalog { Extent }
 import ./main
+import ./writer { Receipts }
 
 pub const first_segment = "hot/segments/00000000000000000"
 
@@ -56,4 +58,11 @@ pub fn local_segments() -> List<Int> {
 // What the segments' files really hold, whatever the catalog says.
 pub fn local_size() -> Int {
   files_in("hot/segments").filter_map(path => read_file_bytes(path)).sum(contents => contents.size)
+}
+
+// For tests that append without main.
+pub data IgnoredReceipts {}
+
+pub IgnoredReceipts is Receipts {
+  fn acknowledge(self, _added: Extent) {}
 }

@@ -116,6 +116,11 @@ claim never uses HotFolder.extend_segment except [writer.fill_segment]
 claim never uses Receipts except [writer.append]
 claim never uses Output except [reader.read_records]
 
+// Prints are buffered and never fail, so this is where lost output is noticed.
+fn flush_output() {
+  if Stdout.flush() is :failed(reason) { fail io.error("standard output", reason) }
+}
+
 type LinePrinter { shows_numbers: Bool }
 
 LinePrinter is Output {
@@ -126,6 +131,8 @@ LinePrinter is Output {
     Stdout.write(bytes)
     Stdout.write("\n")
   }
+
+  fn flush(self) { flush_output() }
 }
 
 // With no ranges, the whole log is asked for.
@@ -137,7 +144,7 @@ spec fn is_asked_for(number: Int, asked: [RecordRange], record_count: Int) -> Bo
 fn print_records(hot: HotFolder, asked: [RecordRange], shows_numbers: Bool) {
   claim reader.read_records.calls.size <= 1
   claim if succeeds { reader.read_records returned _ }
-  claim never uses Stdout except [LinePrinter.record]
+  claim never uses Stdout except [LinePrinter.record, Stdout.flush]
 
   record_count = hot.load().record_count()
   var ranges = asked.map(range => range.resolved(record_count))
@@ -161,7 +168,10 @@ fn upload_bundles(hot: HotFolder, options: OffloadOptions) {
 type ReceiptPrinter {}
 
 ReceiptPrinter is Receipts {
-  fn acknowledge(self, added: Extent) { Console.print("appended {added}") }
+  fn acknowledge(self, added: Extent) {
+    Console.print("appended {added}")
+    flush_output()
+  }
 }
 
 fn append_input(hot: HotFolder) {
@@ -186,6 +196,8 @@ fn run_on_store(hot: HotFolder, command: Command) {
     :offload(options) => upload_bundles(hot, options)
     :read(ranges, options) => print_records(hot, ranges, options.numbers)
   }
+
+  flush_output()
 }
 
 fn print_bill(usage: Usage, prices: Prices) {

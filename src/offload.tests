@@ -2,12 +2,14 @@ import io
 import system { FakeDisk }
 import ./cold { Cold }
 import ./cold_folder { ColdFolder, Faults }
+import ./harness { IgnoredReceipts }
 import ./policy { Policy, default_policy }
-import ./writer
+import ./writer { Receipts }
 
 const second_segment = "hot/segments/00000000000000002"
 
 with Fs, Disk, FileInfo, FileControl = FakeDisk.new(), Cold = ColdFolder("cold", Faults {}, 1)
+with Receipts = IgnoredReceipts {}
 
 // Two sealed segments of 20 bytes, which make a bundle of three parts.
 fn new_store() -> HotFolder {

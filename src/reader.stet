@@ -62,6 +62,7 @@ pub fn read_records(hot: HotFolder, ranges: [Range]) {
     invariant every number: Int { delivery.selection.has(number) == covers(ranges, number) }
     invariant last HotFolder.load returned latest and identical(latest, catalog)
 
+    Output.flush()  // There's no use in paying for more records if the last ones went nowhere.
     if catalog.segment_with(due) is some(segment) {
       read_local(hot, edit delivery, edit catalog, segment)
     } else {

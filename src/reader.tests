@@ -3,10 +3,11 @@ import system { FakeDisk, FakeLog }
 import ./cold { Cold }
 import ./cold_folder { ColdFolder, Faults }
 import ./delivery { Output }
+import ./harness { IgnoredReceipts }
 import ./offload
 import ./policy { Policy, default_policy }
 import ./space
-import ./writer
+import ./writer { Receipts }
 
 fn object() -> Text { "cold/{io.list_names("cold")[0]}" }
 
@@ -14,9 +15,12 @@ type CheckedOutput {}
 
 CheckedOutput is Output {
   fn record(self, number: Size, bytes: [u8]) { expect bytes == record_for(number) }
+
+  fn flush(self) {}
 }
 
 with Fs, Disk, FileInfo, FileControl = FakeDisk.new(), Cold = ColdFolder("cold", Faults {}, 1)
+with Receipts = IgnoredReceipts {}
 with Output = CheckedOutput {}, Log = FakeLog.new()
 
 // Its frame takes 10 bytes.

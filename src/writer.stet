@@ -1,11 +1,12 @@
 // Appends records, seals segments as they fill, and makes room when space runs low.
+import io
 import ./catalog { Catalog, Extent }
 import ./frames
 import ./hot { HotFolder }
 import ./space { LowOnSpace }
 
 pub port Receipts {
-  acknowledge(added: Extent)
+  acknowledge(added: Extent) fails io.Error
 }
 
 spec fn acknowledged_count() -> Int {
