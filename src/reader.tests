@@ -103,6 +103,13 @@ test "damage in cold storage stops only the reads that need that record" {
   expect delivered() == [0, 4, 1, 2]
 }
 
+test "a damaged record doesn't have the rest of its bundle paid for again and again" {
+  hot = cold_store()
+  Fs.files[object()][13] ^= 1
+  expect read_records(hot, [Range { first: 0, end: 20 }]) fails Failure(:damaged_record(1))
+  expect fetches()[0] == (0, 200) and fetches()[1..] == List.filled(10, (Size(0), Size(20)))
+}
+
 test "without its index, a bundle is fetched whole" {
   hot = cold_store()
   index: Path = "hot/index/00000000000000000"
