@@ -110,6 +110,23 @@ test "a damaged record doesn't have the rest of its bundle paid for again and ag
   expect fetches()[0] == (0, 200) and fetches()[1..] == List.filled(10, (Size(0), Size(20)))
 }
 
+type ColdNumber = Size where it < 20
+
+test "damage adds nothing to a bill but its own block" (asked: Set<ColdNumber>, position: u8) {
+  hot = cold_store()
+  ranges = asked.map(number => Range { first: number, end: number + 1 })
+  read_records(hot, ranges)
+  undamaged = fetches()
+
+  at = Int(position) % 200
+  Fs.files[object()][at] ^= 1
+  read_records(hot, ranges) catch Failure(:damaged_record(number)) { expect number / 2 == at / 20 }
+
+  // The read may stop early, but only the damaged block is ever asked for a second time.
+  others = fetches()[undamaged.size..].filter(fetch => fetch != (Size(at / 20 * 20), Size(20)))
+  expect others.all(fetch => undamaged.has(fetch)) and Set.of(others).size == others.size
+}
+
 test "without its index, a bundle is fetched whole" {
   hot = cold_store()
   index: Path = "hot/index/00000000000000000"
