@@ -37,6 +37,7 @@
   `offload --all`, or when an append needs room.
 - A request is tried ten times, and so is an upload that reads back wrong. Failed requests are
   charged too. A bill is for one command, and no total is kept.
+- A block that arrives damaged is fetched again by itself, and given up on after ten more tries.
 - A gap that costs exactly as much as a request isn't fetched. No fetch spans two bundles.
 - Overlapping ranges are merged, and records come in the log's order. A read that names a record
   that doesn't exist yet prints nothing and fails, but `N-` may start just past the end.

@@ -70,8 +70,8 @@ makes, so none covers other commands running beside it, or what a disk does in a
    just the blocks with a record that's still owed, and that was dropped or tried locally. It joins
    neighbors exactly when the bytes between them cost less than a request, and never costs more than
    fetching each block alone.
-   - The blocks cover their bundle end to end. Their sizes, planning again only after damage, and
-     the printed bill are only tested.
+   - The only other fetch is of a single block whose records didn't all arrive sound.
+   - The blocks cover their bundle end to end. Their sizes and the printed bill are only tested.
 4. **Durability.** A range is acknowledged only after the next of the given records were written
    under those numbers, their file was synced, and a catalog that has them was then saved durably.
    A batch that succeeds acknowledges all of its records. No saved catalog forgets a bundle or an

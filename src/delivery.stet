@@ -4,7 +4,7 @@ import cursor
 import io
 import ./catalog { Extent }
 import ./frames
-import ./selection { Selection }
+import ./selection { Range, Selection, covers }
 
 pub port Output {
   record(number: Size, bytes: [u8])
@@ -16,6 +16,16 @@ pub spec fn output_numbers() -> [Size] { Output.record.calls.map(call => call.ar
 
 pub spec fn is_rising(numbers: [Size]) -> Bool {
   every i in 1..numbers.size { numbers[i - 1] < numbers[i] }
+}
+
+// Whatever the ranges have before one of the numbers is among them too.
+pub spec fn skips_none(numbers: [Size], ranges: [Range]) -> Bool {
+  opaque
+  every later in numbers {
+    every number: Size {
+      if covers(ranges, number) and number < later { numbers.has(number) }
+    }
+  }
 }
 
 // `stored` begins with the extent's frames, just as they were written for these records.
@@ -34,6 +44,8 @@ pub type Delivery {
   claim every number: Size {
     @delivered.has(number) == (@selection.has(number) and not (@due is some(due) and due <= number))
   }
+
+  claim skips_none(@delivered, @selection.ranges)
 
 pub fn Delivery.new(selection: Selection) -> Delivery {
   claim result.selection == selection and result.delivered.is_empty()

@@ -2,9 +2,9 @@
 // slow read holds nobody up.
 import ./catalog { Bundle, Catalog, Extent }
 import ./cold { Cold }
-import ./delivery { Delivery, Output, is_rising, output_numbers }
+import ./delivery { Delivery, Output, is_rising, output_numbers, skips_none }
 import ./failure { Failure }
-import ./fetch_plan
+import ./fetch_plan { Fetch }
 import ./frames { holds_record }
 import ./hot { HotFolder }
 import ./index { Block, lie_end_to_end }
@@ -27,10 +27,10 @@ pub fn read_records(hot: HotFolder, ranges: [Range]) {
 
   // None is left out, and a read that fails hasn't skipped any on the way.
   claim every number: Size {
-    if covers(ranges, number) and (succeeds or output_numbers().any(later => later > number)) {
-      output_numbers().has(number)
-    }
+    if covers(ranges, number) and succeeds { output_numbers().has(number) }
   }
+
+  claim skips_none(output_numbers(), Selection.of(ranges).ranges)
 
   // A record's bytes were read or fetched, along with the checksum that they have under its number.
   claim before Output.record(number, record) {
@@ -48,7 +48,7 @@ pub fn read_records(hot: HotFolder, ranges: [Range]) {
   }
 
   // The records that it counts as needed there are those that were asked for and not yet output.
-  claim before fetch_blocks(progress, _, _, _) {
+  claim before fetch_blocks(progress, _, _, _, _) {
     progress.delivered == output_numbers()
       and every number: Int { progress.selection.has(number) == covers(ranges, number) }
   }
@@ -60,6 +60,7 @@ pub fn read_records(hot: HotFolder, ranges: [Range]) {
   while delivery.due is some(due) {
     invariant delivery.delivered == output_numbers()
     invariant every number: Int { delivery.selection.has(number) == covers(ranges, number) }
+    invariant delivery.selection == Selection.of(ranges)
     invariant last HotFolder.load returned latest and identical(latest, catalog)
 
     Output.flush()  // There's no use in paying for more records if the last ones went nowhere.
@@ -96,14 +97,14 @@ spec fn is_needed(block: Block, delivery: Delivery, end: Size) -> Bool {
   }
 }
 
-// Delivers the bundle's selected records before `end`. After damage on the way, it plans again from
-// the record that's due, so it doesn't pay again for the blocks that it has finished.
+// Delivers the bundle's selected records before `end`.
 fn read_cold(hot: HotFolder, edit delivery: Delivery, bundle: Bundle, end: Size, prices: Prices) {
   claim delivery.selection == old delivery.selection
   claim delivery.delivered == old delivery.delivered + output_numbers()
 
-  // It plans for all of the bundle's blocks that are still needed, and for no others.
-  claim before fetch_blocks(progress, fetched, needed, planned_prices) {
+  // It plans once, for all of the bundle's blocks that are still needed, and for no others.
+  claim fetch_blocks.calls.size <= 1
+  claim before fetch_blocks(progress, fetched, needed, _, planned_prices) {
     fetched == bundle
       and planned_prices == prices
       and progress.selection == old delivery.selection
@@ -113,42 +114,86 @@ fn read_cold(hot: HotFolder, edit delivery: Delivery, bundle: Bundle, end: Size,
   }
 
   blocks = blocks_of(hot, bundle)
-  var retries = cold.patience()
-  while delivery.due is some(due) and due < min(end, bundle.records.end) {
-    needed =
-      blocks.filter(block => delivery.owes_any(block.records.first, min(block.records.end, end)))
-    fetch_blocks(edit delivery, bundle, needed, prices)
-    if delivery.due != due {
-      retries.reset()
-    } else if not retries.wait() {
-      fail Failure.damaged_record(due)
-    }
-  }
+  needed =
+    blocks.filter(block => delivery.owes_any(block.records.first, min(block.records.end, end)))
+  fetch_blocks(edit delivery, bundle, needed, end, prices)
 }
 
-// Stops at the first record that doesn't arrive sound.
-fn fetch_blocks(edit delivery: Delivery, bundle: Bundle, needed: [Block], prices: Prices) {
+// A block that arrives damaged is fetched again by itself, so its neighbors are paid for only once.
+fn fetch_blocks(
+  edit delivery: Delivery,
+  bundle: Bundle,
+  needed: [Block],
+  end: Size,
+  prices: Prices,
+) {
   claim delivery.selection == old delivery.selection
   claim delivery.delivered == old delivery.delivered + output_numbers()
   claim before Output.record(number, record) { was_fetched(number, record) }
 
   // The fetches are the plan's, each once and in its order.
+  claim before fetch_planned(fetched, fetch) {
+    fetched == bundle
+      and last fetch_plan.plan(needed, prices) returned planned
+      and planned.get(fetch_planned.calls.size) == fetch
+  }
+
+  // Any other is for one of those blocks, whose records didn't all arrive.
+  claim before fetch_again(progress, fetched, block, _) {
+    fetched == bundle and needed.has(block) and progress.is_due_before(block.records.end)
+  }
+
+  claim never uses Cold except [fetch_planned, fetch_again]
+
+  for fetch in fetch_plan.plan(needed, prices) {
+    invariant delivery.delivered == old delivery.delivered + output_numbers()
+
+    bytes = fetch_planned(bundle, fetch)
+    for block in needed[fetch.from..fetch.to] {
+      invariant delivery.delivered == old delivery.delivered + output_numbers()
+
+      if bytes.slice(block.offset - fetch.offset, bytes.size) is some(rest) {
+        proof frames.holds_what_its_end_holds(bytes, block.offset - fetch.offset)
+        delivery.deliver_from(block.records, rest)
+      }
+
+      block_end = min(block.records.end, end)
+      if delivery.is_due_before(block_end) { fetch_again(edit delivery, bundle, block, block_end) }
+    }
+  }
+}
+
+fn fetch_planned(bundle: Bundle, fetch: Fetch) -> List<u8> {
   claim before cold.fetch(object, offset, size) {
     object == bundle.object_name()
-      and last fetch_plan.plan(needed, prices) returned planned
-      and planned.get(cold.fetch.calls.size) is some(fetch)
       and (offset, size) == (fetch.offset, fetch.size)
+      and not cold.fetch called
   }
 
   claim never uses Cold except [cold.fetch]
 
-  for fetch in fetch_plan.plan(needed, prices) {
-    bytes = cold.fetch(bundle.object_name(), fetch.offset, fetch.size)
-    for block in needed[fetch.from..fetch.to] {
-      rest = bytes.slice(block.offset - fetch.offset, bytes.size) else return
-      proof frames.holds_what_its_end_holds(bytes, block.offset - fetch.offset)
-      delivery.deliver_from(block.records, rest)
-      if delivery.is_due_before(block.records.end) { return }
+  cold.fetch(bundle.object_name(), fetch.offset, fetch.size)
+}
+
+// Delivers the block's selected records before `end`, or fails at one that never arrives sound.
+fn fetch_again(edit delivery: Delivery, bundle: Bundle, block: Block, end: Size) {
+  claim delivery.selection == old delivery.selection
+  claim delivery.delivered == old delivery.delivered + output_numbers()
+  claim before Output.record(number, record) { was_fetched(number, record) }
+  claim before cold.fetch(object, offset, size) {
+    object == bundle.object_name() and (offset, size) == (block.offset, block.records.size)
+  }
+
+  claim never uses Cold except [cold.fetch]
+
+  var retries = cold.patience()
+  while delivery.due is some(due) and due < end {
+    bytes = cold.fetch(bundle.object_name(), block.offset, block.records.size)
+    delivery.deliver_from(block.records, bytes)
+    if delivery.due != due {
+      retries.reset()
+    } else if not retries.wait() {
+      fail Failure.damaged_record(due)
     }
   }
 }

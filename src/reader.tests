@@ -89,10 +89,15 @@ test "the cold copy stands in for a local one that's damaged or unreadable" {
 test "after damage on the way, the read goes on from the record that's due" {
   hot = cold_store()
   var damaged = copy Fs.files[object()][..60]
-  if each(true, false) { damaged[33] ^= 1 } else { damaged.truncate(33) }
+  is_cut_short = each(false, true)
+  if is_cut_short { damaged.truncate(33) } else { damaged[33] ^= 1 }
   Cold.fetch.answer_next(:ok(damaged))
   expect_read(hot, [0, 1, 2, 3, 4, 5])
-  expect fetches() == [(0, 60), (20, 40)]
+  if is_cut_short {
+    expect fetches() == [(0, 60), (20, 20), (40, 20)]
+  } else {
+    expect fetches() == [(0, 60), (20, 20)]
+  }
 }
 
 test "damage in cold storage stops only the reads that need that record" {
