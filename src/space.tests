@@ -54,6 +54,13 @@ test "a disk that's filling up has segments dropped, even within the budget" wit
   })
 }
 
+test "records that fit on the disk aren't refused for coming with others" with scenarios {
+  with_store("--keep-free 100000", () => {
+    set_free_space(100_055)
+    expect hotcold("append", lines(0, 9)).stdout == "appended 0-4\n"
+  })
+}
+
 test "a disk that's completely full is recovered by dropping what's verified" with scenarios {
   with_store("--segment-size 2000 --keep-free 1000", () => {
     last = each(398, 399)  // The open segment has room, or has to be sealed first.
