@@ -7,6 +7,12 @@ import ./offload
 // This many bytes of segments have to be dropped before a write can go ahead.
 pub data LowOnSpace { shortfall: Int }
 
+// The most that one write could take, once every segment had been dropped.
+pub fn largest_write(catalog: Catalog, free: Int?) -> Int {
+  bytes = free else return catalog.policy.budget
+  min(catalog.policy.budget, bytes + catalog.local_size() - catalog.policy.keep_free)
+}
+
 // Fails unless `size` more bytes fit. `free` is the disk's free space, if the disk says.
 pub fn check_room(catalog: Catalog, size: Size, free: Int?) {
   claim succeeds

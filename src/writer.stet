@@ -58,9 +58,9 @@ pub fn append(hot: HotFolder, records: [List<u8>]) {
   }
 }
 
-// Writes as many of the records as fit in the open segment, and returns them. An empty segment
-// takes one of any size. If none fit, it only seals the segment. That's committed before the next
-// file is made, so a crash can't leave a file that the catalog doesn't know of.
+// Writes as many of the records as fit in the open segment and on the disk, and returns them. An
+// empty segment takes one of any size. If the segment is full, it only seals it. That's committed
+// before the next file is made, so a crash can't leave a file that the catalog doesn't know of.
 fn fill_segment(hot: HotFolder, edit catalog: Catalog, records: [List<u8>]) -> Extent? {
   claim before HotFolder.extend_segment(_, _, bytes) {
     (old catalog).sealed.sum(segment => segment.size) + (old catalog).open.size + bytes.size
@@ -68,24 +68,26 @@ fn fill_segment(hot: HotFolder, edit catalog: Catalog, records: [List<u8>]) -> E
   }
 
   open = catalog.open
+  free = hot.free_space()
   room = min(catalog.policy.segment_size, catalog.policy.budget) - open.size
   if frames.size_of(records[0]) > room and not open.is_empty() {
-    space.check_room(catalog, 0, hot.free_space())  // Saving the catalog takes space too.
+    space.check_room(catalog, 0, free)  // Saving the catalog takes space too.
     hot.seal_open(edit catalog)
     return none
   }
 
+  limit = min(room, space.largest_write(catalog, free))
   var framed = List<u8>(), count = 0
   for at, record in records {
     invariant count == at and framed == frames.frames_of(open.end, records[..count])
 
     proof frames.one_more_frame(open.end, records[..count + 1])
-    if count > 0 and framed.size + frames.size_of(record) > room { break }
+    if count > 0 and framed.size + frames.size_of(record) > limit { break }
     frames.put(edit framed, open.end + count, record)
     count += 1
   }
 
-  space.check_room(catalog, framed.size, hot.free_space())
+  space.check_room(catalog, framed.size, free)
   hot.extend_segment(open, framed)
   catalog.add_records(count, framed.size)
   Extent { first: open.end, end: open.end + count, size: framed.size }
