@@ -160,6 +160,8 @@ pub fn Catalog.record_verified(edit self, upload: Upload) {
   require @upload == upload
   require upload.records.first == @verified_end()
   require upload.records.first < upload.records.end <= @open.first
+  claim @bundles
+    == old @bundles + [Bundle { records: upload.records, fingerprint: upload.fingerprint }]
 
   @bundles.push(upload.bundle())
   @upload = none

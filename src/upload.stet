@@ -21,7 +21,11 @@ pub data Upload {
 
 pub fn Upload.bundle(self) -> Bundle { Bundle { records: @records, fingerprint: @fingerprint } }
 
-pub fn Upload.object_name(self) -> Text { @bundle().object_name() }
+pub fn Upload.object_name(self) -> Text {
+  claim result == Bundle { records: @records, fingerprint: @fingerprint }.object_name()
+
+  @bundle().object_name()
+}
 
 pub fn Upload.all_parts(self) -> List<Size> { List.filled_by(@digests.size, part => part) }
 
