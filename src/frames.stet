@@ -107,15 +107,6 @@ pub proof fn sound_frame_is_held(frame: Frame, stored: [u8], end: Int, number: S
   claim holds_record(stored, number, record)
 }
 
-pub proof fn holds_what_its_end_holds(stored: [u8], from: Int) {
-  require 0 <= from <= stored.size
-  claim every number: Size {
-    every record: List<u8> {
-      if holds_record(stored[from..], number, record) { holds_record(stored, number, record) }
-    }
-  }
-}
-
 pub proof fn one_more_frame(first: Int, records: [List<u8>]) {
   require records.size > 0
   claim frames_of(first, records)

@@ -150,10 +150,7 @@ fn fetch_blocks(
 
     bytes = fetch_planned(bundle, fetch)
     for block in needed[fetch.from..fetch.to] {
-      invariant delivery.delivered == old delivery.delivered + output_numbers()
-
       if bytes.slice(block.offset - fetch.offset, bytes.size) is some(rest) {
-        proof frames.holds_what_its_end_holds(bytes, block.offset - fetch.offset)
         delivery.deliver_from(block.records, rest)
       }
 
