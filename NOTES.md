@@ -12,7 +12,19 @@
   dropped, and the budget isn't broken.
 - **May a store be copied, and both copies used?** Each upload gets a name of its own, so yes, unless
   `status` showed an upload under way when the copy was made. Both would resume that one, and a
-  damaged part from one could replace what the other has verified.
+  damaged part from one can replace what the other has verified and dropped. Cold storage could
+  refuse to assemble parts with the wrong digests, but then it would never hold a damaged upload for
+  the read-back to find. A copy made of hard links (`cp -al`) shares the open segment, so each
+  store writes over the other's new records.
+- **Should a cold copy be checked again just before the drop?** It's verified once, perhaps weeks
+  earlier. If it's lost in between, the last copy is dropped. A second check would cost a fetch,
+  and would stop appends whenever cold storage is down.
+- **May one damaged byte cost the rest of a segment?** It does if it's in a record's length and the
+  segment has no cold copy yet. Even records that are appended to that segment later can't be read.
+  Finding the next sound record would take a search, or a new format.
+- **Should an old catalog be brought up to date from the files?** It isn't, so newer records and
+  bundles can't be read under it. If the log hasn't begun another segment since, its newer records
+  look like a crash's leftovers, and the next append or seal cuts them off.
 
 ## Rules that must always hold
 1. A local segment is removed only after its remote copy has been read back and verified.
@@ -37,14 +49,17 @@
   `offload --all`, or when an append needs room.
 - A request is tried ten times, and so is an upload that reads back wrong. Failed requests are
   charged too. A bill is for one command, and no total is kept.
-- A block that arrives damaged is fetched again by itself, and given up on after ten more tries.
+- A block that arrives damaged is fetched again by itself, and given up on after ten more tries. A
+  joined fetch is charged in full, even if its reply is lost or the read stops partway through it.
+- A command whose output can't be written fails. A read stops before its next segment or bundle.
 - A gap that costs exactly as much as a request isn't fetched. No fetch spans two bundles.
 - Overlapping ranges are merged, and records come in the log's order. A read that names a record
   that doesn't exist yet prints nothing and fails, but `N-` may start just past the end.
 - A verified cold copy silently stands in for a local segment that's damaged, missing or
   unreadable. If that's so of a bundle's index, a read warns and fetches the whole bundle.
 - A damaged segment with no cold copy stops uploads, until it's restored or
-  `offload --all --accept-damage` sends it as it is. Its damaged records still fail to read.
+  `offload --all --accept-damage` sends it as it is. Its damaged records still fail to read. If its
+  upload had already begun, the first try only cancels that.
 - An open segment whose file was cut short or lost takes no more records until `seal` closes it.
 - Only `read` and `status` work under a catalog that's older than a segment's file, as after a
   restore. To go on from there and give up the newer records, move the later segments' files away.

@@ -45,13 +45,15 @@ may run at the same time. They exit with 1 on a failure, and with 2 for a wrong 
     HOT/index/FIRST         where each block of a bundle is, about 350 KB for each GB of history
     COLD/STORE/FIRST-HASH   a bundle, which is some segments end to end
 
-Back up the catalog, since it can't be rebuilt. To read the code, start with src/catalog.stet, and
-then writer, offload, space and reader.
+Back up the catalog after each offload, since it can't be rebuilt, and a backup only knows the
+records and bundles that there were when it was made. To read the code, start with
+src/catalog.stet, and then writer, offload, space and reader.
 
 ## What's proved
 
 The numbers are those of the rules in NOTES.md. Each proof is about the calls that one command
-makes, so none covers other commands running beside it, or what a disk does in a power cut.
+makes, so none covers other commands running beside it, or what a disk does in a power cut. They
+trust the catalog to be the latest.
 
 1. **Removal.** A segment's file is removed only if the catalog that was just loaded has it as sealed
    and verified. Only the open segment is cut or written to, and only past its committed bytes. The
@@ -70,7 +72,8 @@ makes, so none covers other commands running beside it, or what a disk does in a
    just the blocks with a record that's still owed, and that was dropped or tried locally. It joins
    neighbors exactly when the bytes between them cost less than a request, and never costs more than
    fetching each block alone.
-   - The only other fetch is of a single block whose records didn't all arrive sound.
+   - Any other fetch is of one of those blocks alone. That it takes damage to cause one is only
+     tested.
    - The blocks cover their bundle end to end. Their sizes and the printed bill are only tested.
 4. **Durability.** A range is acknowledged only after the next of the given records were written
    under those numbers, their file was synced, and a catalog that has them was then saved durably.
@@ -89,5 +92,5 @@ makes, so none covers other commands running beside it, or what a disk does in a
   fails, each read's bill is exactly what the list predicts.
 - Writers, uploads and readers can run at once: five commands in hundreds of orders, and two with
   one held up at each of its file operations, even when a segment is dropped under a reader.
-- The reserve of free disk space, the cold folder's imitation of a service, copied stores, and the
-  handling of damaged files.
+- The reserve of free disk space, the cold folder's imitation of a service, lost output, stores
+  that are copied, replaced or restored, and the handling of damaged files.
