@@ -105,10 +105,7 @@ fn set_failing_calls(calls: [Int]) {
   scenarios.main_host().edit_disk((edit disk) => { disk.failing_calls = copy calls })
 }
 
-test "crash after crash on unreliable storage loses nothing that was acknowledged" (
-  interruptions: Interruptions,
-  seed: u32,
-) with scenarios {
+fn crash_after_crash(interruptions: [Interruption], seed: u32) {
   with_store(policy, () => {
     _ = output_of("append", lines(0, 3))
     var count = 4, rng = random.new(seed)
@@ -124,6 +121,17 @@ test "crash after crash on unreliable storage loses nothing that was acknowledge
     power_loss()
     expect local_segments()[0] >= count and output_of("read") == lines(0, count + 5)
   })
+}
+
+test "crash after crash on unreliable storage loses nothing that was acknowledged" (
+  interruptions: Interruptions,
+  seed: u32,
+) with scenarios {
+  crash_after_crash(interruptions, seed)
+}
+
+test "five kills lose nothing, with a seed whose damage can hide itself" with scenarios {
+  crash_after_crash(List.filled(5, Interruption.kill), 13)
 }
 
 test "what a killed append left behind stays cut off once its segment is sealed" with scenarios {

@@ -154,20 +154,46 @@ test "a copy of a store can't overwrite the original's bundles" with scenarios {
   })
 }
 
+fn copy_store_to_twin() {
+  expect scenarios.run_command("twin cold init").exit_code == 0
+  for path in harness.files_in("hot") {
+    contents = scenarios.read_file_bytes(path) else panic("it was just listed")
+    write_file(path.replace("hot/", "twin/"), contents)
+  }
+}
+
 test "a copy's bad upload of the same records leaves the original's bundle alone" with scenarios {
   with_store("--budget 20", () => {
     _ = output_of("append", lines(0, 1))
     _ = output_of("seal")
-    expect scenarios.run_command("twin cold init").exit_code == 0
-    for path in harness.files_in("hot") {
-      contents = scenarios.read_file_bytes(path) else panic("it was just listed")
-      write_file(path.replace("hot/", "twin/"), contents)
-    }
+    copy_store_to_twin()
 
     _ = output_of("append", lines(2, 2))
     expect harness.local_segments() == [2]
     upload = scenarios.run_command("twin cold --corrupt-percent 100 --seed 1 offload --all")
     expect upload.stderr.contains("keeps reading back wrong")
+    expect output_of("read") == lines(0, 2)
+  })
+}
+
+test "a damaged upload isn't verified because the same bit flips on its way back" with scenarios {
+  with_store("--budget 10", () => {
+    _ = output_of("append", "a\n")
+    _ = hotcold("--corrupt-percent 100 --seed 2 append", "b\n")
+    expect output_of("read 0") == "a\n"
+  })
+}
+
+test "a copy that was made during an upload can't damage the original's bundle" with scenarios {
+  with_store("--budget 20", () => {
+    _ = output_of("append", lines(0, 1))
+    _ = output_of("seal")
+    expect hotcold("--fail-percent 100 offload --all").exit_code == 1
+    copy_store_to_twin()
+
+    _ = output_of("append", lines(2, 2))
+    expect harness.local_segments() == [2]
+    _ = scenarios.run_command("twin cold --corrupt-percent 100 --seed 1 offload --all")
     expect output_of("read") == lines(0, 2)
   })
 }
