@@ -96,6 +96,21 @@ test "a copy that never reads back right isn't verified" {
   expect upload_bundle(hot, :every_segment) is not none
 }
 
+test "an object only ever holds its segments' bytes, whatever is damaged on the way" (
+  corrupt_percent: cold_folder.Percent,
+  seed: Int,
+) {
+  hot = new_store()
+  with Cold = ColdFolder("cold", Faults { corrupt_percent }, seed) {
+    _ = upload_bundle(hot, :every_segment) catch Failure(:unverified(_)) { none }
+  }
+
+  segments = Fs.files["hot/segments/00000000000000000"] + Fs.files[second_segment]
+  for path, contents in Fs.files {
+    if path.starts_with("cold/") and not path.contains(".parts/") { expect contents == segments }
+  }
+}
+
 test "local damage isn't uploaded unless the operator accepts it" {
   hot = new_store()
   send_first_part(hot)
