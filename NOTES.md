@@ -10,12 +10,11 @@
   leave the disk with less free space than a set reserve.
 - **What if space is low and cold storage is down?** The append is refused. Nothing unverified is
   dropped, and the budget isn't broken.
-- **May a store be copied, and both copies used?** Each upload gets a name of its own, so yes, unless
-  `status` showed an upload under way when the copy was made. Both would resume that one, and a
-  damaged part from one can replace what the other has verified and dropped. Cold storage could
-  refuse to assemble parts with the wrong digests, but then it would never hold a damaged upload for
-  the read-back to find. A copy made of hard links (`cp -al`) shares the open segment, so each
-  store writes over the other's new records.
+- **May cold storage be relied on to check digests?** Here it refuses to assemble a part that doesn't
+  have its SHA-256, as real services can. The read-back alone isn't enough, since a bit that flipped
+  on the way up may flip again on the way back.
+- **May a store be copied, and both copies used?** Yes, unless the copy is made of hard links
+  (`cp -al`). They'd share the open segment, and write over each other's new records.
 - **Should a cold copy be checked again just before the drop?** It's verified once, perhaps weeks
   earlier. If it's lost in between, the last copy is dropped. A second check would cost a fetch,
   and would stop appends whenever cold storage is down.
@@ -47,8 +46,8 @@
   lower budget takes effect at the next append.
 - A bundle takes whole segments until it reaches the bundle size. A smaller one is made only by
   `offload --all`, or when an append needs room.
-- A request is tried ten times, and so is an upload that reads back wrong. Failed requests are
-  charged too. A bill is for one command, and no total is kept.
+- A request is tried ten times, and so is an upload that arrives damaged or reads back wrong. Failed
+  requests are charged too. A bill is for one command, and no total is kept.
 - A block that arrives damaged is fetched again by itself, and given up on after ten more tries. A
   joined fetch is charged in full, even if its reply is lost or the read stops partway through it.
 - A command whose output can't be written fails. A read stops before its next segment or bundle.

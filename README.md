@@ -62,6 +62,7 @@ trust the catalog to be the latest.
      since the object was last assembled. Those digests are of the bytes read from its segments'
      files, end to end, and an upload keeps them from stage to stage.
    - That the upload which was read back is still the catalog's is checked on every call.
+   - Cold storage is given those digests to assemble by. That it refuses other parts is only tested.
 2. **Reading.** A read that succeeds outputs each record in the typed ranges exactly once and in
    order, and no others. One that fails has output the start of that. Each record's bytes were read
    or fetched along with their CRC-32C under that number, and are printed unchanged.

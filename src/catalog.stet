@@ -24,8 +24,7 @@ pub Extent is Bytes
 pub fn Extent.is_empty(self) -> Bool { @first == @end }
 
 // The fingerprint comes from the bundle's bytes and a random salt. So if a store is copied or
-// restored, the uploads that it then begins can't replace the original's. Even one of the same
-// records mustn't, since it may arrive damaged.
+// restored, the uploads that it then begins can't replace or disturb the original's.
 pub data Bundle { records: Extent, fingerprint: u64 }
 
 pub fn Bundle.object_name(self) -> Text { "{@records.first.zero_pad(17)}-{@fingerprint.hex(16)}" }

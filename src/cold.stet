@@ -2,6 +2,7 @@
 // functions here try a request again until it works or their patience runs out.
 import backoff { Backoff }
 import io
+import ./upload { Digest }
 
 pub type Error =
   | unavailable  // the request may or may not have been carried out
@@ -23,9 +24,11 @@ pub Error is Shown {
 pub port Cold {
   put_part(object: Str, part: Size, bytes: [u8]) within forever -> done | failed(Error)
 
-  // Joins the parts into the object. They stay until they're discarded, so that one can be
-  // replaced.
-  assemble(object: Str, part_count: Size) within forever -> done | failed(Error)
+  // Joins the parts into the object, unless some don't have their digests. So an object can't be
+  // replaced by a damaged one. The parts stay until they're discarded, so that one can be replaced.
+  assemble(object: Str, digests: [Digest]) within forever
+    -> done | damaged(List<Size>) | failed(Error)
+
   discard_parts(object: Str) within forever -> done | failed(Error)
 
   // The bytes that come back may be wrong, or too few.
@@ -55,9 +58,11 @@ pub fn put_part(object: Str, part: Size, bytes: [u8]) {
   })
 }
 
-pub fn assemble(object: Str, part_count: Size) {
-  with_retries(() => match Cold.assemble(object, part_count) {
-    :done => {}
+// Returns the damaged parts. If there are any, the object is left as it was.
+pub fn assemble(object: Str, digests: [Digest]) -> List<Size> {
+  with_retries(() => match Cold.assemble(object, digests) {
+    :done => List<Size>()
+    :damaged(parts) => parts
     :failed(e) => fail e
     :timed_out | :canceled | :malformed => fail Error.unavailable
   })

@@ -2,8 +2,10 @@
 // to be paid for. An object is a file, and its parts wait in a folder beside it.
 import io
 import random
+import sha256
 import tasks
 import ./cold { Cold, Error }
+import ./upload { Digest }
 
 pub type Percent = Int where 0 <= it <= 100
 
@@ -38,17 +40,12 @@ pub ColdFolder is Cold {
     :done
   }
 
-  fn assemble(edit self, object: Str, part_count: Size) -> Cold.assemble {
-    @serve((edit folder) => {
-      io.save_with(
-        "{folder.bucket}/{object}",
-        add => for part in 0..part_count { add(io.read("{folder.parts_of(object)}/{part}")) },
-      )
-    }) catch e {
+  fn assemble(edit self, object: Str, digests: [Digest]) -> Cold.assemble {
+    damaged = @serve((edit folder) => folder.join_parts(object, digests)) catch e {
       return :failed(e)
     }
 
-    :done
+    if damaged.is_empty() { :done } else { :damaged(damaged) }
   }
 
   fn discard_parts(edit self, object: Str) -> Cold.discard_parts {
@@ -71,6 +68,25 @@ pub ColdFolder is Cold {
 }
 
 fn ColdFolder.parts_of(self, object: Str) -> Path { "{@bucket}/{object}.parts" }
+
+type DamagedParts { parts: List<Size> }
+
+// Returns the damaged parts. Each is checked as it's copied, since another store may send it again.
+fn ColdFolder.join_parts(self, object: Str, digests: [Digest]) -> List<Size> {
+  io.save_with("{@bucket}/{object}", add => {
+    var parts = List<Size>()
+    for part, digest in digests {
+      bytes = io.read("{@parts_of(object)}/{part}")
+      if sha256.sha256(bytes) == digest { add(bytes) } else { parts.push(part) }
+    }
+
+    if not parts.is_empty() { fail DamagedParts { parts } }
+  }) catch DamagedParts { parts } {
+    return parts
+  }
+
+  []
+}
 
 // Half of the failures lose the request, and half lose the reply after the work is done.
 fn ColdFolder.serve<T: Owned>(edit self, work: fn(edit ColdFolder) -> T fails io.Error) -> T {

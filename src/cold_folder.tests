@@ -7,10 +7,12 @@ fn new_bucket(faults: Faults, seed: Int = 1) -> ColdFolder {
   ColdFolder("bucket", faults, seed)
 }
 
+fn greeting_digests() -> List<Digest> { [sha256.sha256("hello "), sha256.sha256("world")] }
+
 fn upload_greeting() {
   cold.put_part("greeting", 1, "world")
   cold.put_part("greeting", 0, "hello ")
-  cold.assemble("greeting", 2)
+  expect cold.assemble("greeting", greeting_digests()).is_empty()
   cold.discard_parts("greeting")
 }
 
@@ -47,18 +49,25 @@ test "an outage is given up on after ten attempts" {
   expect folder.usage.requests == 10
 }
 
-test "corruption is silent" {
-  var folder = new_bucket(Faults { corrupt_percent: 100 })
-  with Cold = edit folder { upload_greeting() }
-  stored = io.read("bucket/greeting")
-  expect stored.size == 11 and stored != "hello world".bytes
+test "corruption is silent in both directions, but damaged parts aren't assembled" {
+  with Cold = new_bucket(Faults {}) { upload_greeting() }
+  with Cold = new_bucket(Faults { corrupt_percent: 100 }) {
+    fetched = cold.fetch("greeting", 0, 11)
+    expect fetched.size == 11 and fetched != "hello world".bytes
+
+    cold.put_part("greeting", 0, "hello ")
+    cold.put_part("greeting", 1, "world")
+    expect cold.assemble("greeting", greeting_digests()) == [0, 1]
+  }
+
+  expect io.read("bucket/greeting") == "hello world".bytes
 }
 
 test "what's missing isn't asked for again" {
   var folder = new_bucket(Faults {})
   with Cold = edit folder {
     expect cold.fetch("greeting", 0, 1) fails :missing
-    expect cold.assemble("greeting", 1) fails :missing
+    expect cold.assemble("greeting", greeting_digests()) fails :missing
     io.remove_tree("bucket")
     expect cold.put_part("greeting", 0, "hello") fails :no_bucket
   }

@@ -68,7 +68,9 @@ test "a crash during retries and repairs loses nothing that was acknowledged" wi
     result = simulate(() => hotcold("{unreliable(10)} append", lines(4, 5)))
 
     // With this seed some requests fail, and a damaged part has to be sent again.
-    if not Sim.has_faults() { expect result.stderr.contains("14 requests (2 failed)") }
+    if not Sim.has_faults() {
+      expect result.stderr.contains("10 requests (2 failed), 95 bytes")
+    }
 
     power_loss()
     count = count_kept(4, result.stdout)

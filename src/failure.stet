@@ -28,7 +28,7 @@ pub Failure is Shown {
       :no_such_record(number) => "there's no record {number} yet"
       :changed_since_bundled(first) =>
         "the local segments from record {first} on have changed since they were bundled"
-      :unverified(first) => "the bundle that starts at record {first} keeps reading back wrong"
+      :unverified(first) => "the bundle that starts at record {first} keeps arriving damaged"
       :record_too_large(number) => "record {number} would be larger than the whole local budget"
       :disk_full => "the disk would have too little free space, even with every segment dropped"
     }

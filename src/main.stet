@@ -41,11 +41,12 @@ claim before offload.begin_upload(_, _, segments, _) {
 
 claim never uses Catalog.begin_upload except [offload.begin_upload]
 
-// The only object that's ever assembled is that of the upload under way.
-claim before cold.assemble(object, _) {
+// The only object that's ever assembled is that of the upload under way, with its own digests.
+claim before cold.assemble(object, digests) {
   last HotFolder.load returned catalog
     and catalog.upload is some(upload)
     and object == upload.object_name()
+    and digests == upload.digests
 }
 
 // Only the open segment is cut or written to, and only past what the latest catalog has of it.

@@ -171,7 +171,7 @@ test "a copy's bad upload of the same records leaves the original's bundle alone
     _ = output_of("append", lines(2, 2))
     expect harness.local_segments() == [2]
     upload = scenarios.run_command("twin cold --corrupt-percent 100 --seed 1 offload --all")
-    expect upload.stderr.contains("keeps reading back wrong")
+    expect upload.stderr.contains("keeps arriving damaged")
     expect output_of("read") == lines(0, 2)
   })
 }

@@ -84,10 +84,9 @@ fn finish_upload(hot: HotFolder) -> Extent {
         send_part(hot, catalog, upload, unsent[0])
         :sending(copy unsent[1..])
       }
-      :sending(_) => if assemble(upload) {
-        :assembled
-      } else {
-        send_again(upload, upload.all_parts(), edit repairs)
+      :sending(_) => {
+        bad_parts = assemble(upload)
+        if bad_parts.is_empty() { :assembled } else { send_again(upload, bad_parts, edit repairs) }
       }
       :assembled => {
         bad_parts = read_back(upload)
@@ -110,10 +109,9 @@ fn send_again(upload: Upload, take parts: List<Size>, edit repairs: Backoff) -> 
   :sending(parts)
 }
 
-// Returns false if cold storage has lost a part.
-fn assemble(upload: Upload) -> Bool {
-  cold.assemble(upload.object_name(), upload.digests.size) catch :missing { return false }
-  true
+// Returns the parts to send again: the damaged ones, or all of them if cold storage has lost one.
+fn assemble(upload: Upload) -> List<Size> {
+  cold.assemble(upload.object_name(), upload.digests) catch :missing { upload.all_parts() }
 }
 
 fn send_part(hot: HotFolder, catalog: Catalog, upload: Upload, part: Size) {

@@ -67,6 +67,15 @@ test "only the part that was stored wrong is sent again" {
   expect sent_parts() == [0, 1, 1, 2, 0]
 }
 
+test "a part of the assembled object that reads back wrong is sent again" {
+  hot = new_store()
+  Cold.fetch.answer_next(:failed(:no_bucket))
+  expect upload_bundle(hot, :every_segment) fails cold.Error(:no_bucket)
+  Fs.files[first_in_bucket()][18] ^= 1
+  expect upload_bundle(hot, :every_segment) is not none
+  expect sent_parts() == [0, 1, 2, 1]
+}
+
 test "damage on the way back doesn't cause a second upload" {
   hot = new_store()
   Cold.fetch.answer_next(:ok([1, 2, 3]))

@@ -2,6 +2,7 @@ import system { FakeDisk }
 import ./cold { Cold }
 import ./harness { IgnoredReceipts }
 import ./policy { Policy, default_policy }
+import ./upload { Digest }
 
 // Unlike a cold folder, it takes up none of the fake disk.
 type ColdInMemory { parts: Map<Int, List<u8>> = Map(), objects: Map<Text, List<u8>> = Map() }
@@ -12,8 +13,8 @@ ColdInMemory is Cold {
     :done
   }
 
-  fn assemble(edit self, object: Str, part_count: Size) -> Cold.assemble {
-    @objects[object] = List.filled_by(part_count, part => @parts[part]).flat_map(bytes => bytes)
+  fn assemble(edit self, object: Str, digests: [Digest]) -> Cold.assemble {
+    @objects[object] = List.filled_by(digests.size, part => @parts[part]).flat_map(bytes => bytes)
     :done
   }
 
