@@ -1,23 +1,8 @@
 # Notes
 
 ## Open questions
-- **How exact is "only the needed bytes"?** An entry for each record would let the index outgrow a
-  small disk, so it has one for each block of about 16 KiB, and a read fetches whole blocks.
-  `--block-size 1` makes it exact.
-- **What do extra bytes cost?** The spec only names a charge per request. Here each byte has a price
-  too, in the same made-up unit. By default a request costs as much as 50,000 bytes.
-- **When does space run low?** When an append would take the local segments over their budget, or
-  leave the disk with less free space than a set reserve.
-- **What if space is low and cold storage is down?** The append is refused. Nothing unverified is
-  dropped, and the budget isn't broken.
-- **May cold storage be relied on to check digests?** Here it refuses to assemble a part that doesn't
-  have its SHA-256, as real services can. The read-back alone isn't enough, since a bit that flipped
-  on the way up may flip again on the way back.
 - **May a store be copied, and both copies used?** Yes, unless the copy is made of hard links
   (`cp -al`). They'd share the open segment, and write over each other's new records.
-- **Should a cold copy be checked again just before the drop?** It's verified once, perhaps weeks
-  earlier. If it's lost in between, the last copy is dropped. A second check would cost a fetch,
-  and would stop appends whenever cold storage is down.
 - **May one damaged byte cost the rest of a segment?** It does if it's in a record's length and the
   segment has no cold copy yet. Even records that are appended to that segment later can't be read.
   Finding the next sound record would take a search, or a new format.
@@ -42,10 +27,18 @@
   may interleave at those points.
 - An append that fails has stored the start of its input: all that it acknowledged, and perhaps one
   group more. `status` gives the count.
+- Space is low when an append would take the local segments over their budget, or leave the disk
+  with less free space than a set reserve. If cold storage is down then, the append is refused.
 - The budget counts segments only. The catalog and the indexes come out of the disk's free space. A
   lower budget takes effect at the next append.
 - A bundle takes whole segments until it reaches the bundle size. A smaller one is made only by
   `offload --all`, or when an append needs room.
+- Cold storage is relied on to refuse a part that doesn't have its SHA-256. The read-back alone isn't
+  enough, since a bit that flipped on the way up may flip again on the way back.
+- A cold copy is verified once, and isn't fetched again before the local one is dropped.
+- The index has an entry for each block of about 16 KiB, and a read fetches whole blocks.
+  `--block-size 1` makes it exact.
+- Each byte has a price, as each request does. By default a request costs as much as 50,000 bytes.
 - A request is tried ten times, and so is an upload that arrives damaged or reads back wrong. Failed
   requests are charged too. A bill is for one command, and no total is kept.
 - A block that arrives damaged is fetched again by itself, and given up on after ten more tries. A
@@ -62,7 +55,7 @@
 - An open segment whose file was cut short or lost takes no more records until `seal` closes it.
 - Only `read` and `status` work under a catalog that's older than a segment's file, as after a
   restore. To go on from there and give up the newer records, move the later segments' files away.
-- A running command fails once it finds another store in its folder. It looks each time that it
-  reads the catalog, so move a store only while its commands are stopped or waiting.
+- A store mustn't be moved in the middle of a write. A running command fails once it finds another
+  store in its folder, and it looks each time that it reads the catalog.
 - Stores may share a cold folder. A store uploads only to the folder that it was made with, which
   may be moved.
