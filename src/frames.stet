@@ -3,6 +3,7 @@
 import crc
 import cursor { Cursor }
 import leb128
+import ./crc_rewind { Rewinder, rewind }
 
 const checksum_size = 4
 
@@ -98,6 +99,19 @@ pub fn Frame.record(self, number: Size) -> [u8]? {
   }
 
   if @checksum == checksum(number, @payload) { @payload } else { none }
+}
+
+// Returns the number in `first..end` under which the frame is sound, if there's one. The frame ends
+// at `offset` in the rewinder's bytes. Any bytes at all are sound under one number in 2^32.
+pub fn Frame.number(self, rewinder: Rewinder, offset: Size, first: Size, end: Size) -> Size? {
+  payload_end = offset - checksum_size
+  of_number = rewinder.start_of(payload_end - @payload.size, payload_end, @checksum)
+  for high in first >> 32..=end >> 32 {
+    number = (high << 32) + Int(rewind(of_number ^ checksum(high << 32, []), 8))
+    if first <= number < end { return number }
+  }
+
+  none
 }
 
 // Lemmas for the claims of the reader and the writer.

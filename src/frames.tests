@@ -33,3 +33,19 @@ test "a changed bit or a missing end is noticed" {
 test "zeros aren't taken for an empty record" {
   expect unframed(each(0..20), [0, 0, 0, 0, 0]) is none
 }
+
+test "a frame's number is found from its checksum" (
+  before: List<u8>,
+  record: List<u8>,
+  ahead: u16,
+) {
+  first = each(0, (1 << 32) - 3, 5 << 40)
+  number = first + Int(ahead)
+  stored = before + framed(number, record)
+  var input = cursor.new(stored[before.size..])
+  frame = next(edit input) else panic("it was just framed")
+  rewinder = Rewinder(stored)
+  expect frame.number(rewinder, stored.size, first, number + 1) == number
+  expect frame.number(rewinder, stored.size, first, number) is none
+  expect frame.number(rewinder, stored.size, number + 1, number + 99) is none
+}
