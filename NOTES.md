@@ -3,9 +3,6 @@
 ## Open questions
 - **May a store be copied, and both copies used?** Yes, unless the copy is made of hard links
   (`cp -al`). They'd share the open segment, and write over each other's new records.
-- **May one damaged byte cost the rest of a segment?** It does if it's in a record's length and the
-  segment has no cold copy yet. Even records that are appended to that segment later can't be read.
-  Finding the next sound record would take a search, or a new format.
 - **Should an old catalog be brought up to date from the files?** It isn't, so newer records and
   bundles can't be read under it. If the log hasn't begun another segment since, its newer records
   look like a crash's leftovers, and the next append or seal cuts them off.
@@ -18,6 +15,8 @@
    never raises my bill.
 4. Once I'm told that a record was appended, no crash, power cut or failed request loses it.
 5. An append never takes the local segments over their budget.
+6. Damage costs me only the records that it touched, and I'm never given a damaged record, or one
+   under the wrong number. README.md gives the limits.
 
 ## Other rules
 - A record is a line's bytes without its LF, so a CR is kept. It may be empty, and the last line

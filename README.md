@@ -49,6 +49,24 @@ Back up the catalog after each offload, since it can't be rebuilt, and a backup 
 records and bundles that there were when it was made. To read the code, start with
 src/catalog.stet, and then writer, offload, space and reader.
 
+## Damage
+
+A read stops at a damaged record. The intact ones around it can still be read, from a local segment
+or from cold storage: the next sound frame is searched for, and its checksum gives its number. That
+takes about a second for each 5 MB of damage. There are three limits, where the bytes can't settle
+which record is which.
+
+- **One record alone between two damaged stretches** reads as damaged if either has enough noise to
+  hold a false frame by chance. The bound is about 2 million, for its bytes times its records, such
+  as 12 KB of 70-byte lines. Zeros don't count, and nor does damage that spared the lengths. Below
+  that bound, noise can pass for a record: about once in 20,000 for a 4 KB block of such lines, and
+  once in 1,000 at worst.
+- **Sound frames that contradict each other,** in a segment that's damaged in several places, read
+  as damaged unless their neighbors show which are real. That takes a stray copy of other records,
+  or a damaged line that holds frames as its text.
+- **A line that was made to hold other records' frames,** checksums and all, can pass for them if
+  it's damaged and so is more around it. A CRC only guards against accidents.
+
 ## What's proved
 
 The numbers are those of the rules in NOTES.md. Each proof is about the calls that one command

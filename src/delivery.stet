@@ -4,6 +4,7 @@ import cursor
 import io
 import ./catalog { Extent }
 import ./frames
+import ./salvage
 import ./selection { Range, Selection, covers }
 
 pub port Output {
@@ -74,7 +75,24 @@ pub fn Delivery.deliver_from(edit self, extent: Extent, stored: [u8]) {
     }
   }
 
-  var input = cursor.new(stored)
+  @deliver_by_lengths(extent, stored, sure_of: extent.first)
+  if not @is_due_before(extent.end) { return }
+
+  head = salvage.first_run(extent, stored)
+  @deliver_by_lengths(head.records, stored, sure_of: head.records.end)
+
+  // The search is only of use for what's beyond the first damaged record.
+  if not @is_due_before(extent.end) or @is_due_before(head.records.end + 1) { return }
+  for run in salvage.later_runs(extent, stored, head) {
+    if @is_due_before(run.records.first) { return }
+    @deliver_by_lengths(run.records, stored[run.offset..], sure_of: run.records.end)
+  }
+}
+
+// It skips the records that aren't wanted without checking them, which is quick. But a damaged
+// length can lead anywhere, so for a record after `sure_of` it has to confirm where it has landed.
+fn Delivery.deliver_by_lengths(edit self, extent: Extent, stored: [u8], sure_of: Size) {
+  var input = cursor.new(stored), last_sure = sure_of
   for number in extent.first..extent.end {
     invariant input.rest.size <= stored.size
     invariant input.rest == stored[stored.size - input.rest.size..]
@@ -92,9 +110,15 @@ pub fn Delivery.deliver_from(edit self, extent: Extent, stored: [u8]) {
     }
 
     if not @is_due_before(extent.end) { return }
+    offset = input.position()
     frame = frames.next(edit input) else return
     if @due != number { continue }
     record = frame.record(number) else return
+    if number > last_sure {
+      last_sure = salvage.confirm(extent, stored, number, offset) else return
+    }
+
+    last_sure = max(last_sure, number + 1)
     prove frame.ends_at(stored, stored.size - input.rest.size)
     proof frames.sound_frame_is_held(frame, stored, stored.size - input.rest.size, number, record)
     @deliver(number, record)

@@ -4,6 +4,7 @@ import cursor
 import ./catalog { Extent }
 import ./checksummed
 import ./frames
+import ./salvage
 
 // Some neighboring records, whose frames begin at `offset` in their bundle.
 pub data Block { records: Extent, offset: Size }
@@ -23,23 +24,27 @@ pub fn Index.new(first: Size) -> Index { Index { first } }
 // Cuts the next segment into blocks of at least `block_size` bytes, apart from its last. Returns
 // whether all of its records are sound.
 pub fn Index.add_segment(edit self, segment: Extent, stored: [u8], block_size: Size) -> Bool {
-  var input = cursor.new(stored), sound_count = 0
+  head = salvage.first_run(segment, stored)
   var block_first = segment.first, block_offset = 0
-  for number in segment.first..segment.end {
-    frame = frames.next(edit input) else break
 
-    // A block only ends after a sound record, since a damaged one's length can't be trusted.
-    if frame.record(number) is none { continue }
-    sound_count += 1
-    size = input.position() - block_offset
-    if size >= block_size and number + 1 < segment.end {
-      @entries.push(Entry { count: number + 1 - block_first, size })
-      (block_first, block_offset) = (number + 1, input.position())
+  // A read trusts the edges of a block. So one never ends after a damaged record, or after a sound
+  // frame that might be inside a damaged line.
+  later = salvage.later_runs(segment, stored, head)
+  for run in [head] + later.filter(run => salvage.is_outside_any_line(run, segment, stored)) {
+    var input = cursor.new(stored[run.offset..])
+    for number in run.records.first..run.records.end {
+      _ = frames.next(edit input)
+      end_offset = run.offset + input.position()
+      size = end_offset - block_offset
+      if size >= block_size and number + 1 < segment.end {
+        @entries.push(Entry { count: number + 1 - block_first, size })
+        (block_first, block_offset) = (number + 1, end_offset)
+      }
     }
   }
 
   @entries.push(Entry { count: segment.end - block_first, size: segment.size - block_offset })
-  sound_count == segment.end - segment.first
+  head.records.end == segment.end
 }
 
 pub fn Index.encode(self) -> List<u8> { checksummed.wrap(bytes.encode(self)) }

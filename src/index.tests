@@ -29,7 +29,7 @@ test "an index doesn't fit any other bundle" {
 
 test "a damaged record is reported, and doesn't end a block" {
   var index = Index(0), damaged = stored(extent(0, 4))
-  damaged[13] ^= 1
+  damaged[each(10, 13)] ^= 1  // That's its length, or its text.
   expect not index.add_segment(extent(0, 4), damaged, 1)
   expect starts(index, extent(0, 4)) == [(0, 0), (1, 10), (3, 30)]
 }

@@ -159,6 +159,18 @@ test "a damaged line that holds frames costs no other record, and passes for non
   expect_only_damage_lost(hot, records, is_intact)
 }
 
+fn expect_no_impostor(records: [List<u8>], damaged: [Number], place: Place) {
+  hot = HotFolder("hot", "cold")
+  is_intact = store_damaged(hot, records, place, 30, (edit stored) => {
+    for number in damaged { stored[offset_of(records, number)] = 0 }
+  })
+
+  for number, record in records {
+    (given, _) = read_range(hot, number, number + 1)
+    if is_intact[number] { expect given.is_empty() or given == [record] }
+  }
+}
+
 test "with more damage, such a line still never takes an intact record's place" (
   host: Number,
   first: Number,
@@ -166,14 +178,67 @@ test "with more damage, such a line still never takes an intact record's place" 
   others: List<Number>,
   place: Place,
 ) {
-  records = lines_with_frames(host, first, count)
+  expect_no_impostor(lines_with_frames(host, first, count), [host] + others, place)
+}
+
+test "an index doesn't begin a block inside such a line" {
+  expect_no_impostor(lines_with_frames(0, 0, 3), [0, 1, 2, 4], :uploaded_with_damage)
+}
+
+fn numbered_lines(count: Size) -> List<List<u8>> {
+  List.filled_by(count, number => "r{number.zero_pad(4)}".into_bytes())
+}
+
+// Those of the records, each asked for alone, that read as they should. The others have to fail.
+fn readable(hot: HotFolder, records: [List<u8>], numbers: [Size]) -> List<Size> {
+  numbers.filter(number => {
+    (given, stop) = read_range(hot, number, number + 1)
+    expect given == [records[number]] or stop == number
+    stop is none
+  })
+}
+
+test "a stray copy of other records costs only those that it fell on" {
+  records = numbered_lines(1000)
   hot = HotFolder("hot", "cold")
-  is_intact = store_damaged(hot, records, place, 30, (edit stored) => {
-    for number in [host] + others { stored[offset_of(records, number)] = 0 }
+  (from, to) = each((3000, 2000), (2000, 3000))
+  _ = store_damaged(hot, records, :local, 1, (edit stored) => {
+    for at in 0..500 { stored[to + at] = stored[from + at] }
+    (stored[100], stored[9000]) = (0, 0)
   })
 
-  for number, record in records {
-    (given, _) = read_range(hot, number, number + 1)
-    if is_intact[number] { expect given.is_empty() or given == [record] }
-  }
+  around: List<Size> = [11, to / 10 - 1, to / 10 + 50, from / 10, 899, 901]
+  expect readable(hot, records, around + [10, to / 10, 900]) == around
+}
+
+test "a lone record is read between zeros, but between noise only if there's little" {
+  records = numbered_lines(4001)
+  hot = HotFolder("hot", "cold")
+  (fill, size, is_read) =
+    each((Fill.zeros, 19_000, true), (Fill.noise, 4096, true), (Fill.noise, 19_000, false))
+  var rng = random.new(1)
+  _ = store_damaged(hot, records, :local, 1, (edit stored) => {
+    for start in [20_000 - size, 20_010] {
+      for at in start..start + size {
+        stored[at] = if fill is :noise { u8(rng.below(256)) } else { 0 }
+      }
+    }
+  })
+
+  expect readable(hot, records, [2000]).is_empty() != is_read
+  expect readable(hot, records, [0, 1999, 2001, 4000]) == [0, 4000]
+}
+
+test "a frame in a lot of noise is taken for chance, even close to one edge" {
+  records = numbered_lines(4000)
+  hot = HotFolder("hot", "cold")
+  var rng = random.new(1), fluke = List<u8>()
+  (number, offset) = each((101, 1010), (3898, 38_980))
+  frames.put(edit fluke, number, "fluke")
+  _ = store_damaged(hot, records, :local, 1, (edit stored) => {
+    for at in 1000..39_000 { stored[at] = u8(rng.below(256)) }
+    for at, byte in fluke { stored[offset + at] = byte }
+  })
+
+  expect readable(hot, records, [99, number, 3900]) == [99, 3900]
 }
