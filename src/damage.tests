@@ -61,3 +61,14 @@ test "a damaged length doesn't pass off part of a line as the next record" with 
     expect output_of("read 2-") == "two\nthree\n"
   })
 }
+
+test "a record that's damaged in cold storage is read from its local copy" with scenarios {
+  with_store("", () => {
+    _ = output_of("append", lines(0, 9))
+    _ = output_of("seal")
+    _ = output_of("offload --all")
+    overwrite(first_segment, 23, "?")
+    overwrite(files_in("cold")[0], 63, "?")
+    expect output_of("read") == lines(0, 9)
+  })
+}
