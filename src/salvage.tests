@@ -131,6 +131,22 @@ test "damage costs exactly the records that it touched" (
 
 type Number = Size where it < 8
 
+test "with two copies, a record is lost only if it's damaged in both" (
+  local: Set<Number>,
+  remote: Set<Number>,
+  block_size: u8,
+) {
+  records = numbered_lines(8)
+  hot = HotFolder("hot", "cold")
+  _ = store_damaged(hot, records, :local, 1 + Int(block_size) % 50, (edit _stored) => {})
+  _ = offload.upload_bundle(hot, :every_segment)
+  for number in local { Fs.files[first_segment][10 * number] = 0 }
+  for number in remote { Fs.files["cold/{io.list_names("cold")[0]}"][10 * number] = 0 }
+
+  is_intact = List.filled_by(8, number => not (local.has(number) and remote.has(number)))
+  expect_only_damage_lost(hot, records, is_intact)
+}
+
 // Eight lines. If the length of line `host` is zeroed, it leads to frames that the line holds.
 fn lines_with_frames(host: Number, first: Number, count: Number) -> List<List<u8>> {
   var records: List<List<u8>> = List.filled_by(8, number => "real {number}".into_bytes())
