@@ -47,7 +47,8 @@
 - Overlapping ranges are merged, and records come in the log's order. A read that names a record
   that doesn't exist yet prints nothing and fails, but `N-` may start just past the end.
 - A verified cold copy silently stands in for a local segment that's damaged, missing or
-  unreadable. If that's so of a bundle's index, a read warns and fetches the whole bundle.
+  unreadable. If that's so of a bundle's index, a read warns and fetches the whole bundle. A record
+  with two copies fails only if both are damaged.
 - A damaged segment with no cold copy stops uploads, until it's restored or
   `offload --all --accept-damage` sends it as it is. Its damaged records still fail to read. If its
   upload had already begun, the first try only cancels that.

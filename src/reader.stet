@@ -78,16 +78,30 @@ fn read_local(hot: HotFolder, edit delivery: Delivery, edit catalog: Catalog, se
   claim delivery.selection == old delivery.selection
   claim delivery.delivered == old delivery.delivered + output_numbers()
 
-  delivery.deliver_from(segment, hot.read_segment(segment)) catch e {
-    if segment.end > catalog.verified_end() { fail e }
-  }
-
+  read_file(hot, edit delivery, catalog, segment)
   if delivery.due is some(due) and due < segment.end {
     // The segment is damaged, or it has been uploaded and dropped since the catalog was loaded.
     catalog = hot.load()
     bundle = catalog.bundle_with(due) else fail Failure.damaged_record(due)
     end = max(segment.end, catalog.first_local())
-    read_cold(hot, edit delivery, bundle, end, catalog.policy.prices)
+    read_cold(
+      hot,
+      edit delivery,
+      bundle,
+      end,
+      catalog.policy.prices,
+    ) catch Failure(:damaged_record(number)) {
+      // The two copies may be damaged in different records.
+      read_file(hot, edit delivery, catalog, segment)
+      if delivery.due == number { fail Failure.damaged_record(number) }
+    }
+  }
+}
+
+// A file that can't be read is no failure, so long as there's a cold copy.
+fn read_file(hot: HotFolder, edit delivery: Delivery, catalog: Catalog, segment: Extent) {
+  delivery.deliver_from(segment, hot.read_segment(segment)) catch e {
+    if segment.end > catalog.verified_end() { fail e }
   }
 }
 
