@@ -92,9 +92,27 @@ pub fn Delivery.deliver_from(edit self, extent: Extent, stored: [u8]) {
 // It skips the records that aren't wanted without checking them, which is quick. But a damaged
 // length can lead anywhere, so for a record after `sure_of` it has to confirm where it has landed.
 fn Delivery.deliver_by_lengths(edit self, extent: Extent, stored: [u8], sure_of: Size) {
+  claim @selection == old @selection
+  claim @delivered == old @delivered + output_numbers()
+  claim before Output.record(number, record) { frames.holds_record(stored, number, record) }
+  claim before Output.record(number, record) {
+    every records: List<List<u8>> {
+      if is_intact(extent, stored, records) { records.get(number - extent.first) == record }
+    }
+  }
+
+  claim if not (old self).is_due_before(extent.first) { not @is_due_before(extent.first) }
+  claim every records: List<List<u8>> {
+    if is_intact(extent, stored, records)
+        and not (old self).is_due_before(extent.first)
+        and sure_of >= extent.end {
+      not @is_due_before(extent.end)
+    }
+  }
+
   var input = cursor.new(stored), last_sure = sure_of
   for number in extent.first..extent.end {
-    invariant input.rest.size <= stored.size
+    invariant input.rest.size <= stored.size and last_sure >= sure_of
     invariant input.rest == stored[stored.size - input.rest.size..]
     invariant (old self).is_due_before(extent.first) or not @is_due_before(number)
     invariant every records: List<List<u8>> {

@@ -17,8 +17,35 @@ const max_tries = 1 << 21
 // The sound frames that begin at `offset`, numbered from `first`. It stops before `end`, or once it
 // has passed the byte at `last_offset`.
 pub fn run_at(stored: [u8], offset: Size, first: Size, end: Size, last_offset: Size) -> Block {
+  claim result.offset == offset and result.records.first == first
+
+  // It only stops early at damage.
+  claim every records: List<List<u8>> {
+    if records.size == end - first
+        and frames.frames_of(first, records).is_prefix_of(stored[offset..])
+        and last_offset >= stored.size {
+      result.records.end == end
+    }
+  }
+
   var input = cursor.new(stored[offset..]), size = 0, number = first
   while number < end and offset + size <= last_offset {
+    invariant first <= number and (number <= end or number == first)
+    invariant offset + size <= stored.size
+    invariant every records: List<List<u8>> {
+      if records.size == end - first
+          and frames.frames_of(first, records).is_prefix_of(stored[offset..]) {
+        frames.frames_of(number, records[number - first..]).is_prefix_of(input.rest)
+      }
+    }
+
+    prove every records: List<List<u8>> {
+      if records.size == end - first
+          and frames.frames_of(first, records).is_prefix_of(stored[offset..]) {
+        frames.frame_of(number, records[number - first]).is_prefix_of(input.rest)
+      }
+    }
+
     frame = frames.next(edit input) else break
     if frame.record(number) is none { break }
     (size, number) = (input.position(), number + 1)
