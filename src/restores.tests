@@ -17,6 +17,25 @@ test "an append under an old catalog doesn't cut off the records that came later
   })
 }
 
+test "an old catalog is refused even if no segment was begun since" with scenarios {
+  with_store("", () => {
+    _ = output_of("append", lines(0, 9))
+    backup = saved_catalog()
+    _ = output_of("append", lines(10, 19))
+    latest = saved_catalog()
+
+    write_file("hot/catalog", backup)
+    for command in ["append", "seal", "offload --all", "set --budget 1M"] {
+      expect hotcold(command, "x\n")
+        == refusal("the catalog is older than the log, which has had 20 records")
+    }
+
+    expect output_of("read") == lines(0, 9) and output_of("status").starts_with("records    10\n")
+    write_file("hot/catalog", latest)
+    expect output_of("read") == lines(0, 19)
+  })
+}
+
 test "no command destroys records that an old catalog doesn't know of" with scenarios {
   with_store("--segment-size 20 --bundle-size 40 --budget 50", () => {
     backed_up = each(0..=8)
