@@ -1,7 +1,7 @@
 // Puts a store back from a backup of its catalog.
 import io
-import server/scenarios { main_host, read_file_bytes, write_file }
-import ./harness { hotcold, lines, output_of, refusal, with_store }
+import server/scenarios { main_host, power_loss, read_file_bytes, write_file }
+import ./harness { command_line, hotcold, lines, output_of, refusal, with_store }
 
 fn saved_catalog() -> List<u8> { read_file_bytes("hot/catalog") else panic("init made it") }
 
@@ -43,20 +43,62 @@ test "no command destroys records that an old catalog doesn't know of" with scen
     if each(false, true) { _ = output_of("seal") }
     backup = saved_catalog()
 
-    // The log goes on into another segment, and perhaps drops all that the backup knows of.
-    last = backed_up + each(2, 9)
+    // The log may stay in its segment, go on into another, or drop all that the backup knows of.
+    last = backed_up + each(0, 2, 9)
     _ = output_of("append", lines(backed_up, last))
     latest = saved_catalog()
     before = output_of("read")
 
     write_file("hot/catalog", backup)
     command = each("append", "seal", "offload --all --accept-damage", "set --budget 10", "read")
-    _ = hotcold(command, lines(100, 104))
+    result = hotcold(command, lines(100, 104))
+    if command != "read" {
+      expect result.exit_code == 1 and result.stderr.contains("the catalog is older")
+    }
 
     write_file("hot/catalog", latest)
     after = hotcold("read")
     expect after.stdout == before and before == lines(0, last)
     expect not after.stderr.contains("damaged")
+  })
+}
+
+test "no crash hides from an old catalog what was acknowledged, or stops the store" with scenarios {
+  with_store("", () => {
+    _ = output_of("append", lines(0, 0))
+    backup = saved_catalog()
+    result = simulate(() => hotcold("append", lines(1, 2)))
+    if each(false, true) { power_loss() }
+    latest = saved_catalog()
+
+    if result.stdout != "" {
+      write_file("hot/catalog", backup)
+      expect hotcold("seal").stderr.contains("the catalog is older")
+      write_file("hot/catalog", latest)
+      expect output_of("read") == lines(0, 2)
+    }
+
+    count = output_of("read").count("\n")
+    _ = output_of("append", lines(count, 4))
+    expect output_of("read") == lines(0, 4)
+  })
+}
+
+test "an append that's already running stops when an old catalog is put back" with scenarios {
+  with_store("--segment-size {each(20, 999)}", () => {
+    _ = output_of("append", lines(0, 0))
+    backup = saved_catalog()
+    running = scenarios.start_command(command_line("append"))
+    running.type_text(lines(1, 4))
+    scenarios.wait(2s)
+    latest = saved_catalog()
+
+    write_file("hot/catalog", backup)
+    running.type_text("x\n")
+    running.close_input()
+    expect running.wait_for_exit(1m) == 1 and running.stderr().contains("the catalog is older")
+    write_file("hot/catalog", latest)
+    expect output_of("read") == lines(0, 4)
   })
 }
 
