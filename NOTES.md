@@ -3,9 +3,6 @@
 ## Open questions
 - **May a store be copied, and both copies used?** Yes, unless the copy is made of hard links
   (`cp -al`). They'd share the open segment, and write over each other's new records.
-- **Should an old catalog be brought up to date from the files?** It isn't, so newer records and
-  bundles can't be read under it. If the log hasn't begun another segment since, its newer records
-  look like a crash's leftovers, and the next append or seal cuts them off.
 
 ## Rules that must always hold
 1. A local segment is removed only after its remote copy has been read back and verified.
@@ -17,6 +14,7 @@
 5. An append never takes the local segments over their budget.
 6. Damage costs me only the records that it touched, and I'm never given a damaged record, or one
    under the wrong number. README.md gives the limits.
+7. No command cuts off or overwrites an acknowledged record, within the limits that README.md gives.
 
 ## Other rules
 - A record is a line's bytes without its LF, so a CR is kept. It may be empty, and the last line
@@ -53,8 +51,8 @@
   `offload --all --accept-damage` sends it as it is. Its damaged records still fail to read. If its
   upload had already begun, the first try only cancels that.
 - An open segment whose file was cut short or lost takes no more records until `seal` closes it.
-- Only `read` and `status` work under a catalog that's older than a segment's file, as after a
-  restore. To go on from there and give up the newer records, move the later segments' files away.
+- An old catalog isn't brought up to date from the files, so newer records and bundles can't be read
+  under it.
 - A store mustn't be moved in the middle of a write. A running command fails once it finds another
   store in its folder, and it looks each time that it reads the catalog.
 - Stores may share a cold folder. A store uploads only to the folder that it was made with, which

@@ -41,13 +41,27 @@ may run at the same time. They exit with 1 on a failure, and with 2 for a wrong 
 ## How it works
 
     HOT/catalog             every segment and bundle, and the upload under way; saving it commits
+    HOT/count               how many records the log has had, saved before they're acknowledged
     HOT/segments/FIRST      records, each with a length and a checksum
     HOT/index/FIRST         where each block of a bundle is, about 350 KB for each GB of history
     COLD/STORE/FIRST-HASH   a bundle, which is some segments end to end
 
-Back up the catalog after each offload, since it can't be rebuilt, and a backup only knows the
-records and bundles that there were when it was made. To read the code, start with
-src/catalog.stet, and then writer, offload, space and reader.
+To read the code, start with src/catalog.stet, and then writer, offload, space and reader.
+
+## Backups and copies
+
+Back up the catalog after each offload, since it can't be rebuilt. A backup only knows the records
+and bundles that there were when it was made. If the log has had more records since, only `read` and
+`status` work under it. The other commands say that the catalog is older, and change nothing.
+
+To keep the newer records, put the newer catalog back. **To give them up,** remove HOT/count. If a
+refusal names a segment, move that file and the later ones out of HOT/segments. The records' numbers
+will be used again, so also discard any backup that has them.
+
+HOT/count is what tells newer records from a crash's leftovers, so don't restore it with the catalog.
+Without it, an old catalog is noticed only if a later segment was begun, and otherwise the next
+append or seal cuts off the newer records. That's so if the count was lost, damaged or restored too,
+and for records that an earlier version appended, until this version first changes the store.
 
 ## Damage
 

@@ -6,6 +6,7 @@ pub type Failure =
   | store_replaced
   | damaged_catalog
   | outdated_catalog(first: Int)
+  | catalog_behind_count(count: u64)
   | damaged_segment(first: Size)
   | damaged_record(number: Size)
   | no_such_record(number: Size)
@@ -23,6 +24,8 @@ pub Failure is Shown {
       :damaged_catalog => "the catalog is damaged, or a later version wrote it"
       :outdated_catalog(first) =>
         "the catalog is older than the segment that starts at record {first}"
+      :catalog_behind_count(count) =>
+        "the catalog is older than the log, which has had {count} records"
       :damaged_segment(first) => "the local segment that starts at record {first} is damaged"
       :damaged_record(number) => "record {number} is damaged"
       :no_such_record(number) => "there's no record {number} yet"

@@ -1,6 +1,7 @@
 // The store's files on the local disk:
 //
 //     catalog         replaced whole at each change
+//     count           how many records the log has had, which an old catalog can't take back
 //     segments/FIRST  a segment's frames, named for its first record
 //     index/FIRST     a bundle's index, which outlives its segments
 import bytes
@@ -27,6 +28,8 @@ fn catalog_in(folder: Path) -> Path { "{folder}/catalog" }
 
 fn HotFolder.catalog_path(self) -> Path { catalog_in(@path) }
 
+fn HotFolder.count_path(self) -> Path { "{@path}/count" }
+
 fn HotFolder.segment_path(self, segment: Extent) -> Path { "{@path}/segments/{file_name(segment)}" }
 
 fn HotFolder.index_path(self, bundle: Extent) -> Path { "{@path}/index/{file_name(bundle)}" }
@@ -51,6 +54,7 @@ pub fn HotFolder.create(self, catalog: Catalog, prepare: fn() fails io.Error) {
   }
 
   prepare()
+  @save_count(0)
   @save(catalog)
 }
 
@@ -95,14 +99,39 @@ pub fn HotFolder.load(self) -> Catalog {
 }
 
 // A catalog from a backup would take newer records for a crash's leftovers, and cut them off. It
-// gives itself away, since a segment's file is only made once the saved catalog has it as open.
+// gives itself away, since a segment's file is only made once the saved catalog has it as open, and
+// the count is only raised once the saved catalog has that many records.
 pub fn HotFolder.check_catalog_is_current(self) {
-  names = io.list_names("{@path}/segments")  // This comes first, as others may be appending.
-  open = @load().open
-  if names.filter_map(name => name.to_int()).first_where(first => first > open.first)
+  // These come first, as others may be appending.
+  names = io.list_names("{@path}/segments")
+  count = @load_count()
+
+  catalog = @load()
+  if names.filter_map(name => name.to_int()).first_where(first => first > catalog.open.first)
       is some(later) {
     fail Failure.outdated_catalog(later)
   }
+
+  check_count(catalog, count)
+}
+
+fn check_count(catalog: Catalog, count: u64) {
+  if count > u64(catalog.record_count()) { fail Failure.catalog_behind_count(count) }
+}
+
+// If the file is missing, as in a store from an earlier version, or damaged, then nothing is known.
+fn HotFolder.load_count(self) -> u64 {
+  saved = io.read(@count_path()) catch io.Error { reason: :missing, .. } { return 0 }
+  contents = checksummed.unwrap(saved) else return 0
+  contents.le64(0) else 0
+}
+
+// The file is replaced and not written in place, since a snapshot may share it by a hard link.
+fn HotFolder.save_count(self, count: Size) {
+  claim before io.save(path, _, durable) { path == @count_path() and durable }
+  claim never uses files except [io.save]
+
+  io.save(@count_path(), checksummed.wrap(copy u64(count).le_bytes()[..]))
 }
 
 fn HotFolder.save(self, catalog: Catalog) {
@@ -124,8 +153,11 @@ pub fn HotFolder.change<T: Owned, E>(self, apply: fn(edit Catalog) -> T fails E)
 
   _lock = io.lock("{@path}/") catch io.Error { reason: :missing, .. } { fail Failure.no_store }
   var catalog = @load()
+  count = @load_count()
+  check_count(catalog, count)  // An old catalog may have been put back since the command began.
   outcome = apply(edit catalog)
   @save(catalog)
+  if u64(catalog.record_count()) > count { @save_count(catalog.record_count()) }
   outcome
 }
 

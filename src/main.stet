@@ -61,6 +61,26 @@ spec fn is_open_now(segment: Extent) -> Bool {
     and not HotFolder.save called
 }
 
+// No segment is touched, and no catalog saved, under a catalog that's behind the count.
+claim before HotFolder.extend_segment(_, _, _) inside HotFolder.change { is_catalog_current() }
+claim before HotFolder.seal_open(_, _) inside HotFolder.change { is_catalog_current() }
+claim before HotFolder.remove_segment(_, _) inside HotFolder.change { is_catalog_current() }
+
+claim before HotFolder.save(_, _) inside HotFolder.change, HotFolder.create {
+  not HotFolder.load called or is_catalog_current()
+}
+
+spec fn is_catalog_current() -> Bool {
+  last HotFolder.load returned catalog
+    and last HotFolder.load_count returned count
+    and Int(count) <= catalog.record_count()
+}
+
+// The count never gets ahead of the saved catalog, so a crash can't make that look old.
+claim before HotFolder.save_count(_, count) {
+  count == 0 or (last HotFolder.save(_, saved) returned _ and saved.record_count() == count)
+}
+
 // These are the only ways to change a file, and each of HotFolder's has claims about which one.
 claim never uses files except [
   files.read,
@@ -68,6 +88,7 @@ claim never uses files except [
   io.sync,
   io.make_folders,
   HotFolder.save,
+  HotFolder.save_count,
   HotFolder.save_index,
   HotFolder.extend_segment,
   HotFolder.seal_open,

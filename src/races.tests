@@ -44,7 +44,7 @@ test "an append or an offload can be held up anywhere while another one runs" wi
   with_store(policy, () => {
     _ = output_of("append", lines(0, 4))
     (held, other) = (each("append", "offload"), each("append", "offload"))
-    operation = each(1..=300)
+    operation = each(1..=340)
     (first, second) = sim.pause_at_file_operation(
       operation,
       1s,
@@ -52,7 +52,7 @@ test "an append or an offload can be held up anywhere while another one runs" wi
       _ => output_of(other, "other\n"),
     )
 
-    if operation == 300 { expect second is none }  // So no operation was left out.
+    if operation == 340 { expect second is none }  // So no operation was left out.
     var added = 0
     for (printed, line) in [(first, "first\n"), (second else "", "other\n")] {
       range = printed.trim().strip_prefix("appended ") else continue

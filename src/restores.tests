@@ -1,6 +1,6 @@
 // Puts a store back from a backup of its catalog.
 import io
-import server/scenarios { main_host, power_loss, read_file_bytes, write_file }
+import server/scenarios { main_host, power_loss, read_file_bytes, remove_file, write_file }
 import ./harness { command_line, hotcold, lines, output_of, refusal, with_store }
 
 fn saved_catalog() -> List<u8> { read_file_bytes("hot/catalog") else panic("init made it") }
@@ -99,6 +99,41 @@ test "an append that's already running stops when an old catalog is put back" wi
     expect running.wait_for_exit(1m) == 1 and running.stderr().contains("the catalog is older")
     write_file("hot/catalog", latest)
     expect output_of("read") == lines(0, 4)
+  })
+}
+
+test "the newer records can be given up, as README.md says" with scenarios {
+  with_store("--segment-size 30", () => {
+    _ = output_of("append", lines(0, 0))
+    backup = saved_catalog()
+    _ = output_of("append", lines(100, 103))
+    write_file("hot/catalog", backup)
+
+    remove_file("hot/segments/00000000000000003")
+    expect hotcold("seal").stderr.contains("the catalog is older")
+    remove_file("hot/count")
+    _ = output_of("append", lines(1, 2))
+    expect output_of("read") == lines(0, 2)
+  })
+}
+
+test "a store whose count is missing or damaged goes on, and makes it again" with scenarios {
+  with_store("", () => {
+    backup = saved_catalog()
+    _ = output_of("append", lines(0, 1))
+    if each(true, false) { remove_file("hot/count") } else { harness.flip_byte("hot/count", 3) }
+    _ = output_of(each("seal", "set --budget 1M"))
+    write_file("hot/catalog", backup)
+    expect hotcold("seal") == refusal("the catalog is older than the log, which has had 2 records")
+  })
+}
+
+test "a new store doesn't inherit a count" with scenarios {
+  with_store("", () => {
+    _ = output_of("append", lines(0, 1))
+    for path in ["hot/catalog", harness.first_segment] { remove_file(path) }
+    _ = output_of("init")
+    expect output_of("append", "a\n") == "appended 0-0\n"
   })
 }
 

@@ -13,7 +13,8 @@ spec fn acknowledged_count() -> Int {
   Receipts.acknowledge.calls.sum(call => call.args.added.end - call.args.added.first)
 }
 
-// The latest write put the group's frames at the end of the log, and the latest catalog has them.
+// The latest write put the group's frames at the end of the log, and the latest catalog and
+// count have them.
 spec fn was_committed(hot: HotFolder, added: Extent, group: [List<u8>]) -> Bool {
   last HotFolder.extend_segment(hot, open, framed) returned _
     and open.end == added.first
@@ -22,6 +23,7 @@ spec fn was_committed(hot: HotFolder, added: Extent, group: [List<u8>]) -> Bool 
     and saved.open.first == open.first
     and saved.open.end == added.end
     and saved.open.size == open.size + framed.size
+    and last HotFolder.save_count(hot, added.end) returned _
 }
 
 // Stores the records in order, a segment at a time, and acknowledges each group once it's durable.
