@@ -1,8 +1,7 @@
 # Notes
 
 ## Open questions
-- **May a store be copied, and both copies used?** Yes, unless the copy is made of hard links
-  (`cp -al`). They'd share the open segment, and write over each other's new records.
+None.
 
 ## Rules that must always hold
 1. A local segment is removed only after its remote copy has been read back and verified.
@@ -55,5 +54,6 @@
   under it.
 - A store mustn't be moved in the middle of a write. A running command fails once it finds another
   store in its folder, and it looks each time that it reads the catalog.
+- An append seals an open segment whose file has another hard link, and begins the next.
 - Stores may share a cold folder. A store uploads only to the folder that it was made with, which
   may be moved.

@@ -63,6 +63,10 @@ Without it, an old catalog is noticed only if a later segment was begun, and oth
 append or seal cuts off the newer records. That's so if the count was lost, damaged or restored too,
 and for records that an earlier version appended, until this version first changes the store.
 
+A store may be copied, even with hard links (`cp -al`), and both copies used. Neither writes to a
+file that the other shares. Make the copy while no command is changing the store, or it may be torn.
+A dropped segment frees no disk space while a linked copy still has it.
+
 ## Damage
 
 A read stops at a damaged record. The intact ones around it can still be read, from a local segment

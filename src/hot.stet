@@ -5,6 +5,7 @@
 //     segments/FIRST  a segment's frames, named for its first record
 //     index/FIRST     a bundle's index, which outlives its segments
 import bytes
+import file_details
 import io
 import ./catalog { Catalog, Extent }
 import ./checksummed
@@ -169,13 +170,50 @@ spec fn HotFolder.was_synced(self, segment: Extent) -> Bool {
   any io.File.sync(file) returned _ { @is_file_of(segment, file) }
 }
 
+// Whether the segment's file has another name too, as it does after `cp -al`.
+pub fn HotFolder.is_linked(self, segment: Extent) -> Bool {
+  claim if succeeds {
+    last file_details.metadata(@segment_path(segment), true) returned found
+      and result == (found is some(file) and file.links > 1)
+  }
+
+  file_details.metadata(@segment_path(segment), follow: true) is some(file) and file.links > 1
+}
+
+// What follows a linked file's committed bytes may be another store's records. So before it's cut
+// or written to, it's replaced by a copy of those bytes alone.
+fn HotFolder.unshare(self, open: Extent) {
+  claim if succeeds {
+    HotFolder.is_linked(self, open) returned false or io.save returned _
+  }
+
+  claim before io.save(path, saved, durable) {
+    path == @segment_path(open)
+      and durable
+      and last io.File.read_exact(file, 0, open.size) returned committed
+      and @is_file_of(open, file)
+      and committed == saved
+  }
+
+  claim never uses files except [files.read, io.save]
+
+  if not @is_linked(open) { return }
+  path = @segment_path(open)
+  committed = io.open(path).read_exact(0, open.size) else fail Failure.damaged_segment(open.first)
+  io.save(path, committed)
+}
+
 // Durably writes frames after the open segment's committed bytes. Call it inside `change`.
 pub fn HotFolder.extend_segment(self, open: Extent, frames: [u8]) {
   // It changes nothing but what follows this segment's committed bytes.
   claim before io.File.resize(file, size) { @is_file_of(open, file) and size == open.size }
   claim before io.File.write_at(file, at, _) { @is_file_of(open, file) and at == open.size }
+  claim before io.open_to_write(_, _, _) { HotFolder.unshare(self, open) returned _ }
+  claim before HotFolder.unshare(_, segment) { segment == open }
   claim never uses files except [
     files.read,
+    HotFolder.unshare,
+    io.sync_parent,
     io.open_to_write,
     io.File.resize,
     io.File.write_at,
@@ -195,6 +233,10 @@ pub fn HotFolder.extend_segment(self, open: Extent, frames: [u8]) {
     io.open_to_write(@segment_path(open), create: true, durable: true) returned _
   }
 
+  @unshare(open)
+
+  // A run that replaced the file may have been killed before its new name was durable.
+  if not open.is_empty() { io.sync_parent(@segment_path(open)) }
   file = io.open_to_write(@segment_path(open), create: open.is_empty())
   if file.size() < open.size { fail Failure.damaged_segment(open.first) }
 
@@ -214,16 +256,27 @@ pub fn HotFolder.seal_open(self, edit catalog: Catalog) {
   }
 
   claim before Catalog.seal(_) { io.sync(@segment_path(old catalog.open)) returned _ }
-  claim never uses files except [files.read, io.open_to_write, io.File.resize, io.sync]
+  claim before io.open_to_write(_, _, _) { HotFolder.unshare(self, old catalog.open) returned _ }
+  claim before HotFolder.unshare(_, segment) { segment == old catalog.open }
+  claim never uses files except [
+    files.read,
+    HotFolder.unshare,
+    io.open_to_write,
+    io.File.resize,
+    io.sync,
+    io.sync_parent,
+  ]
 
   path = @segment_path(catalog.open)
   if io.stat(path) is some(stat) and stat.size > catalog.open.size {
+    @unshare(catalog.open)
     io.open_to_write(path, create: false).resize(catalog.open.size)
   }
 
   // Otherwise a power cut could bring those bytes back, where the budget no longer counts them. The
   // cut may have been made by an earlier run, which was then killed.
   io.sync(path)
+  io.sync_parent(path)
   catalog.seal()
 }
 

@@ -13,6 +13,8 @@ fn link_folder(from: Path, to: Path) {
       file_details.make_hard_link("{from}/{entry.name}", "{to}/{entry.name}")
     }
   }
+
+  io.sync(to)
 }
 
 fn link_hot_to_twin() { main_host().run_function(() => link_folder("hot", "twin")) }
@@ -79,6 +81,19 @@ test "a crash as a linked copy is changed harms neither store" with scenarios {
     expect output_of("read") == lines(0, 1) + "orig\n"
     kept = run_in("twin", "read").stdout
     expect kept == lines(0, 1) + "copy\n" or (kept == lines(0, 1) and result.stdout == "")
+  })
+}
+
+test "records that follow an interrupted seal of a linked segment survive a power cut"
+    with scenarios {
+  with_store("", () => {
+    _ = output_of("append", lines(0, 1))
+    leave_leftovers()
+    link_hot_to_twin()
+    _ = simulate(only: [:crash], () => hotcold("seal"))
+    _ = output_of("append", lines(2, 2))
+    scenarios.power_loss()
+    expect output_of("read") == lines(0, 2)
   })
 }
 

@@ -72,7 +72,9 @@ fn fill_segment(hot: HotFolder, edit catalog: Catalog, records: [List<u8>]) -> E
   open = catalog.open
   free = hot.free_space()
   room = min(catalog.policy.segment_size, catalog.policy.budget) - open.size
-  if frames.size_of(records[0]) > room and not open.is_empty() {
+
+  // A file that a snapshot shares counts as full, since the disk may have no room for a copy of it.
+  if not open.is_empty() and (frames.size_of(records[0]) > room or hot.is_linked(open)) {
     space.check_room(catalog, 0, free)  // Saving the catalog takes space too.
     hot.seal_open(edit catalog)
     return none
