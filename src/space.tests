@@ -1,5 +1,5 @@
-import server/scenarios { CommandResult, main_host }
-import ./harness { hotcold, lines, local_segments, output_of, refusal, with_store }
+import server/scenarios { CommandResult, main_host, start_command }
+import ./harness { command_line, hotcold, lines, local_segments, output_of, refusal, with_store }
 
 fn set_free_space(bytes: Int) {
   main_host().edit_disk((edit disk) => { disk.free_bytes = bytes })
@@ -78,5 +78,15 @@ test "a record that's larger than the budget is refused" with scenarios {
     expect hotcold("append", "0123456789a")
       == refusal("record 1 would be larger than the whole local budget")
     expect local_segments() == [0]
+  })
+}
+
+test "a line is refused once it has outgrown the budget, without waiting for its end"
+    with scenarios {
+  with_store("--budget 1K", () => {
+    running = start_command(command_line("append"))
+    running.type_text("ok\n{"x".repeat(2000)}")
+    expect running.wait_for_exit(1m) == 1 and running.stdout() == "appended 0-0\n"
+    expect running.stderr() == "hotcold: record 1 would be larger than the whole local budget\n"
   })
 }
