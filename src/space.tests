@@ -90,3 +90,46 @@ test "a line is refused once it has outgrown the budget, without waiting for its
     expect running.stderr() == "hotcold: record 1 would be larger than the whole local budget\n"
   })
 }
+
+type Budget = Int where 10 <= it <= 120
+type Length = Int where 0 <= it <= 130
+
+test "a line is stored if it fits the latest budget, and is never waited for beyond it" (
+  first_budget: Budget,
+  budget: Budget,
+  length: Length,
+  is_ended: Bool,
+) with scenarios {
+  with_store("--budget {first_budget}", () => {
+    running = start_command(command_line("append"))
+    running.type_text("ok\n")
+    scenarios.wait(2s)
+    _ = output_of("set --budget {budget}")
+    line = "x".repeat(length)
+    running.type_text(line)
+    if is_ended or length <= budget {
+      running.type_text("\n")
+      running.close_input()
+    }
+
+    if length + 5 <= budget {
+      expect running.wait_for_exit(1m) == 0 and output_of("read") == "ok\n{line}\n"
+    } else {
+      expect running.wait_for_exit(1m) == 1 and running.stdout() == "appended 0-0\n"
+      expect running.stderr() == "hotcold: record 1 would be larger than the whole local budget\n"
+      expect output_of("read") == "ok\n"
+    }
+  })
+}
+
+test "a budget that's raised in the middle of a line applies to it" with scenarios {
+  with_store("--budget 20", () => {
+    running = start_command(command_line("append"))
+    running.type_text("0123456789")
+    scenarios.wait(2s)
+    _ = output_of("set --budget 40")
+    running.type_text("{"x".repeat(20)}\n")
+    running.close_input()
+    expect running.wait_for_exit(1m) == 0 and running.stdout() == "appended 0-0\n"
+  })
+}
