@@ -18,7 +18,9 @@ None.
 ## Other rules
 - A record is a line's bytes without its LF, so a CR is kept. It may be empty, and the last line
   needs no LF.
-- A record that's larger than a segment gets its own. One that's larger than the budget is refused.
+- A record that's larger than a segment gets its own. One that's larger than the budget is refused
+  as soon as that much of it has come, and the rest of the input isn't read. A budget that's lowered
+  in the middle of a line is only noticed at its end, or at the old budget.
 - `append` commits at least about once a second, and at the end of each segment. Two appends at once
   may interleave at those points.
 - An append that fails has stored the start of its input: all that it acknowledged, and perhaps one

@@ -8,6 +8,7 @@ import ./catalog { Catalog, Extent }
 import ./cold { Cold }
 import ./cold_folder { ColdFolder, Faults, Usage }
 import ./delivery { Output }
+import ./failure { Failure }
 import ./hot { HotFolder, read_catalog }
 import ./input
 import ./offload
@@ -199,7 +200,11 @@ ReceiptPrinter is Receipts {
 fn append_input(hot: HotFolder) {
   claim never uses Stdout except [ReceiptPrinter.acknowledge]
 
-  with Receipts = ReceiptPrinter {} { input.for_each_batch(records => writer.append(hot, records)) }
+  with Receipts = ReceiptPrinter {} {
+    input.for_each_batch(() => hot.load().policy.budget, records => writer.append(hot, records))
+  } catch input.LineTooLong(_) {
+    fail Failure.record_too_large(hot.load().record_count())
+  }
 }
 
 fn run_on_store(hot: HotFolder, command: Command) {
