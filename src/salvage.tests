@@ -258,3 +258,16 @@ test "a frame in a lot of noise is taken for chance, even close to one edge" {
 
   expect readable(hot, records, [99, number, 3900]) == [99, 3900]
 }
+
+test "a chance frame with an earlier number doesn't hide the lone record after it" {
+  records = numbered_lines(40)
+  hot = HotFolder("hot", "cold")
+  var fluke = List<u8>()
+  frames.put(edit fluke, 2, "")
+  _ = store_damaged(hot, records, :local, 1, (edit stored) => {
+    for number in [0, 10, 22] { stored[10 * number] = 0 }
+    for at, byte in fluke { stored[200 + at] = byte }
+  })
+
+  expect readable(hot, records, [2, 19, 20, 21, 22, 23]) == [2, 19, 21, 23]
+}
