@@ -182,7 +182,7 @@ fn lengths_lead(earlier: Block, later: Block, stored: [u8]) -> Bool {
     if frames.next(edit gap) is none { return false }
   }
 
-  gap.rest.is_empty()
+  gap.rest.is_empty() and later.records.first > earlier.records.end
 }
 
 // Any of these runs may be inside a line. So of each, only the records that are in order with all
