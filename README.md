@@ -82,18 +82,19 @@ which record is which.
 - **Sound frames that contradict each other,** in a segment that's damaged in several places, read
   as damaged unless their neighbors show which are real. That takes a stray copy of other records,
   or a damaged line that holds frames as its text.
-- **A line that was made to hold other records' frames,** checksums and all, can pass for them if
-  it's damaged and so is more around it. A CRC only guards against accidents.
+- **A line that was made to hold other records' frames,** checksums and all, can pass for them once
+  it's damaged itself. A CRC only guards against accidents.
 
 ## What's proved
 
 The numbers are those of the rules in NOTES.md. Each proof is about the calls that one command
 makes, so none covers other commands running beside it, or what a disk does in a power cut. They
-trust the catalog to be the latest.
+trust the catalog to be the latest, apart from 7.
 
 1. **Removal.** A segment's file is removed only if the catalog that was just loaded has it as sealed
-   and verified. Only the open segment is cut or written to, and only past its committed bytes. The
-   only other files written are the catalog, the indexes and cold storage's.
+   and verified. Only the open segment is cut or written to, and only past its committed bytes,
+   or else replaced by a copy of those. The only other files written are the catalog, the count, the
+   indexes and cold storage's.
    - A bundle is recorded as verified only after each of its parts was fetched back with its SHA-256,
      since the object was last assembled. Those digests are of the bytes read from its segments'
      files, end to end, and an upload keeps them from stage to stage.
@@ -114,11 +115,18 @@ trust the catalog to be the latest.
    - The blocks cover their bundle end to end. Their sizes and the printed bill are only tested.
 4. **Durability.** A range is acknowledged only after the next of the given records were written
    under those numbers, their file was synced, and a catalog that has them was then saved durably.
-   A batch that succeeds acknowledges all of its records. No saved catalog forgets a bundle or an
+   So was the count. A batch that succeeds acknowledges all of its records. No saved catalog forgets a bundle or an
    unverified segment of the one it was loaded from, or leaves a gap between cold and local records.
    - Splitting the input into batches of lines, and the text of `appended`, are only tested.
 5. **Budget.** An append writes only what keeps the local segments within the budget, by the
    catalog's sizes. That the files have those sizes is only tested.
+6. **Damage.** As in 2, a record is only given along with its checksum under its number. That the
+   search finds the intact records, and isn't misled by frames inside a line, is only tested.
+7. **Acknowledged records.** No segment is cut, written to or removed, and no catalog is replaced,
+   unless the loaded catalog has as many records as the loaded count. The count is only ever raised
+   to that of the catalog just saved. That it reads back as it was saved is only tested.
+   - A segment's file is opened for writing only after it was found to have no other hard link, or
+     was replaced by its own copy.
 
 ## What's only tested
 
@@ -130,4 +138,5 @@ trust the catalog to be the latest.
 - Writers, uploads and readers can run at once: five commands in hundreds of orders, and two with
   one held up at each of its file operations, even when a segment is dropped under a reader.
 - The reserve of free disk space, the cold folder's imitation of a service, lost output, stores
-  that are copied, replaced or restored, and the handling of damaged files.
+  that are copied, linked, replaced or restored, lines that outgrow the budget, and the handling of
+  damaged files.
