@@ -30,8 +30,6 @@ pub fn run_at(stored: [u8], offset: Size, first: Size, end: Size, last_offset: S
 
   var input = cursor.new(stored[offset..]), size = 0, number = first
   while number < end and offset + size <= last_offset {
-    invariant first <= number and (number <= end or number == first)
-    invariant offset + size <= stored.size
     invariant every records: List<List<u8>> {
       if records.size == end - first
           and frames.frames_of(first, records).is_prefix_of(stored[offset..]) {
