@@ -1,7 +1,10 @@
 # Notes
 
 ## Open questions
-None.
+- **How sure must a lone record be?** Between two stretches of noise, a real record and a chance
+  frame look alike, so the two halves of rule 6 clash. Here it's read unless the chance of a false
+  one is above about 1 in 1,000. A lower bound would refuse more intact records, and doing better on
+  both would take a longer checksum, and so a new format.
 
 ## Rules that must always hold
 1. A local segment is removed only after its remote copy has been read back and verified.
