@@ -1,10 +1,9 @@
 # Notes
 
 ## Open questions
-- **How sure must a lone record be?** Between two stretches of noise, a real record and a chance
-  frame look alike, so the two halves of rule 6 clash. Here it's read unless the chance of a false
-  one is above about 1 in 1,000. A lower bound would refuse more intact records, and doing better on
-  both would take a longer checksum, and so a new format.
+- **Should `recover` report the loss of records that the catalog did have?** The ticket has it print
+  only those that the catalog didn't have. So the others get a warning on standard error, and it
+  still exits with 0.
 
 ## Rules that must always hold
 1. A local segment is removed only after its remote copy has been read back and verified.
@@ -17,6 +16,10 @@
 6. Damage costs me only the records that it touched, and I'm never given a damaged record, or one
    under the wrong number. README.md gives the limits.
 7. No command cuts off or overwrites an acknowledged record, within the limits that README.md gives.
+8. Recovery gives me back every intact record under its own number, and never destroys one, wherever
+   it's interrupted.
+9. Recovery uses no number again if anything that survives shows that it was given out. Until it
+   finishes, no append takes a number that's still to be recovered.
 
 ## Other rules
 - A record is a line's bytes without its LF, so a CR is kept. It may be empty, and the last line
@@ -33,7 +36,7 @@
 - The budget counts segments only. The catalog and the indexes come out of the disk's free space. A
   lower budget takes effect at the next append.
 - A bundle takes whole segments until it reaches the bundle size. A smaller one is made only by
-  `offload --all`, or when an append needs room.
+  `offload --all`, when an append needs room, or before a gap that `recover` found in the segments.
 - Cold storage is relied on to refuse a part that doesn't have its SHA-256. The read-back alone isn't
   enough, since a bit that flipped on the way up may flip again on the way back.
 - A cold copy is verified once, and isn't fetched again before the local one is dropped.
@@ -53,10 +56,27 @@
   with two copies fails only if both are damaged.
 - A damaged segment with no cold copy stops uploads, until it's restored or
   `offload --all --accept-damage` sends it as it is. Its damaged records still fail to read. If its
-  upload had already begun, the first try only cancels that.
-- An open segment whose file was cut short or lost takes no more records until `seal` closes it.
-- An old catalog isn't brought up to date from the files, so newer records and bundles can't be read
-  under it.
+  upload had already begun, the first try only cancels that. Damage that `recover` has already
+  found stops nothing.
+- A lone record between two stretches of noise is read unless the chance of a false one is above
+  about 1 in 1,000.
+- An open segment whose file was cut short or lost takes no more records until `seal` or `recover`
+  closes it.
+- Only `recover` brings an old catalog up to date, so until then newer records can't be read.
+- A folder in COLD is a store if `init` could have named it, or if it has a bundle. Its size is that
+  of its bundles. A listing costs one request and no bytes.
+- `recover` reports a loss once. If a lost record's file is put back, the next `recover` prints it as
+  recovered.
+- A bundle that the catalog has is trusted without a fetch if it's listed with its size, has its
+  index and overlaps no other. If it's missing, its local segments are uploaded again.
+- Segments are verified oldest first. So once `recover` finds one with no verified copy, the later
+  ones are uploaded again too.
+- The newest segment stays open after `recover`, unless it's known to have been sealed or has lost
+  its last records. An upload goes on if its segments and index are as they were.
+- `recover` keeps an index that survived if it fits its bundle and has smaller blocks than a new one.
+- While a recovery is unfinished, only `read`, `status` and `recover` start. An append that was
+  already running waits for it. A refusal leaves it unfinished only if it was already, or if the
+  catalog lacks the record whose copies differ.
 - A store mustn't be moved in the middle of a write. A running command fails once it finds another
   store in its folder, and it looks each time that it reads the catalog.
 - An append seals an open segment whose file has another hard link, and begins the next.
