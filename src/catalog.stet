@@ -7,8 +7,11 @@
 //     record 0            first_local()        verified_end()                    record_count()
 //     |---------------- bundles ---------------|--- upload ---|
 //                         |------------------- sealed -------------------|- open -|
+//
+// Only a recovery leaves gaps among the bundles or the segments, where their files were gone.
 import bytes { Bytes }
 import ./policy { Policy }
+import ./selection { Range }
 import ./upload { Stage, Upload }
 
 // The records from `first` up to, but not including, `end`, whose frames take `size` bytes.
@@ -29,13 +32,13 @@ pub data Bundle { records: Extent, fingerprint: u64 }
 
 pub fn Bundle.object_name(self) -> Text { "{@records.first.zero_pad(17)}-{@fingerprint.hex(16)}" }
 
-// Whether the extents hold each record from `first` up to `end` once, in order.
-pub fn is_run(extents: [Extent], first: Size, end: Size) -> Bool {
-  if extents.is_empty() { return first == end }
-  extents[0].first == first
-    and extents[extents.size - 1].end == end
-    and (extents.all(extent => extent.first < extent.end))
-    and every i in 1..extents.size { extents[i - 1].end == extents[i].first }
+// The records from `first` up to `end`, and the bundle to read them from.
+pub data Stretch { first: Size, end: Size, bundle: Bundle }
+
+// Whether the extents are in order, come before `end`, and hold no record twice.
+pub fn is_in_order(extents: [Extent], end: Size) -> Bool {
+  (extents.all(extent => extent.first < extent.end <= end))
+    and every i in 1..extents.size { extents[i - 1].end <= extents[i].first }
 }
 
 pub type Catalog {
@@ -45,12 +48,14 @@ pub type Catalog {
   pub readonly upload: Upload?,
   pub readonly sealed: List<Extent>,  // local segments that will never change
   pub readonly open: Extent,          // the local segment that appends go to
-}
-  claim is_run(@bundles.map(bundle => bundle.records), 0, end_of(@bundles))
-  claim is_run(@sealed, first_of(@sealed, @open), @open.first)
 
-  // No record falls between the two places.
-  claim first_of(@sealed, @open) <= end_of(@bundles) <= @open.first
+  // What a recovery found, in order: records that `bundles` had no intact copy of and another
+  // bundle did, and records that had none anywhere.
+  pub readonly spares: List<Stretch> = [],
+  pub readonly lost: List<Range> = [],
+}
+  claim is_in_order(@bundles.map(bundle => bundle.records), @open.first)
+  claim is_in_order(@sealed, @open.first)
   claim every method except [record_verified] { @bundles == old @bundles }
 
   // An upload keeps the digests that it began with.
@@ -62,8 +67,6 @@ pub type Catalog {
 
 pub Catalog is Bytes { is_saved = true }
 
-fn first_of(sealed: [Extent], open: Extent) -> Size { sealed.first()?.first else open.first }
-
 fn end_of(bundles: [Bundle]) -> Size { bundles.last()?.records.end else 0 }
 
 pub fn Catalog.new(bucket: Str, policy: Policy) -> Catalog {
@@ -71,9 +74,24 @@ pub fn Catalog.new(bucket: Str, policy: Policy) -> Catalog {
   Catalog { bucket, policy, bundles: [], upload: none, sealed: [], open }
 }
 
+// Each segment that ends by the last bundle's end has to have a verified copy.
+pub fn Catalog.rebuilt(
+  self,
+  take bundles: List<Bundle>,
+  take spares: List<Stretch>,
+  take sealed: List<Extent>,
+  open: Extent,
+  take lost: List<Range>,
+) -> Catalog {
+  require is_in_order(bundles.map(bundle => bundle.records), open.first)
+  require is_in_order(sealed, open.first)
+
+  Catalog { ..self, bundles, spares, sealed, open, lost }
+}
+
 pub fn Catalog.record_count(self) -> Size { @open.end }
 
-pub fn Catalog.first_local(self) -> Size { first_of(@sealed, @open) }
+pub fn Catalog.first_local(self) -> Size { @sealed.first()?.first else @open.first }
 
 pub fn Catalog.verified_end(self) -> Size { end_of(@bundles) }
 
@@ -83,6 +101,7 @@ pub fn Catalog.local_size(self) -> Int { @sealed.sum(segment => segment.size) + 
 pub spec fn Catalog.keeps_records_of(self, was: Catalog) -> Bool {
   @bucket == was.bucket
     and was.bundles.is_prefix_of(@bundles)
+    and @spares == was.spares
     and (every segment in was.sealed { @sealed.has(segment) or segment.end <= @verified_end() })
     and (@sealed.has(was.open)
       or (@open.first == was.open.first
@@ -97,9 +116,31 @@ pub fn Catalog.segment_with(self, number: Size) -> Extent? {
   if segment.first <= number { segment } else { none }
 }
 
-// Returns the verified bundle that holds this record.
-pub fn Catalog.bundle_with(self, number: Size) -> Bundle? {
-  @bundles.get(@bundles.partition_point(bundle => bundle.records.end <= number))
+// Returns where the first segment that isn't wholly before this record begins.
+pub fn Catalog.next_local(self, number: Size) -> Size {
+  @sealed.get(@sealed.partition_point(each => each.end <= number))?.first else @open.first
+}
+
+// Returns the bundle to read this record from, and how far that goes for the records after it.
+pub fn Catalog.cold_copy(self, number: Size) -> Stretch? {
+  claim if result is some(found) { @spares.has(found) or @bundles.has(found.bundle) }
+
+  claim if result is some(found) and @spares.is_empty() { found.end == found.bundle.records.end }
+
+  spare = @spares.get(@spares.partition_point(each => each.end <= number))
+  if spare is some(next) and next.first <= number { return next }
+  bundle = try @bundles.get(@bundles.partition_point(each => each.records.end <= number))
+  Extent { first, end, .. } = bundle.records
+  if first > number { return none }
+  Stretch { first, end: min(end, spare?.first else end), bundle }
+}
+
+pub fn Catalog.cold_bundles(self) -> Set<Bundle> {
+  Set.of(@bundles + @spares.map(spare => spare.bundle))
+}
+
+pub fn Catalog.is_lost(self, number: Size) -> Bool {
+  @lost.any(range => range.first <= number < range.end)
 }
 
 // Commits `count` records that have been written at the end of the open segment.
@@ -123,6 +164,7 @@ pub spec fn Catalog.has_sealed_run(self, segments: [Extent]) -> Bool {
 }
 
 // The oldest sealed segments with no verified copy, as many as it takes to reach the bundle size.
+// They stop at a gap, since a bundle's records follow on from one another.
 pub fn Catalog.segments_to_bundle(self) -> List<Extent> {
   claim @has_sealed_run(result)
 
@@ -134,6 +176,7 @@ pub fn Catalog.segments_to_bundle(self) -> List<Extent> {
 
     if size >= @policy.bundle_size { break }
     if segment.end <= @verified_end() { continue }
+    if chosen.last() is some(last) and last.end != segment.first { break }
     chosen.push(segment)
     size += segment.size
   }
@@ -157,8 +200,10 @@ pub fn Catalog.cancel_upload(edit self) { @upload = none }
 // Ends an upload that has been read back. Its segments may be dropped from now on.
 pub fn Catalog.record_verified(edit self, upload: Upload) {
   require @upload == upload
-  require upload.records.first == @verified_end()
-  require upload.records.first < upload.records.end <= @open.first
+  require @verified_end() <= upload.records.first < upload.records.end <= @open.first
+
+  // No segment is passed over, which would then count as verified too.
+  require @sealed.all(each => each.end <= @verified_end() or each.first >= upload.records.first)
   claim @bundles
     == old @bundles + [Bundle { records: upload.records, fingerprint: upload.fingerprint }]
 

@@ -1,4 +1,5 @@
 import ./policy { default_policy }
+import ./status
 
 // Sealed segments hold records 0-1 and 2-4, and the open one holds record 5.
 fn sample() -> Catalog {
@@ -55,4 +56,54 @@ test "a verified segment isn't bundled again" {
   catalog.verify_first_segment()
   expect catalog.verified_end() == 2 and catalog.upload is none
   expect catalog.segments_to_bundle() == catalog.sealed[1..]
+}
+
+fn extent(first: Size, end: Size) -> Extent { Extent { first, end, size: 10 * (end - first) } }
+
+fn bundle(first: Size, end: Size) -> Bundle {
+  Bundle { records: extent(first, end), fingerprint: u64(end) }
+}
+
+// Records 4-5 and 10 are lost. A spare has record 1 intact, and another has 11-12.
+fn with_gaps() -> Catalog {
+  Catalog("bucket", default_policy)
+    .rebuilt(
+      bundles: [bundle(0, 4), bundle(6, 8)],
+      spares: [
+        Stretch { first: 1, end: 2, bundle: bundle(0, 2) },
+        Stretch { first: 11, end: 13, bundle: bundle(11, 13) },
+      ],
+      sealed: [extent(6, 8), extent(8, 10), extent(13, 15)],
+      open: extent(15, 16),
+      lost: [Range { first: 4, end: 6 }, Range { first: 10, end: 11 }],
+    )
+}
+
+expect bytes.try_decode<Catalog>(bytes.encode(with_gaps())) == with_gaps()
+
+test "a record is read from a spare where there's one, and from no bundle in a gap" {
+  catalog = with_gaps()
+  expect catalog.cold_copy(0) == Stretch { first: 0, end: 1, bundle: bundle(0, 4) }
+  expect catalog.cold_copy(1)?.bundle == bundle(0, 2)
+  expect catalog.cold_copy(2) == Stretch { first: 0, end: 4, bundle: bundle(0, 4) }
+  expect catalog.cold_copy(each(4, 5, 8, 10, 13)) is none
+  expect catalog.segment_with(11) is none and catalog.next_local(11) == 13
+}
+
+test "a bundle stops at a gap" { expect with_gaps().segments_to_bundle() == [extent(8, 10)] }
+
+test "status shows the gaps" {
+  expect status.report(with_gaps()).starts_with("""
+    records    16
+    dropped    0-3, in cold storage only
+    lost       4-5, no intact copy
+    verified   6-7, in both places
+    sealed     8-9, local only
+    lost       10-10, no intact copy
+    dropped    11-12, in cold storage only
+    sealed     13-14, local only
+    open       15-15, local only
+    local      70 B in 4 segments
+    cold       100 B in 4 bundles
+    """)
 }

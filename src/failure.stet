@@ -9,6 +9,7 @@ pub type Failure =
   | catalog_behind_count(count: u64)
   | damaged_segment(first: Size)
   | damaged_record(number: Size)
+  | lost_record(number: Size)
   | no_such_record(number: Size)
   | changed_since_bundled(first: Size)
   | unverified(first: Size)
@@ -28,6 +29,8 @@ pub Failure is Shown {
         "the catalog is older than the log, which has had {count} records"
       :damaged_segment(first) => "the local segment that starts at record {first} is damaged"
       :damaged_record(number) => "record {number} is damaged"
+      :lost_record(number) =>
+        "record {number} is lost, as it was missing or damaged when the store was recovered"
       :no_such_record(number) => "there's no record {number} yet"
       :changed_since_bundled(first) =>
         "the local segments from record {first} on have changed since they were bundled"

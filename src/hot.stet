@@ -1,13 +1,14 @@
 // The store's files on the local disk:
 //
-//     catalog         replaced whole at each change
-//     count           how many records the log has had, which an old catalog can't take back
-//     segments/FIRST  a segment's frames, named for its first record
-//     index/FIRST     a bundle's index, which outlives its segments
+//     catalog           replaced whole at each change
+//     count             how many records the log has had, which an old catalog can't take back
+//     segments/FIRST    a segment's frames, named for its first record
+//     index/FIRST       a bundle's index, which outlives its segments
+//     index/FIRST-HASH  the same for a spare bundle, since another may start at the same record
 import bytes
 import file_details
 import io
-import ./catalog { Catalog, Extent }
+import ./catalog { Bundle, Catalog, Extent }
 import ./checksummed
 import ./failure { Failure }
 import ./index { Block, Index, decode_blocks }
@@ -34,6 +35,8 @@ fn HotFolder.count_path(self) -> Path { "{@path}/count" }
 fn HotFolder.segment_path(self, segment: Extent) -> Path { "{@path}/segments/{file_name(segment)}" }
 
 fn HotFolder.index_path(self, bundle: Extent) -> Path { "{@path}/index/{file_name(bundle)}" }
+
+fn HotFolder.spare_index_path(self, spare: Bundle) -> Path { "{@path}/index/{spare.object_name()}" }
 
 // A store that was restored from its catalog has neither.
 pub fn HotFolder.make_subfolders(self) {
@@ -334,7 +337,12 @@ pub fn HotFolder.save_index(self, bundle: Extent, index: Index) {
 }
 
 // Returns none if the bundle's index is missing, damaged or unreadable.
-pub fn HotFolder.load_blocks(self, bundle: Extent) -> List<Block>? {
-  saved = io.read(@index_path(bundle)) catch _ { return none }
+pub fn HotFolder.load_blocks(self, bundle: Bundle) -> List<Block>? {
+  read_blocks(@spare_index_path(bundle), bundle.records)
+    else read_blocks(@index_path(bundle.records), bundle.records)
+}
+
+fn read_blocks(path: Path, bundle: Extent) -> List<Block>? {
+  saved = io.read(path) catch _ { return none }
   decode_blocks(saved, bundle)
 }

@@ -172,7 +172,12 @@ fn print_records(hot: HotFolder, asked: [RecordRange], shows_numbers: Bool) {
   record_count = hot.load().record_count()
   var ranges = asked.map(range => range.resolved(record_count))
   if asked.is_empty() { ranges.push(Range { first: 0, end: record_count }) }
-  with Output = LinePrinter { shows_numbers } { reader.read_records(hot, ranges) }
+  with Output = LinePrinter { shows_numbers } {
+    reader.read_records(hot, ranges)
+  } catch Failure(:damaged_record(number)) {
+    if hot.load().is_lost(number) { fail Failure.lost_record(number) }
+    fail Failure.damaged_record(number)
+  }
 }
 
 fn create_store(hot_path: Path, cold_path: Path, policy: Policy) {

@@ -24,8 +24,12 @@ pub fn upload_bundle(hot: HotFolder, goal: Goal, accepts_damage: Bool = false) -
   if goal is :something_to_drop and catalog.droppable() is not none { return none }
   if catalog.upload is none {
     segments = catalog.segments_to_bundle()
+    last = try segments.last()
+
+    // One that stops at a gap will never be any larger.
     is_full = segments.sum(segment => segment.size) >= catalog.policy.bundle_size
-    if segments.is_empty() or (goal is :full_bundles and not is_full) { return none }
+      or last.end < catalog.open.first
+    if goal is :full_bundles and not is_full { return none }
     begin_upload(hot, catalog, segments, accepts_damage)
   }
 

@@ -1,6 +1,6 @@
 // Reads records from wherever they are. It takes no lock, since committed bytes never change, so a
 // slow read holds nobody up.
-import ./catalog { Bundle, Catalog, Extent }
+import ./catalog { Bundle, Catalog, Extent, Stretch }
 import ./cold { Cold }
 import ./delivery { Delivery, Output, is_rising, output_numbers, skips_none }
 import ./failure { Failure }
@@ -40,11 +40,12 @@ pub fn read_records(hot: HotFolder, ranges: [Range]) {
 
   // It goes to cold storage at the store's prices, and only for records that have been dropped, or
   // whose local segment it has tried.
-  claim before read_cold(_, _, bundle, end, prices) {
+  claim before read_cold(_, progress, source, end, prices) {
     last HotFolder.load returned catalog
-      and catalog.bundles.has(bundle)
+      and progress.due is some(due)
+      and catalog.cold_copy(due) == source
       and prices == catalog.policy.prices
-      and (end == catalog.first_local() or was_tried_locally(end))
+      and (end == catalog.first_local() or end == catalog.next_local(due) or was_tried_locally(end))
   }
 
   // The records that it counts as needed there are those that were asked for and not yet output.
@@ -67,8 +68,9 @@ pub fn read_records(hot: HotFolder, ranges: [Range]) {
     if catalog.segment_with(due) is some(segment) {
       read_local(hot, edit delivery, edit catalog, segment)
     } else {
-      bundle = catalog.bundle_with(due) else fail Failure.no_such_record(due)
-      read_cold(hot, edit delivery, bundle, catalog.first_local(), catalog.policy.prices)
+      if due >= catalog.record_count() { fail Failure.no_such_record(due) }
+      source = catalog.cold_copy(due) else fail Failure.lost_record(due)
+      read_cold(hot, edit delivery, source, catalog.next_local(due), catalog.policy.prices)
     }
   }
 }
@@ -82,12 +84,12 @@ fn read_local(hot: HotFolder, edit delivery: Delivery, edit catalog: Catalog, se
   if delivery.due is some(due) and due < segment.end {
     // The segment is damaged, or it has been uploaded and dropped since the catalog was loaded.
     catalog = hot.load()
-    bundle = catalog.bundle_with(due) else fail Failure.damaged_record(due)
+    source = catalog.cold_copy(due) else fail Failure.damaged_record(due)
     end = max(segment.end, catalog.first_local())
     read_cold(
       hot,
       edit delivery,
-      bundle,
+      source,
       end,
       catalog.policy.prices,
     ) catch Failure(:damaged_record(number)) {
@@ -111,26 +113,27 @@ spec fn is_needed(block: Block, delivery: Delivery, end: Size) -> Bool {
   }
 }
 
-// Delivers the bundle's selected records before `end`.
-fn read_cold(hot: HotFolder, edit delivery: Delivery, bundle: Bundle, end: Size, prices: Prices) {
+// Delivers the stretch's selected records before `end`.
+fn read_cold(hot: HotFolder, edit delivery: Delivery, source: Stretch, end: Size, prices: Prices) {
   claim delivery.selection == old delivery.selection
   claim delivery.delivered == old delivery.delivered + output_numbers()
 
   // It plans once, for all of the bundle's blocks that are still needed, and for no others.
   claim fetch_blocks.calls.size <= 1
   claim before fetch_blocks(progress, fetched, needed, _, planned_prices) {
-    fetched == bundle
+    fetched == source.bundle
       and planned_prices == prices
       and progress.selection == old delivery.selection
       and progress.delivered == old delivery.delivered + output_numbers()
-      and last blocks_of(_, bundle) returned blocks
-      and needed == blocks.filter(block => is_needed(block, progress, end))
+      and last blocks_of(_, source.bundle) returned blocks
+      and needed == blocks.filter(block => is_needed(block, progress, min(end, source.end)))
   }
 
-  blocks = blocks_of(hot, bundle)
+  stop = min(end, source.end)
+  blocks = blocks_of(hot, source.bundle)
   needed =
-    blocks.filter(block => delivery.owes_any(block.records.first, min(block.records.end, end)))
-  fetch_blocks(edit delivery, bundle, needed, end, prices)
+    blocks.filter(block => delivery.owes_any(block.records.first, min(block.records.end, stop)))
+  fetch_blocks(edit delivery, source.bundle, needed, stop, prices)
 }
 
 // A block that arrives damaged is fetched again by itself, so its neighbors are paid for only once.
@@ -215,7 +218,7 @@ fn blocks_of(hot: HotFolder, bundle: Bundle) -> List<Block> {
     lie_end_to_end(result, bundle.records.first, bundle.records.end, bundle.records.size)
   }
 
-  if hot.load_blocks(bundle.records) is some(blocks) { return blocks }
+  if hot.load_blocks(bundle) is some(blocks) { return blocks }
   Log.line(
     "hotcold: the index from record {bundle.records.first} is damaged, so its whole bundle is fetched"
   )

@@ -7,11 +7,6 @@ fn size_text(bytes: Int) -> Text { printf.format_size(bytes, :binary) }
 
 fn line(label: Str, text: Str) -> Text { "{label.pad_end(11)}{text}\n" }
 
-// A stage that has no records gets no line.
-fn stage_line(stage: Str, first: Size, end: Size, detail: Str) -> Text {
-  if first == end { "" } else { line(stage, "{first}-{end - 1}, {detail}") }
-}
-
 fn progress(upload: Upload) -> Text {
   parts = upload.digests.size
   match upload.stage {
@@ -20,25 +15,43 @@ fn progress(upload: Upload) -> Text {
   }
 }
 
-fn stages(catalog: Catalog) -> Text {
-  verified_end = catalog.verified_end()
-  var text = stage_line("dropped", 0, catalog.first_local(), "in cold storage only")
-  text += stage_line("verified", catalog.first_local(), verified_end, "in both places")
-  if catalog.upload is some(upload) {
-    text += stage_line("uploading", verified_end, upload.records.end, progress(upload))
+// The record's stage, and what that means.
+fn stage_of(catalog: Catalog, number: Size) -> (Text, Text) {
+  if catalog.is_lost(number) { return ("lost", "no intact copy") }
+  if catalog.segment_with(number) is none { return ("dropped", "in cold storage only") }
+  if number < catalog.verified_end() { return ("verified", "in both places") }
+  if catalog.upload is some(upload) and number < upload.records.end {
+    return ("uploading", progress(upload))
   }
 
-  bundled_end = catalog.upload?.records.end else verified_end
-  text += stage_line("sealed", bundled_end, catalog.open.first, "local only")
-  text + stage_line("open", catalog.open.first, catalog.open.end, "local only")
+  (if number < catalog.open.first { "sealed" } else { "open" }, "local only")
+}
+
+// A line for each longest run of records that are at the same stage.
+fn stages(catalog: Catalog) -> Text {
+  var edges: List<Size> = [0, catalog.open.first, catalog.open.end]
+  for segment in catalog.sealed { edges.extend([segment.first, segment.end]) }
+  for range in catalog.lost { edges.extend([range.first, range.end]) }
+
+  var text = "", first: Size = 0
+  for end in edges.sorted() {
+    (stage, detail) = stage_of(catalog, first)
+    if end > first and (end == catalog.record_count() or stage_of(catalog, end).0 != stage) {
+      text += line(stage, "{first}-{end - 1}, {detail}")
+      first = end
+    }
+  }
+
+  text
 }
 
 pub fn report(catalog: Catalog) -> Text {
   policy = catalog.policy
   segment_count = catalog.sealed.size + if catalog.open.is_empty() { 0 } else { 1 }
   segments = segment_count.with_noun("segment", "segments")
-  bundles = catalog.bundles.size.with_noun("bundle", "bundles")
-  cold_size = catalog.bundles.sum(bundle => bundle.records.size)
+  in_cold = catalog.cold_bundles()
+  bundles = in_cold.size.with_noun("bundle", "bundles")
+  cold_size = in_cold.keys().sum(bundle => bundle.records.size)
   sizes = [
     ("segment", policy.segment_size),
     ("bundle", policy.bundle_size),
