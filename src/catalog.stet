@@ -26,6 +26,8 @@ pub Extent is Bytes
 
 pub fn Extent.is_empty(self) -> Bool { @first == @end }
 
+pub fn Extent.range(self) -> Range { Range { first: @first, end: @end } }
+
 // The fingerprint comes from the bundle's bytes and a random salt. So if a store is copied or
 // restored, the uploads that it then begins can't replace or disturb the original's.
 pub data Bundle { records: Extent, fingerprint: u64 }

@@ -52,14 +52,21 @@ pub fn run_at(stored: [u8], offset: Size, first: Size, end: Size, last_offset: S
   Block { records: Extent { first, end: number, size }, offset }
 }
 
-fn reaches_end(run: Block, extent: Extent) -> Bool {
-  run.records.end == extent.end and run.end_offset() == extent.size
+// Whether an extent's `end` is its real one, or only the most that its bytes could hold.
+type Ending = known | unknown
+
+fn reaches_end(run: Block, extent: Extent, ending: Ending) -> Bool {
+  (run.records.end == extent.end or ending is :unknown) and run.end_offset() == extent.size
 }
 
 // A line has no LF, while about one checksum in 64 does. So all but short runs show by themselves
 // that they aren't the inside of a line.
 pub fn is_outside_any_line(run: Block, extent: Extent, stored: [u8]) -> Bool {
-  reaches_end(run, extent) or stored[run.offset..run.end_offset()].has('\n')
+  reaches_end(run, extent, :known) or has_line_feed(run, stored)
+}
+
+fn has_line_feed(run: Block, stored: [u8]) -> Bool {
+  stored[run.offset..run.end_offset()].has('\n')
 }
 
 // Checks that this record really starts at `offset`, without looking at what comes before. Returns
@@ -76,21 +83,33 @@ pub fn first_run(extent: Extent, stored: [u8]) -> Block {
 
 // Returns the runs that follow the first one, in order.
 pub fn later_runs(extent: Extent, stored: [u8], head: Block) -> List<Block> {
-  if head.records.end == extent.end { return [] }
-  finds = search(extent, stored.first_items(extent.size), head)
+  runs_after(head, extent, :known, stored)
+}
+
+// Returns all the runs of a file, when nothing says how many records it has. The first may be
+// empty.
+pub fn runs_of_file(first: Size, stored: [u8]) -> List<Block> {
+  extent = Extent { first, end: first + most_records_in(stored.size), size: stored.size }
+  head = first_run(extent, stored)
+  [head] + runs_after(head, extent, :unknown, stored)
+}
+
+fn runs_after(head: Block, extent: Extent, ending: Ending, stored: [u8]) -> List<Block> {
+  if head.records.end == extent.end or reaches_end(head, extent, ending) { return [] }
+  finds = search(extent, ending, stored.first_items(extent.size), head)
 
   // The longest come first, since a stray copy of a disk block is outside any line too.
   var certain: List<Block> = [head, end_of(extent)], uncertain = List<Find>()
-  for find in finds.sorted_by(each => (not reaches_end(each.run, extent), -count_of(each.run))) {
-    at = place_among(certain, find.run) else continue
-    if not find.may_be_chance and is_outside_any_line(find.run, extent, stored) {
+  for find in finds.sorted_by(each => (not each.is_at_end, -count_of(each.run))) {
+    at = place_among(certain, find.run, ending) else continue
+    if not find.may_be_chance and (find.is_at_end or has_line_feed(find.run, stored)) {
       certain.insert(at, find.run)
     } else {
       uncertain.push(find)
     }
   }
 
-  uncertain.retain(find => place_among(certain, find.run) is not none)
+  uncertain.retain(find => place_among(certain, find.run, ending) is not none)
   uncertain.sort_by(find => find.run.offset)
   (certain[1..certain.size - 1] + undisputed(uncertain, stored)).sorted_by(run => run.offset)
 }
@@ -102,9 +121,10 @@ fn end_of(extent: Extent) -> Block {
 }
 
 // Returns where the run goes in the list, if the bytes on each side suit the records missing there.
-fn place_among(runs: [Block], run: Block) -> Size? {
+fn place_among(runs: [Block], run: Block, ending: Ending) -> Size? {
   at = runs.partition_point(each => each.offset <= run.offset)
-  if can_precede(runs[at - 1], run) and can_precede(run, runs[at]) { at } else { none }
+  suits_next = can_precede(run, runs[at]) or (ending is :unknown and at == runs.size - 1)
+  if can_precede(runs[at - 1], run) and suits_next { at } else { none }
 }
 
 fn can_precede(earlier: Block, later: Block) -> Bool {
@@ -113,12 +133,12 @@ fn can_precede(earlier: Block, later: Block) -> Bool {
   if missing == 0 { gap == 0 } else { 0 < missing <= most_records_in(gap) }
 }
 
-fn most_records_in(size: Int) -> Int { size / frames.size_of([]) }
+pub fn most_records_in(size: Int) -> Int { size / frames.size_of([]) }
 
 // A run that may be chance isn't used, but it still casts doubt on those that it contradicts.
-data Find { run: Block, may_be_chance: Bool }
+data Find { run: Block, is_at_end: Bool, may_be_chance: Bool }
 
-fn search(extent: Extent, stored: [u8], head: Block) -> List<Find> {
+fn search(extent: Extent, ending: Ending, stored: [u8], head: Block) -> List<Find> {
   rewinder = Rewinder(stored)
   var finds = List<Find>(), previous = head, was_guess = false
   var at = head.end_offset(), offsets_tried = 0
@@ -130,17 +150,26 @@ fn search(extent: Extent, stored: [u8], head: Block) -> List<Find> {
     run = found else continue
 
     is_far = is_too_far(previous, run, offsets_tried)
-    is_guess = count_of(run) == 1
-      and not reaches_end(run, extent)
-      and not lengths_lead(previous, run, stored)
+    is_at_end = reaches_end(run, extent, ending)
+    is_guess = count_of(run) == 1 and not is_at_end and not lengths_lead(previous, run, stored)
     if is_guess and (is_far or not follows_or_rivals(previous, run)) { continue }
 
+    // Few frames end with the file, but a lone one has too many numbers to choose from.
+    if ending is :unknown and count_of(run) == 1 and not follows_or_rivals(previous, run) {
+      continue
+    }
+
     if was_guess and is_far { finds[finds.size - 1].may_be_chance = true }
-    finds.push(Find { run, may_be_chance: false })
+    finds.push(Find { run, is_at_end, may_be_chance: false })
     (previous, was_guess, at, offsets_tried) = (run, is_guess, run.end_offset(), 0)
   }
 
-  if was_guess and is_too_far(previous, end_of(extent), offsets_tried) {
+  var last = extent
+  if ending is :unknown {
+    last.end = previous.records.end + most_records_in(extent.size - previous.end_offset())
+  }
+
+  if was_guess and is_too_far(previous, end_of(last), offsets_tried) {
     finds[finds.size - 1].may_be_chance = true
   }
 

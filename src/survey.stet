@@ -1,0 +1,129 @@
+// Works out what a segment or a bundle holds from its bytes and its first number alone.
+import cursor
+import ./catalog { Extent }
+import ./frames
+import ./index { Block }
+import ./salvage
+import ./selection { Range }
+
+// The bytes after a file's last intact record.
+pub type Tail =
+  | whole(count: Size)  // their lengths lead to the end of the file
+  | cut_off             // they're the start of one record
+  | blank               // they're zeros, perhaps after the start of one record
+  | garbled
+
+pub data Survey {
+  sound: Extent,        // as far as the last intact record
+  intact: List<Range>,  // in order
+  size: Size,           // of the whole file
+  tail: Tail,
+}
+
+pub fn Survey.tail_size(self) -> Size { @size - @sound.size }
+
+// How many records the tail had. Where the bytes don't say, it's the most that they could hold.
+pub fn Survey.tail_count(self) -> Size {
+  match @tail {
+    :whole(count) => count
+    :cut_off => 1
+    :blank | :garbled => max(salvage.most_records_in(@tail_size()), 1)
+  }
+}
+
+// Runs are kept in pieces of this many records, so that any record is quick to reach.
+const piece_records = 256
+
+// A file's bytes, and where its intact records are.
+pub type Contents {
+  pub readonly stored: List<u8>,
+  pub readonly survey: Survey,
+  pieces: List<Block>,
+}
+
+pub fn Contents.new(first: Size, take stored: List<u8>) -> Contents {
+  runs = salvage.runs_of_file(first, stored)
+  last = runs[runs.size - 1]
+  survey = Survey {
+    sound: Extent { first, end: last.records.end, size: last.end_offset() },
+    intact: runs.filter(run => not run.records.is_empty()).map(run => run.records.range()),
+    size: stored.size,
+    tail: tail_of(stored[last.end_offset()..]),
+  }
+
+  pieces = runs.flat_map(run => pieces_of(run, stored))
+  Contents { stored, survey, pieces }
+}
+
+fn pieces_of(run: Block, stored: [u8]) -> List<Block> {
+  var pieces = List<Block>(), input = cursor.new(stored[run.offset..])
+  for first in run.records.first..run.records.end by piece_records {
+    (start, end) = (input.position(), min(first + piece_records, run.records.end))
+    for _ in first..end { _ = frames.next(edit input) }
+    records = Extent { first, end, size: input.position() - start }
+    pieces.push(Block { records, offset: run.offset + start })
+  }
+
+  pieces
+}
+
+fn tail_of(bytes: [u8]) -> Tail {
+  if count_by_lengths(bytes) is some(count) { return :whole(count) }
+  if is_cut_off(bytes) { return :cut_off }
+  last_written = bytes.find_last_where(byte => byte != 0) else return :blank
+  if is_cut_off(bytes[..=last_written]) { :blank } else { :garbled }
+}
+
+// Zeros read as empty frames, and so say nothing of the records that they replaced.
+fn count_by_lengths(bytes: [u8]) -> Size? {
+  var input = cursor.new(bytes), count = 0
+  while not input.is_at_end() {
+    if input.rest.first_items(frames.size_of([])).all(byte => byte == 0) { return none }
+    _ = try frames.next(edit input)
+    count += 1
+  }
+
+  count
+}
+
+// A line has no LF, so noise soon gives itself away.
+fn is_cut_off(bytes: [u8]) -> Bool {
+  var input = cursor.new(bytes)
+  length = input.varint_size() catch _ { return bytes.size < frames.size_of([]) }
+  input.remaining() - 4 < length and not input.rest.first_items(length).has('\n')
+}
+
+// Whether the bytes are sound frames from end to end.
+pub fn is_sound(first: Size, stored: [u8]) -> Bool {
+  salvage.run_at(stored, 0, first, first + stored.size, stored.size).records.size == stored.size
+}
+
+// Returns where the record's frame begins, if it's intact.
+pub fn Contents.offset_of(self, number: Size) -> Size? {
+  piece = try @pieces.get(@pieces.partition_point(each => each.records.end <= number))
+  if piece.records.first > number { return none }
+  salvage.run_at(@stored, piece.offset, piece.records.first, number, @stored.size).end_offset()
+}
+
+// Returns the first record that's intact in both files, and isn't the same.
+pub fn Contents.first_difference(self, other: Contents) -> Size? {
+  for piece in @pieces {
+    from = other.pieces.partition_point(each => each.records.end <= piece.records.first)
+    for rival in other.pieces[from..] {
+      if rival.records.first >= piece.records.end { break }
+      first = max(piece.records.first, rival.records.first)
+      var ours = cursor.new(@frames_from(first)), theirs = cursor.new(other.frames_from(first))
+      for number in first..min(piece.records.end, rival.records.end) {
+        if frames.next(edit ours)?.record(number) != frames.next(edit theirs)?.record(number) {
+          return number
+        }
+      }
+    }
+  }
+
+  none
+}
+
+fn Contents.frames_from(self, number: Size) -> [u8] {
+  @stored[@offset_of(number) else panic("the record is in one of the pieces")..]
+}
