@@ -10,6 +10,7 @@
 //
 // Only a recovery leaves gaps among the bundles or the segments, where their files were gone.
 import bytes { Bytes }
+import codec
 import ./policy { Policy }
 import ./selection { Range }
 import ./upload { Stage, Upload }
@@ -33,6 +34,19 @@ pub fn Extent.range(self) -> Range { Range { first: @first, end: @end } }
 pub data Bundle { records: Extent, fingerprint: u64 }
 
 pub fn Bundle.object_name(self) -> Text { "{@records.first.zero_pad(17)}-{@fingerprint.hex(16)}" }
+
+// Returns the first record and the fingerprint, or none if no bundle could have this name.
+pub fn parse_object_name(name: Str) -> (Size, u64)? {
+  (digits, some(hash)) = name.cut('-') else return none
+  first = try parse_first(digits)
+  fingerprint = try (try codec.from_hex(hash)).be64(0)
+  if fingerprint.hex(16) == hash { (first, fingerprint) } else { none }
+}
+
+// Reads the number that a file's name begins with.
+pub fn parse_first(digits: Str) -> Size? {
+  if digits.size == 17 { Size.of(try digits.parse_digits(10)) } else { none }
+}
 
 // The records from `first` up to `end`, and the bundle to read them from.
 pub data Stretch { first: Size, end: Size, bundle: Bundle }

@@ -21,6 +21,9 @@ pub Error is Shown {
   }
 }
 
+// An object and its size, or a store and the size of its bundles.
+pub data Listed { name: Text, size: Size }
+
 pub port Cold {
   put_part(object: Str, part: Size, bytes: [u8]) within forever -> done | failed(Error)
 
@@ -33,6 +36,12 @@ pub port Cold {
 
   // The bytes that come back may be wrong, or too few.
   fetch(object: Str, offset: Size, size: Size) within forever -> ok(List<u8>) | failed(Error)
+
+  // The assembled objects, in the order of their names.
+  list() within forever -> ok(List<Listed>) | failed(Error)
+
+  // This is for the cold folder itself, before a store has been chosen.
+  list_stores() within forever -> ok(List<Listed>) | failed(Error)
 }
 
 // Ten attempts, with up to nine seconds of waiting in all.
@@ -87,6 +96,22 @@ pub fn fetch(object: Str, offset: Size, size: Size) -> List<u8> {
 
   with_retries(() => match Cold.fetch(object, offset, size) {
     :ok(bytes) => bytes
+    :failed(e) => fail e
+    :timed_out | :canceled | :malformed => fail Error.unavailable
+  })
+}
+
+pub fn list() -> List<Listed> {
+  with_retries(() => match Cold.list() {
+    :ok(objects) => objects
+    :failed(e) => fail e
+    :timed_out | :canceled | :malformed => fail Error.unavailable
+  })
+}
+
+pub fn list_stores() -> List<Listed> {
+  with_retries(() => match Cold.list_stores() {
+    :ok(stores) => stores
     :failed(e) => fail e
     :timed_out | :canceled | :malformed => fail Error.unavailable
   })

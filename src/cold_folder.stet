@@ -1,10 +1,12 @@
 // A folder that imitates bulk storage: it's slow, it fails, it damages bytes, and it counts what's
 // to be paid for. An object is a file, and its parts wait in a folder beside it.
+import codec
 import io
 import random
 import sha256
 import tasks
-import ./cold { Cold, Error }
+import ./catalog { parse_object_name }
+import ./cold { Cold, Error, Listed }
 import ./upload { Digest }
 
 pub type Percent = Int where 0 <= it <= 100
@@ -23,6 +25,11 @@ pub type ColdFolder {
 
 pub fn ColdFolder.new(bucket: Path, faults: Faults, seed: Int) -> ColdFolder {
   ColdFolder { bucket, faults, rng: random.new(seed) }
+}
+
+// The same service at another folder, with the bill so far.
+pub fn ColdFolder.at(self, bucket: Path) -> ColdFolder {
+  ColdFolder { bucket, faults: @faults, rng: @rng, usage: @usage }
 }
 
 pub fn make_bucket(bucket: Path) { io.make_folders(bucket) }
@@ -65,6 +72,54 @@ pub ColdFolder is Cold {
 
     :ok(sent)
   }
+
+  fn list(edit self) -> Cold.list {
+    objects = @serve((edit folder) => {
+      found = objects_in(folder.bucket)
+
+      // A run may have been killed before its object's name was durable. A service wouldn't list
+      // it.
+      io.sync(folder.bucket) catch io.Error { reason: :read_only, .. } {}
+      found
+    }) catch e {
+      return :failed(e)
+    }
+
+    :ok(objects)
+  }
+
+  fn list_stores(edit self) -> Cold.list_stores {
+    :ok(@serve((edit folder) => stores_in(folder.bucket)) catch e { return :failed(e) })
+  }
+}
+
+fn objects_in(bucket: Path) -> List<Listed> {
+  var objects = List<Listed>()
+  for name in io.list_names(bucket).filter(name => parse_object_name(name) is not none) {
+    if io.stat("{bucket}/{name}") is some(stat) and stat.kind is :file {
+      objects.push(Listed { name, size: stat.size })
+    }
+  }
+
+  objects
+}
+
+// Other folders, such as a disk's lost+found, may not even be readable.
+fn stores_in(folder: Path) -> List<Listed> {
+  var stores = List<Listed>()
+  for name in io.list_names(folder) {
+    is_named_as_store = codec.from_hex(name)?.size == 8
+    objects = objects_in("{folder}/{name}") catch e {
+      if e.reason is :not_folder or (e.reason is :denied and not is_named_as_store) { continue }
+      fail e
+    }
+
+    if is_named_as_store or not objects.is_empty() {
+      stores.push(Listed { name, size: objects.sum(object => object.size) })
+    }
+  }
+
+  stores
 }
 
 fn ColdFolder.parts_of(self, object: Str) -> Path { "{@bucket}/{object}.parts" }

@@ -74,3 +74,34 @@ test "what's missing isn't asked for again" {
 
   expect folder.usage.requests == 3 and not io.exists("bucket")
 }
+
+const object_name = "00000000000000007-00000000000000ff"
+
+test "a listing is a request, and has only assembled bundles" {
+  var folder = new_bucket(Faults { fail_percent: 30, corrupt_percent: 100 }, each(0..5))
+  io.make_folders("bucket/00000000000000009-00000000000000ff.parts")
+  for name in [object_name, "{object_name}.aside", "7-00000000000000ff", "notes"] {
+    io.save("bucket/{name}", "hello")
+  }
+
+  with Cold = edit folder {
+    expect cold.list() == [Listed { name: object_name, size: 5 }]
+  }
+
+  expect folder.usage.requests == 1 + folder.usage.failures and folder.usage.bytes == 0
+}
+
+test "a store is a folder that's named as one, or has a bundle" {
+  var folder = new_bucket(Faults {})
+  for name in ["00000000000000aa", "lost+found", "renamed"] { io.make_folders("bucket/{name}") }
+  io.save("bucket/renamed/{object_name}", "hello")
+  io.save("bucket/00000000000000bb", "a file")
+  with Cold = edit folder {
+    expect cold.list_stores()
+      == [Listed { name: "00000000000000aa", size: 0 }, Listed { name: "renamed", size: 5 }]
+  }
+
+  folder = folder.at("bucket/renamed")
+  with Cold = edit folder { expect cold.list().size == 1 }
+  expect folder.usage.requests == 2
+}

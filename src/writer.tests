@@ -23,6 +23,10 @@ ColdInMemory is Cold {
   fn fetch(self, object: Str, offset: Size, size: Size) -> Cold.fetch {
     :ok(copy @objects[object][offset..offset + size])
   }
+
+  fn list(self) -> Cold.list { panic("an append lists nothing") }
+
+  fn list_stores(self) -> Cold.list_stores { panic("an append lists nothing") }
 }
 
 with Fs, Disk, FileInfo, FileControl = FakeDisk.new(), Cold = ColdInMemory {}

@@ -1,0 +1,58 @@
+import io
+import system { FakeDisk }
+import ./cold { Cold }
+import ./cold_folder { ColdFolder, Faults, Percent }
+import ./frames
+
+with Fs, Disk, FileInfo, FileControl = FakeDisk.new(), Cold = ColdFolder("cold", Faults {}, 1)
+
+const object = Listed { name: "bundle", size: 30 }
+
+fn store_bundle(is_damaged: Bool) -> List<u8> {
+  var stored = List<u8>()
+  for number in 0..3 { frames.put(edit stored, number, "hello") }
+  if is_damaged { stored[13] = '?' }
+  io.make_folders("cold")
+  io.save("cold/bundle", stored)
+  stored
+}
+
+test "a sound bundle is fetched once, and a damaged one four times" {
+  (is_damaged, fetches) = each((false, 1), (true, 4))
+  stored = store_bundle(is_damaged)
+  expect fetch_whole(object, 0) == stored and Cold.fetch.calls.size == fetches
+}
+
+test "a reply that's cut short between records isn't taken for the bundle" {
+  stored = store_bundle(false)
+  Cold.fetch.answer_next(:ok(copy stored[..20]))
+  expect fetch_whole(object, 0) == stored
+}
+
+test "damage that happens to repeat isn't taken for the bundle's own" {
+  stored = store_bundle(false)
+  var damaged = copy stored
+  damaged[3] ^= 1
+  for _ in 0..3 { Cold.fetch.answer_next(:ok(damaged)) }
+  expect fetch_whole(object, 0) == stored
+}
+
+test "fetches that never agree are given up on" {
+  _ = store_bundle(false)
+  for byte in 1..=10 { Cold.fetch.answer_next(:ok(List.filled(30, u8(byte)))) }
+  expect fetch_whole(object, 0) fails Failure(:unverified(0))
+}
+
+test "what's returned is what's stored, whatever is damaged on the way" (
+  is_damaged: Bool,
+  corrupt_percent: Percent,
+  seed: u16,
+) {
+  stored = store_bundle(is_damaged)
+  with Cold = ColdFolder("cold", Faults { corrupt_percent }, seed) {
+    fetched: List<u8>? = fetch_whole(object, 0) catch Failure(:unverified(_)) { none }
+
+    // A sound bundle is pieced together even if no fetch of it is sound.
+    expect fetched == stored or (fetched is none and is_damaged)
+  }
+}
