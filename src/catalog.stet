@@ -151,6 +151,8 @@ pub fn Catalog.cold_copy(self, number: Size) -> Stretch? {
   Stretch { first, end: min(end, spare?.first else end), bundle }
 }
 
+pub fn Catalog.local_segments(self) -> List<Extent> { @sealed + [@open] }
+
 pub fn Catalog.cold_bundles(self) -> Set<Bundle> {
   Set.of(@bundles + @spares.map(spare => spare.bundle))
 }

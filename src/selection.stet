@@ -66,3 +66,20 @@ pub fn Selection.overlaps(self, first: Size, end: Size) -> Bool {
 
   @first_from(first) is some(found) and found < end
 }
+
+// Returns the parts of the range that aren't selected, in order.
+pub fn Selection.gaps_in(self, whole: Range) -> List<Range> {
+  var gaps = List<Range>(), first = whole.first
+  for range in @ranges[@ranges.partition_point(each => each.end <= whole.first)..] {
+    if range.first >= whole.end { break }
+    if first < range.first { gaps.push(Range { first, end: range.first }) }
+    first = range.end
+  }
+
+  if first < whole.end { gaps.push(Range { first, end: whole.end }) }
+  gaps
+}
+
+pub fn Selection.has_all(self, ranges: [Range]) -> Bool {
+  ranges.all(range => @gaps_in(range).is_empty())
+}

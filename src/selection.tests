@@ -20,3 +20,17 @@ test "a range overlaps a selection only if they share a record" {
   expect not selection.overlaps(0, 4) and not selection.overlaps(6, 9)
   expect not selection.overlaps(5, 5)
 }
+
+test "a range's gaps are its numbers that aren't selected" (
+  pairs: List<(Small, Small)>,
+  first: Small,
+  end: Small,
+) {
+  selection = Selection.of(pairs.map(((from, size)) => Range { first: from, end: from + size / 4 }))
+  gaps = selection.gaps_in(Range { first, end })
+  expect Selection.of(gaps).ranges == gaps
+  for number in 0..30 {
+    expect gaps.any(gap => gap.first <= number < gap.end)
+      == (first <= number < end and not selection.overlaps(number, number + 1))
+  }
+}

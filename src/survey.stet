@@ -4,7 +4,7 @@ import ./catalog { Extent }
 import ./frames
 import ./index { Block }
 import ./salvage
-import ./selection { Range }
+import ./selection { Range, Selection }
 
 // The bytes after a file's last intact record.
 pub type Tail =
@@ -29,6 +29,10 @@ pub fn Survey.tail_count(self) -> Size {
     :cut_off => 1
     :blank | :garbled => max(salvage.most_records_in(@tail_size()), 1)
   }
+}
+
+pub fn Survey.holds_all_of(self, other: Survey) -> Bool {
+  Selection.of(@intact).has_all(other.intact)
 }
 
 // Runs are kept in pieces of this many records, so that any record is quick to reach.

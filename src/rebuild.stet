@@ -1,0 +1,214 @@
+// Works out a catalog from what's left of a store. It's only given files that agree with each
+// other.
+import ./catalog { Bundle, Catalog, Extent, Stretch }
+import ./salvage
+import ./selection { Range, Selection }
+import ./survey { Survey }
+
+pub data FoundBundle { fingerprint: u64, survey: Survey }
+
+pub data Remains {
+  segments: List<Survey> = [],      // in order, and no two have the same record
+  bundles: List<FoundBundle> = [],  // read back, now or when the catalog was given them
+  count: Size? = none,              // from the count's file
+  indexed_end: Size = 0,            // how far the indexes that survive go
+}
+
+fn Remains.files(self) -> List<Survey> { @segments + @bundles.map(bundle => bundle.survey) }
+
+// The number that the next record gets.
+pub fn next_number(was: Catalog, remains: Remains) -> Size {
+  claim result >= was.record_count() and result >= remains.indexed_end
+  claim if remains.count is some(count) { result >= count }
+  claim every segment in remains.segments { result >= segment.sound.end }
+  claim every bundle in remains.bundles { result >= bundle.survey.sound.end }
+
+  var certain = max(remains.count else 0, remains.indexed_end)
+  for segment in remains.segments { certain = max(certain, segment.sound.end) }
+  for bundle in remains.bundles { certain = max(certain, bundle.survey.sound.end) }
+
+  var next = max(certain, was.record_count())
+  for segment in remains.segments {
+    if not ends_with_leftovers(segment, remains.count)
+        and not has_bytes(was.local_segments(), segment) {
+      next = max(next, end_shown(segment, certain))
+    }
+  }
+
+  known = was.cold_bundles().map(bundle => bundle.records)
+  for bundle in remains.bundles {
+    // No bundle was ever empty.
+    next = max(next, bundle.survey.sound.first + 1)
+    if bundle.survey.tail_size() > 0 and not has_bytes(known, bundle.survey) {
+      next = max(next, end_shown(bundle.survey, certain))
+    }
+  }
+
+  next
+}
+
+// The count has all that was acknowledged, unless it's older than the segment.
+fn ends_with_leftovers(segment: Survey, count: Size?) -> Bool {
+  segment.tail is (:cut_off | :blank) or (count is some(known) and known >= segment.sound.first)
+}
+
+// Whether the catalog has already counted the records in all of the file's bytes.
+fn has_bytes(known: [Extent], file: Survey) -> Bool {
+  known.any(extent => extent.first == file.sound.first and extent.size >= file.size)
+}
+
+// A count that goes by size is far too high, so it's only used if nothing is known of what follows.
+fn end_shown(file: Survey, certain: Size) -> Size {
+  is_guess = file.tail is :blank | :garbled
+  if is_guess and certain > file.sound.end { certain } else { file.sound.end + file.tail_count() }
+}
+
+// The file with its damaged tail, as far as that has room for records that come before `limit`.
+fn extent_of(file: Survey, limit: Size) -> Extent {
+  count = min(file.tail_count(), salvage.most_records_in(file.tail_size()))
+  end = min(file.sound.end + count, limit)
+  if end > file.sound.end { Extent { ..file.sound, end, size: file.size } } else { file.sound }
+}
+
+fn is_verified(segment: Survey, bundles: [FoundBundle]) -> Bool {
+  bundles.any(bundle => {
+    copied = bundle.survey
+    copied.sound.first <= segment.sound.first < copied.sound.end + copied.tail_count()
+      and copied.holds_all_of(segment)
+  })
+}
+
+data Candidate { bundle: Bundle, intact: List<Range> }
+
+pub fn rebuild(was: Catalog, remains: Remains) -> Catalog {
+  claim result.record_count() == next_number(was, remains)
+  claim result.bucket == was.bucket and result.policy == was.policy
+
+  count = next_number(was, remains)
+  open = open_segment(was, remains, count)
+  var sealed = List<Extent>(), unverified = open.first
+  for at, segment in remains.segments {
+    following =
+      remains.segments[at + 1..].first_where(each => each.sound.first >= segment.sound.end)
+    extent = extent_of(segment, following?.sound.first else count)
+    if extent.is_empty() or extent.first >= open.first { continue }
+    sealed.push(extent)
+    if not is_verified(segment, remains.bundles) { unverified = min(unverified, extent.first) }
+  }
+
+  candidates = candidates_of(remains.bundles, unverified, count)
+  chosen = choose_verified(candidates, sealed, unverified)
+  spares = spares_for(chosen, candidates)
+  intact = Selection.of(remains.files().flat_map(file => file.intact))
+  lost = intact.gaps_in(Range { first: 0, end: count })
+
+  var catalog = was.rebuilt(chosen.map(each => each.bundle), spares, sealed, open, lost)
+  if not can_go_on_uploading(was, catalog) { catalog.cancel_upload() }
+  catalog
+}
+
+// The last segment, if it ends the log with an intact record and nothing shows that it was sealed.
+fn open_segment(was: Catalog, remains: Remains, count: Size) -> Extent {
+  claim result.end == count
+
+  if remains.segments.last() is some(last)
+      and last.sound.end == count
+      and last.sound.first >= was.open.first
+      and remains.bundles.all(each => each.survey.sound.end <= last.sound.first) {
+    return last.sound
+  }
+
+  Extent { first: count, end: count, size: 0 }
+}
+
+fn candidates_of(bundles: [FoundBundle], unverified: Size, count: Size) -> List<Candidate> {
+  var candidates = List<Candidate>()
+  for at, found in bundles {
+    file = found.survey
+    following = bundles[at + 1..].first_where(each => each.survey.sound.first >= file.sound.end)
+    var limit = following?.survey.sound.first else count
+    if unverified >= file.sound.end { limit = min(limit, unverified) }
+    bundle = Bundle { records: extent_of(file, limit), fingerprint: found.fingerprint }
+    if not bundle.records.is_empty() { candidates.push(Candidate { bundle, intact: file.intact }) }
+  }
+
+  candidates
+}
+
+// Chooses bundles that don't overlap, from the last back. Every segment before their end will count
+// as verified, so they stop short of the first that isn't, and not in the middle of one.
+fn choose_verified(candidates: [Candidate], sealed: [Extent], unverified: Size) -> List<Candidate> {
+  by_merit = candidates.sorted_by(each => {
+    (-each.bundle.records.end, -each.intact.sum(run => run.end - run.first))
+  })
+
+  var chosen = List<Candidate>(), limit = unverified
+  for candidate in by_merit {
+    Extent { first, end, .. } = candidate.bundle.records
+    if end > limit { continue }
+    if chosen.is_empty() and sealed.any(segment => segment.first < end < segment.end) { continue }
+    chosen.push(candidate)
+    limit = first
+  }
+
+  chosen.reversed()
+}
+
+// Where to read each record that's intact in a bundle, but in none of the chosen ones.
+fn spares_for(chosen: [Candidate], candidates: [Candidate]) -> List<Stretch> {
+  covered = Selection.of(chosen.flat_map(each => each.intact))
+  var offers = List<Stretch>()
+  for candidate in candidates {
+    for gap in candidate.intact.flat_map(run => covered.gaps_in(run)) {
+      offers.push(Stretch { first: gap.first, end: gap.end, bundle: candidate.bundle })
+    }
+  }
+
+  var spares = List<Stretch>()
+  for offer in offers.sorted_by(each => (each.first, -each.end)) {
+    first = max(offer.first, spares.last()?.end else 0)
+    if first < offer.end { spares.push(Stretch { ..offer, first }) }
+  }
+
+  spares
+}
+
+// The upload's segments have to be as they were, and still the first that need one.
+fn can_go_on_uploading(was: Catalog, now: Catalog) -> Bool {
+  upload = was.upload else return false
+  segments = was.sealed.filter(each => upload.records.first <= each.first < upload.records.end)
+  waiting = now.sealed.filter(each => each.end > now.verified_end())
+  waiting.first_items(segments.size) == segments
+}
+
+// Whether each intact record is in a place that the catalog will neither drop nor overlook. It
+// shares nothing with `rebuild`, whose answer it checks.
+pub fn keeps_every_record(catalog: Catalog, remains: Remains) -> Bool {
+  var safe = List<Range>(), files = Map<(Size, u64), List<Range>>()
+  for found in remains.bundles {
+    files[(found.survey.sound.first, found.fingerprint)] = found.survey.intact
+  }
+
+  for bundle in catalog.bundles {
+    intact = files.get((bundle.records.first, bundle.fingerprint)) else return false
+    safe += within(intact, bundle.records.range())
+  }
+
+  // A read prefers a spare, so that has to be intact throughout.
+  for spare in catalog.spares {
+    intact = files.get((spare.bundle.records.first, spare.bundle.fingerprint)) else return false
+    if not intact.any(run => run.first <= spare.first and spare.end <= run.end) { return false }
+    safe.push(Range { first: spare.first, end: spare.end })
+  }
+
+  for segment in catalog.local_segments().filter(each => each.end > catalog.verified_end()) {
+    file = remains.segments.first_where(each => each.sound.first == segment.first) else continue
+    if file.sound.size <= segment.size { safe += within(file.intact, segment.range()) }
+  }
+
+  Selection.of(safe).has_all(remains.files().flat_map(file => file.intact))
+}
+
+fn within(runs: [Range], range: Range) -> List<Range> {
+  runs.map(run => Range { first: max(run.first, range.first), end: min(run.end, range.end) })
+}
