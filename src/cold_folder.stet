@@ -104,17 +104,17 @@ fn objects_in(bucket: Path) -> List<Listed> {
   objects
 }
 
-// Other folders, such as a disk's lost+found, may not even be readable.
+// Other people's stores, or a disk's lost+found, may not even be readable.
 fn stores_in(folder: Path) -> List<Listed> {
   var stores = List<Listed>()
   for name in io.list_names(folder) {
-    is_named_as_store = codec.from_hex(name)?.size == 8
     objects = objects_in("{folder}/{name}") catch e {
-      if e.reason is :not_folder or (e.reason is :denied and not is_named_as_store) { continue }
-      fail e
+      if e.reason is :not_folder { continue }
+      if e.reason is not :denied { fail e }
+      List<Listed>()
     }
 
-    if is_named_as_store or not objects.is_empty() {
+    if codec.from_hex(name)?.size == 8 or not objects.is_empty() {
       stores.push(Listed { name, size: objects.sum(object => object.size) })
     }
   }

@@ -3,10 +3,12 @@
 pub type Failure =
   | no_store
   | store_exists
+  | records_exist
   | store_replaced
   | damaged_catalog
   | outdated_catalog(first: Int)
   | catalog_behind_count(count: u64)
+  | recovery_unfinished
   | damaged_segment(first: Size)
   | damaged_record(number: Size)
   | lost_record(number: Size)
@@ -19,14 +21,20 @@ pub type Failure =
 pub Failure is Shown {
   fn text(self) -> LogLine {
     match self {
-      :no_store => "there's no store in that folder; `init` makes one"
+      :no_store =>
+        "there's no store in that folder; `init` makes one, and `recover` rebuilds a lost catalog"
       :store_exists => "there's a store in that folder already"
+      :records_exist =>
+        "there's a store in that folder already, with no sound catalog; `recover` rebuilds it"
       :store_replaced => "another store has taken this one's place"
-      :damaged_catalog => "the catalog is damaged, or a later version wrote it"
+      :damaged_catalog =>
+        "the catalog is damaged, or a later version wrote it; `recover` rebuilds it"
       :outdated_catalog(first) =>
-        "the catalog is older than the segment that starts at record {first}"
+        "the catalog is older than the segment that starts at record {first}; run `recover`"
       :catalog_behind_count(count) =>
-        "the catalog is older than the log, which has had {count} records"
+        "the catalog is older than the log, which has had {count} records; run `recover`"
+      :recovery_unfinished =>
+        "a recovery is unfinished, so the catalog may be older than the log; run `recover`"
       :damaged_segment(first) => "the local segment that starts at record {first} is damaged"
       :damaged_record(number) => "record {number} is damaged"
       :lost_record(number) =>

@@ -5,6 +5,7 @@
 //     segments/FIRST    a segment's frames, named for its first record
 //     index/FIRST       a bundle's index, which outlives its segments
 //     index/FIRST-HASH  the same for a spare bundle, since another may start at the same record
+//     recovery/         there while a recovery is unfinished, with what it has found so far
 import bytes
 import file_details
 import io
@@ -32,6 +33,8 @@ fn HotFolder.catalog_path(self) -> Path { catalog_in(@path) }
 
 fn HotFolder.count_path(self) -> Path { "{@path}/count" }
 
+fn HotFolder.recovery_path(self) -> Path { "{@path}/recovery" }
+
 fn HotFolder.segment_path(self, segment: Extent) -> Path { "{@path}/segments/{file_name(segment)}" }
 
 fn HotFolder.index_path(self, bundle: Extent) -> Path { "{@path}/index/{file_name(bundle)}" }
@@ -54,9 +57,10 @@ pub fn HotFolder.create(self, catalog: Catalog, prepare: fn() fails io.Error) {
 
   // Segments whose catalog was lost are still somebody's records.
   if io.exists(@catalog_path()) or not io.list_names("{@path}/segments").is_empty() {
-    fail Failure.store_exists
+    fail if find_catalog(@path) is none { Failure.records_exist } else { Failure.store_exists }
   }
 
+  @check_not_recovering()
   prepare()
   @save_count(0)
   @save(catalog)
@@ -92,6 +96,11 @@ pub fn read_catalog(folder: Path) -> Catalog {
   bytes.try_decode<Catalog>(contents) else fail Failure.damaged_catalog
 }
 
+// Returns none if the catalog is missing or damaged.
+pub fn find_catalog(folder: Path) -> Catalog? {
+  read_catalog(folder) catch Failure(:no_store | :damaged_catalog) { none }
+}
+
 pub fn HotFolder.load(self) -> Catalog {
   claim if succeeds {
     last read_catalog(@path) returned result and result.bucket == @bucket
@@ -106,6 +115,8 @@ pub fn HotFolder.load(self) -> Catalog {
 // gives itself away, since a segment's file is only made once the saved catalog has it as open, and
 // the count is only raised once the saved catalog has that many records.
 pub fn HotFolder.check_catalog_is_current(self) {
+  @check_not_recovering()
+
   // These come first, as others may be appending.
   names = io.list_names("{@path}/segments")
   count = @load_count()
@@ -117,6 +128,16 @@ pub fn HotFolder.check_catalog_is_current(self) {
   }
 
   check_count(catalog, count)
+}
+
+pub fn HotFolder.is_recovering(self) -> Bool {
+  claim if succeeds { last io.exists(@recovery_path()) returned result }
+
+  io.exists(@recovery_path())
+}
+
+fn HotFolder.check_not_recovering(self) {
+  if @is_recovering() { fail Failure.recovery_unfinished }
 }
 
 fn check_count(catalog: Catalog, count: u64) {
@@ -156,6 +177,7 @@ pub fn HotFolder.change<T: Owned, E>(self, apply: fn(edit Catalog) -> T fails E)
   claim before HotFolder.save(_, _) { HotFolder.load returned _ }
 
   _lock = io.lock("{@path}/") catch io.Error { reason: :missing, .. } { fail Failure.no_store }
+  @check_not_recovering()
   var catalog = @load()
   count = @load_count()
   check_count(catalog, count)  // An old catalog may have been put back since the command began.

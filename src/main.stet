@@ -77,6 +77,13 @@ spec fn is_catalog_current() -> Bool {
     and Int(count) <= catalog.record_count()
 }
 
+// Nor while a recovery is unfinished.
+claim before HotFolder.extend_segment(_, _, _) inside HotFolder.change { is_recovered() }
+claim before HotFolder.seal_open(_, _) inside HotFolder.change { is_recovered() }
+claim before HotFolder.remove_segment(_, _) inside HotFolder.change { is_recovered() }
+
+spec fn is_recovered() -> Bool { last HotFolder.is_recovering returned false }
+
 // The count never gets ahead of the saved catalog, so a crash can't make that look old.
 claim before HotFolder.save_count(_, count) {
   count == 0 or (last HotFolder.save(_, saved) returned _ and saved.record_count() == count)

@@ -34,10 +34,15 @@ test "a store is never made over another, even one that has lost its catalog" wi
     _ = output_of("append", "a\n")
     expect hotcold("init") == refusal("there's a store in that folder already")
     write_file("hot/catalog", "nonsense")
-    expect hotcold("seal") == refusal("the catalog is damaged, or a later version wrote it")
+    expect hotcold("seal")
+      == refusal("the catalog is damaged, or a later version wrote it; `recover` rebuilds it")
     remove_file("hot/catalog")
-    expect hotcold("seal") == refusal("there's no store in that folder; `init` makes one")
-    expect hotcold("init") == refusal("there's a store in that folder already")
+    expect hotcold("seal") == refusal(
+      "there's no store in that folder; `init` makes one, and `recover` rebuilds a lost catalog"
+    )
+    expect hotcold("init") == refusal(
+      "there's a store in that folder already, with no sound catalog; `recover` rebuilds it"
+    )
     expect hotcold("init --segment-size 0").exit_code == 2
   })
 }

@@ -220,7 +220,7 @@ fn blocks_of(hot: HotFolder, bundle: Bundle) -> List<Block> {
 
   if hot.load_blocks(bundle) is some(blocks) { return blocks }
   Log.line(
-    "hotcold: the index from record {bundle.records.first} is damaged, so its whole bundle is fetched"
+    "hotcold: the index from record {bundle.records.first} is damaged, so its whole bundle is fetched; `recover` rebuilds it"
   )
   [Block { records: bundle.records, offset: 0 }]
 }

@@ -12,7 +12,7 @@ test "an append under an old catalog doesn't cut off the records that came later
     _ = output_of("append", lines(1, 4))
     write_file("hot/catalog", backup)
     expect hotcold("append", "new\n")
-      == refusal("the catalog is older than the segment that starts at record 3")
+      == refusal("the catalog is older than the segment that starts at record 3; run `recover`")
     expect output_of("read") == lines(0, 0)
   })
 }
@@ -27,7 +27,7 @@ test "an old catalog is refused even if no segment was begun since" with scenari
     write_file("hot/catalog", backup)
     for command in ["append", "seal", "offload --all", "set --budget 1M"] {
       expect hotcold(command, "x\n")
-        == refusal("the catalog is older than the log, which has had 20 records")
+        == refusal("the catalog is older than the log, which has had 20 records; run `recover`")
     }
 
     expect output_of("read") == lines(0, 9) and output_of("status").starts_with("records    10\n")
@@ -124,7 +124,8 @@ test "a store whose count is missing or damaged goes on, and makes it again" wit
     if each(true, false) { remove_file("hot/count") } else { harness.flip_byte("hot/count", 3) }
     _ = output_of(each("seal", "set --budget 1M"))
     write_file("hot/catalog", backup)
-    expect hotcold("seal") == refusal("the catalog is older than the log, which has had 2 records")
+    expect hotcold("seal")
+      == refusal("the catalog is older than the log, which has had 2 records; run `recover`")
   })
 }
 
@@ -167,5 +168,26 @@ test "every command works after the loss of anything that cold storage also has"
     _ = output_of(each("append", "seal", "offload --all", "set --budget 30", "status", "read"))
     _ = output_of("append", lines(6, 12))
     expect output_of("read") == lines(0, 12)
+  })
+}
+
+test "nothing is changed while a recovery is unfinished, even by a running append" with scenarios {
+  with_store("", () => {
+    running = scenarios.start_command(command_line("append"))
+    running.type_text(lines(0, 0))
+    scenarios.wait(2s)
+    main_host().run_function(() => io.make_folders("hot/recovery"))
+
+    unfinished =
+      refusal("a recovery is unfinished, so the catalog may be older than the log; run `recover`")
+    running.type_text("x\n")
+    expect running.wait_for_exit(1m) == 1 and running.stderr() == unfinished.stderr
+    for command in ["append", "seal", "offload --all", "set --budget 1M"] {
+      expect hotcold(command, "x\n") == unfinished
+    }
+
+    expect output_of("read") == lines(0, 0)
+    for path in ["hot/catalog", harness.first_segment] { remove_file(path) }
+    expect hotcold("init") == unfinished
   })
 }
