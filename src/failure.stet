@@ -9,6 +9,8 @@ pub type Failure =
   | outdated_catalog(first: Int)
   | catalog_behind_count(count: u64)
   | recovery_unfinished
+  | copies_differ(number: Size, one: Text, other: Text)
+  | tangled_segments(number: Size, one: Text, other: Text)
   | damaged_segment(first: Size)
   | damaged_record(number: Size)
   | lost_record(number: Size)
@@ -35,6 +37,9 @@ pub Failure is Shown {
         "the catalog is older than the log, which has had {count} records; run `recover`"
       :recovery_unfinished =>
         "a recovery is unfinished, so the catalog may be older than the log; run `recover`"
+      :copies_differ(number, one, other) =>
+        "record {number} differs between {one} and {other}; set one of them aside"
+      :tangled_segments(number, one, other) => "{one} and {other} overlap from record {number}, and each has records that the other has lost"
       :damaged_segment(first) => "the local segment that starts at record {first} is damaged"
       :damaged_record(number) => "record {number} is damaged"
       :lost_record(number) =>

@@ -9,7 +9,7 @@
 import bytes
 import file_details
 import io
-import ./catalog { Bundle, Catalog, Extent }
+import ./catalog { Bundle, Catalog, Extent, parse_first }
 import ./checksummed
 import ./failure { Failure }
 import ./index { Block, Index, decode_blocks }
@@ -34,6 +34,8 @@ fn HotFolder.catalog_path(self) -> Path { catalog_in(@path) }
 fn HotFolder.count_path(self) -> Path { "{@path}/count" }
 
 fn HotFolder.recovery_path(self) -> Path { "{@path}/recovery" }
+
+fn HotFolder.note_path(self, object: Str) -> Path { "{@path}/recovery/{object}" }
 
 fn HotFolder.segment_path(self, segment: Extent) -> Path { "{@path}/segments/{file_name(segment)}" }
 
@@ -367,4 +369,31 @@ pub fn HotFolder.load_blocks(self, bundle: Bundle) -> List<Block>? {
 fn read_blocks(path: Path, bundle: Extent) -> List<Block>? {
   saved = io.read(path) catch _ { return none }
   decode_blocks(saved, bundle)
+}
+
+// The files in the segments' folder, in order, whatever the catalog says. Only `first` is known.
+pub fn HotFolder.list_segments(self) -> List<Extent> {
+  firsts = io.list_names("{@path}/segments").filter_map(name => parse_first(name))
+  firsts.map(first => Extent { first, end: first, size: 0 })
+}
+
+pub fn HotFolder.name_of(self, segment: Extent) -> Text { @segment_path(segment).display() }
+
+// It's synced, since a killed append may have left records that a power cut could still undo.
+pub fn HotFolder.read_whole_segment(self, segment: Extent) -> List<u8> {
+  io.sync(@segment_path(segment))
+  io.read(@segment_path(segment))
+}
+
+pub fn HotFolder.save_note(self, object: Str, take note: List<u8>) {
+  claim before io.save(path, _, _) { path == @note_path(object) }
+  claim never uses files except [io.save]
+
+  io.save(@note_path(object), checksummed.wrap(note))
+}
+
+// Returns none if it's missing or damaged.
+pub fn HotFolder.load_note(self, object: Str) -> List<u8>? {
+  saved = io.read(@note_path(object)) catch io.Error { reason: :missing, .. } { return none }
+  copy try checksummed.unwrap(saved)
 }

@@ -103,10 +103,22 @@ pub fn is_sound(first: Size, stored: [u8]) -> Bool {
 }
 
 // Returns where the record's frame begins, if it's intact.
-pub fn Contents.offset_of(self, number: Size) -> Size? {
+fn Contents.offset_of(self, number: Size) -> Size? {
   piece = try @pieces.get(@pieces.partition_point(each => each.records.end <= number))
   if piece.records.first > number { return none }
   salvage.run_at(@stored, piece.offset, piece.records.first, number, @stored.size).end_offset()
+}
+
+// What the file would hold if it ended with its last intact record before `end`.
+pub fn Contents.survey_before(self, end: Size) -> Survey {
+  var size = 0
+  if @pieces.last_where(each => each.records.first < end) is some(piece) {
+    stop = min(end, piece.records.end)
+    size =
+      salvage.run_at(@stored, piece.offset, piece.records.first, stop, @stored.size).end_offset()
+  }
+
+  Contents(@survey.sound.first, copy @stored[..size]).survey
 }
 
 // Returns the first record that's intact in both files, and isn't the same.

@@ -1,0 +1,220 @@
+// Looks through a store's segments and bundles, and checks that those which overlap agree. It holds
+// two files at a time. What it learns of a bundle goes in a note, so that a later run needn't fetch
+// it.
+import bytes { Bytes }
+import codec
+import sha256
+import ./catalog { Bundle, Catalog, Extent, parse_object_name }
+import ./cold { Listed }
+import ./download
+import ./failure { Failure }
+import ./hot { HotFolder }
+import ./index { Block, Index, decode_blocks }
+import ./rebuild { FoundBundle }
+import ./salvage
+import ./selection { Range, Selection }
+import ./survey { Contents, Survey }
+
+pub data Note {
+  bucket: Text,
+  survey: Survey,
+  blocks: List<Block>,      // of the bundle's sound part
+  agrees_with: List<Text>,  // the bundles' names and the segments' digests
+}
+
+pub Note is Bytes { is_saved = true }
+
+pub fn load_note(hot: HotFolder, object: Str) -> Note? {
+  note = try bytes.try_decode<Note>(try hot.load_note(object))
+  if note.bucket == hot.bucket { note } else { none }
+}
+
+data Segment { survey: Survey, digest: Text }
+
+pub type Inventory {
+  hot: read HotFolder,
+  was: read Catalog,
+  bucket_name: Str,  // the store's folder in cold storage, for messages
+  segments: List<Segment> = [],
+}
+
+pub fn Inventory.new(hot: HotFolder, was: Catalog, bucket_name: Str) -> Inventory {
+  Inventory { hot, was, bucket_name }
+}
+
+fn Inventory.read_segment(self, file: Extent) -> Contents {
+  Contents(file.first, @hot.read_whole_segment(file))
+}
+
+// Returns the part of each segment that's needed, so that no two have the same record.
+pub fn Inventory.survey_segments(edit self) -> List<Survey> {
+  var parts = List<Survey>(), furthest: Size = 0
+  for file in @hot.list_segments() {
+    contents = @read_segment(file)
+    digest = codec.hex(sha256.sha256(contents.stored))
+    @segments.push(Segment { survey: contents.survey, digest })
+
+    var part = copy contents.survey
+    if parts.get(furthest) is some(earlier) and earlier.sound.end > file.first {
+      (parts[furthest], part) = @share_out(@read_segment(earlier.sound), contents)
+    }
+
+    if not part.intact.is_empty() { furthest = parts.size }
+    parts.push(part)
+  }
+
+  parts
+}
+
+// Either the later segment adds nothing, or the earlier one stops where that begins.
+fn Inventory.share_out(self, earlier: Contents, later: Contents) -> (Survey, Survey) {
+  (one, other) = (@hot.name_of(earlier.survey.sound), @hot.name_of(later.survey.sound))
+  check_agreement(earlier, one, later, other)
+
+  first = later.survey.sound.first
+  if earlier.survey.holds_all_of(later.survey) {
+    return (earlier.survey, later.survey_before(first))
+  }
+
+  start = earlier.survey_before(first)
+  if not Selection.of(start.intact + later.survey.intact).has_all(earlier.survey.intact) {
+    fail Failure.tangled_segments(first, one, other)
+  }
+
+  (start, later.survey)
+}
+
+fn check_agreement(one: Contents, one_name: Str, other: Contents, other_name: Str) {
+  if one.first_difference(other) is some(number) {
+    fail Failure.copies_differ(number, one_name, other_name)
+  }
+}
+
+data Object { listed: Listed, first: Size, fingerprint: u64 }
+
+// A bundle that's taken on the catalog's word wasn't read.
+data Seen { object: Object, survey: Survey, was_read: Bool }
+
+// Call this after `survey_segments`.
+pub fn Inventory.survey_bundles(self) -> List<FoundBundle> {
+  known = @sound_bundles()
+  var seen = List<Seen>(), rivals = List<Size>()
+  for listed in cold.list() {
+    (first, fingerprint) = parse_object_name(listed.name) else continue
+    object = Object { listed, first, fingerprint }
+
+    // The listing is in order, so these are all the earlier bundles that overlap this one.
+    rivals.retain(at => seen[at].survey.sound.end > first)
+    for at in rivals {
+      if not seen[at].was_read { seen[at] = @examine(seen[at].object, []) }
+    }
+
+    if rivals.is_empty() and known.get(listed.name) is some(bundle) and @can_trust(bundle, listed) {
+      records = bundle.records
+      survey = Survey {
+        sound: records,
+        intact: [records.range()],
+        size: records.size,
+        tail: :whole(0),
+      }
+
+      seen.push(Seen { object, survey, was_read: false })
+    } else {
+      seen.push(@examine(object, rivals.map(at => seen[at].object)))
+    }
+
+    rivals.push(seen.size - 1)
+  }
+
+  seen.map(each => FoundBundle { fingerprint: each.object.fingerprint, survey: each.survey })
+}
+
+// The catalog's bundles by name, apart from those that it knows to be damaged or partly needed.
+fn Inventory.sound_bundles(self) -> Map<Text, Bundle> {
+  doubtful =
+    Selection.of(@was.lost + @was.spares.map(each => Range { first: each.first, end: each.end }))
+  chosen = @was.bundles.filter(each => not doubtful.overlaps(each.records.first, each.records.end))
+  spares = @was.spares.filter(each => {
+    (each.first, each.end) == (each.bundle.records.first, each.bundle.records.end)
+  })
+
+  Map.of(chosen + spares.map(each => each.bundle), bundle => (bundle.object_name(), bundle))
+}
+
+fn Inventory.can_trust(self, bundle: Bundle, listed: Listed) -> Bool {
+  listed.size == bundle.records.size
+    and @overlapping(bundle.records).all(segment => @has_segment(segment.survey.sound))
+    and load_note(@hot, listed.name) is none
+    and @hot.load_blocks(bundle) is not none
+}
+
+fn Inventory.has_segment(self, found: Extent) -> Bool {
+  @was.segment_with(found.first) is some(known)
+    and known.first == found.first
+    and known.end >= found.end
+}
+
+fn Inventory.overlapping(self, records: Extent) -> List<Segment> {
+  @segments.filter(each => {
+    max(each.survey.sound.first, records.first) < min(each.survey.sound.end, records.end)
+  })
+}
+
+// Reads the bundle back, and compares it with the segments and the rivals, unless a note says so.
+fn Inventory.examine(self, object: Object, rivals: [Object]) -> Seen {
+  name = object.listed.name
+  if load_note(@hot, name) is some(note)
+      and note.survey.size == object.listed.size
+      and Set.of(note.agrees_with).has_all(Set.of(@witnesses(note.survey, rivals))) {
+    return Seen { object, survey: note.survey, was_read: true }
+  }
+
+  contents = fetch(object)
+  survey = contents.survey
+  for segment in @overlapping(survey.sound) {
+    file = segment.survey.sound
+    check_agreement(contents, @name_of(object), @read_segment(file), @hot.name_of(file))
+  }
+
+  for rival in rivals {
+    check_agreement(fetch(rival), @name_of(rival), contents, @name_of(object))
+  }
+
+  blocks =
+    @blocks_of(Bundle { records: survey.sound, fingerprint: object.fingerprint }, contents.stored)
+  note = Note { bucket: @hot.bucket, survey, blocks, agrees_with: @witnesses(survey, rivals) }
+  @hot.save_note(name, bytes.encode(note))
+  Seen { object, survey, was_read: true }
+}
+
+fn fetch(object: Object) -> Contents {
+  Contents(object.first, download.fetch_whole(object.listed, object.first))
+}
+
+fn Inventory.name_of(self, object: Object) -> Text { "{@bucket_name}/{object.listed.name}" }
+
+// All that the bundle has to agree with.
+fn Inventory.witnesses(self, bundle: Survey, rivals: [Object]) -> List<Text> {
+  @overlapping(bundle.sound).map(each => copy each.digest)
+    + rivals.map(each => copy each.listed.name)
+}
+
+// An index that survives may have smaller blocks, since the block size was lost with the catalog.
+fn Inventory.blocks_of(self, bundle: Bundle, stored: [u8]) -> List<Block> {
+  if bundle.records.is_empty() { return [] }
+  var index = Index(bundle.records.first)
+  _ = index.add_segment(bundle.records, stored, @was.policy.block_size)
+  blocks = decode_blocks(index.encode(), bundle.records) else panic("it was made for this bundle")
+  if @hot.load_blocks(bundle) is some(survivor)
+      and survivor.size > blocks.size
+      and survivor.all(block => begins_at_its_record(block, stored)) {
+    return survivor
+  }
+
+  blocks
+}
+
+fn begins_at_its_record(block: Block, stored: [u8]) -> Bool {
+  first = block.records.first
+  not salvage.run_at(stored, block.offset, first, first + 1, stored.size).records.is_empty()
+}
