@@ -1,4 +1,5 @@
 // The ways that a command can fail, apart from an error of the local disk.
+import system
 
 pub type Failure =
   | no_store
@@ -9,6 +10,10 @@ pub type Failure =
   | outdated_catalog(first: Int)
   | catalog_behind_count(count: u64)
   | recovery_unfinished
+  | another_store(known: Text)
+  | store_not_found(name: Text)
+  | no_stores
+  | several_stores(list: Text)
   | copies_differ(number: Size, one: Text, other: Text)
   | tangled_segments(number: Size, one: Text, other: Text)
   | damaged_segment(first: Size)
@@ -37,6 +42,10 @@ pub Failure is Shown {
         "the catalog is older than the log, which has had {count} records; run `recover`"
       :recovery_unfinished =>
         "a recovery is unfinished, so the catalog may be older than the log; run `recover`"
+      :another_store(known) => "the catalog is that of store {known}, which --store doesn't name"
+      :store_not_found(name) => "store {name} isn't in the cold folder"
+      :no_stores => "there's no store in the cold folder"
+      :several_stores(list) => "the cold folder has several stores, so choose one with --store: {system.unquoted_line(list)}"
       :copies_differ(number, one, other) =>
         "record {number} differs between {one} and {other}; set one of them aside"
       :tangled_segments(number, one, other) => "{one} and {other} overlap from record {number}, and each has records that the other has lost"

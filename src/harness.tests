@@ -1,4 +1,5 @@
 // Helpers for the tests that run the real main on a simulated machine.
+import io
 import server/scenarios { CommandResult, read_file_bytes, run_command, write_file }
 import ./catalog { Extent }
 import ./main
@@ -65,4 +66,10 @@ pub data IgnoredReceipts {}
 
 pub IgnoredReceipts is Receipts {
   fn acknowledge(self, _added: Extent) {}
+}
+
+pub fn with_no_store(scene: fn()) { scenarios.run(main.main, autostart: false, scene) }
+
+pub fn remove_folder(path: Path) {
+  scenarios.main_host().run_function(() => io.remove_tree(path))
 }

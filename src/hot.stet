@@ -12,7 +12,7 @@ import io
 import ./catalog { Bundle, Catalog, Extent, parse_first }
 import ./checksummed
 import ./failure { Failure }
-import ./index { Block, Index, decode_blocks }
+import ./index { Block, Index, decode_blocks, decode_end }
 
 // The bucket says which store this is, since another may be made at its path while a command runs.
 pub type HotFolder { path: Path, pub readonly bucket: Text }
@@ -35,7 +35,7 @@ fn HotFolder.count_path(self) -> Path { "{@path}/count" }
 
 fn HotFolder.recovery_path(self) -> Path { "{@path}/recovery" }
 
-fn HotFolder.note_path(self, object: Str) -> Path { "{@path}/recovery/{object}" }
+fn HotFolder.note_path(self, name: Str) -> Path { "{@path}/recovery/{name}" }
 
 fn HotFolder.segment_path(self, segment: Extent) -> Path { "{@path}/segments/{file_name(segment)}" }
 
@@ -147,11 +147,12 @@ fn check_count(catalog: Catalog, count: u64) {
 }
 
 // If the file is missing, as in a store from an earlier version, or damaged, then nothing is known.
-fn HotFolder.load_count(self) -> u64 {
-  saved = io.read(@count_path()) catch io.Error { reason: :missing, .. } { return 0 }
-  contents = checksummed.unwrap(saved) else return 0
-  contents.le64(0) else 0
+pub fn HotFolder.find_count(self) -> u64? {
+  saved = io.read(@count_path()) catch io.Error { reason: :missing, .. } { return none }
+  (try checksummed.unwrap(saved)).le64(0)
 }
+
+fn HotFolder.load_count(self) -> u64 { @find_count() else 0 }
 
 // The file is replaced and not written in place, since a snapshot may share it by a hard link.
 fn HotFolder.save_count(self, count: Size) {
@@ -360,6 +361,24 @@ pub fn HotFolder.save_index(self, bundle: Extent, index: Index) {
   io.save(@index_path(bundle), index.encode())
 }
 
+pub fn HotFolder.save_spare_index(self, spare: Bundle, index: Index) {
+  claim before io.save(path, _, _) { path == @spare_index_path(spare) }
+  claim never uses files except [io.save]
+
+  io.save(@spare_index_path(spare), index.encode())
+}
+
+// An index outlives its bundle too, and so shows which numbers were given out.
+pub fn HotFolder.indexed_end(self) -> Size {
+  var furthest: Size = 0
+  for name in io.list_names("{@path}/index") {
+    saved = io.read("{@path}/index/{name}") catch _ { continue }
+    if decode_end(saved) is some(end) { furthest = max(furthest, end) }
+  }
+
+  furthest
+}
+
 // Returns none if the bundle's index is missing, damaged or unreadable.
 pub fn HotFolder.load_blocks(self, bundle: Bundle) -> List<Block>? {
   read_blocks(@spare_index_path(bundle), bundle.records)
@@ -369,6 +388,35 @@ pub fn HotFolder.load_blocks(self, bundle: Bundle) -> List<Block>? {
 fn read_blocks(path: Path, bundle: Extent) -> List<Block>? {
   saved = io.read(path) catch _ { return none }
   decode_blocks(saved, bundle)
+}
+
+// Keeps out uploads and changes while `work` runs. It's given the catalog, if there's a sound one.
+pub fn HotFolder.with_locks<T: Owned, E>(self, work: fn(Catalog?) -> T fails E) -> T {
+  @make_subfolders()
+  _uploads = @lock_uploads()
+  _changes = io.lock("{@path}/")
+  catalog = find_catalog(@path)
+  if catalog is some(found) and found.bucket != @bucket { fail Failure.store_replaced }
+  work(catalog)
+}
+
+// From now until `end_recovery`, even after a crash, `change` is refused.
+pub fn HotFolder.begin_recovery(self) {
+  io.make_folders(@recovery_path())
+  io.sync(@path)
+}
+
+pub fn HotFolder.save_recovered(self, catalog: Catalog) {
+  io.sync("{@path}/segments")
+  @save(catalog)
+  @save_count(catalog.record_count())
+}
+
+pub fn HotFolder.end_recovery(self) {
+  claim before io.remove_tree(path, _) { path == @recovery_path() }
+  claim never uses files except [io.remove_tree]
+
+  io.remove_tree(@recovery_path())
 }
 
 // The files in the segments' folder, in order, whatever the catalog says. Only `first` is known.
@@ -385,15 +433,15 @@ pub fn HotFolder.read_whole_segment(self, segment: Extent) -> List<u8> {
   io.read(@segment_path(segment))
 }
 
-pub fn HotFolder.save_note(self, object: Str, take note: List<u8>) {
-  claim before io.save(path, _, _) { path == @note_path(object) }
+pub fn HotFolder.save_note(self, name: Str, take note: List<u8>) {
+  claim before io.save(path, _, _) { path == @note_path(name) }
   claim never uses files except [io.save]
 
-  io.save(@note_path(object), checksummed.wrap(note))
+  io.save(@note_path(name), checksummed.wrap(note))
 }
 
 // Returns none if it's missing or damaged.
-pub fn HotFolder.load_note(self, object: Str) -> List<u8>? {
-  saved = io.read(@note_path(object)) catch io.Error { reason: :missing, .. } { return none }
+pub fn HotFolder.load_note(self, name: Str) -> List<u8>? {
+  saved = io.read(@note_path(name)) catch io.Error { reason: :missing, .. } { return none }
   copy try checksummed.unwrap(saved)
 }

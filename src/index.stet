@@ -49,6 +49,24 @@ pub fn Index.add_segment(edit self, segment: Extent, stored: [u8], block_size: S
 
 pub fn Index.encode(self) -> List<u8> { checksummed.wrap(bytes.encode(self)) }
 
+// The index of these blocks, with one more for whatever the bundle has after them.
+pub fn Index.of(bundle: Extent, blocks: [Block]) -> Index {
+  var entries = blocks.map(block => {
+    Entry { count: block.records.end - block.records.first, size: block.records.size }
+  })
+
+  end = blocks.last()?.records.end else bundle.first
+  size = bundle.size - entries.sum(entry => entry.size)
+  if end < bundle.end { entries.push(Entry { count: bundle.end - end, size }) }
+  Index { first: bundle.first, entries }
+}
+
+// Returns the record after an index's last, or none if `saved` is damaged.
+pub fn decode_end(saved: [u8]) -> Size? {
+  index = try bytes.try_decode<Index>(try checksummed.unwrap(saved))
+  Size.of(index.first + index.entries.sum(entry => entry.count))
+}
+
 // The blocks share out the records from `first` up to `end`, and `size` bytes, in order.
 pub spec fn lie_end_to_end(blocks: [Block], first: Int, end: Int, size: Int) -> Bool {
   last = blocks.last() else return first == end and size == 0

@@ -1,6 +1,7 @@
 // hotcold HOT COLD COMMAND
 //
-// It exits with 1 if the command fails, and with 2 if the command line is wrong.
+// It exits with 1 if the command fails, with 2 if the command line is wrong, and with 3 if
+// `recover` reports a loss.
 import cli
 import codec
 import io
@@ -9,12 +10,13 @@ import ./cold { Cold }
 import ./cold_folder { ColdFolder, Faults, Usage }
 import ./delivery { Output }
 import ./failure { Failure }
-import ./hot { HotFolder, read_catalog }
+import ./hot { HotFolder, find_catalog, read_catalog }
 import ./input
 import ./offload
-import ./options { Command, OffloadOptions, Options, RecordRange }
+import ./options { Command, OffloadOptions, Options, PolicyOptions, RecordRange }
 import ./policy { Policy, Prices, default_policy }
 import ./reader
+import ./recovery
 import ./selection { Range, covers }
 import ./status
 import ./writer { Receipts }
@@ -98,6 +100,9 @@ claim never uses files except [
   HotFolder.save,
   HotFolder.save_count,
   HotFolder.save_index,
+  HotFolder.save_spare_index,
+  HotFolder.save_note,
+  HotFolder.end_recovery,
   HotFolder.extend_segment,
   HotFolder.seal_open,
   HotFolder.remove_segment,
@@ -106,7 +111,7 @@ claim never uses files except [
   cold.discard_parts,
 ]
 
-claim never uses io.remove except [HotFolder.remove_segment]
+claim never uses io.remove except [HotFolder.remove_segment, HotFolder.end_recovery]
 
 // No catalog that's saved forgets a record, or counts one whose bytes aren't durable yet.
 claim before HotFolder.save(hot, now) inside HotFolder.change, HotFolder.create {
@@ -227,6 +232,7 @@ fn run_on_store(hot: HotFolder, command: Command) {
 
   match command {
     :init(_) => {}  // It's done once the store exists.
+    :recover(_, _) => panic("`recover_store` runs this one, since it needs no catalog")
     :set(chosen) =>
       hot.change((edit catalog) => { catalog.policy = chosen.applied_to(catalog.policy) })
     :status => Stdout.write(status.report(hot.load()))
@@ -246,7 +252,45 @@ fn print_bill(usage: Usage, prices: Prices) {
   io.print_error("cold storage: {requests}, {usage.bytes} bytes, cost {cost}")
 }
 
-fn run(options: Options) {
+fn open_cold(folder: Path, options: Options) -> ColdFolder {
+  faults = Faults {
+    latency: options.latency,
+    fail_percent: options.fail_percent,
+    corrupt_percent: options.corrupt_percent,
+  }
+
+  ColdFolder(folder, faults, options.seed else Random.below(1 << 62))
+}
+
+fn recover_store(options: Options, named: Text?, settings: PolicyOptions) -> u8 {
+  hot_path = options.hot.path()
+  cold_path = options.cold.path()
+  catalog = find_catalog(hot_path)
+  prices = settings.applied_to(catalog?.policy else default_policy).prices
+  var storage = open_cold(cold_path, options)
+  report = {
+    bucket = with Cold = edit storage { recovery.choose_store(catalog, named) }
+    folder: Path = "{cold_path}/{bucket}"
+    storage = storage.at(folder)
+    with Cold = edit storage {
+      recovery.recover(HotFolder(hot_path, bucket), folder.display(), settings)
+    }
+  } catch e {
+    print_bill(storage.usage, prices)
+    fail e
+  }
+
+  print_bill(storage.usage, prices)
+  Stdout.write(report.text())
+  flush_output()
+  if report.lost.is_empty() { 0 } else { 3 }
+}
+
+fn run(options: Options) -> u8 {
+  if options.command is :recover(chosen, settings) {
+    return recover_store(options, chosen.store, settings)
+  }
+
   hot_path = options.hot.path()
   cold_path = options.cold.path()
   if options.command is :init(chosen) {
@@ -255,24 +299,17 @@ fn run(options: Options) {
 
   catalog = read_catalog(hot_path)
   hot = HotFolder(hot_path, catalog.bucket)
-  faults = Faults {
-    latency: options.latency,
-    fail_percent: options.fail_percent,
-    corrupt_percent: options.corrupt_percent,
-  }
-
-  seed = options.seed else Random.below(1 << 62)
-  var storage = ColdFolder("{cold_path}/{hot.bucket}", faults, seed)
+  var storage = open_cold("{cold_path}/{hot.bucket}", options)
   with Cold = edit storage { run_on_store(hot, options.command) } catch e {
     print_bill(storage.usage, catalog.policy.prices)  // A command that fails still has to pay.
     fail e
   }
 
   print_bill(storage.usage, catalog.policy.prices)
+  0
 }
 
 fn main() -> u8 {
   options = cli.read<Options>("hotcold") catch e { return cli.report(e) }
-  run(options) catch e { return io.report(1, "hotcold: {e}") }
-  0
+  run(options) catch e { io.report(1, "hotcold: {e}") }
 }

@@ -26,6 +26,12 @@ pub type Command =
   | offload(OffloadOptions)  // bundle, upload and verify sealed segments
   // print records, as in 7, 10-19 or 20-, or all of them
   | read(ranges: List<RecordRange>, ReadOptions)
+  // rebuild the catalog and the indexes from what's left
+  | recover(RecoverOptions, PolicyOptions)
+
+pub data RecoverOptions {
+  store: Text?,  // the store's folder in COLD, if the catalog can't say and there are several
+}
 
 pub data OffloadOptions {
   all: Bool,            // also upload those that are too few to fill a bundle
@@ -56,6 +62,7 @@ pub data PolicyOptions {
 
 pub Options is cli.Cli { hot as "HOT", cold as "COLD", command as "COMMAND" }
 pub OffloadOptions is cli.Cli
+pub RecoverOptions is cli.Cli { store as "--store NAME" }
 pub ReadOptions is cli.Cli { numbers as "-n --numbers" }
 
 pub PolicyOptions is cli.Cli {

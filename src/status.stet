@@ -3,7 +3,7 @@ import printf
 import ./catalog { Catalog }
 import ./upload { Upload }
 
-fn size_text(bytes: Int) -> Text { printf.format_size(bytes, :binary) }
+pub fn size_text(bytes: Int) -> Text { printf.format_size(bytes, :binary) }
 
 fn line(label: Str, text: Str) -> Text { "{label.pad_end(11)}{text}\n" }
 

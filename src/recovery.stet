@@ -1,0 +1,131 @@
+// Rebuilds a store's catalog and indexes. Until the one save of the catalog, it only writes notes.
+import ./catalog { Catalog }
+import ./cold { Cold, Listed }
+import ./failure { Failure }
+import ./hot { HotFolder }
+import ./index { Index }
+import ./inventory { Inventory, load_note }
+import ./options { PolicyOptions }
+import ./policy { default_policy }
+import ./rebuild { Remains }
+import ./selection { Range, Selection }
+import ./status { size_text }
+
+// Returns the name of the store's folder. `Cold` has to be the cold folder itself.
+pub fn choose_store(catalog: Catalog?, named: Text?) -> Text {
+  claim if succeeds and catalog is some(known) { result == known.bucket }
+  claim if succeeds and named is some(name) { result == name }
+
+  if catalog is some(known) {
+    if named is some(name) and name != known.bucket { fail Failure.another_store(known.bucket) }
+    return known.bucket
+  }
+
+  stores = cold.list_stores() catch :no_bucket { List<Listed>() }
+  if named is some(name) {
+    if not stores.any(store => store.name == name) { fail Failure.store_not_found(name) }
+    return name
+  }
+
+  match stores {
+    [] => fail Failure.no_stores
+    [only] => only.name
+    else => fail Failure.several_stores(
+      stores.map(store => "{store.name} ({size_text(store.size)})").join(", ")
+    )
+  }
+}
+
+// What became of the records that the catalog didn't have.
+pub data Report { recovered: List<Range>, lost: List<Range>, next: Size }
+
+pub fn Report.text(self) -> Text {
+  runs = @recovered.map(run => (run, "recovered")) + @lost.map(run => (run, "lost"))
+  var text = ""
+  for (run, fate) in runs.sorted_by(each => each.0.first) {
+    text.add("{fate} {run.first}-{run.end - 1}\n")
+  }
+
+  text + "next record {@next}\n"
+}
+
+// `bucket_name` is the store's folder in cold storage, for messages.
+pub fn recover(hot: HotFolder, bucket_name: Str, settings: PolicyOptions) -> Report {
+  hot.with_locks(found => {
+    var was = copy found else Catalog(hot.bucket, default_policy)
+    was.policy = settings.applied_to(was.policy)
+    if was.upload is some(upload) and hot.load_blocks(upload.bundle()) is none {
+      was.cancel_upload()  // Bundling again makes its index.
+    }
+
+    remains = take_stock(hot, was, bucket_name)
+    catalog = rebuild.rebuild(was, remains)
+    if not rebuild.keeps_every_record(catalog, remains) { panic("the catalog leaves out a record") }
+    warn_of_old_losses(was, catalog)
+    report = report_on(was, catalog)
+    hot.save_recovered(catalog)
+
+    // These come after the catalog, since an old index may be all that shows how far the log went.
+    save_indexes(hot, catalog)
+    hot.end_recovery()
+    report
+  })
+}
+
+fn take_stock(hot: HotFolder, was: Catalog, bucket_name: Str) -> Remains {
+  count = hot.find_count().map(count => Size(count))
+  was_unfinished = hot.is_recovering()
+  hot.begin_recovery()
+
+  // A refusal doesn't stop a store that has nothing to recover, as far as anything shows.
+  var inventory = Inventory(hot, was, bucket_name)
+  {
+    segments = inventory.survey_segments()
+    Remains { segments, bundles: inventory.survey_bundles(), count, indexed_end: hot.indexed_end() }
+  } catch e {
+    match e {
+      cold.Error(:no_bucket) => {
+        if not was_unfinished { hot.end_recovery() }
+        fail Failure.store_not_found(hot.bucket)
+      }
+      Failure(:copies_differ(number, _, _) | :tangled_segments(number, _, _)) => {
+        is_current = count == was.record_count() and number < was.record_count()
+        if is_current and not was_unfinished { hot.end_recovery() }
+      }
+      else => {}
+    }
+
+    fail e
+  }
+}
+
+fn report_on(was: Catalog, now: Catalog) -> Report {
+  newer = Range { first: was.record_count(), end: now.record_count() }
+  lost = Selection.of(now.lost)
+  recovered = Selection.of(was.lost + [newer]).ranges.flat_map(range => lost.gaps_in(range))
+  Report { recovered, lost: Selection.of(recovered).gaps_in(newer), next: now.record_count() }
+}
+
+fn warn_of_old_losses(was: Catalog, now: Catalog) {
+  known = Selection.of(was.lost + [Range { first: was.record_count(), end: now.record_count() }])
+  for run in now.lost.flat_map(range => known.gaps_in(range)) {
+    Log.line(
+      "hotcold: records {run.first}-{run.end - 1}, which the catalog had, have no intact copy"
+    )
+  }
+}
+
+fn save_indexes(hot: HotFolder, catalog: Catalog) {
+  // A spare's index may be under the name that it had before, which another bundle will take.
+  for spare in Set.of(catalog.spares.map(each => each.bundle)) {
+    if (load_note(hot, spare.object_name())?.blocks else hot.load_blocks(spare)) is some(blocks) {
+      hot.save_spare_index(spare, Index.of(spare.records, blocks))
+    }
+  }
+
+  for bundle in catalog.bundles {
+    if load_note(hot, bundle.object_name()) is some(note) {
+      hot.save_index(bundle.records, Index.of(bundle.records, note.blocks))
+    }
+  }
+}
