@@ -75,8 +75,9 @@
   its last records. An upload goes on if its segments and index are as they were.
 - `recover` keeps an index that survived if it fits its bundle and has smaller blocks than a new one.
 - While a recovery is unfinished, only `read`, `status` and `recover` start. An append that was
-  already running waits for it. A refusal leaves it unfinished only if it was already, or if the
-  catalog lacks the record whose copies differ.
+  already running waits for it. A refusal leaves it unfinished if it was already, or if two copies
+  differ, unless the catalog has that record and agrees with the count.
+- A recovery is unfinished until its report is printed, so a report may come twice but is never lost.
 - A store mustn't be moved in the middle of a write. A running command fails once it finds another
   store in its folder, and it looks each time that it reads the catalog.
 - An append seals an open segment whose file has another hard link, and begins the next.

@@ -73,3 +73,9 @@ pub fn with_no_store(scene: fn()) { scenarios.run(main.main, autostart: false, s
 pub fn remove_folder(path: Path) {
   scenarios.main_host().run_function(() => io.remove_tree(path))
 }
+
+// The bytes on a command's bill.
+pub fn bytes_billed(result: CommandResult) -> Int {
+  before = result.stderr.cut_text(" bytes, cost").0
+  before.cut_last(' ').1?.to_int() else panic("the command made a request")
+}

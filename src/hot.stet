@@ -407,7 +407,6 @@ pub fn HotFolder.begin_recovery(self) {
 }
 
 pub fn HotFolder.save_recovered(self, catalog: Catalog) {
-  io.sync("{@path}/segments")
   @save(catalog)
   @save_count(catalog.record_count())
 }
@@ -427,10 +426,24 @@ pub fn HotFolder.list_segments(self) -> List<Extent> {
 
 pub fn HotFolder.name_of(self, segment: Extent) -> Text { @segment_path(segment).display() }
 
-// It's synced, since a killed append may have left records that a power cut could still undo.
 pub fn HotFolder.read_whole_segment(self, segment: Extent) -> List<u8> {
-  io.sync(@segment_path(segment))
   io.read(@segment_path(segment))
+}
+
+// Makes a crash's leftovers durable. A sync wouldn't do, since a block whose sync once failed may
+// never be saved.
+pub fn HotFolder.rewrite_segment(self, segment: Extent) {
+  claim before io.save(path, saved, durable) {
+    path == @segment_path(segment)
+      and durable
+      and last io.read(from, _) returned contents
+      and from == path
+      and contents == saved
+  }
+
+  claim never uses files except [files.read, io.save]
+
+  io.save(@segment_path(segment), @read_whole_segment(segment))
 }
 
 pub fn HotFolder.save_note(self, name: Str, take note: List<u8>) {

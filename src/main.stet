@@ -106,6 +106,7 @@ claim never uses files except [
   HotFolder.extend_segment,
   HotFolder.seal_open,
   HotFolder.remove_segment,
+  HotFolder.rewrite_segment,
   cold.put_part,
   cold.assemble,
   cold.discard_parts,
@@ -262,6 +263,11 @@ fn open_cold(folder: Path, options: Options) -> ColdFolder {
   ColdFolder(folder, faults, options.seed else Random.below(1 << 62))
 }
 
+fn print_report(report: recovery.Report) {
+  Stdout.write(report.text())
+  flush_output()
+}
+
 fn recover_store(options: Options, named: Text?, settings: PolicyOptions) -> u8 {
   hot_path = options.hot.path()
   cold_path = options.cold.path()
@@ -273,7 +279,7 @@ fn recover_store(options: Options, named: Text?, settings: PolicyOptions) -> u8 
     folder: Path = "{cold_path}/{bucket}"
     storage = storage.at(folder)
     with Cold = edit storage {
-      recovery.recover(HotFolder(hot_path, bucket), folder.display(), settings)
+      recovery.recover(HotFolder(hot_path, bucket), folder.display(), settings, print_report)
     }
   } catch e {
     print_bill(storage.usage, prices)
@@ -281,8 +287,6 @@ fn recover_store(options: Options, named: Text?, settings: PolicyOptions) -> u8 
   }
 
   print_bill(storage.usage, prices)
-  Stdout.write(report.text())
-  flush_output()
   if report.lost.is_empty() { 0 } else { 3 }
 }
 

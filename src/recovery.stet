@@ -1,4 +1,6 @@
 // Rebuilds a store's catalog and indexes. Until the one save of the catalog, it only writes notes.
+import bytes { Bytes }
+import io
 import ./catalog { Catalog }
 import ./cold { Cold, Listed }
 import ./failure { Failure }
@@ -10,6 +12,7 @@ import ./policy { default_policy }
 import ./rebuild { Remains }
 import ./selection { Range, Selection }
 import ./status { size_text }
+import ./survey { Survey }
 
 // Returns the name of the store's folder. `Cold` has to be the cold folder itself.
 pub fn choose_store(catalog: Catalog?, named: Text?) -> Text {
@@ -39,6 +42,8 @@ pub fn choose_store(catalog: Catalog?, named: Text?) -> Text {
 // What became of the records that the catalog didn't have.
 pub data Report { recovered: List<Range>, lost: List<Range>, next: Size }
 
+Report is Bytes { is_saved = true }
+
 pub fn Report.text(self) -> Text {
   runs = @recovered.map(run => (run, "recovered")) + @lost.map(run => (run, "lost"))
   var text = ""
@@ -49,8 +54,14 @@ pub fn Report.text(self) -> Text {
   text + "next record {@next}\n"
 }
 
-// `bucket_name` is the store's folder in cold storage, for messages.
-pub fn recover(hot: HotFolder, bucket_name: Str, settings: PolicyOptions) -> Report {
+// `bucket_name` is the store's folder in cold storage, for messages. The recovery isn't finished
+// until `announce` has been given the report, so a loss can't go untold.
+pub fn recover(
+  hot: HotFolder,
+  bucket_name: Str,
+  settings: PolicyOptions,
+  announce: fn(Report) fails io.Error,
+) -> Report {
   hot.with_locks(found => {
     var was = copy found else Catalog(hot.bucket, default_policy)
     was.policy = settings.applied_to(was.policy)
@@ -62,11 +73,17 @@ pub fn recover(hot: HotFolder, bucket_name: Str, settings: PolicyOptions) -> Rep
     catalog = rebuild.rebuild(was, remains)
     if not rebuild.keeps_every_record(catalog, remains) { panic("the catalog leaves out a record") }
     warn_of_old_losses(was, catalog)
-    report = report_on(was, catalog)
+    report = report_on(was, catalog, untold_report(hot, was))
+    hot.save_note("report", bytes.encode(report))
+    if remains.segments.last() is some(newest) and may_have_leftovers(newest, was, remains) {
+      hot.rewrite_segment(newest.sound)
+    }
+
     hot.save_recovered(catalog)
 
     // These come after the catalog, since an old index may be all that shows how far the log went.
     save_indexes(hot, catalog)
+    announce(report)
     hot.end_recovery()
     report
   })
@@ -99,16 +116,32 @@ fn take_stock(hot: HotFolder, was: Catalog, bucket_name: Str) -> Remains {
   }
 }
 
-fn report_on(was: Catalog, now: Catalog) -> Report {
-  newer = Range { first: was.record_count(), end: now.record_count() }
-  lost = Selection.of(now.lost)
-  recovered = Selection.of(was.lost + [newer]).ranges.flat_map(range => lost.gaps_in(range))
-  Report { recovered, lost: Selection.of(recovered).gaps_in(newer), next: now.record_count() }
+fn may_have_leftovers(segment: Survey, was: Catalog, remains: Remains) -> Bool {
+  segment.sound.end > max(was.record_count(), remains.count else 0)
+}
+
+// The report of a run that saved this catalog, and was then interrupted.
+fn untold_report(hot: HotFolder, was: Catalog) -> Report? {
+  report = try bytes.try_decode<Report>(try hot.load_note("report"))
+  if report.next == was.record_count() { report } else { none }
+}
+
+fn report_on(was: Catalog, now: Catalog, untold: Report?) -> Report {
+  var newer: List<Range> = [Range { first: was.record_count(), end: now.record_count() }]
+  if untold is some(earlier) { newer += earlier.recovered + earlier.lost }
+
+  recovered = without(was.lost + newer, now.lost)
+  Report { recovered, lost: without(newer, recovered), next: now.record_count() }
+}
+
+fn without(ranges: [Range], others: [Range]) -> List<Range> {
+  excluded = Selection.of(others)
+  Selection.of(ranges).ranges.flat_map(range => excluded.gaps_in(range))
 }
 
 fn warn_of_old_losses(was: Catalog, now: Catalog) {
-  known = Selection.of(was.lost + [Range { first: was.record_count(), end: now.record_count() }])
-  for run in now.lost.flat_map(range => known.gaps_in(range)) {
+  newer = Range { first: was.record_count(), end: now.record_count() }
+  for run in without(now.lost, was.lost + [newer]) {
     Log.line(
       "hotcold: records {run.first}-{run.end - 1}, which the catalog had, have no intact copy"
     )
