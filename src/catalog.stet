@@ -51,6 +51,8 @@ pub fn parse_first(digits: Str) -> Size? {
 // The records from `first` up to `end`, and the bundle to read them from.
 pub data Stretch { first: Size, end: Size, bundle: Bundle }
 
+pub fn Stretch.range(self) -> Range { Range { first: @first, end: @end } }
+
 // Whether the extents are in order, come before `end`, and hold no record twice.
 pub fn is_in_order(extents: [Extent], end: Size) -> Bool {
   (extents.all(extent => extent.first < extent.end <= end))

@@ -12,7 +12,7 @@ import ./hot { HotFolder }
 import ./index { Block, Index, decode_blocks }
 import ./rebuild { FoundBundle }
 import ./salvage
-import ./selection { Range, Selection }
+import ./selection { Selection }
 import ./survey { Contents, Survey }
 
 pub data Note {
@@ -131,13 +131,9 @@ pub fn Inventory.survey_bundles(self) -> List<FoundBundle> {
 
 // The catalog's bundles by name, apart from those that it knows to be damaged or partly needed.
 fn Inventory.sound_bundles(self) -> Map<Text, Bundle> {
-  doubtful =
-    Selection.of(@was.lost + @was.spares.map(each => Range { first: each.first, end: each.end }))
+  doubtful = Selection.of(@was.lost + @was.spares.map(each => each.range()))
   chosen = @was.bundles.filter(each => not doubtful.overlaps(each.records.first, each.records.end))
-  spares = @was.spares.filter(each => {
-    (each.first, each.end) == (each.bundle.records.first, each.bundle.records.end)
-  })
-
+  spares = @was.spares.filter(each => each.range() == each.bundle.records.range())
   Map.of(chosen + spares.map(each => each.bundle), bundle => (bundle.object_name(), bundle))
 }
 

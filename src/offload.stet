@@ -8,6 +8,8 @@ import ./cold
 import ./failure { Failure }
 import ./hot { HotFolder }
 import ./index { Index }
+import ./salvage
+import ./selection { Selection }
 import ./upload { PartHasher, Stage, Upload }
 
 // A part may be damaged on its way back, so it's fetched this often before the copy is blamed.
@@ -54,7 +56,10 @@ fn begin_upload(hot: HotFolder, catalog: Catalog, segments: [Extent], accepts_da
       and upload.has_digests_of(bytes_read())
   }
 
-  claim before Catalog.begin_upload(_, _) { accepts_damage or not Index.add_segment returned false }
+  claim before PartHasher.add(_, added) {
+    last Index.add_segment(_, segment, added, _) returned is_sound
+      and (is_sound or accepts_damage or is_damage_known(catalog, segment, added) returned true)
+  }
 
   var index = Index(segments[0].first), hasher = PartHasher(catalog.policy.part_size)
   for at, segment in segments {
@@ -63,7 +68,10 @@ fn begin_upload(hot: HotFolder, catalog: Catalog, segments: [Extent], accepts_da
 
     stored = hot.read_segment(segment)
     is_sound = index.add_segment(segment, stored, catalog.policy.block_size)
-    if not is_sound and not accepts_damage { fail Failure.damaged_segment(segment.first) }
+    if not (is_sound or accepts_damage or is_damage_known(catalog, segment, stored)) {
+      fail Failure.damaged_segment(segment.first)
+    }
+
     hasher.add(stored)
   }
 
@@ -76,6 +84,14 @@ fn begin_upload(hot: HotFolder, catalog: Catalog, segments: [Extent], accepts_da
   upload = hasher.into_upload(records, salt: Random.bytes(8))
   hot.save_index(records, index)
   hot.change((edit latest) => latest.begin_upload(upload))
+}
+
+// Whether a recovery has told of each damaged record, or found a spare copy of it.
+fn is_damage_known(catalog: Catalog, segment: Extent, stored: [u8]) -> Bool {
+  head = salvage.first_run(segment, stored)
+  intact = ([head] + salvage.later_runs(segment, stored, head)).map(run => run.records.range())
+  spare = catalog.spares.map(stretch => stretch.range())
+  Selection.of(intact + spare + catalog.lost).has_all([segment.range()])
 }
 
 fn finish_upload(hot: HotFolder) -> Extent {

@@ -198,7 +198,7 @@ pub fn keeps_every_record(catalog: Catalog, remains: Remains) -> Bool {
   for spare in catalog.spares {
     intact = files.get((spare.bundle.records.first, spare.bundle.fingerprint)) else return false
     if not intact.any(run => run.first <= spare.first and spare.end <= run.end) { return false }
-    safe.push(Range { first: spare.first, end: spare.end })
+    safe.push(spare.range())
   }
 
   for segment in catalog.local_segments().filter(each => each.end > catalog.verified_end()) {

@@ -1,0 +1,260 @@
+// Recovers stores whose files are damaged, missing or doubled, and goes on using them.
+import random
+import server/scenarios { read_file_bytes, remove_file, run_command, write_file }
+import ./harness {
+  files_in, flip_byte, hotcold, lines, local_segments, output_of, remove_folder, with_store,
+}
+
+const sizes = "--segment-size 20 --bundle-size 40 --budget 90 --block-size 1"
+
+fn saved(path: Str) -> List<u8> { read_file_bytes(path) else panic("the test made it") }
+
+fn segment(first: Int) -> Text { "hot/segments/{first.zero_pad(17)}" }
+
+// Records 0-11 are in three bundles, and 6-14 are in local segments.
+fn with_history(scene: fn()) {
+  with_store(sizes, () => {
+    _ = output_of("append", lines(0, 14))
+    _ = output_of("offload")
+    scene()
+  })
+}
+
+fn recover_anew() -> Text {
+  remove_file("hot/catalog")
+  hotcold("recover {sizes}").stdout
+}
+
+test "a segment isn't dropped for a bundle that has lost one of its records" with scenarios {
+  with_history(() => {
+    bundle = files_in("cold")[2]
+    harm = each(0..4)
+    match harm {
+      0 => flip_byte(bundle, 13)
+      1 => flip_byte(bundle, 33)
+      2 => write_file(bundle, saved(bundle)[..25])
+      else => remove_file(bundle)
+    }
+
+    if each(true, false) { remove_file("hot/catalog") } else { remove_folder("hot/index") }
+    _ = output_of("recover {sizes}")
+
+    // The bundle that was cut short still has all of records 8-9, so their segment may go.
+    (oldest, next) = if harm == 2 { (10, 18) } else { (8, 16) }
+    expect hotcold("--fail-percent 100 append", lines(15, 19)).exit_code == 1
+    expect local_segments()[0] == oldest
+
+    _ = output_of("append", lines(next, 29))
+    expect local_segments()[0] > 14 and output_of("read") == lines(0, 29)
+  })
+}
+
+test "two copies that are damaged in different records lose neither, even once dropped"
+    with scenarios {
+  with_history(() => {
+    flip_byte(files_in("cold")[2], 3)
+    flip_byte(segment(8), 13)
+    expect recover_anew() == "recovered 0-14\nnext record 15\n"
+    _ = output_of("append", lines(15, 29))
+
+    // Each comes from the bundle that has it intact, at the first try.
+    expect hotcold("read 8-9").stderr.starts_with("cold storage: 2 requests")
+
+    remove_folder("hot")
+    _ = output_of("recover")
+    expect output_of("read 0-14") == lines(0, 14)
+  })
+}
+
+test "a lost record stops a read but not an upload, and comes back with its file" with scenarios {
+  with_history(() => {
+    (bundle, contents) = (files_in("cold")[0], saved(files_in("cold")[0]))
+    if each(true, false) { remove_file(bundle) } else { write_file(bundle, "?".repeat(40)) }
+    flip_byte(segment(12), 3)
+    expect recover_anew()
+      == "lost 0-3\nrecovered 4-11\nlost 12-12\nrecovered 13-14\nnext record 15\n"
+    _ = output_of("append", lines(15, 29))
+    result = hotcold("read 11-")
+    expect result.stdout == lines(11, 11) and result.stderr.contains("record 12 is lost")
+
+    write_file(bundle, contents)
+    expect output_of("recover") == "recovered 0-3\nnext record 30\n"
+    expect output_of("read 0-11 13-") == lines(0, 11) + lines(13, 29)
+  })
+}
+
+test "damage that comes after a recovery still stops uploads" with scenarios {
+  with_history(() => {
+    flip_byte(segment(12), 3)
+    _ = recover_anew()
+    flip_byte(segment(12), 13)
+    expect hotcold("offload --all").stderr.contains("that starts at record 12 is damaged")
+  })
+}
+
+test "a loss that the catalog had is warned of, and the store goes on" with scenarios {
+  with_history(() => {
+    remove_file(segment(14))
+    result = hotcold("recover")
+    expect result.stdout == "next record 15\n" and result.exit_code == 0
+    expect result.stderr.contains("records 14-14, which the catalog had, have no intact copy")
+    expect output_of("append", "a\n") == "appended 15-15\n"
+  })
+}
+
+test "whatever survives keeps its numbers from being used again" with scenarios {
+  with_history(() => {
+    (count, index) = (saved("hot/count"), saved("hot/index/00000000000000008"))
+    bundle = files_in("cold")[2]
+    contents = saved(bundle)
+    remove_folder("hot")
+    remove_file(bundle)
+
+    (path, kept, next) = each(
+      ("hot/count", count, 15),
+      ("hot/index/00000000000000008", index, 12),
+      (segment(14), List<u8>(), 14),
+      (bundle, List<u8>(), 9),
+      (bundle, contents.map(byte => if byte == 'r' { 's' } else { byte }), 12),
+    )
+
+    write_file(path, kept)
+    expect hotcold("recover").stdout == "recovered 0-7\nlost 8-{next - 1}\nnext record {next}\n"
+    expect output_of("append", "a\n") == "appended {next}-{next}\n"
+    expect output_of("recover") == "next record {next + 1}\n"
+  })
+}
+
+test "a copy that went its own way is refused, and stops neither store" with scenarios {
+  with_history(() => {
+    for path in files_in("hot") { write_file(path.replace("hot/", "twin/"), saved(path)) }
+    _ = output_of("append", lines(15, 15))
+    expect run_command("twin cold --fail-percent 0 append", input: lines(100, 119)).exit_code == 0
+
+    result = hotcold("recover")
+    expect result.exit_code == 1 and result.stdout == ""
+    expect result.stderr.contains("record 15 differs") and result.stderr.contains(segment(14))
+    expect output_of("append", lines(16, 16)) == "appended 16-16\n"
+  })
+}
+
+type Harm = remove(file: u8) | flip(file: u8, record: u8) | cut(file: u8, at: u8)
+type Harms = List<Harm> where it.size <= 5
+type CatalogFate = kept | older | lost
+type Count = Int where 1 <= it <= 22
+
+fn stored_files() -> List<Text> { files_in("cold") + files_in("hot/segments") }
+
+// Each line is in a frame of 10 bytes, at the place that its file's name gives it.
+fn first_in(path: Str) -> Int {
+  path.cut_last('/').1?.first_bytes(17).to_int() else panic("it's a segment or a bundle")
+}
+
+// Does the harm, and returns the records that still have an intact copy.
+fn do_harm(harms: [Harm]) -> Set<Int> {
+  paths = stored_files()
+  written = paths.map(path => saved(path))
+  var now = copy written
+  for harm in harms {
+    match harm {
+      :remove(file) => now[Int(file) % now.size].clear()
+      :flip(file, record) => {
+        edit contents = now[Int(file) % now.size]
+        if Int(record) % 4 * 10 + 3 < contents.size { contents[Int(record) % 4 * 10 + 3] = '?' }
+      }
+      :cut(file, at) => now[Int(file) % now.size].truncate(Int(at) % 40)
+    }
+  }
+
+  var intact = Set<Int>()
+  for file, path in paths {
+    if now[file].is_empty() { remove_file(path) } else { write_file(path, now[file]) }
+    for at in 0..now[file].size by 10 {
+      if now[file].slice(at, at + 10) == written[file][at..at + 10] {
+        intact.add(first_in(path) + at / 10)
+      }
+    }
+  }
+
+  intact
+}
+
+fn report_for(known: Int, next: Int, intact: Set<Int>) -> Text {
+  var text = "", first = known
+  for number in known..next {
+    if number + 1 == next or intact.has(number + 1) != intact.has(number) {
+      text.add("{if intact.has(number) { "recovered" } else { "lost" }} {first}-{number}\n")
+      first = number + 1
+    }
+  }
+
+  text + "next record {next}\n"
+}
+
+fn expect_reads(next: Int, intact: Set<Int>) {
+  numbers = intact.keys().sorted()
+  if not numbers.is_empty() {
+    expect output_of("read {numbers.map(number => "{number}").join(" ")}")
+      == numbers.map(number => lines(number, number)).join("")
+  }
+
+  for number in 0..next {
+    if not intact.has(number) {
+      expect hotcold("read {number}").stderr.contains("{number} is lost")
+    }
+  }
+}
+
+test "recovery agrees with a plain list, whatever was harmed" (
+  earlier: Count,
+  later: Count,
+  has_twin: Bool,
+  harms: Harms,
+  fate: CatalogFate,
+  seed: u16,
+) with scenarios {
+  with_store(sizes, () => {
+    _ = output_of("append", lines(0, earlier - 1))
+    backup = saved("hot/catalog")
+    count = earlier + later
+
+    // A copy that's given the same records makes bundles that overlap the original's.
+    if has_twin {
+      for path in files_in("hot") { write_file(path.replace("hot/", "twin/"), saved(path)) }
+      _ = run_command("twin cold set --segment-size 30 --bundle-size 30 --budget 30")
+      _ = run_command("twin cold --fail-percent 0 append", input: lines(earlier, count - 1))
+    }
+
+    _ = output_of("append", lines(earlier, count - 1))
+    var intact = do_harm(harms), rng = random.new(seed)
+    known = match fate {
+      :kept => count
+      :older => earlier
+      :lost => 0
+    }
+
+    if fate is :older { write_file("hot/catalog", backup) }
+    if fate is :lost { remove_file("hot/catalog") }
+
+    // With its index, a bundle that the catalog has wouldn't be looked at.
+    remove_folder("hot/index")
+    faults = "--fail-percent 10 --corrupt-percent 20 --seed {rng.below(1_000_000)}"
+    result = hotcold("{faults} recover {sizes}")
+    expect result.stdout == report_for(known, count, intact)
+    expect result.exit_code == if result.stdout.contains("lost") { 3 } else { 0 }
+    expect_reads(count, intact)
+    expect output_of("recover") == "next record {count}\n"
+
+    // Every segment that was found is then dropped, and a second disk dies.
+    _ = output_of("append", lines(count, count + 11))
+    _ = output_of("seal")
+    _ = output_of("offload --all")
+    for number in count..count + 12 { intact.add(number) }
+    expect harness.local_size() <= 90 + 4 * harms.size
+    expect_reads(0, intact)
+
+    remove_folder("hot")
+    expect hotcold("recover").stdout == report_for(0, count + 12, intact)
+    expect_reads(0, intact)
+  })
+}
