@@ -37,9 +37,16 @@ test "damage that happens to repeat isn't taken for the bundle's own" {
   expect fetch_whole(object, 0) == stored
 }
 
+test "a bundle that was cut down to one byte settles too" {
+  stored = store_bundle(false)
+  with Cold = ColdFolder("cold", Faults { corrupt_percent: 20 }, each(0..100)) {
+    expect fetch_whole(Listed { ..object, size: 1 }, 0) == stored[..1]
+  }
+}
+
 test "fetches that never agree are given up on" {
   _ = store_bundle(false)
-  for byte in 1..=10 { Cold.fetch.answer_next(:ok(List.filled(30, u8(byte)))) }
+  for byte in 1..=max_fetches { Cold.fetch.answer_next(:ok(List.filled(30, u8(byte)))) }
   expect fetch_whole(object, 0) fails Failure(:unverified(0))
 }
 
@@ -50,9 +57,6 @@ test "what's returned is what's stored, whatever is damaged on the way" (
 ) {
   stored = store_bundle(is_damaged)
   with Cold = ColdFolder("cold", Faults { corrupt_percent }, seed) {
-    fetched: List<u8>? = fetch_whole(object, 0) catch Failure(:unverified(_)) { none }
-
-    // A sound bundle is pieced together even if no fetch of it is sound.
-    expect fetched == stored or (fetched is none and is_damaged)
+    expect fetch_whole(object, 0) == stored
   }
 }
