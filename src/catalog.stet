@@ -142,15 +142,19 @@ pub fn Catalog.next_local(self, number: Size) -> Size {
 // Returns the bundle to read this record from, and how far that goes for the records after it.
 pub fn Catalog.cold_copy(self, number: Size) -> Stretch? {
   claim if result is some(found) { @spares.has(found) or @bundles.has(found.bundle) }
-
-  claim if result is some(found) and @spares.is_empty() { found.end == found.bundle.records.end }
+  claim if result is some(found) and @spares.is_empty() and @lost.is_empty() {
+    found.end == found.bundle.records.end
+  }
 
   spare = @spares.get(@spares.partition_point(each => each.end <= number))
   if spare is some(next) and next.first <= number { return next }
   bundle = try @bundles.get(@bundles.partition_point(each => each.records.end <= number))
   Extent { first, end, .. } = bundle.records
-  if first > number { return none }
-  Stretch { first, end: min(end, spare?.first else end), bundle }
+
+  // There's no use in paying for a record that's known to be lost.
+  loss = @lost.get(@lost.partition_point(each => each.end <= number))
+  stop = min(end, min(spare?.first else end, loss?.first else end))
+  if first <= number < stop { Stretch { first, end: stop, bundle } } else { none }
 }
 
 pub fn Catalog.local_segments(self) -> List<Extent> { @sealed + [@open] }

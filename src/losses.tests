@@ -76,6 +76,7 @@ test "a lost record stops a read but not an upload, and comes back with its file
     _ = output_of("append", lines(15, 29))
     result = hotcold("read 11-")
     expect result.stdout == lines(11, 11) and result.stderr.contains("record 12 is lost")
+    expect result.stderr.starts_with("cold storage: 1 request ")  // None is spent on record 12.
 
     write_file(bundle, contents)
     expect output_of("recover") == "recovered 0-3\nnext record 30\n"
