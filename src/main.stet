@@ -69,9 +69,9 @@ claim before HotFolder.extend_segment(_, _, _) inside HotFolder.change { is_cata
 claim before HotFolder.seal_open(_, _) inside HotFolder.change { is_catalog_current() }
 claim before HotFolder.remove_segment(_, _) inside HotFolder.change { is_catalog_current() }
 
-claim before HotFolder.save(_, _) inside HotFolder.change, HotFolder.create {
-  not HotFolder.load called or is_catalog_current()
-}
+claim before HotFolder.save(_, _) inside HotFolder.change,
+  HotFolder.create,
+  HotFolder.save_recovered { not HotFolder.load called or is_catalog_current() }
 
 spec fn is_catalog_current() -> Bool {
   last HotFolder.load returned catalog
@@ -115,12 +115,14 @@ claim never uses files except [
 claim never uses io.remove except [HotFolder.remove_segment, HotFolder.end_recovery]
 
 // No catalog that's saved forgets a record, or counts one whose bytes aren't durable yet.
-claim before HotFolder.save(hot, now) inside HotFolder.change, HotFolder.create {
-  not HotFolder.load called
-    or (last HotFolder.load(hot) returned was
-      and now.keeps_records_of(was)
-      and is_written(was, now))
-}
+claim before HotFolder.save(hot, now) inside HotFolder.change,
+  HotFolder.create,
+  HotFolder.save_recovered {
+    not HotFolder.load called
+      or (last HotFolder.load(hot) returned was
+        and now.keeps_records_of(was)
+        and is_written(was, now))
+  }
 
 spec fn is_written(was: Catalog, now: Catalog) -> Bool {
   now.record_count() == was.record_count()
@@ -146,6 +148,12 @@ claim before reader.read_records(_, ranges) {
       }
   }
 }
+
+// Only a recovery makes a catalog some other way, or replaces a whole segment. It has its own
+// claims.
+claim never uses HotFolder.save_recovered except [recovery.recover]
+claim never uses HotFolder.rewrite_segment except [recovery.recover]
+claim never uses HotFolder.end_recovery except [recovery.recover]
 
 // Records go in and out only by way of the functions that have claims about them.
 claim never uses HotFolder.extend_segment except [writer.fill_segment]

@@ -16,12 +16,16 @@ pub data Remains {
 
 fn Remains.files(self) -> List<Survey> { @segments + @bundles.map(bundle => bundle.survey) }
 
+pub spec fn Remains.shows_at_most(self, end: Int) -> Bool {
+  (@count else 0) <= end
+    and @indexed_end <= end
+    and (every segment in @segments { segment.sound.end <= end })
+    and every bundle in @bundles { bundle.survey.sound.end <= end }
+}
+
 // The number that the next record gets.
 pub fn next_number(was: Catalog, remains: Remains) -> Size {
-  claim result >= was.record_count() and result >= remains.indexed_end
-  claim if remains.count is some(count) { result >= count }
-  claim every segment in remains.segments { result >= segment.sound.end }
-  claim every bundle in remains.bundles { result >= bundle.survey.sound.end }
+  claim result >= was.record_count() and remains.shows_at_most(result)
 
   var certain = max(remains.count else 0, remains.indexed_end)
   for segment in remains.segments { certain = max(certain, segment.sound.end) }
@@ -81,7 +85,7 @@ fn is_verified(segment: Survey, bundles: [FoundBundle]) -> Bool {
 data Candidate { bundle: Bundle, intact: List<Range> }
 
 pub fn rebuild(was: Catalog, remains: Remains) -> Catalog {
-  claim result.record_count() == next_number(was, remains)
+  claim result.record_count() >= was.record_count() and remains.shows_at_most(result.record_count())
   claim result.bucket == was.bucket and result.policy == was.policy
 
   count = next_number(was, remains)

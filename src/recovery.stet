@@ -4,7 +4,7 @@ import io
 import ./catalog { Catalog }
 import ./cold { Cold, Listed }
 import ./failure { Failure }
-import ./hot { HotFolder }
+import ./hot { HotFolder, find_catalog }
 import ./index { Index }
 import ./inventory { Inventory, load_note }
 import ./options { PolicyOptions }
@@ -62,6 +62,45 @@ pub fn recover(
   settings: PolicyOptions,
   announce: fn(Report) fails io.Error,
 ) -> Report {
+  // It changes nothing in cold storage, and cuts or removes no segment.
+  claim never uses Cold except [cold.list, cold.fetch]
+  claim never uses files except [
+    files.read,
+    io.lock,
+    io.sync,
+    io.make_folders,
+    HotFolder.save_note,
+    HotFolder.rewrite_segment,
+    HotFolder.save_recovered,
+    HotFolder.save_index,
+    HotFolder.save_spare_index,
+    HotFolder.end_recovery,
+    cold.list,
+    cold.fetch,
+  ]
+
+  // Changes are stopped before the first request, and stay so until the catalog is saved. Only a
+  // refusal lets them go on sooner, and only if they weren't stopped already.
+  claim before cold.list() { HotFolder.begin_recovery returned _ }
+  claim before HotFolder.end_recovery(_) {
+    HotFolder.save_recovered returned _
+      or (last HotFolder.is_recovering returned false and not take_stock returned _)
+  }
+
+  // Every refusal comes before the catalog or a segment is touched.
+  claim before HotFolder.rewrite_segment(_, _) { take_stock returned _ }
+  claim before HotFolder.save_recovered(_, now) {
+    last take_stock returned remains and rebuild.keeps_every_record(now, remains) returned true
+  }
+
+  // No number that was given out is taken back.
+  claim before HotFolder.save_recovered(_, now) {
+    last find_catalog returned found
+      and (found?.record_count() else 0) <= now.record_count()
+      and last take_stock returned remains
+      and remains.shows_at_most(now.record_count())
+  }
+
   hot.with_locks(found => {
     var was = copy found else Catalog(hot.bucket, default_policy)
     was.policy = settings.applied_to(was.policy)
@@ -90,6 +129,12 @@ pub fn recover(
 }
 
 fn take_stock(hot: HotFolder, was: Catalog, bucket_name: Str) -> Remains {
+  claim if succeeds {
+    last HotFolder.find_count returned saved
+      and (saved is some(known) and result.count == Int(known) or saved is none)
+      and last HotFolder.indexed_end returned result.indexed_end
+  }
+
   count = hot.find_count().map(count => Size(count))
   was_unfinished = hot.is_recovering()
   hot.begin_recovery()

@@ -69,6 +69,9 @@ pub fn Selection.overlaps(self, first: Size, end: Size) -> Bool {
 
 // Returns the parts of the range that aren't selected, in order.
 pub fn Selection.gaps_in(self, whole: Range) -> List<Range> {
+  // Nothing that's missing is overlooked.
+  claim every number in whole.first..whole.end { @has(number) or covers(result, number) }
+
   var gaps = List<Range>(), first = whole.first
   for range in @ranges[@ranges.partition_point(each => each.end <= whole.first)..] {
     if range.first >= whole.end { break }
