@@ -33,10 +33,12 @@ two folders. A record is a line, and records are numbered from 0.
 | `offload` | Uploads and verifies full bundles, or with `--all` every sealed segment. It resumes an interrupted upload. Run it regularly, so that appends needn't wait for uploads. |
 | `read` | Prints the given records and inclusive ranges, or the whole log. `-n` adds their numbers. |
 | `status` | Shows which records are at each stage. |
+| `recover` | Rebuilds the catalog and the indexes from cold storage and whatever is left in HOT. |
 
 `--latency` (20ms), `--fail-percent` (2), `--corrupt-percent` (0) and `--seed` say how cold storage
 behaves during a command. If it made any requests, it prints their bill to standard error. Commands
-may run at the same time. They exit with 1 on a failure, and with 2 for a wrong command line.
+may run at the same time. They exit with 1 on a failure, with 2 for a wrong command line, and with 3
+if `recover` prints `lost`.
 
 ## How it works
 
@@ -44,19 +46,68 @@ may run at the same time. They exit with 1 on a failure, and with 2 for a wrong 
     HOT/count               how many records the log has had, saved before they're acknowledged
     HOT/segments/FIRST      records, each with a length and a checksum
     HOT/index/FIRST         where each block of a bundle is, about 350 KB for each GB of history
+    HOT/recovery/           what an unfinished recovery has found so far
     COLD/STORE/FIRST-HASH   a bundle, which is some segments end to end
 
-To read the code, start with src/catalog.stet, and then writer, offload, space and reader.
+To read the code, start with src/catalog.stet, and then writer, offload, space and reader. For
+`recover`, read recovery, inventory and rebuild.
+
+## Recovery
+
+Run `recover` if the catalog is lost, damaged or old, if an index is lost, or if HOT is gone.
+
+    $ hotcold hot cold recover --budget 8K
+    recovered 0-1075
+    lost 1076-1344
+    recovered 1345-1999
+    next record 2000
+
+It prints what became of the records that the catalog didn't have, and the next append's number. If
+records that the catalog did have turn out to be gone, it warns on standard error. `status` shows
+both as lost, and a read stops at them. If you find a good copy of a file, put it back and run
+`recover` again.
+
+- **The store** is the catalog's. With no catalog, it's the only one in COLD, or `--store NAME`.
+- **Settings** are `init`'s. Without a catalog, give them again, or you get the defaults.
+- **The cost** is a listing or two, and one fetch of each bundle that the catalog lacks or has no
+  index for. A damaged bundle takes at least four, to tell its damage from corruption on the way.
+  Bundles that overlap are fetched again to be compared. It holds a few bundles in memory at most.
+- **To rehearse,** give it a spare folder as HOT. It changes nothing in COLD, and doesn't even clear
+  away an unfinished upload's parts. Don't append to the rehearsal, which would upload there too.
+- **If it's interrupted,** run it again, with the same options. Nothing can change the store until
+  it finishes. To abandon it, remove HOT/recovery.
+- **If two copies of a record differ,** it refuses and names both files. Set aside the one that you
+  don't want, by adding `.aside` to its name or moving it out of its folder, and run it again. Set
+  aside that copy's later files too, since nothing shows whose they are once they overlap no others.
+  A copy of the store that's still in use needs its bundles, so recover from a copy of COLD instead.
+
+Some things the files can't settle:
+
+- **What only a dead disk knew can't be counted.** Records that were never uploaded leave no trace,
+  and nor do the last bundles if they're gone too, or the part that was cut off the last. Their
+  numbers are used again, unless the catalog, HOT/count, an index or a later file shows them.
+- **Damage at the end of the log** is counted by its lengths if they lead to the end of the file, and
+  as one record if it's the start of one. Otherwise, if nothing shows what follows, it counts as one
+  lost record for every 5 bytes, which skips numbers rather than use one twice.
+- **A torn record looks like a damaged one.** What follows the last segment's last intact record is
+  taken as torn if it's beyond HOT/count. With no count, it's torn if it's zeros or one record's start.
+- **No file says which store it's from.** Whatever is in HOT and the store's folder in COLD is taken
+  as this store's if it contradicts nothing. That includes the bundles of a copy that went further,
+  and indexes that an earlier store left in HOT, whose numbers are reported as lost.
+- **Local segments that overlap,** as when two copies' files are mixed, are cut where the later one
+  begins, or that one is ignored if it adds nothing. The budget doesn't count the bytes left over. If
+  either way would lose a record, it refuses. Then set the later one aside, and run `recover`, `seal`
+  and `offload --all`. Swap the two, and `recover` again.
 
 ## Backups and copies
 
-Back up the catalog after each offload, since it can't be rebuilt. A backup only knows the records
-and bundles that there were when it was made. If the log has had more records since, only `read` and
-`status` work under it. The other commands say that the catalog is older, and change nothing.
+A backup of the catalog saves `recover` from fetching the bundles that it has. It only knows the
+records and bundles that there were when it was made. If the log has had more records since, only
+`read`, `status` and `recover` work under it. The others say that it's older, and change nothing.
 
-To keep the newer records, put the newer catalog back. **To give them up,** remove HOT/count. If a
-refusal names a segment, move that file and the later ones out of HOT/segments. The records' numbers
-will be used again, so also discard any backup that has them.
+To keep the newer records, run `recover`. **To give them up,** remove HOT/count. If a refusal names a
+segment, move that file and the later ones out of HOT/segments. The records' numbers will be used
+again, so also discard any backup, bundle or index that has them, or a later `recover` will find it.
 
 HOT/count is what tells newer records from a crash's leftovers, so don't restore it with the catalog.
 Without it, an old catalog is noticed only if a later segment was begun, and otherwise the next
@@ -89,16 +140,17 @@ which record is which.
 
 The numbers are those of the rules in NOTES.md. Each proof is about the calls that one command
 makes, so none covers other commands running beside it, or what a disk does in a power cut. They
-trust the catalog to be the latest, apart from 7.
+trust the catalog to be the latest, apart from 7 to 9.
 
 1. **Removal.** A segment's file is removed only if the catalog that was just loaded has it as sealed
    and verified. Only the open segment is cut or written to, and only past its committed bytes,
    or else replaced by a copy of those. The only other files written are the catalog, the count, the
-   indexes and cold storage's.
-   - A bundle is recorded as verified only after each of its parts was fetched back with its SHA-256,
+   indexes and cold storage's, and those in 8. What a recovery counts as verified is there too.
+   - An upload is recorded as verified only after each of its parts was fetched back with its SHA-256,
      since the object was last assembled. Those digests are of the bytes read from its segments'
      files, end to end, and an upload keeps them from stage to stage.
-   - That the upload which was read back is still the catalog's is checked on every call.
+   - That the upload which was read back is still the catalog's, and passes over no segment, is
+     checked on every call.
    - Cold storage is given those digests to assemble by. That it refuses other parts is only tested.
 2. **Reading.** A read that succeeds outputs each record in the typed ranges exactly once and in
    order, and no others. One that fails has output the start of that. Each record's bytes were read
@@ -115,18 +167,29 @@ trust the catalog to be the latest, apart from 7.
    - The blocks cover their bundle end to end. Their sizes and the printed bill are only tested.
 4. **Durability.** A range is acknowledged only after the next of the given records were written
    under those numbers, their file was synced, and a catalog that has them was then saved durably.
-   So was the count. A batch that succeeds acknowledges all of its records. No saved catalog forgets a bundle or an
-   unverified segment of the one it was loaded from, or leaves a gap between cold and local records.
+   So was the count. A batch that succeeds acknowledges all of its records. Except in a recovery,
+   no saved catalog forgets a bundle or an unverified segment of the one it was loaded from.
    - Splitting the input into batches of lines, and the text of `appended`, are only tested.
 5. **Budget.** An append writes only what keeps the local segments within the budget, by the
    catalog's sizes. That the files have those sizes is only tested.
 6. **Damage.** As in 2, a record is only given along with its checksum under its number. That the
    search finds the intact records, and isn't misled by frames inside a line, is only tested.
-7. **Acknowledged records.** No segment is cut, written to or removed, and no catalog is replaced,
-   unless the loaded catalog has as many records as the loaded count. The count is only ever raised
-   to that of the catalog just saved. That it reads back as it was saved is only tested.
+7. **Acknowledged records.** Except in a recovery, no segment is cut, written to or removed, and no
+   catalog is replaced, unless the loaded catalog has as many records as the loaded count. The count
+   is only ever set to that of the catalog just saved. That it reads back is only tested.
    - A segment's file is opened for writing only after it was found to have no other hard link, or
      was replaced by its own copy.
+8. **Recovery.** It only lists and fetches from cold storage. It cuts and removes no segment, and
+   replaces one only by its own bytes. It touches neither them nor the catalog until it has looked
+   through the files without refusing. Otherwise it only writes the count, indexes and HOT/recovery.
+   - That each intact record that it found is in a bundle that the new catalog reads from, or in a
+     segment that doesn't count as verified, is checked on every call.
+   - Finding the intact records, comparing copies, the report and the cost are only tested.
+9. **Numbers.** The recovered catalog has at least as many records as the old one, the count, the
+   indexes and the intact records that were found. Counting a damaged end is only tested.
+   - No segment is cut, written to or removed by another command unless HOT/recovery was just found
+     not to exist. A recovery makes that before it lists the bundles, and removes it only once the
+     catalog is saved, or if it fails while looking and the folder wasn't there before.
 
 ## What's only tested
 
@@ -137,6 +200,8 @@ trust the catalog to be the latest, apart from 7.
   fails, each read's bill is exactly what the list predicts.
 - Writers, uploads and readers can run at once: five commands in hundreds of orders, and two with
   one held up at each of its file operations, even when a segment is dropped under a reader.
+- `recover` agrees with a plain list when files are missing, damaged, cut short or doubled. It can be
+  run again after a crash at each file operation, a real kill or an outage, and beside other commands.
 - The reserve of free disk space, the cold folder's imitation of a service, lost output, stores
   that are copied, linked, replaced or restored, lines that outgrow the budget, and the handling of
   damaged files.
