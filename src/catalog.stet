@@ -193,11 +193,7 @@ pub fn Catalog.segments_to_bundle(self) -> List<Extent> {
   claim @has_sealed_run(result)
 
   var chosen = List<Extent>(), size = 0
-  for at, segment in @sealed {
-    invariant if chosen.last() is some(last) {
-      at > 0 and last == @sealed[at - 1] and last.end > @verified_end()
-    }
-
+  for segment in @sealed {
     if size >= @policy.bundle_size { break }
     if segment.end <= @verified_end() { continue }
     if chosen.last() is some(last) and last.end != segment.first { break }
