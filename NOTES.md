@@ -65,10 +65,11 @@
 - Only `recover` brings an old catalog up to date, so until then newer records can't be read.
 - A folder in COLD is a store if `init` could have named it, or if it has a bundle. Its size is that
   of its bundles. A listing costs one request and no bytes.
-- `recover` reports a loss once, and a read fetches nothing for it. If a lost record's file is put back, the next `recover` prints it as
-  recovered.
+- `recover` reports a loss once, and a read fetches nothing for it. If a lost record's file is put
+  back, the next `recover` prints it as recovered.
 - A bundle that the catalog has is trusted without a fetch if it's listed with its size, has its
-  index, has no known damage and overlaps nothing new. If it's missing, its local segments are uploaded again.
+  index, has no known damage and overlaps nothing new. If it's missing, its local segments are
+  uploaded again.
 - Segments are verified oldest first. So once `recover` finds one with no verified copy, the later
   ones are uploaded again too.
 - The newest segment stays open after `recover`, unless it's known to have been sealed or has lost

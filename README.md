@@ -76,6 +76,7 @@ both as lost, and a read stops at them. If you find a good copy of a file, put i
   away an unfinished upload's parts. Don't append to the rehearsal, which would upload there too.
 - **If it's interrupted,** run it again, with the same options. Nothing can change the store until
   it finishes. To abandon it, remove HOT/recovery.
+- **A file that can't be read at all** stops it, with its name. Mend it, or set it aside as below.
 - **If two copies of a record differ,** it refuses and names both files. Set aside the one that you
   don't want, by adding `.aside` to its name or moving it out of its folder, and run it again. Set
   aside that copy's later files too, since nothing shows whose they are once they overlap no others.
@@ -90,7 +91,8 @@ Some things the files can't settle:
   as one record if it's the start of one. Otherwise, if nothing shows what follows, it counts as one
   lost record for every 5 bytes, which skips numbers rather than use one twice.
 - **A torn record looks like a damaged one.** What follows the last segment's last intact record is
-  taken as torn if it's beyond HOT/count. With no count, it's torn if it's zeros or one record's start.
+  taken as torn if it's beyond HOT/count. With no count, it's torn if it's zeros or one record's
+  start.
 - **No file says which store it's from.** Whatever is in HOT and the store's folder in COLD is taken
   as this store's if it contradicts nothing. That includes the bundles of a copy that went further,
   and indexes that an earlier store left in HOT, whose numbers are reported as lost.
@@ -146,9 +148,9 @@ trust the catalog to be the latest, apart from 7 to 9.
    and verified. Only the open segment is cut or written to, and only past its committed bytes,
    or else replaced by a copy of those. The only other files written are the catalog, the count, the
    indexes and cold storage's, and those in 8. What a recovery counts as verified is there too.
-   - An upload is recorded as verified only after each of its parts was fetched back with its SHA-256,
-     since the object was last assembled. Those digests are of the bytes read from its segments'
-     files, end to end, and an upload keeps them from stage to stage.
+   - An upload is recorded as verified only after each of its parts was fetched back with its
+     SHA-256, since the object was last assembled. Those digests are of the bytes read from its
+     segments' files, end to end, and an upload keeps them from stage to stage.
    - That the upload which was read back is still the catalog's, and passes over no segment, is
      checked on every call.
    - Cold storage is given those digests to assemble by. That it refuses other parts is only tested.
@@ -200,8 +202,9 @@ trust the catalog to be the latest, apart from 7 to 9.
   fails, each read's bill is exactly what the list predicts.
 - Writers, uploads and readers can run at once: five commands in hundreds of orders, and two with
   one held up at each of its file operations, even when a segment is dropped under a reader.
-- `recover` agrees with a plain list when files are missing, damaged, cut short or doubled. It can be
-  run again after a crash at each file operation, a real kill or an outage, and beside other commands.
+- `recover` agrees with a plain list when files are missing, damaged, cut short or doubled. It can
+  be run again after a crash at each file operation, a real kill or an outage, and beside other
+  commands.
 - The reserve of free disk space, the cold folder's imitation of a service, lost output, stores
   that are copied, linked, replaced or restored, lines that outgrow the budget, and the handling of
   damaged files.

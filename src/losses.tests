@@ -139,6 +139,25 @@ test "a copy that went its own way is refused, and stops neither store" with sce
   })
 }
 
+test "segments that are tangled are recovered in two goes, as README.md says" with scenarios {
+  with_store("", () => {
+    _ = output_of("append", lines(0, 7))
+    whole = saved(segment(0))
+    write_file(segment(0), whole[..60])
+    write_file(segment(4), whole[40..])
+    flip_byte(segment(4), 13)
+    expect hotcold("recover").stderr.contains("each has records that the other has lost")
+
+    later = saved(segment(4))
+    remove_file(segment(4))
+    for command in ["recover", "seal", "offload --all"] { _ = output_of(command) }
+    remove_file(segment(0))
+    write_file(segment(4), later)
+    expect output_of("recover") == "recovered 6-7\nnext record 8\n"
+    expect output_of("offload --all") == "verified 4-7\n" and output_of("read") == lines(0, 7)
+  })
+}
+
 type Harm = remove(file: u8) | flip(file: u8, record: u8) | cut(file: u8, at: u8)
 type Harms = List<Harm> where it.size <= 5
 type CatalogFate = kept | older | lost
