@@ -13,9 +13,12 @@ hotcold offload --all > verified
 before=$(cat cold/*/* | cksum)
 rm -r hot
 
-"$PROGRAM" hot cold --latency 100ms recover > report &
+# A kill may also leave the temporary file of a note that was being saved.
+noted() { ls hot/recovery 2> /dev/null | grep -E '^[0-9]{17}-[0-9a-f]{16}$' | wc -l; }
+
+"$PROGRAM" hot cold --latency 500ms recover > report &
 recovery=$!
-until test "$(ls hot/recovery 2> /dev/null | wc -l)" -ge 3; do
+until test "$(noted)" -ge 3; do
   kill -0 "$recovery"
   sleep 0.02
 done
@@ -25,7 +28,7 @@ if echo early | hotcold append 2> errors; then exit 1; fi
 grep -q recover errors
 
 # It lists the stores and the bundles, and fetches those that it hadn't finished.
-requests=$((2 + $(ls cold/* | wc -l) - $(ls hot/recovery | wc -l)))
+requests=$((2 + $(ls cold/* | wc -l) - $(noted)))
 hotcold recover > report 2> bill
 test "$(cat report)" = "$(printf 'recovered 0-12999999\nnext record 13000000')"
 grep -q "^cold storage: $requests requests" bill
