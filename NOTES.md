@@ -1,9 +1,7 @@
 # Notes
 
 ## Open questions
-- **Should `recover` report the loss of records that the catalog did have?** The ticket has it print
-  only those that the catalog didn't have. So the others get a warning on standard error, and it
-  still exits with 0.
+None.
 
 ## Rules that must always hold
 1. A local segment is removed only after its remote copy has been read back and verified.
@@ -20,6 +18,9 @@
    it's interrupted.
 9. Recovery uses no number again if anything that survives shows that it was given out. Until it
    finishes, no append takes a number that's still to be recovered.
+10. When `trim` succeeds, the local segments take at most SIZE, apart from what was appended
+    meanwhile.
+11. `trim` never removes a segment once the rest fit.
 
 ## Other rules
 - A record is a line's bytes without its LF, so a CR is kept. It may be empty, and the last line
@@ -34,9 +35,15 @@
 - Space is low when an append would take the local segments over their budget, or leave the disk
   with less free space than a set reserve. If cold storage is down then, the append is refused.
 - The budget counts segments only. The catalog and the indexes come out of the disk's free space. A
-  lower budget takes effect at the next append.
+  lower budget takes effect at the next append, and `trim` frees space without waiting for one.
+- `trim` drops what's verified before it uses cold storage. It seals the open segment only if that
+  has to go too, and then before it uploads, so it stays sealed if the upload fails.
+- `trim` counts the segments that had a record when it began, at their latest sizes. It prints its
+  lines at the end, and leaves out segments that another command dropped meanwhile.
+- `trim` cuts off what a crash left after the open segment's records, if that would be over SIZE.
 - A bundle takes whole segments until it reaches the bundle size. A smaller one is made only by
-  `offload --all`, when an append needs room, or before a gap that `recover` found in the segments.
+  `offload --all`, when an append or `trim` needs room, or before a gap that `recover` found in the
+  segments. So `trim` may upload segments that it keeps.
 - Cold storage is relied on to refuse a part that doesn't have its SHA-256. The read-back alone isn't
   enough, since a bit that flipped on the way up may flip again on the way back.
 - A cold copy is verified once, and isn't fetched again before the local one is dropped.
@@ -57,7 +64,7 @@
 - A damaged segment with no cold copy stops uploads, until it's restored or
   `offload --all --accept-damage` sends it as it is. Its damaged records still fail to read. If its
   upload had already begun, the first try only cancels that. Damage that `recover` has already
-  found stops nothing.
+  found stops nothing. `trim` still uploads and drops the segments before the damaged one.
 - A lone record between two stretches of noise is read unless the chance of a false one is above
   about 1 in 1,000.
 - An open segment whose file was cut short or lost takes no more records until `seal` or `recover`
@@ -65,8 +72,8 @@
 - Only `recover` brings an old catalog up to date, so until then newer records can't be read.
 - A folder in COLD is a store if `init` could have named it, or if it has a bundle. Its size is that
   of its bundles. A listing costs one request and no bytes.
-- `recover` reports a loss once, and a read fetches nothing for it. If a lost record's file is put
-  back, the next `recover` prints it as recovered.
+- `recover` reports a loss once, whether or not the catalog had the record, and a read fetches
+  nothing for it. If a lost record's file is put back, the next `recover` prints it as recovered.
 - A bundle that the catalog has is trusted without a fetch if it's listed with its size, has its
   index, has no known damage and overlaps nothing new. If it's missing, its local segments are
   uploaded again.
