@@ -62,10 +62,10 @@ Run `recover` if the catalog is lost, damaged or old, if an index is lost, or if
     recovered 1345-1999
     next record 2000
 
-It prints what became of the records that the catalog didn't have, and the next append's number. If
-records that the catalog did have turn out to be gone, it warns on standard error. `status` shows
-both as lost, and a read stops at them. If you find a good copy of a file, put it back and run
-`recover` again.
+It prints the records that the catalog has gained, those that it found to have no intact copy, and
+the next append's number. A loss is printed once, whether or not the catalog had the records.
+`status` shows them as lost, and a read stops at them. If you find a good copy of a file, put it back
+and run `recover` again.
 
 - **The store** is the catalog's. With no catalog, it's the only one in COLD, or `--store NAME`.
 - **Settings** are `init`'s. Without a catalog, give them again, or you get the defaults.
@@ -99,7 +99,8 @@ Some things the files can't settle:
 - **Local segments that overlap,** as when two copies' files are mixed, are cut where the later one
   begins, or that one is ignored if it adds nothing. The budget doesn't count the bytes left over. If
   either way would lose a record, it refuses. Then set the later one aside, and run `recover`, `seal`
-  and `offload --all`. Swap the two, and `recover` again.
+  and `offload --all`. Swap the two, and `recover` again, which brings back what the first
+  reported as lost.
 
 ## Backups and copies
 

@@ -46,6 +46,35 @@ test "after a crash anywhere, a second run gives the same report and every recor
   })
 }
 
+test "after a crash anywhere, a loss that the catalog had is still reported" with scenarios {
+  with_store(sizes, () => {
+    _ = output_of("append", lines(0, 2))
+    remove_file(harness.first_segment)
+
+    report = "lost 0-1\nnext record 3\n"
+    first = simulate(() => hotcold("recover"))
+    if each(false, true) { power_loss() }
+    again = hotcold("recover")
+    expect (again.stdout == report and again.exit_code == 3)
+      or (first.stdout == report and again.stdout == "next record 3\n")
+    expect output_of("recover") == "next record 3\n"
+  })
+}
+
+test "a file that's put back after a crash is only recovered if it had been given up"
+    with scenarios {
+  with_store(sizes, () => {
+    _ = output_of("append", lines(0, 2))
+    contents = saved(harness.first_segment)
+    remove_file(harness.first_segment)
+    _ = simulate(only: [:crash], () => hotcold("recover"))
+
+    gained = if output_of("status").contains("lost") { "recovered 0-1\n" } else { "" }
+    write_file(harness.first_segment, contents)
+    expect output_of("recover") == "{gained}next record 3\n"
+  })
+}
+
 test "a recovery that has finished survives a power cut, even after one that crashed"
     with scenarios {
   with_store(sizes, () => {

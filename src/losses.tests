@@ -1,6 +1,6 @@
 // Recovers stores whose files are damaged, missing or doubled, and goes on using them.
 import random
-import server/scenarios { read_file_bytes, remove_file, run_command, write_file }
+import server/scenarios { CommandResult, read_file_bytes, remove_file, run_command, write_file }
 import ./harness {
   files_in, flip_byte, hotcold, lines, local_segments, output_of, remove_folder, with_store,
 }
@@ -93,13 +93,36 @@ test "damage that comes after a recovery still stops uploads" with scenarios {
   })
 }
 
-test "a loss that the catalog had is warned of, and the store goes on" with scenarios {
+test "a loss that the catalog had is reported once, and the store goes on" with scenarios {
   with_history(() => {
     remove_file(segment(14))
-    result = hotcold("recover")
-    expect result.stdout == "next record 15\n" and result.exit_code == 0
-    expect result.stderr.contains("records 14-14, which the catalog had, have no intact copy")
+    expect hotcold("recover") == CommandResult {
+      exit_code: 3,
+      stdout: "lost 14-14\nnext record 15\n",
+      stderr: "cold storage: 1 request (0 failed), 0 bytes, cost 50000\n",
+    }
+
+    expect output_of("recover") == "next record 15\n"
     expect output_of("append", "a\n") == "appended 15-15\n"
+
+    // A new loss isn't joined to the one that was reported.
+    for first in [12, 15] { remove_file(segment(first)) }
+    expect hotcold("recover").stdout == "lost 12-13\nlost 15-15\nnext record 16\n"
+  })
+}
+
+test "a dead disk's records are one loss, however many of them the backup had" with scenarios {
+  with_history(() => {
+    backup = saved("hot/catalog")
+    last = each(14, 15)
+    _ = output_of("append", lines(15, last))
+    count = saved("hot/count")
+    remove_folder("hot")
+    write_file("hot/catalog", backup)
+    if last > 14 { write_file("hot/count", count) }
+
+    result = hotcold("recover")
+    expect result.stdout == "lost 12-{last}\nnext record {last + 1}\n" and result.exit_code == 3
   })
 }
 
@@ -150,7 +173,9 @@ test "segments that are tangled are recovered in two goes, as README.md says" wi
 
     later = saved(segment(4))
     remove_file(segment(4))
-    for command in ["recover", "seal", "offload --all"] { _ = output_of(command) }
+    result = hotcold("recover")
+    expect result.stdout == "lost 6-7\nnext record 8\n" and result.exit_code == 3
+    for command in ["seal", "offload --all"] { _ = output_of(command) }
     remove_file(segment(0))
     write_file(segment(4), later)
     expect output_of("recover") == "recovered 6-7\nnext record 8\n"
@@ -200,10 +225,14 @@ fn do_harm(harms: [Harm]) -> Set<Int> {
 }
 
 fn report_for(known: Int, next: Int, intact: Set<Int>) -> Text {
-  var text = "", first = known
-  for number in known..next {
-    if number + 1 == next or intact.has(number + 1) != intact.has(number) {
-      text.add("{if intact.has(number) { "recovered" } else { "lost" }} {first}-{number}\n")
+  fates = List.filled_by(next, number => {
+    if not intact.has(number) { "lost" } else if number >= known { "recovered" } else { "" }
+  })
+
+  var text = "", first = 0
+  for number, fate in fates {
+    if fates.get(number + 1) != fate {
+      if fate != "" { text.add("{fate} {first}-{number}\n") }
       first = number + 1
     }
   }

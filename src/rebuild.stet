@@ -213,6 +213,6 @@ pub fn keeps_every_record(catalog: Catalog, remains: Remains) -> Bool {
   Selection.of(safe).has_all(remains.files().flat_map(file => file.intact))
 }
 
-fn within(runs: [Range], range: Range) -> List<Range> {
+pub fn within(runs: [Range], range: Range) -> List<Range> {
   runs.map(run => Range { first: max(run.first, range.first), end: min(run.end, range.end) })
 }

@@ -39,10 +39,12 @@ pub fn choose_store(catalog: Catalog?, named: Text?) -> Text {
   }
 }
 
-// What became of the records that the catalog didn't have.
+// The records that the catalog has gained, and the losses that haven't been reported before.
 pub data Report { recovered: List<Range>, lost: List<Range>, next: Size }
 
 Report is Bytes { is_saved = true }
+
+const empty_report = Report { recovered: [], lost: [], next: 0 }
 
 pub fn Report.text(self) -> Text {
   runs = @recovered.map(run => (run, "recovered")) + @lost.map(run => (run, "lost"))
@@ -111,8 +113,7 @@ pub fn recover(
     remains = take_stock(hot, was, bucket_name)
     catalog = rebuild.rebuild(was, remains)
     if not rebuild.keeps_every_record(catalog, remains) { panic("the catalog leaves out a record") }
-    warn_of_old_losses(was, catalog)
-    report = report_on(was, catalog, untold_report(hot, was))
+    report = report_on(was, catalog, untold_report(hot))
     hot.save_note("report", bytes.encode(report))
     if remains.segments.last() is some(newest) and may_have_leftovers(newest, was, remains) {
       hot.rewrite_segment(newest.sound)
@@ -165,32 +166,26 @@ fn may_have_leftovers(segment: Survey, was: Catalog, remains: Remains) -> Bool {
   segment.sound.end > max(was.record_count(), remains.count else 0)
 }
 
-// The report of a run that saved this catalog, and was then interrupted.
-fn untold_report(hot: HotFolder, was: Catalog) -> Report? {
-  report = try bytes.try_decode<Report>(try hot.load_note("report"))
-  if report.next == was.record_count() { report } else { none }
+// The report of a run that was interrupted, before or after it saved its catalog.
+fn untold_report(hot: HotFolder) -> Report {
+  saved = hot.load_note("report") else return empty_report
+  bytes.try_decode<Report>(saved) else empty_report
 }
 
-fn report_on(was: Catalog, now: Catalog, untold: Report?) -> Report {
-  var newer: List<Range> = [Range { first: was.record_count(), end: now.record_count() }]
-  if untold is some(earlier) { newer += earlier.recovered + earlier.lost }
-
-  recovered = without(was.lost + newer, now.lost)
-  Report { recovered, lost: without(newer, recovered), next: now.record_count() }
+fn report_on(was: Catalog, now: Catalog, untold: Report) -> Report {
+  next = now.record_count()
+  gained = was.lost + [Range { first: was.record_count(), end: next }] + untold.recovered
+  told = without(was.lost, untold.lost)
+  Report {
+    recovered: without(rebuild.within(gained, Range { first: 0, end: next }), now.lost),
+    lost: without(now.lost, told),
+    next,
+  }
 }
 
 fn without(ranges: [Range], others: [Range]) -> List<Range> {
   excluded = Selection.of(others)
   Selection.of(ranges).ranges.flat_map(range => excluded.gaps_in(range))
-}
-
-fn warn_of_old_losses(was: Catalog, now: Catalog) {
-  newer = Range { first: was.record_count(), end: now.record_count() }
-  for run in without(now.lost, was.lost + [newer]) {
-    Log.line(
-      "hotcold: records {run.first}-{run.end - 1}, which the catalog had, have no intact copy"
-    )
-  }
 }
 
 fn save_indexes(hot: HotFolder, catalog: Catalog) {
