@@ -31,6 +31,7 @@ two folders. A record is a line, and records are numbered from 0.
 | `append` | Adds the lines of standard input, and prints each range once it's durable. When space is low it drops verified segments, and uploads first if it has to. |
 | `seal` | Closes the open segment before it's full. |
 | `offload` | Uploads and verifies full bundles, or with `--all` every sealed segment. It resumes an interrupted upload. Run it regularly, so that appends needn't wait for uploads. |
+| `trim` | Drops the oldest local segments until the rest take at most a given size, as in `trim 100M` or `trim 0`, and prints their records. It seals and uploads first if it has to, and changes no setting. |
 | `read` | Prints the given records and inclusive ranges, or the whole log. `-n` adds their numbers. |
 | `status` | Shows which records are at each stage. |
 | `recover` | Rebuilds the catalog and the indexes from cold storage and whatever is left in HOT. |

@@ -19,6 +19,7 @@ import ./reader
 import ./recovery
 import ./selection { Range, covers }
 import ./status
+import ./trim
 import ./writer { Receipts }
 
 // A segment is only removed if the saved catalog has a verified copy of it.
@@ -214,6 +215,17 @@ fn upload_bundles(hot: HotFolder, options: OffloadOptions) {
   }
 }
 
+fn trim_store(hot: HotFolder, size: Size) {
+  var dropped = List<Range>()
+  trim.trim(hot, size, edit dropped) catch e {
+    Stdout.write(trim.report(dropped))
+    flush_output()
+    fail e
+  }
+
+  Stdout.write(trim.report(dropped))
+}
+
 type ReceiptPrinter {}
 
 ReceiptPrinter is Receipts {
@@ -248,6 +260,7 @@ fn run_on_store(hot: HotFolder, command: Command) {
     :append => append_input(hot)
     :seal => hot.seal()
     :offload(options) => upload_bundles(hot, options)
+    :trim(size) => trim_store(hot, size.bytes)
     :read(ranges, options) => print_records(hot, ranges, options.numbers)
   }
 

@@ -15,7 +15,7 @@ import ./upload { PartHasher, Stage, Upload }
 // A part may be damaged on its way back, so it's fetched this often before the copy is blamed.
 const read_back_attempts = 3
 
-pub type Goal = full_bundles | every_segment | something_to_drop
+pub type Goal = full_bundles | every_segment | something_to_drop | copy_of(record: Size)
 
 // Takes the next bundle as far as verified, and returns it. Returns none if the goal has been met.
 pub fn upload_bundle(hot: HotFolder, goal: Goal, accepts_damage: Bool = false) -> Extent? {
@@ -24,6 +24,7 @@ pub fn upload_bundle(hot: HotFolder, goal: Goal, accepts_damage: Bool = false) -
 
   // Another run may have done the work while this one waited for the lock.
   if goal is :something_to_drop and catalog.droppable() is not none { return none }
+  if goal is :copy_of(record) and record < catalog.verified_end() { return none }
   if catalog.upload is none {
     segments = catalog.segments_to_bundle()
     last = try segments.last()

@@ -24,6 +24,7 @@ pub type Command =
   | append                   // add each line of standard input as a record
   | seal                     // close the open segment
   | offload(OffloadOptions)  // bundle, upload and verify sealed segments
+  | trim(size: SizeToKeep)   // drop the oldest local segments until the rest take at most SIZE
   // print records, as in 7, 10-19 or 20-, or all of them
   | read(ranges: List<RecordRange>, ReadOptions)
   // rebuild the catalog and the indexes from what's left
@@ -48,6 +49,9 @@ pub type RecordNumber = Size where it < 1 << 56
 
 // A size such as 4096, 16K or 1.5G.
 pub data Amount { bytes: ByteCount }
+
+// The same, or 0.
+pub data SizeToKeep { bytes: Size }
 
 pub data PolicyOptions {
   budget: Amount?,        // keep at most this much in local segments (1G at first)
@@ -79,10 +83,18 @@ pub Amount is Shown, FromText {
 
   fn text(self) -> Text { "{@bytes}" }
 
-  fn read(text: Str) -> Amount? {
-    Amount { bytes: try ByteCount.of(try settings.SizeBase.binary.parse_size(text)) }
-  }
+  fn read(text: Str) -> Amount? { Amount { bytes: try ByteCount.of(try parse_size(text)) } }
 }
+
+pub SizeToKeep is Shown, FromText {
+  misfit = "must be a size, such as 0, 4096, 16K or 1.5G"
+
+  fn text(self) -> Text { "{@bytes}" }
+
+  fn read(text: Str) -> SizeToKeep? { SizeToKeep { bytes: try parse_size(text) } }
+}
+
+fn parse_size(text: Str) -> Size? { Size.of(try settings.SizeBase.binary.parse_size(text)) }
 
 spec fn spells(text: [u8], number: Int) -> Bool {
   not text.is_empty()

@@ -1,0 +1,55 @@
+// Gives disk space back on request. It decides each step by the latest catalog, since other
+// commands may be appending and dropping too.
+import ./catalog { Catalog, Extent }
+import ./hot { HotFolder }
+import ./offload
+import ./selection { Range, Selection }
+
+// The local segments that begin before record `end` may take `size` bytes. Later ones aren't
+// counted, or a busy store might never meet it.
+data Target { size: Size, end: Size }
+
+fn Target.counted(self, segment: Extent) -> Size {
+  if segment.first < @end { segment.size } else { 0 }
+}
+
+fn Target.excess(self, catalog: Catalog) -> Int {
+  catalog.sealed.sum(segment => @counted(segment)) + @counted(catalog.open) - @size
+}
+
+// The open segment is the last to go, so it only has to if it's too large by itself.
+fn Target.rules_out_open(self, catalog: Catalog) -> Bool { @counted(catalog.open) > @size }
+
+// Removes the oldest segments until the rest take at most `size`. Each one that it removes is added
+// to `dropped`, even if it then fails.
+pub fn trim(hot: HotFolder, size: Size, edit dropped: List<Range>) {
+  var catalog = hot.load()
+  target = Target { size, end: catalog.record_count() }
+  while target.excess(catalog) > 0 {
+    // Dropping comes first, since it needs neither cold storage nor free space. Sealing comes
+    // next, so that the open segment can share a bundle.
+    if catalog.droppable() is not none {
+      hot.change((edit latest) => drop_excess(hot, edit latest, target, edit dropped))
+    } else if target.rules_out_open(catalog) {
+      hot.change((edit latest) => if target.rules_out_open(latest) { hot.seal_open(edit latest) })
+    } else {
+      _ = offload.upload_bundle(hot, :copy_of(catalog.first_local()))
+    }
+
+    catalog = hot.load()
+  }
+}
+
+fn drop_excess(hot: HotFolder, edit catalog: Catalog, target: Target, edit dropped: List<Range>) {
+  var excess = target.excess(catalog)
+  while excess > 0 and catalog.drop_oldest() is some(segment) {
+    hot.remove_segment(segment)
+    dropped.push(segment.range())
+    excess -= target.counted(segment)
+  }
+}
+
+// A line for each longest run.
+pub fn report(dropped: [Range]) -> Text {
+  Selection.of(dropped).ranges.map(run => "dropped {run.first}-{run.end - 1}\n").join("")
+}

@@ -1,0 +1,115 @@
+import server/scenarios { CommandResult, main_host, remove_file, write_file }
+import ./harness {
+  files_in, hotcold, lines, local_segments, local_size, output_of, refusal, with_store,
+}
+
+test "it drops the oldest segments, and no more than it has to" with scenarios {
+  with_store("--segment-size 28", () => {
+    _ = output_of("append", List.filled_by(7, at => "login {100 + at}\n").join(""))
+    expect output_of("offload --all") == "verified 0-5\n"
+    expect hotcold("trim 70") == CommandResult { stdout: "dropped 0-1\n" }
+    expect hotcold("trim 41") == CommandResult { stdout: "dropped 2-5\n" }
+    expect hotcold("trim 1K") == CommandResult {}
+
+    result = hotcold("read -n 5-")
+    expect result.stdout == "5\tlogin 105\n6\tlogin 106\n"
+    expect result.stderr.starts_with("cold storage: 1 request ")
+
+    write_file("hot/segments/00000000000000006", "")
+    recovery = hotcold("recover")
+    expect recovery.stdout == "lost 6-6\nnext record 7\n" and recovery.exit_code == 3
+  })
+}
+
+test "a size of 0 seals and uploads by itself, and the log goes on as it would have"
+    with scenarios {
+  with_store("--segment-size 20 --budget 90", () => {
+    expect hotcold("trim 0") == CommandResult {}
+    _ = output_of("append", lines(0, 4))
+    settings = output_of("status").cut_text("space").1
+    expect hotcold("trim 0") == CommandResult {
+      stdout: "dropped 0-4\n",
+      stderr: "cold storage: 4 requests (0 failed), 100 bytes, cost 200100\n",
+    }
+
+    expect files_in("hot/segments").is_empty() and hotcold("trim 0") == CommandResult {}
+    expect output_of("status").cut_text("space").1 == settings
+    expect output_of("append", lines(5, 8)) == "appended 5-6\nappended 7-8\n"
+    expect local_segments() == [5, 7] and output_of("read") == lines(0, 8)
+  })
+}
+
+test "an open segment that fits stays open, and only the bundles that it takes are uploaded"
+    with scenarios {
+  with_store("--segment-size 20 --bundle-size 40", () => {
+    _ = output_of("append", lines(0, 10))
+    expect output_of("trim 90") == "dropped 0-1\n" and files_in("cold").size == 1
+    expect output_of("trim 10") == "dropped 2-9\n"
+    expect output_of("append", lines(11, 11)) == "appended 11-11\n" and local_segments() == [10]
+  })
+}
+
+test "while nothing can be verified, it drops what already is, and says why it stopped"
+    with scenarios {
+  with_store("--segment-size 20 --bundle-size 40", () => {
+    _ = output_of("append", lines(0, 6))
+    _ = output_of("offload")
+    (fault, reason) =
+      each(("--fail-percent", "is unavailable"), ("--corrupt-percent", "keeps arriving damaged"))
+    result = hotcold("{fault} 100 --seed 1 trim 0")
+    expect result.exit_code == 1 and result.stdout == "dropped 0-3\n"
+    expect result.stderr.starts_with("cold storage: ") and result.stderr.ends_with("{reason}\n")
+    expect local_segments() == [4, 6]
+
+    expect output_of("trim 0") == "dropped 4-6\n" and output_of("read") == lines(0, 6)
+  })
+}
+
+test "a gap in the segments ends a run" with scenarios {
+  with_store("--segment-size 20", () => {
+    _ = output_of("append", lines(0, 6))
+    remove_file("hot/segments/00000000000000002")
+    expect hotcold("recover").stdout == "lost 2-3\nnext record 7\n"
+    expect output_of("trim 0") == "dropped 0-1\ndropped 4-6\n"
+    expect output_of("read 0-1 4-") == lines(0, 1) + lines(4, 6)
+  })
+}
+
+test "it works on a disk that's completely full" with scenarios {
+  with_store("--segment-size 2000 --bundle-size 2000", () => {
+    _ = output_of("append", lines(0, 299))
+    _ = output_of("offload")
+    main_host().edit_disk((edit disk) => { disk.free_bytes = 0 })
+    expect hotcold("trim 3000") == CommandResult {}
+    expect hotcold("trim 1000") == CommandResult { stdout: "dropped 0-199\n" }
+  })
+}
+
+test "a missing or malformed size is a wrong command line, and 0 is still no budget"
+    with scenarios {
+  with_store("", () => {
+    _ = output_of("append", lines(0, 0))
+    for size in ["", "-1", "x", "0.5", "1Q", "0 0", "99999999999999999999"] {
+      expect hotcold("trim {size}").exit_code == 2
+    }
+
+    expect hotcold("set --budget 0").exit_code == 2
+    expect output_of("trim 1.5G") == "" and local_size() == 10
+  })
+}
+
+test "it's refused under an old catalog, or while a recovery is unfinished" with scenarios {
+  with_store("--segment-size 20", () => {
+    _ = output_of("append", lines(0, 2))
+    _ = output_of("offload --all")
+    backup = scenarios.read_file_bytes("hot/catalog") else panic("init made it")
+    _ = output_of("append", lines(3, 3))
+    write_file("hot/catalog", backup)
+    expect hotcold("trim 0")
+      == refusal("the catalog is older than the log, which has had 4 records; run `recover`")
+
+    _ = hotcold("--fail-percent 100 recover")
+    expect hotcold("trim 0").stderr.contains("a recovery is unfinished")
+    expect local_segments() == [0, 2]
+  })
+}
