@@ -64,7 +64,8 @@ None.
 - A damaged segment with no cold copy stops uploads, until it's restored or
   `offload --all --accept-damage` sends it as it is. Its damaged records still fail to read. If its
   upload had already begun, the first try only cancels that. Damage that `recover` has already
-  found stops nothing. `trim` still uploads and drops the segments before the damaged one.
+  found stops nothing. `trim` still uploads and drops the segments before the damaged one, at
+  its first try.
 - A lone record between two stretches of noise is read unless the chance of a false one is above
   about 1 in 1,000.
 - An open segment whose file was cut short or lost takes no more records until `seal` or `recover`

@@ -188,13 +188,13 @@ pub spec fn Catalog.has_sealed_run(self, segments: [Extent]) -> Bool {
 }
 
 // The oldest sealed segments with no verified copy, as many as it takes to reach the bundle size.
-// They stop at a gap, since a bundle's records follow on from one another.
-pub fn Catalog.segments_to_bundle(self) -> List<Extent> {
+// They stop at `end`, or at a gap, since a bundle's records follow on from one another.
+pub fn Catalog.segments_to_bundle(self, end: Size) -> List<Extent> {
   claim @has_sealed_run(result)
 
   var chosen = List<Extent>(), size = 0
   for segment in @sealed {
-    if size >= @policy.bundle_size { break }
+    if size >= @policy.bundle_size or segment.first >= end { break }
     if segment.end <= @verified_end() { continue }
     if chosen.last() is some(last) and last.end != segment.first { break }
     chosen.push(segment)

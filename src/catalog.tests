@@ -47,7 +47,7 @@ test "a bundle takes sealed segments until it's large enough" {
   var catalog = sample()
   for (bundle_size, count) in [(1, 1), (20, 1), (21, 2), (999, 2)] {
     catalog.policy.bundle_size = bundle_size
-    expect catalog.segments_to_bundle() == catalog.sealed[..count]
+    expect catalog.segments_to_bundle(catalog.record_count()) == catalog.sealed[..count]
   }
 }
 
@@ -55,7 +55,7 @@ test "a verified segment isn't bundled again" {
   var catalog = sample()
   catalog.verify_first_segment()
   expect catalog.verified_end() == 2 and catalog.upload is none
-  expect catalog.segments_to_bundle() == catalog.sealed[1..]
+  expect catalog.segments_to_bundle(catalog.record_count()) == catalog.sealed[1..]
 }
 
 fn extent(first: Size, end: Size) -> Extent { Extent { first, end, size: 10 * (end - first) } }
@@ -90,7 +90,9 @@ test "a record is read from a spare where there's one, and from no bundle in a g
   expect catalog.segment_with(11) is none and catalog.next_local(11) == 13
 }
 
-test "a bundle stops at a gap" { expect with_gaps().segments_to_bundle() == [extent(8, 10)] }
+test "a bundle stops at a gap" {
+  expect with_gaps().segments_to_bundle(with_gaps().record_count()) == [extent(8, 10)]
+}
 
 test "status shows the gaps" {
   expect status.report(with_gaps()).starts_with("""

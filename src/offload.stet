@@ -15,7 +15,11 @@ import ./upload { PartHasher, Stage, Upload }
 // A part may be damaged on its way back, so it's fetched this often before the copy is blamed.
 const read_back_attempts = 3
 
-pub type Goal = full_bundles | every_segment | something_to_drop | copy_of(record: Size)
+pub type Goal =
+  | full_bundles
+  | every_segment
+  | something_to_drop
+  | copy_of(record: Size, limit: Size)  // by segments that begin before the limit
 
 // Takes the next bundle as far as verified, and returns it. Returns none if the goal has been met.
 pub fn upload_bundle(hot: HotFolder, goal: Goal, accepts_damage: Bool = false) -> Extent? {
@@ -24,9 +28,10 @@ pub fn upload_bundle(hot: HotFolder, goal: Goal, accepts_damage: Bool = false) -
 
   // Another run may have done the work while this one waited for the lock.
   if goal is :something_to_drop and catalog.droppable() is not none { return none }
-  if goal is :copy_of(record) and record < catalog.verified_end() { return none }
+  if goal is :copy_of(record, _) and record < catalog.verified_end() { return none }
   if catalog.upload is none {
-    segments = catalog.segments_to_bundle()
+    end = if goal is :copy_of(_, limit) { limit } else { catalog.record_count() }
+    segments = catalog.segments_to_bundle(end)
     last = try segments.last()
 
     // One that stops at a gap will never be any larger.

@@ -1,6 +1,7 @@
 // Gives disk space back on request. It decides each step by the latest catalog, since other
 // commands may be appending and dropping too.
 import ./catalog { Catalog, Extent }
+import ./failure { Failure }
 import ./hot { HotFolder }
 import ./offload
 import ./selection { Range, Selection }
@@ -33,7 +34,7 @@ pub fn trim(hot: HotFolder, size: Size, edit dropped: List<Range>) {
     } else if target.rules_out_open(catalog) {
       hot.change((edit latest) => if target.rules_out_open(latest) { hot.seal_open(edit latest) })
     } else {
-      _ = offload.upload_bundle(hot, :copy_of(catalog.first_local()))
+      upload_oldest(hot, catalog)
     }
 
     catalog = hot.load()
@@ -46,6 +47,21 @@ fn drop_excess(hot: HotFolder, edit catalog: Catalog, target: Target, edit dropp
     hot.remove_segment(segment)
     dropped.push(segment.range())
     excess -= target.counted(segment)
+  }
+}
+
+// Damage in a later segment of the bundle doesn't hold the oldest one back.
+fn upload_oldest(hot: HotFolder, catalog: Catalog) {
+  oldest = catalog.first_local()
+  _ = offload.upload_bundle(hot, :copy_of(oldest, catalog.record_count())) catch e {
+    match e {
+      Failure(:damaged_segment(first)) if first > oldest =>
+        offload.upload_bundle(hot, :copy_of(oldest, first))
+
+      // An earlier run's upload has been canceled, so the next step bundles again.
+      Failure(:changed_since_bundled(_)) if catalog.upload is not none => return
+      else => fail e
+    }
   }
 }
 

@@ -1,6 +1,6 @@
 import server/scenarios { CommandResult, main_host, remove_file, write_file }
 import ./harness {
-  files_in, hotcold, lines, local_segments, local_size, output_of, refusal, with_store,
+  files_in, flip_byte, hotcold, lines, local_segments, local_size, output_of, refusal, with_store,
 }
 
 test "it drops the oldest segments, and no more than it has to" with scenarios {
@@ -62,6 +62,24 @@ test "while nothing can be verified, it drops what already is, and says why it s
     expect local_segments() == [4, 6]
 
     expect output_of("trim 0") == "dropped 4-6\n" and output_of("read") == lines(0, 6)
+  })
+}
+
+test "a damaged segment stays, and doesn't hold back those before it" with scenarios {
+  with_store("--segment-size 20", () => {
+    _ = output_of("append", lines(0, 6))
+    if each(false, true) { _ = hotcold("--fail-percent 100 offload --all") }
+    flip_byte("hot/segments/00000000000000004", 3)
+
+    size = each(30, 29, 0)
+    result = hotcold("trim {size}")
+    expect result.stdout == "dropped 0-3\n" and local_segments() == [4, 6]
+    expect result.exit_code == if size == 30 { 0 } else { 1 }
+    expect result.stderr.ends_with("starts at record 4 is damaged\n") == (size < 30)
+
+    _ = output_of("offload --all --accept-damage")
+    expect output_of("trim 0") == "dropped 4-6\n"
+    expect output_of("read 0-3 5-") == lines(0, 3) + lines(5, 6)
   })
 }
 
