@@ -352,7 +352,9 @@ pub fn HotFolder.read_segment_bytes(self, segment: Extent, offset: Size, size: S
 }
 
 // One run uploads at a time. Never wait for this inside `change`, since its holder makes changes.
-pub fn HotFolder.lock_uploads(self) -> io.Lock { io.lock("{@path}/index/") }
+pub fn HotFolder.lock_uploads(self, wait: Duration = forever) -> io.Lock {
+  io.lock("{@path}/index/", wait)
+}
 
 pub fn HotFolder.save_index(self, bundle: Extent, index: Index) {
   claim before io.save(path, _, _) { path == @index_path(bundle) }

@@ -2,6 +2,7 @@
 // once it's done, so a later run carries on where this one stopped. The catalog isn't locked
 // during a request, so appends go on meanwhile.
 import backoff { Backoff }
+import io
 import sha256
 import ./catalog { Catalog, Extent }
 import ./cold
@@ -21,9 +22,10 @@ pub type Goal =
   | something_to_drop
   | copy_of(record: Size, limit: Size)  // by segments that begin before the limit
 
-// Takes the next bundle as far as verified, and returns it. Returns none if the goal has been met.
+// Takes the next bundle as far as verified, and returns it. Returns none if the goal has been met,
+// or if it's a `copy_of` and another run is uploading, in which case the caller has to look again.
 pub fn upload_bundle(hot: HotFolder, goal: Goal, accepts_damage: Bool = false) -> Extent? {
-  _lock = hot.lock_uploads()
+  _lock = try take_turn(hot, goal)
   catalog = hot.load()
 
   // Another run may have done the work while this one waited for the lock.
@@ -42,6 +44,12 @@ pub fn upload_bundle(hot: HotFolder, goal: Goal, accepts_damage: Bool = false) -
   }
 
   finish_upload(hot)
+}
+
+// A run with a long backlog hardly ever lets go of the lock, and may verify the record early on.
+fn take_turn(hot: HotFolder, goal: Goal) -> io.Lock? {
+  if goal is not :copy_of(_, _) { return hot.lock_uploads() }
+  hot.lock_uploads(wait: 1s) catch io.Error { reason: :busy, .. } { return none }
 }
 
 spec fn bytes_read() -> [u8] {

@@ -41,6 +41,7 @@ test "a read loses nothing when its segments are uploaded and dropped under it" 
 }
 
 test "an append or an offload can be held up anywhere while another one runs" with scenarios {
+  set_time_limit(120s)
   with_store(policy, () => {
     _ = output_of("append", lines(0, 4))
     (held, other) = (each("append", "offload"), each("append", "offload"))

@@ -1,6 +1,8 @@
-import server/scenarios { CommandResult, main_host, remove_file, write_file }
+import sim
+import server/scenarios { CommandResult, main_host, remove_file, start_command, write_file }
 import ./harness {
-  files_in, flip_byte, hotcold, lines, local_segments, local_size, output_of, refusal, with_store,
+  command_line, files_in, flip_byte, hotcold, lines, local_segments, local_size, output_of, refusal,
+  with_store,
 }
 
 test "it drops the oldest segments, and no more than it has to" with scenarios {
@@ -129,5 +131,76 @@ test "it's refused under an old catalog, or while a recovery is unfinished" with
     _ = hotcold("--fail-percent 100 recover")
     expect hotcold("trim 0").stderr.contains("a recovery is unfinished")
     expect local_segments() == [0, 2]
+  })
+}
+
+test "it finishes on a busy store, and leaves what was appended meanwhile" with scenarios {
+  with_store("--segment-size 20 --bundle-size 20", () => {
+    _ = output_of("append", lines(0, 2))
+    trimming = start_command(command_line("--latency 1s trim 0"))
+
+    // Records come faster than it can upload them.
+    for number in 3..15 {
+      scenarios.wait(1s)
+      expect output_of("append", lines(number, number)) == "appended {number}-{number}\n"
+    }
+
+    expect trimming.exit_code() == 0 and trimming.stdout() == "dropped 0-2\n"
+    expect local_segments()[0] == 3 and output_of("read") == lines(0, 14)
+  })
+}
+
+test "it only waits for an offload to verify the segments that it needs" with scenarios {
+  with_store("--segment-size 10 --bundle-size 10", () => {
+    _ = output_of("append", lines(0, 19))
+    slow = start_command(command_line("--latency 1s offload"))
+    scenarios.wait(1s)
+    trimming = start_command(command_line("trim 180"))
+    expect trimming.wait_for_exit(10s) == 0 and trimming.stdout() == "dropped 0-1\n"
+    expect trimming.stderr() == "" and slow.exit_code() is none
+    expect slow.wait_for_exit(5m) == 0 and output_of("read") == lines(0, 19)
+  })
+}
+
+test "it can be held up anywhere while another command runs, and still drops no more than it must"
+    with scenarios {
+  set_time_limit(120s)
+  with_store("--segment-size 20 --bundle-size 40 --budget 50", () => {
+    _ = output_of("append", lines(0, 4))
+    command = each("trim 30", "append", "recover")
+    operation = each(1..=240)
+    (printed, other) = sim.pause_at_file_operation(
+      operation,
+      1s,
+      () => output_of("trim 30"),
+      _ => output_of(command, lines(5, 5)),
+    )
+
+    if operation == 240 { expect other is none }  // So no operation was left out.
+
+    // A record that it saw being appended may have taken a second segment with it.
+    was_appended = other == "appended 5-5\n"
+    expect local_segments() == [2, 4] or (was_appended and local_segments() == [4])
+    if command == "trim 30" { expect printed + (other else "") == "dropped 0-1\n" }
+    expect output_of("read") == lines(0, if was_appended { 5 } else { 4 })
+  })
+}
+
+test "a read loses nothing when the open segment is trimmed away under it" with scenarios {
+  with_store("--segment-size 20", () => {
+    _ = output_of("append", lines(0, 2))
+    operation = each(1..=40)
+    (printed, trimmed) = sim.pause_at_file_operation(
+      operation,
+      1m,
+      () => output_of("read 0-2"),
+      _ => {
+        _ = output_of("append", lines(3, 3))
+        output_of("trim 0")
+      },
+    )
+
+    expect printed == lines(0, 2) and trimmed is none | some("dropped 0-3\n")
+    if operation == 40 { expect trimmed is none }  // So no operation was left out.
   })
 }
