@@ -279,13 +279,26 @@ pub fn HotFolder.seal(self) { @change((edit catalog) => @seal_open(edit catalog)
 
 // This also frees what a crash left after the segment's committed bytes. Call it inside `change`.
 pub fn HotFolder.seal_open(self, edit catalog: Catalog) {
-  claim before io.File.resize(file, size) {
-    @is_file_of(old catalog.open, file) and size == old catalog.open.size
-  }
-
+  claim before HotFolder.cut_leftovers(_, segment) { segment == old catalog.open }
   claim before Catalog.seal(_) { io.sync(@segment_path(old catalog.open)) returned _ }
-  claim before io.open_to_write(_, _, _) { HotFolder.unshare(self, old catalog.open) returned _ }
-  claim before HotFolder.unshare(_, segment) { segment == old catalog.open }
+  claim never uses files except [HotFolder.cut_leftovers]
+
+  @cut_leftovers(catalog.open)
+  catalog.seal()
+}
+
+// How many bytes the file has after the open segment's committed ones.
+pub fn HotFolder.leftover_size(self, open: Extent) -> Size {
+  stat = io.stat(@segment_path(open)) else return 0
+  max(stat.size - open.size, 0)
+}
+
+// Call it inside `change`.
+pub fn HotFolder.cut_leftovers(self, open: Extent) {
+  claim before io.File.resize(file, size) { @is_file_of(open, file) and size == open.size }
+  claim before io.open_to_write(_, _, _) { HotFolder.unshare(self, open) returned _ }
+  claim before HotFolder.unshare(_, segment) { segment == open }
+  claim if succeeds { io.sync(@segment_path(open)) returned _ }
   claim never uses files except [
     files.read,
     HotFolder.unshare,
@@ -295,17 +308,16 @@ pub fn HotFolder.seal_open(self, edit catalog: Catalog) {
     io.sync_parent,
   ]
 
-  path = @segment_path(catalog.open)
-  if io.stat(path) is some(stat) and stat.size > catalog.open.size {
-    @unshare(catalog.open)
-    io.open_to_write(path, create: false).resize(catalog.open.size)
+  path = @segment_path(open)
+  if @leftover_size(open) > 0 {
+    @unshare(open)
+    io.open_to_write(path, create: false).resize(open.size)
   }
 
-  // Otherwise a power cut could bring those bytes back, where the budget no longer counts them. The
+  // Otherwise a power cut could bring those bytes back, where the budget doesn't count them. The
   // cut may have been made by an earlier run, which was then killed.
   io.sync(path)
   io.sync_parent(path)
-  catalog.seal()
 }
 
 pub fn HotFolder.remove_segment(self, segment: Extent) {
@@ -314,6 +326,8 @@ pub fn HotFolder.remove_segment(self, segment: Extent) {
 
   io.remove(@segment_path(segment))
 }
+
+pub fn HotFolder.has_file(self, segment: Extent) -> Bool { io.exists(@segment_path(segment)) }
 
 // Returns none if the file system doesn't say.
 pub fn HotFolder.free_space(self) -> Int? {

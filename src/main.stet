@@ -57,6 +57,7 @@ claim before cold.assemble(object, digests) {
 claim before HotFolder.extend_segment(_, open, _) inside HotFolder.change { is_open_now(open) }
 
 claim before HotFolder.seal_open(_, sealing) inside HotFolder.change { is_open_now(sealing.open) }
+claim before HotFolder.cut_leftovers(_, open) inside HotFolder.change { is_open_now(open) }
 
 spec fn is_open_now(segment: Extent) -> Bool {
   last HotFolder.load returned catalog
@@ -68,6 +69,7 @@ spec fn is_open_now(segment: Extent) -> Bool {
 // No segment is touched, and no catalog saved, under a catalog that's behind the count.
 claim before HotFolder.extend_segment(_, _, _) inside HotFolder.change { is_catalog_current() }
 claim before HotFolder.seal_open(_, _) inside HotFolder.change { is_catalog_current() }
+claim before HotFolder.cut_leftovers(_, _) inside HotFolder.change { is_catalog_current() }
 claim before HotFolder.remove_segment(_, _) inside HotFolder.change { is_catalog_current() }
 
 claim before HotFolder.save(_, _) inside HotFolder.change,
@@ -83,6 +85,7 @@ spec fn is_catalog_current() -> Bool {
 // Nor while a recovery is unfinished.
 claim before HotFolder.extend_segment(_, _, _) inside HotFolder.change { is_recovered() }
 claim before HotFolder.seal_open(_, _) inside HotFolder.change { is_recovered() }
+claim before HotFolder.cut_leftovers(_, _) inside HotFolder.change { is_recovered() }
 claim before HotFolder.remove_segment(_, _) inside HotFolder.change { is_recovered() }
 
 spec fn is_recovered() -> Bool { last HotFolder.is_recovering returned false }
@@ -105,7 +108,7 @@ claim never uses files except [
   HotFolder.save_note,
   HotFolder.end_recovery,
   HotFolder.extend_segment,
-  HotFolder.seal_open,
+  HotFolder.cut_leftovers,
   HotFolder.remove_segment,
   HotFolder.rewrite_segment,
   cold.put_part,

@@ -39,12 +39,21 @@ pub fn trim(hot: HotFolder, size: Size, edit dropped: List<Range>) {
 
     catalog = hot.load()
   }
+
+  // The catalog doesn't count what a crashed append left, but the disk does.
+  if target.excess(catalog) + hot.leftover_size(catalog.open) > 0 {
+    hot.change((edit latest) => hot.cut_leftovers(latest.open))
+  }
 }
 
 fn drop_excess(hot: HotFolder, edit catalog: Catalog, target: Target, edit dropped: List<Range>) {
   var excess = target.excess(catalog)
   while excess > 0 and catalog.drop_oldest() is some(segment) {
-    hot.remove_segment(segment)
+    hot.remove_segment(segment) catch e {
+      if not hot.has_file(segment) { dropped.push(segment.range()) }  // Only its sync failed.
+      fail e
+    }
+
     dropped.push(segment.range())
     excess -= target.counted(segment)
   }

@@ -1,5 +1,7 @@
 import sim
-import server/scenarios { CommandResult, main_host, remove_file, start_command, write_file }
+import server/scenarios {
+  CommandResult, main_host, power_loss, remove_file, start_command, write_file,
+}
 import ./harness {
   command_line, files_in, flip_byte, hotcold, lines, local_segments, local_size, output_of, refusal,
   with_store,
@@ -202,5 +204,58 @@ test "a read loses nothing when the open segment is trimmed away under it" with 
 
     expect printed == lines(0, 2) and trimmed is none | some("dropped 0-3\n")
     if operation == 40 { expect trimmed is none }  // So no operation was left out.
+  })
+}
+
+test "what a killed append left doesn't stay beyond the size" with scenarios {
+  with_store("--segment-size 30", () => {
+    _ = output_of("append", lines(0, 0))
+    if each(false, true) { _ = output_of("seal") }
+    _ = simulate(only: [:crash], () => hotcold("append", lines(1, 2)))
+    kept = output_of("read")
+
+    size = each(0, 10)
+    _ = output_of("trim {size}")
+    power_loss()
+    expect local_size() == if size == 10 and kept == lines(0, 0) { 10 } else { 0 }
+    expect output_of("read") == kept
+  })
+}
+
+test "a kill, a power cut or a disk error anywhere loses nothing, and a second run finishes"
+    with scenarios {
+  set_time_limit(120s)
+  with_store("--segment-size 20 --bundle-size 40 --part-size 25", () => {
+    _ = output_of("append", lines(0, 6))
+    _ = output_of("offload")
+    size = each(0, 10)
+    result = simulate(() => hotcold("trim {size}"))
+    if each(false, true) { power_loss() }
+
+    (last, kept) = if size == 0 { (6, List<Int>()) } else { (5, [6]) }
+    if result.exit_code == 0 {
+      expect result.stdout == "dropped 0-{last}\n" and local_segments() == kept
+    }
+
+    expect local_segments().last_items(kept.size) == kept and output_of("read") == lines(0, 6)
+    _ = output_of("trim {size}")
+    expect local_segments() == kept and output_of("append", lines(7, 7)) == "appended 7-7\n"
+    expect output_of("read") == lines(0, 7)
+  })
+}
+
+test "after a disk error, it prints what it removed" with scenarios {
+  with_store("--segment-size 10", () => {
+    _ = output_of("append", lines(0, 3))
+    _ = output_of("offload --all")
+    call = each(0..100)
+    main_host().edit_disk((edit disk) => { disk.failing_calls = [call] })
+    result = hotcold("trim 10")
+    main_host().edit_disk((edit disk) => { disk.failing_calls = [] })
+
+    removed = 4 - local_segments().size
+    expect result.stdout == if removed == 0 { "" } else { "dropped 0-{removed - 1}\n" }
+    expect if result.exit_code == 0 { removed == 3 } else { result.exit_code == 1 }
+    if call == 99 { expect result.exit_code == 0 }  // So no call was left out.
   })
 }
