@@ -307,3 +307,25 @@ test "recovery agrees with a plain list, whatever was harmed" (
     expect_reads(0, intact)
   })
 }
+
+test "a recovered store can be trimmed to nothing, whatever was harmed" (
+  count: Count,
+  harms: Harms,
+  keeps_catalog: Bool,
+) with scenarios {
+  with_store(sizes, () => {
+    _ = output_of("append", lines(0, count - 1))
+    intact = do_harm(harms)
+    remove_folder("hot/index")
+    if not keeps_catalog { remove_file("hot/catalog") }
+    _ = hotcold("recover {sizes}")
+
+    _ = output_of("trim 0")
+    expect output_of("status").contains("0 B in 0 segments")
+
+    // All that may stay is a file that was cut inside its first record.
+    expect files_in("hot/segments").all(path => saved(path).size < 10)
+    expect_reads(count, intact)
+    expect output_of("append", "a\n") == "appended {count}-{count}\n"
+  })
+}

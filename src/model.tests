@@ -10,6 +10,7 @@ type Action =
   | seal
   | offload(all: Bool)
   | interrupted_offload
+  | trim(size: u8)
   | resize(segment: Small, bundle: Small, part: Small, block: Small)
   | reprice(request: Small, byte: Small)
   | cut_power
@@ -44,6 +45,23 @@ fn Model.append(edit self, faults: Str, count: Size, padding: Size) {
   }
 }
 
+fn Model.first_local(self) -> Int { local_segments().first() else @records.size }
+
+fn Model.size_from(self, first: Int) -> Int { @records[first..].sum(record => stored_size(record)) }
+
+fn Model.trim(edit self, faults: Str, size: Int) {
+  first = @first_local()
+  var kept = first
+  while @size_from(kept) > size or not (@segment_starts.has(kept) or kept == @records.size) {
+    kept += 1
+  }
+
+  expect output_of("{faults} trim {size}")
+    == if kept == first { "" } else { "dropped {first}-{kept - 1}\n" }
+  expect @first_local() == kept and local_size() == @size_from(kept)
+  if kept == @records.size { @open_size = 0 }
+}
+
 // Where bundles begin is taken from the names of their indexes, and nothing from what those hold.
 fn Model.note_new_bundles(edit self) {
   for first in files_in("hot/index").filter_map(path => path.trim_prefix("hot/index/").to_int()) {
@@ -55,7 +73,7 @@ data ModelBlock { starts_bundle: Bool, size: Int = 0, is_needed: Bool = false }
 
 fn Model.dropped_blocks(self, asked: Set<Int>) -> List<ModelBlock> {
   var blocks = List<ModelBlock>(), block_size = 0
-  for number, record in @records[..local_segments()[0]] {
+  for number, record in @records[..@first_local()] {
     block_size = @bundles.get(number) else block_size
     if @segment_starts.has(number) or blocks[blocks.size - 1].size >= block_size {
       blocks.push(ModelBlock { starts_bundle: @bundles.has(number) })
@@ -119,6 +137,7 @@ fn Model.act(edit self, faults: Str, action: Action) {
     }
     :offload(all) => _ = output_of("{faults} offload {if all { "--all" } else { "" }}")
     :interrupted_offload => _ = hotcold("{faults} --fail-percent 85 offload --all")
+    :trim(size) => @trim(faults, Int(size) % budget)
     :resize(segment, bundle, part, block) => {
       (@segment_size, @block_size) = (10 * segment + 1, 3 * block + 1)
       _ = output_of("set --segment-size {@segment_size} --bundle-size {10 * bundle + 1}")
