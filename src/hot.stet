@@ -282,6 +282,8 @@ pub fn HotFolder.seal_open(self, edit catalog: Catalog) {
   claim before HotFolder.cut_leftovers(_, segment) { segment == old catalog.open }
   claim before Catalog.seal(_) { io.sync(@segment_path(old catalog.open)) returned _ }
   claim never uses files except [HotFolder.cut_leftovers]
+  claim catalog.policy == old catalog.policy
+  claim catalog.record_count() == (old catalog).record_count()
 
   @cut_leftovers(catalog.open)
   catalog.seal()

@@ -153,6 +153,13 @@ claim before reader.read_records(_, ranges) {
   }
 }
 
+// A trim is to the size that the command line names.
+claim before trim.trim(_, size, _) {
+  any cli.read<Options>(_, _, _, _, _) returned options {
+    options.command is :trim(asked) and size == asked.bytes
+  }
+}
+
 // Only a recovery makes a catalog some other way, or replaces a whole segment. It has its own
 // claims.
 claim never uses HotFolder.save_recovered except [recovery.recover]

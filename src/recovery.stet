@@ -10,7 +10,7 @@ import ./inventory { Inventory, load_note }
 import ./options { PolicyOptions }
 import ./policy { default_policy }
 import ./rebuild { Remains }
-import ./selection { Range, Selection }
+import ./selection { Range, Selection, covers }
 import ./status { size_text }
 import ./survey { Survey }
 
@@ -173,6 +173,11 @@ fn untold_report(hot: HotFolder) -> Report {
 }
 
 fn report_on(was: Catalog, now: Catalog, untold: Report) -> Report {
+  // No loss goes untold.
+  claim every number: Size {
+    if covers(now.lost, number) and not covers(was.lost, number) { covers(result.lost, number) }
+  }
+
   next = now.record_count()
   gained = was.lost + [Range { first: was.record_count(), end: next }] + untold.recovered
   told = without(was.lost, untold.lost)
@@ -184,6 +189,14 @@ fn report_on(was: Catalog, now: Catalog, untold: Report) -> Report {
 }
 
 fn without(ranges: [Range], others: [Range]) -> List<Range> {
+  claim every number: Int {
+    if covers(ranges, number) and not covers(others, number) { covers(result, number) }
+  }
+
+  claim every number: Int {
+    if covers(result, number) { covers(ranges, number) }
+  }
+
   excluded = Selection.of(others)
   Selection.of(ranges).ranges.flat_map(range => excluded.gaps_in(range))
 }

@@ -71,6 +71,7 @@ pub fn Selection.overlaps(self, first: Size, end: Size) -> Bool {
 pub fn Selection.gaps_in(self, whole: Range) -> List<Range> {
   // Nothing that's missing is overlooked.
   claim every number in whole.first..whole.end { @has(number) or covers(result, number) }
+  claim every gap in result { whole.first <= gap.first and gap.end <= whole.end }
 
   var gaps = List<Range>(), first = whole.first
   for range in @ranges[@ranges.partition_point(each => each.end <= whole.first)..] {

@@ -15,18 +15,51 @@ fn Target.counted(self, segment: Extent) -> Size {
 }
 
 fn Target.excess(self, catalog: Catalog) -> Int {
+  claim result == size_of_segments_before(catalog, @end) - @size
+
   catalog.sealed.sum(segment => @counted(segment)) + @counted(catalog.open) - @size
 }
 
 // The open segment is the last to go, so it only has to if it's too large by itself.
 fn Target.rules_out_open(self, catalog: Catalog) -> Bool { @counted(catalog.open) > @size }
 
+spec fn size_of_segments_before(catalog: Catalog, end: Int) -> Int {
+  catalog.sealed.sum(each => if each.first < end { each.size } else { 0 })
+    + if catalog.open.first < end { catalog.open.size } else { 0 }
+}
+
+// This segment and all the later ones take more than `size`.
+spec fn has_to_go(segment: Extent, catalog: Catalog, size: Int) -> Bool {
+  any at, each in catalog.sealed {
+    each == segment and catalog.sealed[at..].sum(later => later.size) + catalog.open.size > size
+  }
+}
+
 // Removes the oldest segments until the rest take at most `size`. Each one that it removes is added
 // to `dropped`, even if it then fails.
 pub fn trim(hot: HotFolder, size: Size, edit dropped: List<Range>) {
+  // What's left fits, apart from segments that were begun meanwhile.
+  claim if succeeds {
+    any HotFolder.load returned began {
+      any HotFolder.load returned now { size_of_segments_before(now, began.record_count()) <= size }
+    }
+  }
+
+  claim before HotFolder.remove_segment(_, segment) {
+    last HotFolder.load returned now and has_to_go(segment, now, size)
+  }
+
+  // The settings and the next record's number stay as they are.
+  claim before HotFolder.save(_, now) {
+    last HotFolder.load returned was and now.policy == was.policy and now.open.end == was.open.end
+  }
+
   var catalog = hot.load()
   target = Target { size, end: catalog.record_count() }
   while target.excess(catalog) > 0 {
+    invariant any HotFolder.load returned began { began.record_count() == target.end }
+    invariant any HotFolder.load returned now { identical(now, catalog) }
+
     // Dropping comes first, since it needs neither cold storage nor free space. Sealing comes
     // next, so that the open segment can share a bundle.
     if catalog.droppable() is not none {
@@ -47,8 +80,21 @@ pub fn trim(hot: HotFolder, size: Size, edit dropped: List<Range>) {
 }
 
 fn drop_excess(hot: HotFolder, edit catalog: Catalog, target: Target, edit dropped: List<Range>) {
+  claim before HotFolder.remove_segment(_, segment) { has_to_go(segment, old catalog, target.size) }
+  claim catalog.open == old catalog.open and catalog.policy == old catalog.policy
+  claim HotFolder.load never called and HotFolder.save never called
+
   var excess = target.excess(catalog)
   while excess > 0 and catalog.drop_oldest() is some(segment) {
+    invariant catalog.open == (old catalog).open
+      and catalog.sealed.size <= (old catalog).sealed.size
+    invariant catalog.sealed
+      == (old catalog).sealed[(old catalog).sealed.size - catalog.sealed.size..]
+    invariant excess
+      == catalog.sealed.sum(each => target.counted(each))
+        + target.counted(catalog.open)
+        - target.size
+
     hot.remove_segment(segment) catch e {
       if not hot.has_file(segment) { dropped.push(segment.range()) }  // Only its sync failed.
       fail e
