@@ -50,8 +50,23 @@ if `recover` prints `lost`.
     HOT/recovery/           what an unfinished recovery has found so far
     COLD/STORE/FIRST-HASH   a bundle, which is some segments end to end
 
-To read the code, start with src/catalog.stet, and then writer, offload, space and reader. For
+To read the code, start with src/catalog.stet, and then writer, offload, space, trim and reader. For
 `recover`, read recovery, inventory and rebuild.
+
+## Getting space back
+
+A lower budget waits for the next append. `trim SIZE` frees the space now, once:
+
+    $ hotcold hot cold trim 3K
+    dropped 1259-1712
+
+It removes whole segments, the open one included, and no more than it has to. `trim 0` removes them
+all. Each needs a verified copy first. So if cold storage is down or a segment is damaged, it prints
+what it could drop, says why it stopped, and exits with 1. On a disk that's completely full it can
+drop what's verified, but an upload needs a little room for its index and the catalog.
+
+It counts as the budget does, by the catalog. So it leaves a file that `recover` didn't take into the
+catalog, such as one with no intact record, or a segment that only repeats another's records.
 
 ## Recovery
 
@@ -114,9 +129,10 @@ segment, move that file and the later ones out of HOT/segments. The records' num
 again, so also discard any backup, bundle or index that has them, or a later `recover` will find it.
 
 HOT/count is what tells newer records from a crash's leftovers, so don't restore it with the catalog.
-Without it, an old catalog is noticed only if a later segment was begun, and otherwise the next
-append or seal cuts off the newer records. That's so if the count was lost, damaged or restored too,
-and for records that an earlier version appended, until this version first changes the store.
+Without it, an old catalog is noticed only if a later segment is on the disk, and otherwise the next
+append, seal or trim may cut off the newer records. That's so if the count was lost, damaged or
+restored too, and for records that an earlier version appended, until this version first changes the
+store.
 
 A store may be copied, even with hard links (`cp -al`), and both copies used. Neither writes to a
 file that the other shares. Make the copy while no command is changing the store, or it may be torn.
@@ -188,12 +204,21 @@ trust the catalog to be the latest, apart from 7 to 9.
    through the files without refusing. Otherwise it only writes the count, indexes and HOT/recovery.
    - That each intact record that it found is in a bundle that the new catalog reads from, or in a
      segment that doesn't count as verified, is checked on every call.
-   - Finding the intact records, comparing copies, the report and the cost are only tested.
+   - The report that it works out has every record that the new catalog has as lost and the old one
+     didn't. The rest of the report, and printing it, are only tested.
+   - Finding the intact records, comparing copies and the cost are only tested.
 9. **Numbers.** The recovered catalog has at least as many records as the old one, the count, the
    indexes and the intact records that were found. Counting a damaged end is only tested.
    - No segment is cut, written to or removed by another command unless HOT/recovery was just found
      not to exist. A recovery makes that before it lists the bundles, and removes it only once the
      catalog is saved, or if it fails while looking and the folder wasn't there before.
+10. **Trimming enough.** `trim` succeeds only after it has loaded a catalog whose local segments take
+    at most SIZE, leaving out those that were begun since it started. No catalog that it saves has
+    other settings or another record count than the one that it was loaded from.
+    - That the files match the catalog, that it finishes, what it prints and the reading of SIZE's
+      text are only tested.
+11. **Trimming no more.** It removes a segment only if that and the later ones take more than SIZE,
+    in the catalog that it has just loaded.
 
 ## What's only tested
 
@@ -207,6 +232,8 @@ trust the catalog to be the latest, apart from 7 to 9.
 - `recover` agrees with a plain list when files are missing, damaged, cut short or doubled. It can
   be run again after a crash at each file operation, a real kill or an outage, and beside other
   commands.
+- `trim` agrees with the plain list. It can be run again after a crash at each file operation, and
+  works after a recovery, beside other commands and under an append that never ends.
 - The reserve of free disk space, the cold folder's imitation of a service, lost output, stores
   that are copied, linked, replaced or restored, lines that outgrow the budget, and the handling of
   damaged files.
