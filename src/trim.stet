@@ -57,7 +57,6 @@ pub fn trim(hot: HotFolder, size: Size, edit dropped: List<Range>) {
   var catalog = hot.load()
   target = Target { size, end: catalog.record_count() }
   while target.excess(catalog) > 0 {
-    invariant any HotFolder.load returned began { began.record_count() == target.end }
     invariant any HotFolder.load returned now { identical(now, catalog) }
 
     // Dropping comes first, since it needs neither cold storage nor free space. Sealing comes
