@@ -158,67 +158,61 @@ which record is which.
 
 ## What's proved
 
-The numbers are those of the rules in NOTES.md. Each proof is about the calls that one command
-makes, so none covers other commands running beside it, or what a disk does in a power cut. They
-trust the catalog to be the latest, apart from 7 to 9.
+The numbers are those of the rules in NOTES.md. The proofs share three gaps:
 
-1. **Removal.** A segment's file is removed only if the catalog that was just loaded has it as sealed
-   and verified. Only the open segment is cut or written to, and only past its committed bytes,
-   or else replaced by a copy of those. The only other files written are the catalog, the count, the
-   indexes and cold storage's, and those in 8. What a recovery counts as verified is there too.
-   - An upload is recorded as verified only after each of its parts was fetched back with its
-     SHA-256, since the object was last assembled. Those digests are of the bytes read from its
-     segments' files, end to end, and an upload keeps them from stage to stage.
-   - That the upload which was read back is still the catalog's, and passes over no segment, is
-     checked on every call.
-   - Cold storage is given those digests to assemble by. That it refuses other parts is only tested.
-2. **Reading.** A read that succeeds outputs each record in the typed ranges exactly once and in
-   order, and no others. One that fails has output the start of that. Each record's bytes were read
-   or fetched along with their CRC-32C under that number, and are printed unchanged.
-   - Undamaged frames give back the records that were appended. That a read goes to the right
-     frames, and so succeeds, is only tested. A CRC-32C misses about one random damage in 2^32.
+- Each is about one command. None covers others running beside it, or a disk in a power cut.
+- They go by the catalog. That the files still have the sizes and the contents that it says isn't
+  proved. Apart from 7 to 9, they also trust it to be the latest.
+- They say what a command may do, and what's so if it succeeds. That it does succeed is only tested.
+
+1. **Removal.** A segment's file is removed only if the catalog has it as sealed and verified. Only
+   the open segment is cut or written to, and its committed bytes stay as they are.
+   - An upload counts as verified only after all of it was fetched back, with the SHA-256 of what
+     was read from its segments. So "verified" means a faithful copy, and with `--accept-damage`
+     that's a copy of the damage too. A recovery can also mark segments as verified, as 8 describes.
+   - That no segment is passed over, and so counts as verified with no upload, is checked on every
+     call. That cold storage refuses a damaged part is only tested.
+2. **Reading.** A read that succeeds prints each record in your ranges exactly once and in order, and
+   no others. One that fails has printed the start of that. Each record is printed as it was stored,
+   and only if its checksum fits its bytes and its number.
+   - Undamaged bytes give back the records that were appended. The checksum, a CRC-32C, misses about
+     one random damage in 2^32.
    - What each range's text means is proved. Splitting the command line into them is only tested.
-3. **Joining.** A read's fetches are its plan's, in order, at the catalog's prices. The plan is for
-   just the blocks with a record that's still owed, and that was dropped or tried locally. It joins
-   neighbors exactly when the bytes between them cost less than a request, and never costs more than
+   - That a read finds an intact copy when there is one isn't proved (REVIEWS.md, bug 3).
+3. **Joining.** A read asks cold storage only for blocks with a record that it still needs, and only
+   if that record's segment isn't local or has been tried. It joins neighboring fetches exactly when
+   the bytes between them cost less than a request. Leaving retries aside, that never costs more than
    fetching each block alone.
-   - Any other fetch is of one of those blocks alone. That it takes damage to cause one is only
-     tested.
-   - The blocks cover their bundle end to end. Their sizes and the printed bill are only tested.
-4. **Durability.** A range is acknowledged only after the next of the given records were written
-   under those numbers, their file was synced, and a catalog that has them was then saved durably.
-   So was the count. A batch that succeeds acknowledges all of its records. Except in a recovery,
-   no saved catalog forgets a bundle or an unverified segment of the one it was loaded from.
-   - Splitting the input into batches of lines, and the text of `appended`, are only tested.
-5. **Budget.** An append writes only what keeps the local segments within the budget, by the
-   catalog's sizes. That the files have those sizes is only tested.
-6. **Damage.** As in 2, a record is only given along with its checksum under its number. That the
-   search finds the intact records, and isn't misled by frames inside a line, is only tested.
-7. **Acknowledged records.** Except in a recovery, no segment is cut, written to or removed, and no
-   catalog is replaced, unless the loaded catalog has as many records as the loaded count. The count
-   is only ever set to that of the catalog just saved. That it reads back is only tested.
-   - A segment's file is opened for writing only after it was found to have no other hard link, or
-     was replaced by its own copy.
-8. **Recovery.** It only lists and fetches from cold storage. It cuts and removes no segment, and
-   replaces one only by its own bytes. It touches neither them nor the catalog until it has looked
-   through the files without refusing. Otherwise it only writes the count, indexes and HOT/recovery.
-   - That each intact record that it found is in a bundle that the new catalog reads from, or in a
-     segment that doesn't count as verified, is checked on every call.
-   - The report that it works out has every record that the new catalog has as lost and the old one
-     didn't. The rest of the report, and printing it, are only tested.
+   - Any extra fetch is of one of those blocks. That only damage causes one is only tested, as are
+     the blocks' sizes and the printed bill.
+4. **Durability.** `append` acknowledges records in the order given, and only after they're synced
+   under those numbers and the catalog and HOT/count have been saved. Except in a recovery, the
+   catalog never forgets a bundle or an unverified segment.
+   - Splitting the input into lines, and the text of `appended`, are only tested.
+5. **Budget.** An append writes only what keeps the local segments within the budget.
+6. **Damage.** As in 2, a record is only given if its checksum fits. That the search finds the intact
+   records around damage, and isn't misled by frames inside a line, is only tested.
+7. **Acknowledged records.** While the catalog has fewer records than HOT/count, no command but
+   `recover` changes a segment or replaces the catalog. A segment's file that has another hard link
+   is copied before it's written to.
+   - HOT/count is only ever set to the count of the catalog just saved, or to 0. `init` sets it to 0
+     even if it was higher. That nothing else does, and that it reads back, are only tested.
+8. **Recovery.** `recover` changes nothing in cold storage. It cuts and removes no segment, and
+   replaces one only by its own bytes. If it refuses, it hasn't touched the segments or the catalog.
+   - That it keeps each intact record, in a bundle or in a segment that won't be dropped without an
+     upload, is checked on every call. But that check counts a bundle that wasn't fetched as intact,
+     so it can miss a loss, or let the only good copy be dropped (REVIEWS.md, bugs 1 and 2).
+   - The report that it works out has every record that it newly marks as lost. Which records those
+     are, the rest of the report, printing it and the exit code are only tested.
    - Finding the intact records, comparing copies and the cost are only tested.
-9. **Numbers.** The recovered catalog has at least as many records as the old one, the count, the
-   indexes and the intact records that were found. Counting a damaged end is only tested.
-   - No segment is cut, written to or removed by another command unless HOT/recovery was just found
-     not to exist. A recovery makes that before it lists the bundles, and removes it only once the
-     catalog is saved, or if it fails while looking and the folder wasn't there before.
-10. **Trimming enough.** `trim` succeeds only after it has loaded a catalog whose local segments take
-    at most SIZE, leaving out those that were begun since it started. No catalog that it saves has
-    other settings or another record count than the one that it was loaded from.
-    - That the files match the catalog, that it finishes, what it prints and the reading of SIZE's
-      text are only tested.
-11. **Trimming no more.** It removes a segment only if that and the later ones take more than SIZE,
-    in the catalog that it has just loaded.
+9. **Numbers.** After a recovery, the next number is past every record that the old catalog,
+   HOT/count or the indexes have, and past every intact record that was found. While a recovery is
+   unfinished, no other command changes a segment.
+   - Reading those files, and counting the records in a damaged end, are only tested.
+10. **Trimming enough.** When `trim` succeeds, the local segments take at most SIZE, apart from what
+    was appended meanwhile. It changes no setting, and the next record's number stays the same.
+    - Reading SIZE's text, what it prints and its exit code are only tested.
+11. **Trimming no more.** It removes a segment only if that and the later ones take more than SIZE.
 
 ## What's only tested
 
