@@ -75,3 +75,117 @@ README.md or NOTES.md names each of these, or the rule that leads to it.
   the old store's folder in COLD, and refuses `--store` for that one.
 - **`trim 0` can succeed and leave a segment's file.** After `printf aaa > $S; h recover`, it exits
   with 0 and the file stays, since the catalog doesn't count it. I only saw a few bytes left so.
+
+## 2027-01-07, second review, at 21d8975
+
+The code is the same, so the bugs and gaps above are still open, and the numbers go on from theirs.
+`h`, `S` and `hit` are as above. A case that has its own `init` skips the three records.
+
+### What I tried
+- A good file put back in the middle of an upload or a recovery. Damage that removes or adds bytes.
+- An append that needs room while `offload` runs, and HOT swapped under a read.
+- Noise in a 74 MB bundle and a 1 GB one, a read of 100,000 ranges, and prices of 0.
+- The wrong COLD, a copy of the store that went further, and one folder as both HOT and COLD.
+- These showed nothing wrong: binary lines that trickle in across the one-second commits, signals in
+  the middle of a line, closed standard streams, and odd names for HOT.
+
+I didn't try a full disk or a power cut either.
+
+### Bugs
+
+**4. A record that `recover` has just brought back is destroyed, if an upload was unfinished.** Unlike
+bug 1, this needs no `--accept-damage`.
+
+    cp $S good; hit $S 10; h recover                          # lost 1-1
+    timeout 1.5 hotcold hot cold --fail-percent 0 --latency 1s offload --all   # 1 of 1 part sent
+    cp good $S; h recover                                     # recovered 1-1
+    h read                                                    # aaa, bbb, ccc
+    h trim 0                                                  # dropped 0-2, exit code 0
+    h read 1                                                  # record 1 is damaged, exit code 1
+
+The last read should print `bbb`, by rules 1 and 8. These are the steps that README.md advises, and
+NOTES.md lets an upload go on only if its segments are as they were. Instead the damaged bytes were
+verified, and the only intact copy was removed with no warning. A later `recover` exits with 0 and
+reports no loss. It's the same with `timeout 2.5`, which stops at "to be read back". If the first
+`offload` finishes, the record survives.
+
+**5. When a block is missing from the middle of a file, every record after it is reported lost.** That's
+what `dd conv=noerror` leaves when it copies a file off a failing disk.
+
+    h init; seq -f 'line %g' 0 9999 | h append; h seal
+    cp $S good; { head -c 4096 good; tail -c +8193 good; } > $S
+    h recover                         # lost 323-9999
+    h read 5000                       # record 5000 is lost, exit code 1
+
+It should print `lost 323-638`, as the frames of the other 9,361 are whole. Rules 6 and 8 say so,
+and this isn't one of README.md's three limits. It's the same for a bundle. The bytes are kept, and
+`recover` finds the records once the gap is filled with 4,096 zeros, but nothing tells the user that.
+
+**6. If damage makes the open segment longer, `append` cuts into an intact, acknowledged record.**
+
+    h init; printf 'aaa\nbbb\nccc\n' | h append
+    sed -i s/aaa/aaaaa/ $S            # as when someone edits a line by hand
+    echo ddd | h append               # appended 3-3, exit code 0
+    h recover                         # lost 0-0, lost 2-2
+
+Only record 0 should be lost, by rules 6 and 7. A `recover` before the append prints just `lost 0-0`,
+and `bbb` and `ccc` then read. The append overwrote the end of record 2, with no warning.
+
+**7. An append that needs room waits out the whole of a running `offload`.**
+
+    h init --budget 100K --segment-size 1K --bundle-size 1K
+    seq -f 'line %094g' 1 984 | h append
+    h --latency 500ms offload & sleep 1
+    seq -f 'line %094g' 1 1 | h --latency 500ms append        # 108 s, in five runs of five
+
+It should take about 2 s, as it does with no `offload` running, since the first bundle frees enough.
+It waited for all 54, and after 10 s it advised ending the run that has the lock. README.md says to
+run `offload` "so that appends needn't wait for uploads".
+
+**8. In a large bundle, 1 MB of noise takes `recover` two minutes.**
+
+    h init --bundle-size 1G --budget 2G
+    seq -f 'line number %.0f of an ordinary log, with some text after it' 1 15000000 | h append
+    h trim 0; dd if=/dev/urandom of=$(ls cold/*/*) bs=1M seek=1 count=1 conv=notrunc
+    rm -r hot; h recover              # 127 s
+
+README.md says about a second for each 5 MB of damage. The same bundle with one wrong byte takes
+5 s, and 1 MB of noise in a 74 MB bundle takes 1 s.
+
+**9. A recovery that's run again reports a loss in a bundle that has been put right.**
+
+    h trim 0; echo d | h append; h trim 0; B=$(ls cold/*/* | head -1)
+    cp $B good; hit $B 10; rm -r hot
+    h recover > /dev/full             # or kill it after the first bundle
+    cp good $B; h recover             # lost 1-1, exit code 3
+
+It should print `recovered 0-3` and exit with 0, since every record is intact. `read` does print
+them all, and one more `recover` prints `recovered 1-1`.
+
+**10. If HOT and COLD are one folder, an interrupted recovery can't be run again as it was.** `init`
+accepts `hotcold . .`. After two rounds of `append` and `trim 0`, remove the catalog, and kill
+`recover` once it has a file in `recovery/`. README.md says to run it again with the same options,
+but it then refuses: "the cold folder has several stores", of which one is `recovery`.
+
+### Gaps for the owner to decide
+README.md or NOTES.md names each of these, or the rule that leads to it.
+
+- **A read can mix two stores, and exit with 0.** I made two stores of 300,000 lines of one length,
+  with 1M segments, and moved the second to HOT while a `read` waited on its pipe. It printed 65,536
+  records of the first and 234,464 of the second. It only looks for another store when it reads the
+  catalog.
+- **`recover` on a healthy store takes in a copy's records.** After `cp -a hot two`, append to `two`
+  and trim it to 0. `h recover` then prints that record as recovered, and it's in this log too.
+- **With no catalog, the wrong COLD binds HOT to someone else's store,** if that's the only one there
+  and it contradicts nothing. `recover` prints the dropped records as lost, and then refuses the right
+  COLD. Removing the new catalog mends it, but the error doesn't say so.
+- **Restoring HOT/count with an old catalog loses records silently.** The next append overwrites the
+  open segment's newer records and takes their numbers, and `recover` then reports nothing.
+- **After a dead disk, `recover` exits with 0 and uses numbers again,** if the last records were never
+  uploaded. It can't know of them, but it gives no warning that there may have been some.
+- **A line that holds another store's segment can pass for records.** With that line cut short and
+  HOT/count gone, `recover` printed one of the frames inside it as recovered, and `read` gave it.
+- **An upload that `recover` cancels leaves its parts in COLD.** They were still there after the
+  same records were uploaded again, and `status` doesn't count them.
+- **At a request price of 0, nothing is joined,** not even blocks that touch. That's SPEC.md's rule to
+  the letter, but reading 5 MB took 317 requests and 6 s.
