@@ -1,6 +1,6 @@
 // Puts a good copy of a damaged segment back. Once `recover` has seen it, its records are safe.
 import server/scenarios { read_file_bytes, write_file }
-import ./harness { command_line, first_segment, flip_byte, hotcold, output_of, with_store }
+import ./harness { command_line, first_segment, flip_byte, hotcold, lines, output_of, with_store }
 
 fn saved(path: Str) -> List<u8> { read_file_bytes(path) else panic("the test made it") }
 
@@ -48,5 +48,78 @@ test "damage that was accepted is reported as a loss, once" with scenarios {
     result = hotcold("recover")
     expect result.stdout == "lost 1-1\nnext record 3\n" and result.exit_code == 3
     expect output_of("recover") == "next record 3\n"
+  })
+}
+
+type Number = Int where 0 <= it < 6
+type Requests = Int where 0 <= it <= 7
+type Sending = not_begun | killed_after(Requests) | finished
+type Dropping = nothing | by_trim | by_append
+
+// Records are damaged, perhaps uploaded and put back, and then `recover` runs.
+data Round {
+  damaged: Set<Number>,
+  recovers_first: Bool,
+  sending: Sending,
+  put_back: Set<Number>,
+  dropping: Dropping,
+}
+
+type Rounds = List<Round> where 1 <= it.size <= 3
+
+// Each segment has two records, whose frames take 10 bytes each.
+fn segment_with(number: Number) -> Text { "hot/segments/{(number / 2 * 2).zero_pad(17)}" }
+
+fn set_letter(number: Number, letter: u8) {
+  var contents = read_file_bytes(segment_with(number)) else return
+  contents[number % 2 * 10 + 1] = letter
+  write_file(segment_with(number), contents)
+}
+
+// Adds the records that the local segments have intact, since `recover` finds those.
+fn recover_into(edit safe: Set<Int>) {
+  expect hotcold("recover").exit_code is 0 | 3
+  for number in 0..6 {
+    if read_file_bytes(segment_with(number))?.get(number % 2 * 10 + 1) == 'r' { safe.add(number) }
+  }
+}
+
+fn expect_to_read(numbers: Set<Int>) {
+  for number in numbers { expect output_of("read {number}") == lines(number, number) }
+}
+
+test "no command removes the last intact copy of a record that recover has found" (rounds: Rounds)
+    with scenarios {
+  with_store("--segment-size 20 --bundle-size 40 --part-size 25 --budget 60", () => {
+    _ = output_of("append", lines(0, 5))
+    _ = output_of("seal")
+    var safe = Set<Int>()
+    for round in rounds {
+      for number in round.damaged {
+        set_letter(number, '?')
+        _ = safe.swap_remove(number)
+      }
+
+      if round.recovers_first { recover_into(edit safe) }
+      match round.sending {
+        :not_begun => {}
+        :killed_after(requests) =>
+          kill_after(1s * requests + 500ms, "offload --all --accept-damage")
+        :finished => _ = hotcold("offload --all --accept-damage")
+      }
+
+      for number in round.put_back { set_letter(number, 'r') }
+      recover_into(edit safe)
+      match round.dropping {
+        :nothing => {}
+        :by_trim => _ = hotcold("trim 20")
+        :by_append => _ = hotcold("append", lines(100, 101))
+      }
+
+      expect_to_read(safe)
+    }
+
+    _ = output_of("trim 0")
+    expect_to_read(safe)
   })
 }
