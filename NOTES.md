@@ -21,6 +21,7 @@ None.
 10. When `trim` succeeds, the local segments take at most SIZE, apart from what was appended
     meanwhile.
 11. `trim` never removes a segment once the rest fit.
+12. Once `recover` has found an intact copy of a record, no later command removes the last intact one.
 
 ## Other rules
 - A record is a line's bytes without its LF, so a CR is kept. It may be empty, and the last line
@@ -77,7 +78,8 @@ None.
   nothing for it. If a lost record's file is put back, the next `recover` prints it as recovered.
 - A bundle that the catalog has is trusted without a fetch if it's listed with its size, has its
   index, has no known damage and overlaps nothing new. If it's missing, its local segments are
-  uploaded again.
+  uploaded again. Damage that `--accept-damage` uploaded is known. An earlier version didn't note
+  it, so each of that version's bundles that still has a local segment is fetched once.
 - Segments are verified oldest first. So once `recover` finds one with no verified copy, the later
   ones are uploaded again too.
 - The newest segment stays open after `recover`, unless it's known to have been sealed or has lost

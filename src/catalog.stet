@@ -29,9 +29,12 @@ pub fn Extent.is_empty(self) -> Bool { @first == @end }
 
 pub fn Extent.range(self) -> Range { Range { first: @first, end: @end } }
 
+// Whether a bundle has an intact copy of each of its records. Earlier versions didn't say.
+pub type Condition = intact | damaged | unknown
+
 // The fingerprint comes from the bundle's bytes and a random salt. So if a store is copied or
 // restored, the uploads that it then begins can't replace or disturb the original's.
-pub data Bundle { records: Extent, fingerprint: u64 }
+pub data Bundle { records: Extent, fingerprint: u64, condition: Condition = :unknown }
 
 pub fn Bundle.object_name(self) -> Text { "{@records.first.zero_pad(17)}-{@fingerprint.hex(16)}" }
 
@@ -225,7 +228,13 @@ pub fn Catalog.record_verified(edit self, upload: Upload) {
   // No segment is passed over, which would then count as verified too.
   require @sealed.all(each => each.end <= @verified_end() or each.first >= upload.records.first)
   claim @bundles
-    == old @bundles + [Bundle { records: upload.records, fingerprint: upload.fingerprint }]
+    == old @bundles + [
+      Bundle {
+        records: upload.records,
+        fingerprint: upload.fingerprint,
+        condition: upload.condition,
+      },
+    ]
 
   @bundles.push(upload.bundle())
   @upload = none

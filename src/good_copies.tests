@@ -1,4 +1,5 @@
 // Puts a good copy of a damaged segment back. Once `recover` has seen it, its records are safe.
+import codec
 import server/scenarios { read_file_bytes, write_file }
 import ./harness { command_line, first_segment, flip_byte, hotcold, lines, output_of, with_store }
 
@@ -48,6 +49,35 @@ test "damage that was accepted is reported as a loss, once" with scenarios {
     result = hotcold("recover")
     expect result.stdout == "lost 1-1\nnext record 3\n" and result.exit_code == 3
     expect output_of("recover") == "next record 3\n"
+  })
+}
+
+fn write_hex(path: Str, hex: Str) { write_file(path, codec.from_hex(hex) else panic("it's hex")) }
+
+test "a bundle from an earlier version is fetched once, before it stands in for a segment"
+    with scenarios {
+  harness.with_no_store(() => {
+    // That version left these after `offload --all --accept-damage`. Its catalog has no condition.
+    write_hex(
+      "hot/catalog",
+      "889717bf340039e34b4f7c0f9179c0e7ee83241fc090fcfa030300877a05623e7c730f833299d6a5c0b61900"
+        + "4082183745661950c3011b000000041a0000801b000000401a0000801b00000001e0a102b692f7fe83241fc0"
+        + "90fcfa030018181fcca00292aad3627e503465626361363963313564356164316160a103241fc090fcfa0300"
+        + "1818605e3d6f23",
+    )
+    write_hex("hot/index/00000000000000000", "82c090abed00a10245e4fcfa0318181fae2712")
+    good = "036161615bf2222903626262849eca73036363633c793c8b"
+    write_hex(first_segment, good)
+
+    is_damaged = each(true, false)
+    write_hex(
+      "cold/4ebca69c15d5ad1a/00000000000000000-7e62d3aa9202a0cc",
+      if is_damaged { good.replace("626262", "625862") } else { good },
+    )
+
+    expect output_of("recover") == "next record 3\n"
+    if not is_damaged { expect harness.bytes_billed(hotcold("recover")) == 0 }
+    expect output_of("trim 0") == "dropped 0-2\n" and output_of("read") == "aaa\nbbb\nccc\n"
   })
 }
 

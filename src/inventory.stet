@@ -126,7 +126,11 @@ pub fn Inventory.survey_bundles(self) -> List<FoundBundle> {
     rivals.push(seen.size - 1)
   }
 
-  seen.map(each => FoundBundle { fingerprint: each.object.fingerprint, survey: each.survey })
+  seen.map(each => FoundBundle {
+    fingerprint: each.object.fingerprint,
+    survey: each.survey,
+    is_assumed: not each.was_read and known[each.object.listed.name].condition is :unknown,
+  })
 }
 
 // The catalog's bundles by name, apart from those that it knows to be damaged or partly needed.
@@ -137,9 +141,12 @@ fn Inventory.sound_bundles(self) -> Map<Text, Bundle> {
   Map.of(chosen + spares.map(each => each.bundle), bundle => (bundle.object_name(), bundle))
 }
 
+// A trusted bundle counts as intact, and its local segments may then be dropped.
 fn Inventory.can_trust(self, bundle: Bundle, listed: Listed) -> Bool {
-  listed.size == bundle.records.size
-    and @overlapping(bundle.records).all(segment => @has_segment(segment.survey.sound))
+  local = @overlapping(bundle.records)
+  (bundle.condition is :intact or (bundle.condition is :unknown and local.is_empty()))
+    and listed.size == bundle.records.size
+    and local.all(segment => @has_segment(segment.survey.sound))
     and load_note(@hot, listed.name) is none
     and @hot.load_blocks(bundle) is not none
 }

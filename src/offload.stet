@@ -4,7 +4,7 @@
 import backoff { Backoff }
 import io
 import sha256
-import ./catalog { Catalog, Extent }
+import ./catalog { Catalog, Condition, Extent }
 import ./cold
 import ./failure { Failure }
 import ./hot { HotFolder }
@@ -70,12 +70,18 @@ fn begin_upload(hot: HotFolder, catalog: Catalog, segments: [Extent], accepts_da
       and upload.has_digests_of(bytes_read())
   }
 
+  // A recovery takes an intact bundle on trust, so no damage may go up under that name.
+  claim before Catalog.begin_upload(_, upload) {
+    upload.condition is :damaged or not Index.add_segment returned false
+  }
+
   claim before PartHasher.add(_, added) {
     last Index.add_segment(_, segment, added, _) returned is_sound
       and (is_sound or accepts_damage or is_damage_known(catalog, segment, added) returned true)
   }
 
   var index = Index(segments[0].first), hasher = PartHasher(catalog.policy.part_size)
+  var condition = Condition.intact
   for at, segment in segments {
     invariant HotFolder.read_segment.calls.size == at and hasher.added == bytes_read()
     invariant hasher.added.size == segments[..at].sum(each => each.size)
@@ -86,6 +92,7 @@ fn begin_upload(hot: HotFolder, catalog: Catalog, segments: [Extent], accepts_da
       fail Failure.damaged_segment(segment.first)
     }
 
+    if not is_sound { condition = :damaged }
     hasher.add(stored)
   }
 
@@ -95,7 +102,7 @@ fn begin_upload(hot: HotFolder, catalog: Catalog, segments: [Extent], accepts_da
     size: segments.sum(segment => segment.size),
   }
 
-  upload = hasher.into_upload(records, salt: Random.bytes(8))
+  upload = Upload { ..hasher.into_upload(records, salt: Random.bytes(8)), condition }
   hot.save_index(records, index)
   hot.change((edit latest) => latest.begin_upload(upload))
 }

@@ -1,11 +1,17 @@
 // Works out a catalog from what's left of a store. It's only given files that agree with each
 // other.
-import ./catalog { Bundle, Catalog, Extent, Stretch }
+import ./catalog { Bundle, Catalog, Condition, Extent, Stretch }
 import ./salvage
 import ./selection { Range, Selection }
 import ./survey { Survey }
 
-pub data FoundBundle { fingerprint: u64, survey: Survey }
+// A survey is assumed if the bundle wasn't read, and the catalog doesn't know its condition.
+pub data FoundBundle { fingerprint: u64, survey: Survey, is_assumed: Bool = false }
+
+fn FoundBundle.condition(self, records: Extent) -> Condition {
+  if @is_assumed { return :unknown }
+  if Selection.of(@survey.intact).has_all([records.range()]) { :intact } else { :damaged }
+}
 
 pub data Remains {
   segments: List<Survey> = [],      // in order, and no two have the same record
@@ -132,8 +138,9 @@ fn candidates_of(bundles: [FoundBundle], unverified: Size, count: Size) -> List<
     following = bundles[at + 1..].first_where(each => each.survey.sound.first >= file.sound.end)
     var limit = following?.survey.sound.first else count
     if unverified >= file.sound.end { limit = min(limit, unverified) }
-    bundle = Bundle { records: extent_of(file, limit), fingerprint: found.fingerprint }
-    if not bundle.records.is_empty() { candidates.push(Candidate { bundle, intact: file.intact }) }
+    records = extent_of(file, limit)
+    bundle = Bundle { records, fingerprint: found.fingerprint, condition: found.condition(records) }
+    if not records.is_empty() { candidates.push(Candidate { bundle, intact: file.intact }) }
   }
 
   candidates
