@@ -83,7 +83,8 @@ None.
 - Segments are verified oldest first. So once `recover` finds one with no verified copy, the later
   ones are uploaded again too.
 - The newest segment stays open after `recover`, unless it's known to have been sealed or has lost
-  its last records. An upload goes on if its segments and index are as they were.
+  its last records. An upload goes on if its index and its segments' sizes are as they were, and
+  either it's intact or their bytes haven't changed.
 - `recover` keeps an index that survived if it fits its bundle and has smaller blocks than a new one.
 - While a recovery is unfinished, only `read`, `status` and `recover` start. An append that was
   already running waits for it. A refusal leaves it unfinished if it was already, or if two copies

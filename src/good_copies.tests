@@ -31,6 +31,22 @@ test "a record that was recovered outlives an unfinished upload of its damage" w
   })
 }
 
+test "an upload goes on after a recovery if its segment is no better than it was" with scenarios {
+  with_store("", () => {
+    good = damage_one_of_three()
+    was_intact = each(true, false)
+    if was_intact { write_file(first_segment, good) }
+    kill_after(1500ms, "offload --all --accept-damage")
+    if was_intact { flip_byte(first_segment, 10) }
+
+    expect hotcold("recover").stdout == "lost 1-1\nnext record 3\n"
+    expect output_of("status").contains("1 of 1 part sent")
+    _ = output_of("trim 0")
+    expect output_of("recover")
+      == "{if was_intact { "recovered 1-1\n" } else { "" }}next record 3\n"
+  })
+}
+
 test "a record that's put back outlives the damage that was accepted" with scenarios {
   with_store("", () => {
     good = damage_one_of_three()

@@ -156,8 +156,7 @@ fn assemble(upload: Upload) -> List<Size> {
 }
 
 fn send_part(hot: HotFolder, catalog: Catalog, upload: Upload, part: Size) {
-  segments = catalog.sealed.filter(segment => segment.first >= upload.records.first)
-  bytes = read_across(hot, segments, upload.offset_of(part), upload.size_of(part))
+  bytes = read_part(hot, catalog, upload, part)
   if sha256.sha256(bytes) != upload.digests[part] {
     // This upload could never be verified. Bundling again will name the damaged segment.
     cold.discard_parts(upload.object_name())
@@ -168,10 +167,18 @@ fn send_part(hot: HotFolder, catalog: Catalog, upload: Upload, part: Size) {
   cold.put_part(upload.object_name(), part, bytes)
 }
 
-// Reads from the segments as if they were one file.
-fn read_across(hot: HotFolder, segments: [Extent], offset: Size, size: Size) -> List<u8> {
+// Whether the upload has each record that's intact in its segments, which may have been mended.
+pub fn is_as_good_as_segments(hot: HotFolder, catalog: Catalog, upload: Upload) -> Bool {
+  upload.condition is :intact
+    or upload.all_parts()
+      .all(part => sha256.sha256(read_part(hot, catalog, upload, part)) == upload.digests[part])
+}
+
+// Reads from the upload's segments as if they were one file.
+fn read_part(hot: HotFolder, catalog: Catalog, upload: Upload, part: Size) -> List<u8> {
+  (offset, size) = (upload.offset_of(part), upload.size_of(part))
   var bytes = List<u8>(), start = 0
-  for segment in segments {
+  for segment in catalog.sealed.filter(each => each.first >= upload.records.first) {
     from = max(offset - start, 0)
     to = min(offset + size - start, segment.size)
     if from < to {

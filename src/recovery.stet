@@ -7,6 +7,7 @@ import ./failure { Failure }
 import ./hot { HotFolder, find_catalog }
 import ./index { Index }
 import ./inventory { Inventory, load_note }
+import ./offload
 import ./options { PolicyOptions }
 import ./policy { default_policy }
 import ./rebuild { Remains }
@@ -95,6 +96,13 @@ pub fn recover(
     last take_stock returned remains and rebuild.keeps_every_record(now, remains) returned true
   }
 
+  // An upload that goes on will have its segments dropped.
+  claim before HotFolder.save_recovered(_, now) {
+    if now.upload is some(upload) {
+      last offload.is_as_good_as_segments(_, _, upload) returned true
+    }
+  }
+
   // No number that was given out is taken back.
   claim before HotFolder.save_recovered(_, now) {
     last find_catalog returned found
@@ -111,7 +119,11 @@ pub fn recover(
     }
 
     remains = take_stock(hot, was, bucket_name)
-    catalog = rebuild.rebuild(was, remains)
+    var catalog = rebuild.rebuild(was, remains)
+    if catalog.upload is some(upload) and not offload.is_as_good_as_segments(hot, catalog, upload) {
+      catalog.cancel_upload()
+    }
+
     if not rebuild.keeps_every_record(catalog, remains) { panic("the catalog leaves out a record") }
     report = report_on(was, catalog, untold_report(hot))
     hot.save_note("report", bytes.encode(report))
