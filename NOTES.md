@@ -11,8 +11,8 @@ None.
    never raises my bill.
 4. Once I'm told that a record was appended, no crash, power cut or failed request loses it.
 5. An append never takes the local segments over their budget.
-6. Damage costs me only the records that it touched, and I'm never given a damaged record, or one
-   under the wrong number. README.md gives the limits.
+6. Damage costs me only the records that it touched, even when it adds or removes bytes, and I'm
+   never given a damaged record, or one under the wrong number. README.md gives the limits.
 7. No command cuts off or overwrites an acknowledged record, within the limits that README.md gives.
 8. Recovery gives me back every intact record under its own number, and never destroys one, wherever
    it's interrupted.

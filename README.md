@@ -142,17 +142,31 @@ A dropped segment frees no disk space while a linked copy still has it.
 
 A read stops at a damaged record. The intact ones around it can still be read, from a local segment
 or from cold storage: the next sound frame is searched for, and its checksum gives its number. That
-takes about a second for each 5 MB of damage. There are three limits, where the bytes can't settle
-which record is which.
+takes about a second for each 5 MB of damage. If damage has added or removed bytes, the records after
+it have moved, and a read may fail at them until you run `recover`.
+
+There are some limits, where the bytes can't settle which record is which. `recover` reports a record
+that it can't place as lost.
 
 - **One record alone between two damaged stretches** reads as damaged if either has enough noise to
   hold a false frame by chance. The bound is about 2 million, for its bytes times its records, such
-  as 12 KB of 70-byte lines. Zeros don't count, and nor does damage that spared the lengths. Below
-  that bound, noise can pass for a record: about once in 20,000 for a 4 KB block of such lines, and
-  once in 1,000 at worst.
+  as 12 KB of 70-byte lines. Zeros don't count, and nor does damage that spared the lengths. If bytes
+  were removed, the bound is for both stretches together, and zeros count. Below that bound, noise
+  can pass for a record: about once in 20,000 for a 4 KB block of such lines, and once in 1,000 at
+  worst.
+- **A few records after a great many that were removed.** Each sound record in a row vouches for
+  16,384 removed ones, up to 268 million in all, so it takes 62 to show that a million have gone. Any
+  number will do if they end where the catalog, HOT/count or the next segment says, and none if they
+  begin past the last two. A file's last record, if it's damaged, passes for a later one about once
+  in 260,000 when neither of those rules that out.
+- **Records that moved, in a file whose end is damaged too,** may need the catalog or HOT/count to
+  show that their numbers were given out. That's so of a single one, and of a few that could be the
+  text of a torn last line. Without those files, their numbers may be used again.
+- **A byte belongs to one record.** If a record's last byte is removed, and the next record begins
+  with the same value, it's the next one that's lost.
 - **Sound frames that contradict each other,** in a segment that's damaged in several places, read
-  as damaged unless their neighbors show which are real. That takes a stray copy of other records,
-  or a damaged line that holds frames as its text.
+  as damaged unless their neighbors show which are real. That takes a stray or repeated copy of other
+  records, or a damaged line that holds frames as its text.
 - **A line that was made to hold other records' frames,** checksums and all, can pass for them once
   it's damaged itself. A CRC only guards against accidents.
 

@@ -81,8 +81,8 @@ pub fn Delivery.deliver_from(edit self, extent: Extent, stored: [u8]) {
   head = salvage.first_run(extent, stored)
   @deliver_by_lengths(head.records, stored, sure_of: head.records.end)
 
-  // The search is only of use for what's beyond the first damaged record.
-  if not @is_due_before(extent.end) or @is_due_before(head.records.end + 1) { return }
+  // The search is only of use for what's beyond the first run.
+  if not @is_due_before(extent.end) or @is_due_before(head.records.end) { return }
   for run in salvage.later_runs(extent, stored, head) {
     if @is_due_before(run.records.first) { return }
     @deliver_by_lengths(run.records, stored[run.offset..], sure_of: run.records.end)

@@ -61,6 +61,21 @@ pub fn size_of(record: [u8]) -> Size {
   varint_size + record.size + checksum_size
 }
 
+pub fn Frame.size(self) -> Size { size_of(@payload) }
+
+// Whether the bytes are this record's frame by their length, or else by their checksum.
+pub fn is_one_frame(bytes: [u8], number: Size) -> Bool {
+  var input = cursor.new(bytes)
+  if next(edit input) is not none and input.is_at_end() { return true }
+  end = bytes.size - checksum_size
+  for start in 1..=end {
+    payload = bytes[start..end]
+    if size_of(payload) <= bytes.size { return bytes.le32(end) == checksum(number, payload) }
+  }
+
+  false
+}
+
 pub spec fn Frame.ends_at(self, stored: [u8], end: Int) -> Bool {
   has_at(stored, end - 4 - @payload.size, @payload, @checksum)
 }

@@ -11,7 +11,7 @@ import ./failure { Failure }
 import ./hot { HotFolder }
 import ./index { Block, Index, decode_blocks }
 import ./rebuild { FoundBundle }
-import ./salvage
+import ./salvage { Horizon }
 import ./selection { Selection }
 import ./survey { Contents, Survey }
 
@@ -35,21 +35,41 @@ pub type Inventory {
   hot: read HotFolder,
   was: read Catalog,
   bucket_name: Str,  // the store's folder in cold storage, for messages
+  count: Size?,      // from the count's file
+  files: List<Extent> = [],
   segments: List<Segment> = [],
 }
 
-pub fn Inventory.new(hot: HotFolder, was: Catalog, bucket_name: Str) -> Inventory {
-  Inventory { hot, was, bucket_name }
+pub fn Inventory.new(
+  hot: HotFolder,
+  was: Catalog,
+  bucket_name: Str,
+  count: Size? = none,
+) -> Inventory {
+  Inventory { hot, was, bucket_name, count }
+}
+
+// The count has all that was acknowledged, unless it's older than the file.
+fn Inventory.horizon_of(self, first: Size, end: Size?) -> Horizon {
+  given_out = max(@was.record_count(), @count else 0)
+  limit = if @count is some(count) and count > first { given_out } else { none }
+  Horizon { end: end else given_out, limit }
 }
 
 fn Inventory.read_segment(self, file: Extent) -> Contents {
-  Contents(file.first, @hot.read_whole_segment(file))
+  horizon = match @files.get(@files.partition_point(each => each.first <= file.first)) {
+    some(next) => Horizon { end: next.first, limit: next.first }
+    none => @horizon_of(file.first, none)
+  }
+
+  Contents(file.first, @hot.read_whole_segment(file), horizon)
 }
 
 // Returns the part of each segment that's needed, so that no two have the same record.
 pub fn Inventory.survey_segments(edit self) -> List<Survey> {
   var parts = List<Survey>(), furthest: Size = 0
-  for file in @hot.list_segments() {
+  @files = @hot.list_segments()
+  for file in @files {
     contents = @read_segment(file)
     digest = codec.hex(sha256.sha256(contents.stored))
     @segments.push(Segment { survey: contents.survey, digest })
@@ -90,7 +110,7 @@ fn check_agreement(one: Contents, one_name: Str, other: Contents, other_name: St
   }
 }
 
-data Object { listed: Listed, first: Size, fingerprint: u64 }
+data Object { listed: Listed, first: Size, fingerprint: u64, horizon: Horizon }
 
 // A bundle that's taken on the catalog's word wasn't read.
 data Seen { object: Object, survey: Survey, was_read: Bool }
@@ -98,10 +118,16 @@ data Seen { object: Object, survey: Survey, was_read: Bool }
 // Call this after `survey_segments`.
 pub fn Inventory.survey_bundles(self) -> List<FoundBundle> {
   known = @sound_bundles()
+  ends = Map.of(@was.cold_bundles().keys(), bundle => (bundle.object_name(), bundle.records.end))
   var seen = List<Seen>(), rivals = List<Size>()
   for listed in cold.list() {
     (first, fingerprint) = parse_object_name(listed.name) else continue
-    object = Object { listed, first, fingerprint }
+    object = Object {
+      listed,
+      first,
+      fingerprint,
+      horizon: @horizon_of(first, ends.get(listed.name)),
+    }
 
     // The listing is in order, so these are all the earlier bundles that overlap this one.
     rivals.retain(at => seen[at].survey.sound.end > first)
@@ -191,7 +217,7 @@ fn Inventory.examine(self, object: Object, rivals: [Object]) -> Seen {
 }
 
 fn fetch(object: Object) -> Contents {
-  Contents(object.first, download.fetch_whole(object.listed, object.first))
+  Contents(object.first, download.fetch_whole(object.listed, object.first), object.horizon)
 }
 
 fn Inventory.name_of(self, object: Object) -> Text { "{@bucket_name}/{object.listed.name}" }

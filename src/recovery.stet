@@ -153,7 +153,7 @@ fn take_stock(hot: HotFolder, was: Catalog, bucket_name: Str) -> Remains {
   hot.begin_recovery()
 
   // A refusal doesn't stop a store that has nothing to recover, as far as anything shows.
-  var inventory = Inventory(hot, was, bucket_name)
+  var inventory = Inventory(hot, was, bucket_name, count)
   {
     segments = inventory.survey_segments()
     Remains { segments, bundles: inventory.survey_bundles(), count, indexed_end: hot.indexed_end() }

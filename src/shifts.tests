@@ -3,6 +3,8 @@ import random
 import server/scenarios { read_file_bytes, remove_file, write_file }
 import ./frames
 import ./harness { files_in, first_segment, hotcold, output_of, with_store }
+import ./salvage { Horizon }
+import ./selection { Selection }
 import ./survey { Contents }
 
 fn saved(path: Str) -> List<u8> { read_file_bytes(path) else panic("the test made it") }
@@ -139,5 +141,74 @@ test "bytes that are added or removed cost exactly the records that they touched
         }
       }
     }
+  })
+}
+
+// Each record's frame takes 10 bytes.
+fn stored(first: Size, end: Size) -> List<u8> {
+  var out = List<u8>()
+  for number in first..end {
+    frames.put(edit out, number, "r{(number % 10_000).zero_pad(4)}")
+  }
+
+  out
+}
+
+fn found_in(bytes: [u8], horizon: Horizon = Horizon {}) -> Text {
+  runs = Contents(0, copy bytes, horizon).survey.intact
+  Selection.of(runs).ranges.map(run => "{run.first}-{run.end - 1}").join(" ")
+}
+
+test "a block that was copied twice costs nothing, even between other damage" {
+  (count, size) = each((20, 45), (2000, 4096))
+  var bytes = stored(0, count)
+  (bytes[13], bytes[bytes.size - 13]) = ('?', '?')
+  at = 5 * count + each(0, 3)
+  expect found_in(bytes[..at] + bytes[at - size..]) == "0-0 2-{count - 3} {count - 1}-{count - 1}"
+}
+
+test "the more records were removed, the more it takes to show it" {
+  (first, count, is_found) = each(
+    (16_000, 1, true),
+    (17_000, 1, false),
+    (17_000, 2, true),
+    (1_000_000, 50, false),
+    (1_000_000, 70, true),
+  )
+  bytes = stored(0, 3) + stored(first, first + count)
+  both = "0-2 {first}-{first + count - 1}"
+  expect found_in(bytes) == if is_found { both } else { "0-2" }
+  expect found_in(bytes, Horizon { end: first + count }) == both
+}
+
+test "records that were all edited alike don't pass for others" {
+  var bytes = stored(0, 200)
+  (position, change) = (each(1..10), each(1, 2, 32, 255))
+  for number in 100..200 { bytes[10 * number + position] ^= u8(change) }
+  expect found_in(bytes) == "0-99"
+}
+
+test "the frames in a damaged last line aren't taken for records that moved" {
+  var bytes = stored(0, 3)
+  first = each(3, 50)
+  frames.put(edit bytes, 3, concat(["skip", stored(first, first + each(1, 2)), "!"]))
+  expect not bytes[30..].has('\n')
+  match each(0..3) {
+    0 => bytes[30] = 0
+    1 => bytes[31] = '?'
+    else => bytes.truncate(bytes.size - 4)
+  }
+
+  expect found_in(bytes, Horizon { end: each(0, 3) }) == "0-2"
+}
+
+test "a stray block isn't taken for records that moved, if they'd be past the next file or the count"
+    with scenarios {
+  with_store("--segment-size 100", () => {
+    _ = output_of("append", harness.lines(0, 39))
+    write_file(first_segment, stored(0, 7) + stored(33, 36))
+    write_file("hot/segments/00000000000000030", stored(30, 37) + stored(50, 53))
+    expect hotcold("recover").stdout == "lost 7-9\nlost 37-39\nnext record 40\n"
+    expect output_of("read 0-6 10-36") == harness.lines(0, 6) + harness.lines(10, 36)
   })
 }

@@ -3,7 +3,7 @@ import cursor
 import ./catalog { Extent }
 import ./frames
 import ./index { Block }
-import ./salvage
+import ./salvage { Horizon }
 import ./selection { Range, Selection }
 
 // The bytes after a file's last intact record.
@@ -45,8 +45,8 @@ pub type Contents {
   pieces: List<Block>,
 }
 
-pub fn Contents.new(first: Size, take stored: List<u8>) -> Contents {
-  runs = salvage.runs_of_file(first, stored)
+pub fn Contents.new(first: Size, take stored: List<u8>, horizon: Horizon = Horizon {}) -> Contents {
+  runs = salvage.runs_of_file(first, stored, horizon)
   last = runs[runs.size - 1]
   survey = Survey {
     sound: Extent { first, end: last.records.end, size: last.end_offset() },
@@ -111,14 +111,14 @@ fn Contents.offset_of(self, number: Size) -> Size? {
 
 // What the file would hold if it ended with its last intact record before `end`.
 pub fn Contents.survey_before(self, end: Size) -> Survey {
-  var size = 0
+  var size = 0, stop = end
   if @pieces.last_where(each => each.records.first < end) is some(piece) {
     stop = min(end, piece.records.end)
     size =
       salvage.run_at(@stored, piece.offset, piece.records.first, stop, @stored.size).end_offset()
   }
 
-  Contents(@survey.sound.first, copy @stored[..size]).survey
+  Contents(@survey.sound.first, copy @stored[..size], Horizon { end: stop }).survey
 }
 
 // Returns the first record that's intact in both files, and isn't the same.

@@ -36,3 +36,13 @@ reads_around_damage
 
 # The index still has small blocks beyond the damage.
 hotcold read 400000 2>&1 > /dev/null | grep -q ' 16384 bytes'
+
+# A block that's missing from the bundle costs its 256 records, though all of the later ones move.
+bundle=$(ls cold/*/*)
+{ head -c $((1000 * 4096)) "$bundle"; tail -c +$((1001 * 4096 + 1)) "$bundle"; } > moved
+mv moved "$bundle"
+code=0
+hotcold recover > report || code=$?
+test "$code" = 3
+printf 'lost 512-767\nlost 128000-230399\nlost 256000-256255\nnext record 500001\n' | cmp - report
+test "$(hotcold read 256256- | cksum)" = "$(records 256256 500000 | cksum)"
