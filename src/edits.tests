@@ -1,6 +1,7 @@
 // Makes a segment longer than the store left it, as an edit by hand does.
 import server/scenarios { read_file_bytes, write_file }
-import ./harness { first_segment, hotcold, output_of, with_store }
+import ./frames
+import ./harness { files_in, first_segment, hotcold, lines, output_of, with_store }
 
 fn saved(path: Str) -> List<u8> { read_file_bytes(path) else panic("the test made it") }
 
@@ -31,5 +32,70 @@ test "a line that's made longer stops what would cut another, until a recovery" 
     _ = output_of(command, "ddd\n")
     _ = output_of("trim 0")
     expect output_of("read 1-2") == "bbb\nccc\n"
+  })
+}
+
+type Few = Int where 0 <= it <= 12
+type Command = append | seal | trim(size: u8) | offload | failed_offload | recover
+
+// Some bytes of a segment are replaced by others, or are added at its end, and a command runs.
+data Step { file: u8, position: u8, removed: Few, added: Few, command: Command }
+
+type Steps = List<Step> where 1 <= it.size <= 6
+
+fn edit_segment(step: Step) {
+  paths = files_in("hot/segments")
+  if paths.is_empty() { return }
+  path = paths[paths.size - 1 - Int(step.file) % paths.size]
+  was = saved(path)
+  at = min(Int(step.position) % 40, was.size)
+  write_file(path, concat([
+    was[..at],
+    "?".repeat(step.added),
+    was[min(at + step.removed / 2, was.size)..],
+  ]))
+}
+
+// Those of the first eight records that some segment or bundle has whole, wherever in it they are.
+fn whole_records() -> List<Size> {
+  paths = files_in("hot/segments") + files_in("cold").filter(path => not path.contains(".parts"))
+  files = paths.map(path => saved(path))
+  List.filled_by(8, number => Size(number)).filter(number => {
+    var frame = List<u8>()
+    frames.put(edit frame, number, lines(number, number).trim())
+    files.any(file => file.contains(frame))
+  })
+}
+
+test "no command destroys a record that edits have spared, and all work after a recovery" (
+  steps: Steps,
+) with scenarios {
+  with_store("--segment-size 30 --bundle-size 60 --part-size 25 --budget 100", () => {
+    _ = output_of("append", lines(0, 7))
+    for step in steps {
+      edit_segment(step)
+      spared = whole_records()
+      _ = hotcold(
+        match step.command {
+          :append => "append"
+          :seal => "seal"
+          :trim(size) => "trim {size % 100}"
+          :offload => "offload --all --accept-damage"
+          :failed_offload => "--fail-percent 100 offload --all --accept-damage"
+          :recover => "recover"
+        },
+        "later\n",
+      )
+
+      expect Set.of(whole_records()).has_all(Set.of(spared))
+    }
+
+    spared = whole_records()
+    expect hotcold("recover").exit_code is 0 | 3
+    for command in ["append", "seal", "offload --all", "trim 0"] {
+      _ = output_of(command, "last\n")
+    }
+
+    for number in spared { expect output_of("read {number}") == lines(number, number) }
   })
 }
