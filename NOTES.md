@@ -69,6 +69,9 @@ None.
   its first try.
 - A lone record between two stretches of noise is read unless the chance of a false one is above
   about 1 in 1,000.
+- A segment that's damaged and longer than the store left it isn't cut, written to or uploaded, even
+  with `--accept-damage`, until `recover` has seen it. After that, a crash's leftovers that follow its
+  last record are cut off as usual, if that record is intact and there's no new damage.
 - An open segment whose file was cut short or lost takes no more records until `seal` or `recover`
   closes it.
 - Only `recover` brings an old catalog up to date, so until then newer records can't be read.

@@ -143,7 +143,10 @@ A dropped segment frees no disk space while a linked copy still has it.
 A read stops at a damaged record. The intact ones around it can still be read, from a local segment
 or from cold storage: the next sound frame is searched for, and its checksum gives its number. That
 takes about a second for each 5 MB of damage. If damage has added or removed bytes, the records after
-it have moved, and a read may fail at them until you run `recover`.
+it have moved, and a read may fail at them until you run `recover`. A segment that's damaged and
+longer than the store left it, as after an edit by hand, may have intact records where a crash's
+leftovers would be. So a command that would cut it, write to it or upload it leaves it as it is, exits
+with 1, and tells you to run `recover`.
 
 There are some limits, where the bytes can't settle which record is which. `recover` reports a record
 that it can't place as lost.

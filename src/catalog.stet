@@ -207,6 +207,10 @@ pub fn Catalog.segments_to_bundle(self, end: Size) -> List<Extent> {
   chosen
 }
 
+pub fn Catalog.segments_of(self, upload: Upload) -> List<Extent> {
+  @sealed.filter(each => upload.records.first <= each.first < upload.records.end)
+}
+
 pub fn Catalog.begin_upload(edit self, take upload: Upload) {
   require @upload is none
 

@@ -17,6 +17,7 @@ pub type Failure =
   | copies_differ(number: Size, one: Text, other: Text)
   | tangled_segments(number: Size, one: Text, other: Text)
   | damaged_segment(first: Size)
+  | overgrown_segment(first: Size)
   | damaged_record(number: Size)
   | lost_record(number: Size)
   | no_such_record(number: Size)
@@ -50,6 +51,7 @@ pub Failure is Shown {
         "record {number} differs between {one} and {other}; set one of them aside"
       :tangled_segments(number, one, other) => "{one} and {other} overlap from record {number}, and each has records that the other has lost"
       :damaged_segment(first) => "the local segment that starts at record {first} is damaged"
+      :overgrown_segment(first) => "the local segment that starts at record {first} is damaged, and longer than the store left it; run `recover`"
       :damaged_record(number) => "record {number} is damaged"
       :lost_record(number) =>
         "record {number} is lost, as it was missing or damaged when the store was recovered"

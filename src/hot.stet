@@ -11,6 +11,7 @@ import file_details
 import io
 import ./catalog { Bundle, Catalog, Extent, parse_first }
 import ./checksummed
+import ./damage
 import ./failure { Failure }
 import ./index { Block, Index, decode_blocks, decode_end }
 
@@ -281,18 +282,28 @@ pub fn HotFolder.seal(self) { @change((edit catalog) => @seal_open(edit catalog)
 pub fn HotFolder.seal_open(self, edit catalog: Catalog) {
   claim before HotFolder.cut_leftovers(_, segment) { segment == old catalog.open }
   claim before Catalog.seal(_) { io.sync(@segment_path(old catalog.open)) returned _ }
-  claim never uses files except [HotFolder.cut_leftovers]
+  claim never uses files except [files.read, HotFolder.cut_leftovers]
   claim catalog.policy == old catalog.policy
   claim catalog.record_count() == (old catalog).record_count()
 
+  @check_not_overgrown(catalog, catalog.open)
   @cut_leftovers(catalog.open)
   catalog.seal()
 }
 
-// How many bytes the file has after the open segment's committed ones.
-pub fn HotFolder.leftover_size(self, open: Extent) -> Size {
-  stat = io.stat(@segment_path(open)) else return 0
-  max(stat.size - open.size, 0)
+// How many bytes the file has after the segment's committed ones.
+pub fn HotFolder.leftover_size(self, segment: Extent) -> Size {
+  stat = io.stat(@segment_path(segment)) else return 0
+  max(stat.size - segment.size, 0)
+}
+
+// Damage that adds bytes pushes records past the committed size, where they'd pass for leftovers.
+pub fn HotFolder.check_not_overgrown(self, catalog: Catalog, segment: Extent) {
+  if @leftover_size(segment) == 0 { return }
+  stored = @read_segment_bytes(segment, 0, segment.size)
+  if not damage.is_self_contained(catalog, segment, stored) {
+    fail Failure.overgrown_segment(segment.first)
+  }
 }
 
 // Call it inside `change`.

@@ -66,6 +66,14 @@ spec fn is_open_now(segment: Extent) -> Bool {
     and not HotFolder.save called
 }
 
+// Nor before it's known that damage hasn't pushed records past that.
+claim before HotFolder.extend_segment(_, open, _) inside HotFolder.change { was_checked(open) }
+claim before HotFolder.cut_leftovers(_, open) inside HotFolder.change { was_checked(open) }
+
+spec fn was_checked(segment: Extent) -> Bool {
+  last HotFolder.check_not_overgrown(_, _, segment) returned _
+}
+
 // No segment is touched, and no catalog saved, under a catalog that's behind the count.
 claim before HotFolder.extend_segment(_, _, _) inside HotFolder.change { is_catalog_current() }
 claim before HotFolder.seal_open(_, _) inside HotFolder.change { is_catalog_current() }

@@ -6,11 +6,10 @@ import io
 import sha256
 import ./catalog { Catalog, Condition, Extent }
 import ./cold
+import ./damage { is_damage_known }
 import ./failure { Failure }
 import ./hot { HotFolder }
 import ./index { Index }
-import ./salvage
-import ./selection { Selection }
 import ./upload { PartHasher, Stage, Upload }
 
 // A part may be damaged on its way back, so it's fetched this often before the copy is blamed.
@@ -70,6 +69,11 @@ fn begin_upload(hot: HotFolder, catalog: Catalog, segments: [Extent], accepts_da
       and upload.has_digests_of(bytes_read())
   }
 
+  // Only the committed bytes go up, so they have to be all that the segment needs.
+  claim before HotFolder.read_segment(_, segment) {
+    last HotFolder.check_not_overgrown(_, _, segment) returned _
+  }
+
   // A recovery takes an intact bundle on trust, so no damage may go up under that name.
   claim before Catalog.begin_upload(_, upload) {
     upload.condition is :damaged or not Index.add_segment returned false
@@ -86,6 +90,7 @@ fn begin_upload(hot: HotFolder, catalog: Catalog, segments: [Extent], accepts_da
     invariant HotFolder.read_segment.calls.size == at and hasher.added == bytes_read()
     invariant hasher.added.size == segments[..at].sum(each => each.size)
 
+    hot.check_not_overgrown(catalog, segment)
     stored = hot.read_segment(segment)
     is_sound = index.add_segment(segment, stored, catalog.policy.block_size)
     if not (is_sound or accepts_damage or is_damage_known(catalog, segment, stored)) {
@@ -105,14 +110,6 @@ fn begin_upload(hot: HotFolder, catalog: Catalog, segments: [Extent], accepts_da
   upload = Upload { ..hasher.into_upload(records, salt: Random.bytes(8)), condition }
   hot.save_index(records, index)
   hot.change((edit latest) => latest.begin_upload(upload))
-}
-
-// Whether a recovery has told of each damaged record, or found a spare copy of it.
-fn is_damage_known(catalog: Catalog, segment: Extent, stored: [u8]) -> Bool {
-  head = salvage.first_run(segment, stored)
-  intact = ([head] + salvage.later_runs(segment, stored, head)).map(run => run.records.range())
-  spare = catalog.spares.map(stretch => stretch.range())
-  Selection.of(intact + spare + catalog.lost).has_all([segment.range()])
 }
 
 fn finish_upload(hot: HotFolder) -> Extent {
@@ -161,6 +158,7 @@ fn send_part(hot: HotFolder, catalog: Catalog, upload: Upload, part: Size) {
     // This upload could never be verified. Bundling again will name the damaged segment.
     cold.discard_parts(upload.object_name())
     hot.change((edit latest) => latest.cancel_upload())
+    for segment in catalog.segments_of(upload) { hot.check_not_overgrown(catalog, segment) }
     fail Failure.changed_since_bundled(upload.records.first)
   }
 
@@ -178,7 +176,7 @@ pub fn is_as_good_as_segments(hot: HotFolder, catalog: Catalog, upload: Upload) 
 fn read_part(hot: HotFolder, catalog: Catalog, upload: Upload, part: Size) -> List<u8> {
   (offset, size) = (upload.offset_of(part), upload.size_of(part))
   var bytes = List<u8>(), start = 0
-  for segment in catalog.sealed.filter(each => each.first >= upload.records.first) {
+  for segment in catalog.segments_of(upload) {
     from = max(offset - start, 0)
     to = min(offset + size - start, segment.size)
     if from < to {

@@ -187,7 +187,7 @@ fn spares_for(chosen: [Candidate], candidates: [Candidate]) -> List<Stretch> {
 // The upload's segments have to be as they were, and still the first that need one.
 fn can_go_on_uploading(was: Catalog, now: Catalog) -> Bool {
   upload = was.upload else return false
-  segments = was.sealed.filter(each => upload.records.first <= each.first < upload.records.end)
+  segments = was.segments_of(upload)
   waiting = now.sealed.filter(each => each.end > now.verified_end())
   waiting.first_items(segments.size) == segments
 }

@@ -74,7 +74,10 @@ pub fn trim(hot: HotFolder, size: Size, edit dropped: List<Range>) {
 
   // The catalog doesn't count what a crashed append left, but the disk does.
   if target.excess(catalog) + hot.leftover_size(catalog.open) > 0 {
-    hot.change((edit latest) => hot.cut_leftovers(latest.open))
+    hot.change((edit latest) => {
+      hot.check_not_overgrown(latest, latest.open)
+      hot.cut_leftovers(latest.open)
+    })
   }
 }
 
@@ -109,7 +112,7 @@ fn upload_oldest(hot: HotFolder, catalog: Catalog) {
   oldest = catalog.first_local()
   _ = offload.upload_bundle(hot, :copy_of(oldest, catalog.record_count())) catch e {
     match e {
-      Failure(:damaged_segment(first)) if first > oldest =>
+      Failure(:damaged_segment(first) | :overgrown_segment(first)) if first > oldest =>
         offload.upload_bundle(hot, :copy_of(oldest, first))
 
       // An earlier run's upload has been canceled, so the next step bundles again.

@@ -92,6 +92,7 @@ fn fill_segment(hot: HotFolder, edit catalog: Catalog, records: [List<u8>]) -> E
   }
 
   space.check_room(catalog, framed.size, free)
+  hot.check_not_overgrown(catalog, open)
   hot.extend_segment(open, framed)
   catalog.add_records(count, framed.size)
   Extent { first: open.end, end: open.end + count, size: framed.size }
