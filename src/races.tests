@@ -78,6 +78,22 @@ test "appends and reads don't wait for a slow upload" with scenarios {
   })
 }
 
+test "an append that needs room only waits for an offload to verify enough" with scenarios {
+  with_store("--budget 200 --segment-size 10 --bundle-size 10", () => {
+    _ = output_of("append", lines(0, 19))
+    slow = scenarios.start_command(command_line("--latency 500ms offload"))
+    scenarios.wait(1s)
+    appending = scenarios.start_command(command_line("--latency 500ms append"))
+    appending.type_text(lines(20, 20))
+    appending.close_input()
+
+    expect appending.wait_for_exit(2s) == 0 and appending.stdout() == "appended 20-20\n"
+    expect appending.stderr() == "" and slow.exit_code() is none
+    expect slow.wait_for_exit(5m) == 0 and slow.stdout().ends_with("verified 19-19\n")
+    expect output_of("read") == lines(0, 20)
+  })
+}
+
 test "two writers, two offloads and a reader at once lose and repeat nothing" (seed: u32)
     with scenarios {
   with_store(policy, () => {
