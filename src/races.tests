@@ -94,6 +94,29 @@ test "an append that needs room only waits for an offload to verify enough" with
   })
 }
 
+type Needed = Int where 1 <= it <= 3
+
+test "an append takes no longer beside another upload than the bundles that it needs" (
+  needed: Needed,
+  delay: u8,
+) with scenarios {
+  with_store("--budget 200 --segment-size 10 --bundle-size 10", () => {
+    _ = output_of("append", lines(0, 19))
+    slow = scenarios.start_command(
+      command_line("--latency 1s {each("offload", "offload --all", "trim 0")}")
+    )
+    scenarios.wait(20ms * Int(delay))
+    appending = scenarios.start_command(command_line("--latency 1s append"))
+    appending.type_text(lines(20, 19 + needed))
+    appending.close_input()
+
+    // A bundle takes four requests, and some time on the disk.
+    expect appending.wait_for_exit(4500ms * needed + 500ms) == 0
+    expect slow.wait_for_exit(5m) == 0 and output_of("read") == lines(0, 19 + needed)
+    expect harness.files_in("cold").size >= 19
+  })
+}
+
 test "two writers, two offloads and a reader at once lose and repeat nothing" (seed: u32)
     with scenarios {
   with_store(policy, () => {

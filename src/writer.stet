@@ -38,6 +38,9 @@ pub fn append(hot: HotFolder, records: [List<u8>]) {
 
   claim if succeeds { acknowledged_count() == records.size }
 
+  // Whoever is uploading may make room for it, so it never waits long for their lock.
+  claim before HotFolder.lock_uploads(_, wait) { wait <= 1s }
+
   var stored = 0
   while stored < records.size {
     invariant stored == acknowledged_count() and 0 <= stored <= records.size
