@@ -22,6 +22,7 @@ None.
     meanwhile.
 11. `trim` never removes a segment once the rest fit.
 12. Once `recover` has found an intact copy of a record, no later command removes the last intact one.
+13. An append that needs room doesn't wait for a running `offload` to finish once enough is verified.
 
 ## Other rules
 - A record is a line's bytes without its LF, so a CR is kept. It may be empty, and the last line
@@ -35,6 +36,8 @@ None.
   group more. `status` gives the count.
 - Space is low when an append would take the local segments over their budget, or leave the disk
   with less free space than a set reserve. If cold storage is down then, the append is refused.
+- An append or `trim` that needs room while another command is uploading looks again five times a
+  second, and prints nothing while it waits.
 - The budget counts segments only. The catalog and the indexes come out of the disk's free space. A
   lower budget takes effect at the next append, and `trim` frees space without waiting for one.
 - `trim` drops what's verified before it uses cold storage. It seals the open segment only if that

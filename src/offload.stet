@@ -22,7 +22,8 @@ pub type Goal =
   | copy_of(record: Size, limit: Size)  // by segments that begin before the limit
 
 // Takes the next bundle as far as verified, and returns it. Returns none if the goal has been met,
-// or if it's a `copy_of` and another run is uploading, in which case the caller has to look again.
+// or if it's to free space and another run is uploading, in which case the caller has to look
+// again.
 pub fn upload_bundle(hot: HotFolder, goal: Goal, accepts_damage: Bool = false) -> Extent? {
   _lock = try take_turn(hot, goal)
   catalog = hot.load()
@@ -45,10 +46,10 @@ pub fn upload_bundle(hot: HotFolder, goal: Goal, accepts_damage: Bool = false) -
   finish_upload(hot)
 }
 
-// A run with a long backlog hardly ever lets go of the lock, and may verify the record early on.
+// A run with a long backlog hardly ever lets go of the lock, and may verify enough early on.
 fn take_turn(hot: HotFolder, goal: Goal) -> io.Lock? {
-  if goal is not :copy_of(_, _) { return hot.lock_uploads() }
-  hot.lock_uploads(wait: 1s) catch io.Error { reason: :busy, .. } { return none }
+  if goal is :full_bundles | :every_segment { return hot.lock_uploads() }
+  hot.lock_uploads(wait: 200ms) catch io.Error { reason: :busy, .. } { return none }
 }
 
 spec fn bytes_read() -> [u8] {
