@@ -1,7 +1,11 @@
 # Notes
 
 ## Open questions
-None.
+- Should rule 12 cover a bundle that decays in cold storage and keeps its size? Noticing that means
+  fetching every bundle that has a local segment, at each `recover` or before each drop. I kept a
+  healthy store's recovery at one request, so such a bundle still stands in for its segments.
+- Should a good copy be safe as soon as it's put back? I took rule 12 to begin when `recover` has seen
+  that copy. Before then, it can be dropped for a bundle that has the damage.
 
 ## Rules that must always hold
 1. A local segment is removed only after its remote copy has been read back and verified.

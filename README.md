@@ -51,7 +51,7 @@ if `recover` prints `lost`.
     COLD/STORE/FIRST-HASH   a bundle, which is some segments end to end
 
 To read the code, start with src/catalog.stet, and then writer, offload, space, trim and reader. For
-`recover`, read recovery, inventory and rebuild.
+`recover`, read recovery, inventory and rebuild, and for finding records around damage, salvage.
 
 ## Getting space back
 
@@ -81,13 +81,17 @@ Run `recover` if the catalog is lost, damaged or old, if an index is lost, or if
 It prints the records that the catalog has gained, those that it found to have no intact copy, and
 the next append's number. A loss is printed once, whether or not the catalog had the records.
 `status` shows them as lost, and a read stops at them. If you find a good copy of a file, put it back
-and run `recover` again.
+and run `recover` again. Do that before anything else, since until then the file may be dropped for a
+bundle that has the damage.
 
 - **The store** is the catalog's. With no catalog, it's the only one in COLD, or `--store NAME`.
 - **Settings** are `init`'s. Without a catalog, give them again, or you get the defaults.
-- **The cost** is a listing or two, and one fetch of each bundle that the catalog lacks or has no
-  index for. A damaged bundle takes at least four, to tell its damage from corruption on the way.
-  Bundles that overlap are fetched again to be compared. It holds a few bundles in memory at most.
+- **The cost** is a listing or two, and one fetch of each bundle that the catalog lacks, has no
+  index for or knows to be damaged. A damaged bundle takes at least four, to tell its damage from
+  corruption on the way. Bundles that overlap are fetched again to be compared. It holds a few
+  bundles in memory at most.
+- **A bundle that has decayed but kept its size** isn't noticed. To have every bundle fetched and
+  checked, remove HOT/index first.
 - **To rehearse,** give it a spare folder as HOT. It changes nothing in COLD, and doesn't even clear
   away an unfinished upload's parts. Don't append to the rehearsal, which would upload there too.
 - **If it's interrupted,** run it again, with the same options. Nothing can change the store until
@@ -212,13 +216,14 @@ The numbers are those of the rules in NOTES.md. The proofs share three gaps:
 7. **Acknowledged records.** While the catalog has fewer records than HOT/count, no command but
    `recover` changes a segment or replaces the catalog. A segment's file that has another hard link
    is copied before it's written to.
+   - No segment is cut, written to or bundled without a check that damage hasn't pushed its records
+     past its committed size. That the check tells this from a crash's leftovers is only tested.
    - HOT/count is only ever set to the count of the catalog just saved, or to 0. `init` sets it to 0
      even if it was higher. That nothing else does, and that it reads back, are only tested.
 8. **Recovery.** `recover` changes nothing in cold storage. It cuts and removes no segment, and
    replaces one only by its own bytes. If it refuses, it hasn't touched the segments or the catalog.
    - That it keeps each intact record, in a bundle or in a segment that won't be dropped without an
-     upload, is checked on every call. But that check counts a bundle that wasn't fetched as intact,
-     so it can miss a loss, or let the only good copy be dropped (REVIEWS.md, bugs 1 and 2).
+     upload, is checked on every call. That check counts a bundle that wasn't fetched as intact.
    - The report that it works out has every record that it newly marks as lost. Which records those
      are, the rest of the report, printing it and the exit code are only tested.
    - Finding the intact records, comparing copies and the cost are only tested.
@@ -230,6 +235,12 @@ The numbers are those of the rules in NOTES.md. The proofs share three gaps:
     was appended meanwhile. It changes no setting, and the next record's number stays the same.
     - Reading SIZE's text, what it prints and its exit code are only tested.
 11. **Trimming no more.** It removes a segment only if that and the later ones take more than SIZE.
+12. **Good copies.** A bundle is only uploaded as intact if its segments passed the test of their
+    checksums. A recovery only lets an upload go on after checking it against its segments.
+    - That those two checks are right, and that `recover` fetches any other bundle before letting it
+      stand in for a segment, are only tested. So is the rule as a whole.
+13. **Waiting.** `append` never waits more than a second at a time for another command's upload.
+    - That it then finds the room and goes on, and that the other command finishes, are only tested.
 
 ## What's only tested
 
@@ -243,6 +254,8 @@ The numbers are those of the rules in NOTES.md. The proofs share three gaps:
 - `recover` agrees with a plain list when files are missing, damaged, cut short or doubled. It can
   be run again after a crash at each file operation, a real kill or an outage, and beside other
   commands.
+- Bytes that are added or removed cost only the records that they touched, and no command destroys
+  a record that an edit has spared. A good copy that's put back and recovered outlives any upload.
 - `trim` agrees with the plain list. It can be run again after a crash at each file operation, and
   works after a recovery, beside other commands and under an append that never ends.
 - The reserve of free disk space, the cold folder's imitation of a service, lost output, stores

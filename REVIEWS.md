@@ -189,3 +189,7 @@ README.md or NOTES.md names each of these, or the rule that leads to it.
   same records were uploaded again, and `status` doesn't count them.
 - **At a request price of 0, nothing is joined,** not even blocks that touch. That's SPEC.md's rule to
   the letter, but reading 5 MB took 317 requests and 6 s.
+
+## Since then
+
+Bugs 1, 2 and 4 to 8 are fixed. Bugs 3, 9 and 10 and the gaps are still open.
