@@ -29,12 +29,9 @@ pub fn Extent.is_empty(self) -> Bool { @first == @end }
 
 pub fn Extent.range(self) -> Range { Range { first: @first, end: @end } }
 
-// Whether a bundle has an intact copy of each of its records. Earlier versions didn't say.
-pub type Condition = intact | damaged | unknown
-
 // The fingerprint comes from the bundle's bytes and a random salt. So if a store is copied or
 // restored, the uploads that it then begins can't replace or disturb the original's.
-pub data Bundle { records: Extent, fingerprint: u64, condition: Condition = :unknown }
+pub data Bundle { records: Extent, fingerprint: u64 }
 
 pub fn Bundle.object_name(self) -> Text { "{@records.first.zero_pad(17)}-{@fingerprint.hex(16)}" }
 
@@ -74,6 +71,11 @@ pub type Catalog {
   // bundle did, and records that had none anywhere.
   pub readonly spares: List<Stretch> = [],
   pub readonly lost: List<Range> = [],
+
+  // Every bundle that lacked an intact copy of a record when it was last read, from the record
+  // `suspects_from` on. An earlier version listed none, and a recovery doesn't read all of those.
+  pub readonly suspects: List<Bundle> = [],
+  suspects_from: Size? = none,
 }
   claim is_in_order(@bundles.map(bundle => bundle.records), @open.first)
   claim is_in_order(@sealed, @open.first)
@@ -92,7 +94,7 @@ fn end_of(bundles: [Bundle]) -> Size { bundles.last()?.records.end else 0 }
 
 pub fn Catalog.new(bucket: Str, policy: Policy) -> Catalog {
   open = Extent { first: 0, end: 0, size: 0 }
-  Catalog { bucket, policy, bundles: [], upload: none, sealed: [], open }
+  Catalog { bucket, policy, bundles: [], upload: none, sealed: [], open, suspects_from: 0 }
 }
 
 // Each segment that ends by the last bundle's end has to have a verified copy.
@@ -103,11 +105,18 @@ pub fn Catalog.rebuilt(
   take sealed: List<Extent>,
   open: Extent,
   take lost: List<Range>,
+  take suspects: List<Bundle> = [],
+  suspects_from: Size = 0,
 ) -> Catalog {
   require is_in_order(bundles.map(bundle => bundle.records), open.first)
   require is_in_order(sealed, open.first)
 
-  Catalog { ..self, bundles, spares, sealed, open, lost }
+  Catalog { ..self, bundles, spares, sealed, open, lost, suspects, suspects_from }
+}
+
+// Whether the bundle would be among the suspects if it had been damaged.
+pub fn Catalog.knows_condition_of(self, bundle: Bundle) -> Bool {
+  @suspects_from is some(first) and first <= bundle.records.first
 }
 
 pub fn Catalog.record_count(self) -> Size { @open.end }
@@ -232,15 +241,11 @@ pub fn Catalog.record_verified(edit self, upload: Upload) {
   // No segment is passed over, which would then count as verified too.
   require @sealed.all(each => each.end <= @verified_end() or each.first >= upload.records.first)
   claim @bundles
-    == old @bundles + [
-      Bundle {
-        records: upload.records,
-        fingerprint: upload.fingerprint,
-        condition: upload.condition,
-      },
-    ]
+    == old @bundles + [Bundle { records: upload.records, fingerprint: upload.fingerprint }]
+  claim upload.is_intact or @suspects.has(upload.bundle())
 
   @bundles.push(upload.bundle())
+  if not upload.is_intact { @suspects.push(upload.bundle()) }
   @upload = none
 }
 

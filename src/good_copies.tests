@@ -73,7 +73,7 @@ fn write_hex(path: Str, hex: Str) { write_file(path, codec.from_hex(hex) else pa
 test "a bundle from an earlier version is fetched once, before it stands in for a segment"
     with scenarios {
   harness.with_no_store(() => {
-    // That version left these after `offload --all --accept-damage`. Its catalog has no condition.
+    // That version left these after `offload --all --accept-damage`. It noted no damage.
     write_hex(
       "hot/catalog",
       "889717bf340039e34b4f7c0f9179c0e7ee83241fc090fcfa030300877a05623e7c730f833299d6a5c0b61900"

@@ -155,7 +155,7 @@ pub fn Inventory.survey_bundles(self) -> List<FoundBundle> {
   seen.map(each => FoundBundle {
     fingerprint: each.object.fingerprint,
     survey: each.survey,
-    is_assumed: not each.was_read and known[each.object.listed.name].condition is :unknown,
+    is_assumed: not each.was_read and not @was.knows_condition_of(known[each.object.listed.name]),
   })
 }
 
@@ -170,7 +170,8 @@ fn Inventory.sound_bundles(self) -> Map<Text, Bundle> {
 // A trusted bundle counts as intact, and its local segments may then be dropped.
 fn Inventory.can_trust(self, bundle: Bundle, listed: Listed) -> Bool {
   local = @overlapping(bundle.records)
-  (bundle.condition is :intact or (bundle.condition is :unknown and local.is_empty()))
+  not @was.suspects.has(bundle)
+    and (@was.knows_condition_of(bundle) or local.is_empty())
     and listed.size == bundle.records.size
     and local.all(segment => @has_segment(segment.survey.sound))
     and load_note(@hot, listed.name) is none

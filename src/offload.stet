@@ -4,7 +4,7 @@
 import backoff { Backoff }
 import io
 import sha256
-import ./catalog { Catalog, Condition, Extent }
+import ./catalog { Catalog, Extent }
 import ./cold
 import ./damage { is_damage_known }
 import ./failure { Failure }
@@ -77,7 +77,7 @@ fn begin_upload(hot: HotFolder, catalog: Catalog, segments: [Extent], accepts_da
 
   // A recovery takes an intact bundle on trust, so no damage may go up under that name.
   claim before Catalog.begin_upload(_, upload) {
-    upload.condition is :damaged or not Index.add_segment returned false
+    if upload.is_intact { not Index.add_segment returned false }
   }
 
   claim before PartHasher.add(_, added) {
@@ -86,7 +86,7 @@ fn begin_upload(hot: HotFolder, catalog: Catalog, segments: [Extent], accepts_da
   }
 
   var index = Index(segments[0].first), hasher = PartHasher(catalog.policy.part_size)
-  var condition = Condition.intact
+  var is_all_sound = true
   for at, segment in segments {
     invariant HotFolder.read_segment.calls.size == at and hasher.added == bytes_read()
     invariant hasher.added.size == segments[..at].sum(each => each.size)
@@ -98,7 +98,7 @@ fn begin_upload(hot: HotFolder, catalog: Catalog, segments: [Extent], accepts_da
       fail Failure.damaged_segment(segment.first)
     }
 
-    if not is_sound { condition = :damaged }
+    if not is_sound { is_all_sound = false }
     hasher.add(stored)
   }
 
@@ -108,7 +108,7 @@ fn begin_upload(hot: HotFolder, catalog: Catalog, segments: [Extent], accepts_da
     size: segments.sum(segment => segment.size),
   }
 
-  upload = Upload { ..hasher.into_upload(records, salt: Random.bytes(8)), condition }
+  upload = Upload { ..hasher.into_upload(records, salt: Random.bytes(8)), is_intact: is_all_sound }
   hot.save_index(records, index)
   hot.change((edit latest) => latest.begin_upload(upload))
 }
@@ -168,7 +168,7 @@ fn send_part(hot: HotFolder, catalog: Catalog, upload: Upload, part: Size) {
 
 // Whether the upload has each record that's intact in its segments, which may have been mended.
 pub fn is_as_good_as_segments(hot: HotFolder, catalog: Catalog, upload: Upload) -> Bool {
-  upload.condition is :intact
+  upload.is_intact
     or upload.all_parts()
       .all(part => sha256.sha256(read_part(hot, catalog, upload, part)) == upload.digests[part])
 }

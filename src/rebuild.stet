@@ -1,17 +1,12 @@
 // Works out a catalog from what's left of a store. It's only given files that agree with each
 // other.
-import ./catalog { Bundle, Catalog, Condition, Extent, Stretch }
+import ./catalog { Bundle, Catalog, Extent, Stretch }
 import ./salvage
 import ./selection { Range, Selection }
 import ./survey { Survey }
 
 // A survey is assumed if the bundle wasn't read, and the catalog doesn't know its condition.
 pub data FoundBundle { fingerprint: u64, survey: Survey, is_assumed: Bool = false }
-
-fn FoundBundle.condition(self, records: Extent) -> Condition {
-  if @is_assumed { return :unknown }
-  if Selection.of(@survey.intact).has_all([records.range()]) { :intact } else { :damaged }
-}
 
 pub data Remains {
   segments: List<Survey> = [],      // in order, and no two have the same record
@@ -90,6 +85,8 @@ fn is_verified(segment: Survey, bundles: [FoundBundle]) -> Bool {
 
 data Candidate { bundle: Bundle, intact: List<Range> }
 
+fn Candidate.is_intact(self) -> Bool { Selection.of(@intact).has_all([@bundle.records.range()]) }
+
 pub fn rebuild(was: Catalog, remains: Remains) -> Catalog {
   claim result.record_count() >= was.record_count() and remains.shows_at_most(result.record_count())
   claim result.bucket == was.bucket and result.policy == was.policy
@@ -112,7 +109,11 @@ pub fn rebuild(was: Catalog, remains: Remains) -> Catalog {
   intact = Selection.of(remains.files().flat_map(file => file.intact))
   lost = intact.gaps_in(Range { first: 0, end: count })
 
-  var catalog = was.rebuilt(chosen.map(each => each.bundle), spares, sealed, open, lost)
+  suspects = candidates.filter(each => not each.is_intact()).map(each => each.bundle)
+  assumed_end = remains.bundles.last_where(each => each.is_assumed)?.survey.sound.end else 0
+
+  var catalog =
+    was.rebuilt(chosen.map(each => each.bundle), spares, sealed, open, lost, suspects, assumed_end)
   if not can_go_on_uploading(was, catalog) { catalog.cancel_upload() }
   catalog
 }
@@ -138,9 +139,8 @@ fn candidates_of(bundles: [FoundBundle], unverified: Size, count: Size) -> List<
     following = bundles[at + 1..].first_where(each => each.survey.sound.first >= file.sound.end)
     var limit = following?.survey.sound.first else count
     if unverified >= file.sound.end { limit = min(limit, unverified) }
-    records = extent_of(file, limit)
-    bundle = Bundle { records, fingerprint: found.fingerprint, condition: found.condition(records) }
-    if not records.is_empty() { candidates.push(Candidate { bundle, intact: file.intact }) }
+    bundle = Bundle { records: extent_of(file, limit), fingerprint: found.fingerprint }
+    if not bundle.records.is_empty() { candidates.push(Candidate { bundle, intact: file.intact }) }
   }
 
   candidates

@@ -1,6 +1,6 @@
 // A bundle on its way to cold storage.
 import sha256 { Sha256 }
-import ./catalog { Bundle, Condition, Extent }
+import ./catalog { Bundle, Extent }
 import ./policy { ByteCount }
 
 pub type Digest = [u8; 32]
@@ -17,12 +17,10 @@ pub data Upload {
   part_size: ByteCount,
   digests: List<Digest>,
   stage: Stage,
-  condition: Condition = :unknown,
+  is_intact: Bool = false,  // known to have no damaged record
 } where digests.size == (records.size + part_size - 1) / part_size
 
-pub fn Upload.bundle(self) -> Bundle {
-  Bundle { records: @records, fingerprint: @fingerprint, condition: @condition }
-}
+pub fn Upload.bundle(self) -> Bundle { Bundle { records: @records, fingerprint: @fingerprint } }
 
 pub fn Upload.object_name(self) -> Text {
   claim result == Bundle { records: @records, fingerprint: @fingerprint }.object_name()

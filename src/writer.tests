@@ -35,6 +35,15 @@ with Receipts = IgnoredReceipts {}
 // There's always room for one record, beside the catalog and the indexes.
 type Room = Size where 1500 <= it <= 9000
 
+test "the longest records get through the least room, beside a catalog of their bundles" {
+  hot = HotFolder("hot", "cold")
+  policy = Policy { ..default_policy, budget: 1500, segment_size: 1500 }
+  hot.create(Catalog("cold", policy), () => {})
+  Fs.free_bytes = policy.keep_free + 1500
+  append(hot, List.filled(40, List.filled(455, u8('x'))))
+  expect hot.load().record_count() == 40
+}
+
 test "an input of any size gets through any room that's larger than its records" (
   spare: Room,
   budget: Room,
