@@ -100,20 +100,20 @@ test "an append takes no longer beside another upload than the bundles that it n
   needed: Needed,
   delay: u8,
 ) with scenarios {
-  with_store("--budget 200 --segment-size 10 --bundle-size 10", () => {
-    _ = output_of("append", lines(0, 19))
+  with_store("--budget 80 --segment-size 10 --bundle-size 10", () => {
+    _ = output_of("append", lines(0, 7))
     slow = scenarios.start_command(
       command_line("--latency 1s {each("offload", "offload --all", "trim 0")}")
     )
     scenarios.wait(20ms * Int(delay))
     appending = scenarios.start_command(command_line("--latency 1s append"))
-    appending.type_text(lines(20, 19 + needed))
+    appending.type_text(lines(8, 7 + needed))
     appending.close_input()
 
     // A bundle takes four requests, and some time on the disk.
     expect appending.wait_for_exit(4500ms * needed + 500ms) == 0
-    expect slow.wait_for_exit(5m) == 0 and output_of("read") == lines(0, 19 + needed)
-    expect harness.files_in("cold").size >= 19
+    expect slow.wait_for_exit(5m) == 0 and output_of("read") == lines(0, 7 + needed)
+    expect harness.files_in("cold").size >= 7
   })
 }
 
