@@ -63,7 +63,8 @@ A lower budget waits for the next append. `trim SIZE` frees the space now, once:
 It removes whole segments, the open one included, and no more than it has to. `trim 0` removes them
 all. Each needs a verified copy first. So if cold storage is down or a segment is damaged, it prints
 what it could drop, says why it stopped, and exits with 1. On a disk that's completely full it can
-drop what's verified, but an upload needs a little room for its index and the catalog.
+drop what's verified, but an upload needs a little room for its index and the catalog. A cold copy is
+verified once, and isn't fetched again before the local one is dropped.
 
 It counts as the budget does, by the catalog. So it leaves a file that `recover` didn't take into the
 catalog, such as one with no intact record, or a segment that only repeats another's records.
@@ -126,7 +127,7 @@ Some things the files can't settle:
 
 A backup of the catalog saves `recover` from fetching the bundles that it has. It only knows the
 records and bundles that there were when it was made. If the log has had more records since, only
-`read`, `status` and `recover` work under it. The others say that it's older, and change nothing.
+`read`, `status` and `recover` work under it, and the newer records can't be read. The others say that it's older, and change nothing.
 
 To keep the newer records, run `recover`. **To give them up,** remove HOT/count. If a refusal names a
 segment, move that file and the later ones out of HOT/segments. The records' numbers will be used
@@ -179,7 +180,7 @@ that it can't place as lost.
 
 ## What's proved
 
-The numbers are those of the rules in NOTES.md. The proofs share three gaps:
+The proofs share three gaps:
 
 - Each is about one command. None covers others running beside it, or a disk in a power cut.
 - They go by the catalog. That the files still have the sizes and the contents that it says isn't
