@@ -202,3 +202,37 @@ test "a copy that was made during an upload can't damage the original's bundle" 
     expect output_of("read") == lines(0, 2)
   })
 }
+
+test "a plain offload, a seal and new settings leave records at three stages, all readable"
+    with scenarios {
+  with_store("--segment-size 20 --bundle-size 40 --block-size 1", () => {
+    expect output_of("append", List.filled_by(7, number => "job {number}\n").join(""))
+      == "appended 0-1\nappended 2-3\nappended 4-5\nappended 6-6\n"
+    expect hotcold("offload") == CommandResult {
+      stdout: "verified 0-3\n",
+      stderr: "cold storage: 4 requests (0 failed), 80 bytes, cost 200080\n",
+    }
+
+    expect hotcold("seal") == CommandResult {}
+    expect hotcold("set --budget 50 --request-price 20") == CommandResult {}
+    expect output_of("append", "job 7\n") == "appended 7-7\n"
+    expect output_of("status") == """
+      records    8
+      dropped    0-3, in cold storage only
+      sealed     4-6, local only
+      open       7-7, local only
+      local      40 B in 3 segments
+      cold       40 B in 1 bundle
+      space      budget 50 B, keep free 16.0 MiB
+      sizes      segment 20 B, bundle 40 B, part 8.0 MiB, block 1 B
+      prices     20 a request, 1 a byte
+
+      """
+
+    // The gap between records 0 and 3 costs exactly as much as a request, so it isn't fetched.
+    expect hotcold("read -n 7 3 0") == CommandResult {
+      stdout: "0\tjob 0\n3\tjob 3\n7\tjob 7\n",
+      stderr: "cold storage: 2 requests (0 failed), 20 bytes, cost 60\n",
+    }
+  })
+}
