@@ -87,6 +87,7 @@ data Candidate { bundle: Bundle, intact: List<Range> }
 
 fn Candidate.is_intact(self) -> Bool { Selection.of(@intact).has_all([@bundle.records.range()]) }
 
+// The result still has any upload that was under way. The caller decides whether that goes on.
 pub fn rebuild(was: Catalog, remains: Remains) -> Catalog {
   claim result.record_count() >= was.record_count() and remains.shows_at_most(result.record_count())
   claim result.bucket == was.bucket and result.policy == was.policy
@@ -112,10 +113,7 @@ pub fn rebuild(was: Catalog, remains: Remains) -> Catalog {
   suspects = candidates.filter(each => not each.is_intact()).map(each => each.bundle)
   assumed_end = remains.bundles.last_where(each => each.is_assumed)?.survey.sound.end else 0
 
-  var catalog =
-    was.rebuilt(chosen.map(each => each.bundle), spares, sealed, open, lost, suspects, assumed_end)
-  if not can_go_on_uploading(was, catalog) { catalog.cancel_upload() }
-  catalog
+  was.rebuilt(chosen.map(each => each.bundle), spares, sealed, open, lost, suspects, assumed_end)
 }
 
 // The last segment, if it ends the log with an intact record and nothing shows that it was sealed.
@@ -182,14 +180,6 @@ fn spares_for(chosen: [Candidate], candidates: [Candidate]) -> List<Stretch> {
   }
 
   spares
-}
-
-// The upload's segments have to be as they were, and still the first that need one.
-fn can_go_on_uploading(was: Catalog, now: Catalog) -> Bool {
-  upload = was.upload else return false
-  segments = was.segments_of(upload)
-  waiting = now.sealed.filter(each => each.end > now.verified_end())
-  waiting.first_items(segments.size) == segments
 }
 
 // Whether each intact record is in a place that the catalog will neither drop nor overlook. It

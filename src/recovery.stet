@@ -1,4 +1,5 @@
-// Rebuilds a store's catalog and indexes. Until the one save of the catalog, it only writes notes.
+// Rebuilds a store's catalog and indexes. The catalog is saved once. Before that, a recovery writes
+// notes, and may replace the newest segment by a copy of its own bytes, to make them durable.
 import bytes { Bytes }
 import io
 import ./catalog { Catalog }
@@ -14,6 +15,7 @@ import ./rebuild { Remains }
 import ./selection { Range, Selection, covers }
 import ./status { size_text }
 import ./survey { Survey }
+import ./upload { Upload }
 
 // Returns the name of the store's folder. `Cold` has to be the cold folder itself.
 pub fn choose_store(catalog: Catalog?, named: Text?) -> Text {
@@ -114,13 +116,10 @@ pub fn recover(
   hot.with_locks(found => {
     var was = copy found else Catalog(hot.bucket, default_policy)
     was.policy = settings.applied_to(was.policy)
-    if was.upload is some(upload) and hot.load_blocks(upload.bundle()) is none {
-      was.cancel_upload()  // Bundling again makes its index.
-    }
 
     remains = take_stock(hot, was, bucket_name)
     var catalog = rebuild.rebuild(was, remains)
-    if catalog.upload is some(upload) and not offload.is_as_good_as_segments(hot, catalog, upload) {
+    if catalog.upload is some(upload) and not can_go_on(hot, upload, was, catalog) {
       catalog.cancel_upload()
     }
 
@@ -172,6 +171,16 @@ fn take_stock(hot: HotFolder, was: Catalog, bucket_name: Str) -> Remains {
 
     fail e
   }
+}
+
+// Whether an upload that began under the old catalog can be finished under the new one. If it
+// can't, its segments are bundled again.
+fn can_go_on(hot: HotFolder, upload: Upload, was: Catalog, now: Catalog) -> Bool {
+  segments = was.segments_of(upload)
+  waiting = now.sealed.filter(each => each.end > now.verified_end())
+  is_next_in_line = waiting.first_items(segments.size) == segments
+  has_index = hot.load_blocks(upload.bundle()) is not none
+  is_next_in_line and has_index and offload.is_as_good_as_segments(hot, now, upload)
 }
 
 fn may_have_leftovers(segment: Survey, was: Catalog, remains: Remains) -> Bool {

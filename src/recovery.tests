@@ -146,3 +146,20 @@ test "an old catalog gains the newer records, and keeps its settings" with scena
     expect output_of("read") == lines(0, 34) and harness.local_size() <= 90
   })
 }
+
+test "an upload goes on unless its index has gone, or its segments aren't next as they were"
+    with scenarios {
+  with_history(() => {
+    _ = hotcold("--fail-percent 100 offload --all")
+    change = each(0..4)
+    match change {
+      0 => {}
+      1 => remove_file("hot/index/00000000000000012")
+      2 => remove_file("hot/segments/00000000000000012")
+      else => remove_file(files_in("cold")[2])
+    }
+
+    _ = hotcold("recover")
+    expect output_of("status").contains("uploading  12-13") == (change == 0)
+  })
+}
