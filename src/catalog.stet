@@ -72,10 +72,11 @@ pub type Catalog {
   pub readonly spares: List<Stretch> = [],
   pub readonly lost: List<Range> = [],
 
-  // Every bundle that lacked an intact copy of a record when it was last read, from the record
-  // `suspects_from` on. An earlier version listed none, and a recovery doesn't read all of those.
-  pub readonly suspects: List<Bundle> = [],
-  suspects_from: Size? = none,
+  // The bundles that lacked an intact copy of a record when they were last read. An earlier version
+  // listed none, so the list says nothing of those before `unchecked_end`, or of any if that's
+  // none.
+  damaged: List<Bundle> = [],
+  unchecked_end: Size? = none,
 }
   claim is_in_order(@bundles.map(bundle => bundle.records), @open.first)
   claim is_in_order(@sealed, @open.first)
@@ -88,35 +89,62 @@ pub type Catalog {
     }
   }
 
-pub Catalog is Bytes { is_saved = true }
+pub Catalog is Bytes {
+  is_saved = true
+  damaged as "suspects"
+  unchecked_end as "suspects_from"
+}
 
 fn end_of(bundles: [Bundle]) -> Size { bundles.last()?.records.end else 0 }
 
 pub fn Catalog.new(bucket: Str, policy: Policy) -> Catalog {
   open = Extent { first: 0, end: 0, size: 0 }
-  Catalog { bucket, policy, bundles: [], upload: none, sealed: [], open, suspects_from: 0 }
+  Catalog { bucket, policy, bundles: [], upload: none, sealed: [], open, unchecked_end: 0 }
 }
 
-// Each segment that ends by the last bundle's end has to have a verified copy.
-pub fn Catalog.rebuilt(
-  self,
-  take bundles: List<Bundle>,
-  take spares: List<Stretch>,
-  take sealed: List<Extent>,
+// The fields of a catalog that a recovery works out. Each segment that ends by the last bundle's
+// end has to have a verified copy.
+pub data Layout {
+  bundles: List<Bundle>,
+  spares: List<Stretch>,
+  sealed: List<Extent>,
   open: Extent,
-  take lost: List<Range>,
-  take suspects: List<Bundle> = [],
-  suspects_from: Size = 0,
-) -> Catalog {
-  require is_in_order(bundles.map(bundle => bundle.records), open.first)
-  require is_in_order(sealed, open.first)
-
-  Catalog { ..self, bundles, spares, sealed, open, lost, suspects, suspects_from }
+  lost: List<Range>,
+  damaged: List<Bundle>,
+  unchecked_end: Size,
 }
 
-// Whether the bundle would be among the suspects if it had been damaged.
-pub fn Catalog.knows_condition_of(self, bundle: Bundle) -> Bool {
-  @suspects_from is some(first) and first <= bundle.records.first
+pub fn Catalog.rebuilt(self, take layout: Layout) -> Catalog {
+  require is_in_order(layout.bundles.map(bundle => bundle.records), layout.open.first)
+  require is_in_order(layout.sealed, layout.open.first)
+
+  Layout { bundles, spares, sealed, open, lost, damaged, unchecked_end } = take layout
+  Catalog { ..self, bundles, spares, sealed, open, lost, damaged, unchecked_end }
+}
+
+// What the catalog knows of one of its bundles.
+pub type Condition =
+  | intact     // it had all of its records when it was last read
+  | unchecked  // it may be an earlier version's, which noted no damage
+  | doubtful   // it's damaged, or only some of its records are read from it
+
+pub fn Catalog.condition_of(self, bundle: Bundle) -> Condition {
+  Extent { first, end, .. } = bundle.records
+  spare = @spare_from(first)
+  is_used_whole = spare == Stretch { first, end, bundle }
+    or ((spare?.first else end) >= end and (@loss_from(first)?.first else end) >= end)
+  if not is_used_whole or @damaged.has(bundle) { return :doubtful }
+  if @unchecked_end is some(checked) and checked <= first { :intact } else { :unchecked }
+}
+
+// The first spare that isn't wholly before this record.
+fn Catalog.spare_from(self, number: Size) -> Stretch? {
+  @spares.get(@spares.partition_point(each => each.end <= number))
+}
+
+// The first loss that isn't wholly before this record.
+fn Catalog.loss_from(self, number: Size) -> Range? {
+  @lost.get(@lost.partition_point(each => each.end <= number))
 }
 
 pub fn Catalog.record_count(self) -> Size { @open.end }
@@ -158,13 +186,13 @@ pub fn Catalog.cold_copy(self, number: Size) -> Stretch? {
     found.end == found.bundle.records.end
   }
 
-  spare = @spares.get(@spares.partition_point(each => each.end <= number))
+  spare = @spare_from(number)
   if spare is some(next) and next.first <= number { return next }
   bundle = try @bundles.get(@bundles.partition_point(each => each.records.end <= number))
   Extent { first, end, .. } = bundle.records
 
   // There's no use in paying for a record that's known to be lost.
-  loss = @lost.get(@lost.partition_point(each => each.end <= number))
+  loss = @loss_from(number)
   stop = min(end, min(spare?.first else end, loss?.first else end))
   if first <= number < stop { Stretch { first, end: stop, bundle } } else { none }
 }
@@ -242,10 +270,10 @@ pub fn Catalog.record_verified(edit self, upload: Upload) {
   require @sealed.all(each => each.end <= @verified_end() or each.first >= upload.records.first)
   claim @bundles
     == old @bundles + [Bundle { records: upload.records, fingerprint: upload.fingerprint }]
-  claim upload.is_intact or @suspects.has(upload.bundle())
+  claim upload.is_intact or @damaged.has(upload.bundle())
 
   @bundles.push(upload.bundle())
-  if not upload.is_intact { @suspects.push(upload.bundle()) }
+  if not upload.is_intact { @damaged.push(upload.bundle()) }
   @upload = none
 }
 

@@ -65,18 +65,23 @@ fn bundle(first: Size, end: Size) -> Bundle {
 }
 
 // Records 4-5 and 10 are lost. A spare has record 1 intact, and another has 11-12.
+fn layout_with_gaps() -> Layout {
+  Layout {
+    bundles: [bundle(0, 4), bundle(6, 8)],
+    spares: [
+      Stretch { first: 1, end: 2, bundle: bundle(0, 2) },
+      Stretch { first: 11, end: 13, bundle: bundle(11, 13) },
+    ],
+    sealed: [extent(6, 8), extent(8, 10), extent(13, 15)],
+    open: extent(15, 16),
+    lost: [Range { first: 4, end: 6 }, Range { first: 10, end: 11 }],
+    damaged: [],
+    unchecked_end: 0,
+  }
+}
+
 fn with_gaps() -> Catalog {
-  Catalog("bucket", default_policy)
-    .rebuilt(
-      bundles: [bundle(0, 4), bundle(6, 8)],
-      spares: [
-        Stretch { first: 1, end: 2, bundle: bundle(0, 2) },
-        Stretch { first: 11, end: 13, bundle: bundle(11, 13) },
-      ],
-      sealed: [extent(6, 8), extent(8, 10), extent(13, 15)],
-      open: extent(15, 16),
-      lost: [Range { first: 4, end: 6 }, Range { first: 10, end: 11 }],
-    )
+  Catalog("bucket", default_policy).rebuilt(layout_with_gaps())
 }
 
 expect bytes.try_decode<Catalog>(bytes.encode(with_gaps())) == with_gaps()
@@ -88,6 +93,21 @@ test "a record is read from a spare where there's one, and from no bundle in a g
   expect catalog.cold_copy(2) == Stretch { first: 0, end: 4, bundle: bundle(0, 4) }
   expect catalog.cold_copy(each(4, 5, 8, 10, 13)) is none
   expect catalog.segment_with(11) is none and catalog.next_local(11) == 13
+}
+
+test "a bundle is in doubt if it's damaged or partly used, and unchecked if it's from before" {
+  catalog = with_gaps()
+  expect catalog.condition_of(each(bundle(0, 4), bundle(0, 2))) == :doubtful
+  expect catalog.condition_of(bundle(6, 8)) == :intact
+
+  (layout, condition) = each(
+    (Layout { ..layout_with_gaps(), damaged: [bundle(6, 8)] }, Condition.doubtful),
+    (Layout { ..layout_with_gaps(), lost: [Range { first: 7, end: 8 }] }, Condition.doubtful),
+    (Layout { ..layout_with_gaps(), unchecked_end: 8 }, Condition.unchecked),
+  )
+
+  expect catalog.rebuilt(layout).condition_of(bundle(6, 8)) == condition
+  expect catalog.rebuilt(layout).condition_of(bundle(11, 13)) == :intact
 }
 
 test "a bundle stops at a gap" {

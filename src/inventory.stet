@@ -14,6 +14,7 @@ import ./rebuild { FoundBundle }
 import ./salvage { Horizon }
 import ./selection { Selection }
 import ./survey { Contents, Survey }
+import ./trust { can_trust }
 
 pub data Note {
   bucket: Text,
@@ -112,76 +113,48 @@ fn check_agreement(one: Contents, one_name: Str, other: Contents, other_name: St
 
 data Object { listed: Listed, first: Size, fingerprint: u64, horizon: Horizon }
 
-// A bundle that's taken on the catalog's word wasn't read.
-data Seen { object: Object, survey: Survey, was_read: Bool }
+data Seen { object: Object, found: FoundBundle }
 
 // Call this after `survey_segments`.
 pub fn Inventory.survey_bundles(self) -> List<FoundBundle> {
-  known = @sound_bundles()
-  ends = Map.of(@was.cold_bundles().keys(), bundle => (bundle.object_name(), bundle.records.end))
+  // An object is in the catalog twice if it was a spare, and its upload was then finished.
+  by_name = @was.cold_bundles().keys().group_by(bundle => bundle.object_name())
   var seen = List<Seen>(), rivals = List<Size>()
   for listed in cold.list() {
     (first, fingerprint) = parse_object_name(listed.name) else continue
-    object = Object {
-      listed,
-      first,
-      fingerprint,
-      horizon: @horizon_of(first, ends.get(listed.name)),
-    }
+    known = by_name.get(listed.name) else []
+    horizon = @horizon_of(first, known.last()?.records.end)
+    object = Object { listed, first, fingerprint, horizon }
 
-    // The listing is in order, so these are all the earlier bundles that overlap this one.
-    rivals.retain(at => seen[at].survey.sound.end > first)
+    // The listing is in order, so these are all the earlier bundles that overlap this one. Bundles
+    // that overlap have to be compared, so all of them are fetched, even those that could be
+    // trusted.
+    rivals.retain(at => seen[at].found.survey.sound.end > first)
     for at in rivals {
-      if not seen[at].was_read { seen[at] = @examine(seen[at].object, []) }
+      if seen[at].found.basis is :trusted(_) { seen[at].found = @examine(seen[at].object, []) }
     }
 
-    if rivals.is_empty() and known.get(listed.name) is some(bundle) and @can_trust(bundle, listed) {
-      records = bundle.records
-      survey = Survey {
-        sound: records,
-        intact: [records.range()],
-        size: records.size,
-        tail: :whole(0),
-      }
-
-      seen.push(Seen { object, survey, was_read: false })
-    } else {
-      seen.push(@examine(object, rivals.map(at => seen[at].object)))
-    }
-
+    trusted = if rivals.is_empty() { @on_trust(listed, known) } else { none }
+    found = trusted else @examine(object, rivals.map(at => seen[at].object))
+    seen.push(Seen { object, found })
     rivals.push(seen.size - 1)
   }
 
-  seen.map(each => FoundBundle {
-    fingerprint: each.object.fingerprint,
-    survey: each.survey,
-    is_assumed: not each.was_read and not @was.knows_condition_of(known[each.object.listed.name]),
+  seen.map(each => each.found)
+}
+
+// Returns the object as the catalog has it, unless it has to be fetched.
+fn Inventory.on_trust(self, listed: Listed, known: [Bundle]) -> FoundBundle? {
+  bundle = try known.last_where(each => {
+    local = @overlapping(each.records).map(segment => segment.survey.sound)
+    can_trust(@hot, @was, each, listed, local)
   })
-}
 
-// The catalog's bundles by name, apart from those that it knows to be damaged or partly needed.
-fn Inventory.sound_bundles(self) -> Map<Text, Bundle> {
-  doubtful = Selection.of(@was.lost + @was.spares.map(each => each.range()))
-  chosen = @was.bundles.filter(each => not doubtful.overlaps(each.records.first, each.records.end))
-  spares = @was.spares.filter(each => each.range() == each.bundle.records.range())
-  Map.of(chosen + spares.map(each => each.bundle), bundle => (bundle.object_name(), bundle))
-}
-
-// A trusted bundle counts as intact, and its local segments may then be dropped.
-fn Inventory.can_trust(self, bundle: Bundle, listed: Listed) -> Bool {
-  local = @overlapping(bundle.records)
-  not @was.suspects.has(bundle)
-    and (@was.knows_condition_of(bundle) or local.is_empty())
-    and listed.size == bundle.records.size
-    and local.all(segment => @has_segment(segment.survey.sound))
-    and load_note(@hot, listed.name) is none
-    and @hot.load_blocks(bundle) is not none
-}
-
-fn Inventory.has_segment(self, found: Extent) -> Bool {
-  @was.segment_with(found.first) is some(known)
-    and known.first == found.first
-    and known.end >= found.end
+  FoundBundle {
+    fingerprint: bundle.fingerprint,
+    survey: Survey.of_intact(bundle.records),
+    basis: :trusted(@was.condition_of(bundle)),
+  }
 }
 
 fn Inventory.overlapping(self, records: Extent) -> List<Segment> {
@@ -191,12 +164,12 @@ fn Inventory.overlapping(self, records: Extent) -> List<Segment> {
 }
 
 // Reads the bundle back, and compares it with the segments and the rivals, unless a note says so.
-fn Inventory.examine(self, object: Object, rivals: [Object]) -> Seen {
-  name = object.listed.name
+fn Inventory.examine(self, object: Object, rivals: [Object]) -> FoundBundle {
+  (name, fingerprint) = (object.listed.name, object.fingerprint)
   if load_note(@hot, name) is some(note)
       and note.survey.size == object.listed.size
       and Set.of(note.agrees_with).has_all(Set.of(@witnesses(note.survey, rivals))) {
-    return Seen { object, survey: note.survey, was_read: true }
+    return FoundBundle { fingerprint, survey: note.survey, basis: :fetched }
   }
 
   contents = fetch(object)
@@ -210,11 +183,10 @@ fn Inventory.examine(self, object: Object, rivals: [Object]) -> Seen {
     check_agreement(fetch(rival), @name_of(rival), contents, @name_of(object))
   }
 
-  blocks =
-    @blocks_of(Bundle { records: survey.sound, fingerprint: object.fingerprint }, contents.stored)
+  blocks = @blocks_of(Bundle { records: survey.sound, fingerprint }, contents.stored)
   note = Note { bucket: @hot.bucket, survey, blocks, agrees_with: @witnesses(survey, rivals) }
   @hot.save_note(name, bytes.encode(note))
-  Seen { object, survey, was_read: true }
+  FoundBundle { fingerprint, survey, basis: :fetched }
 }
 
 fn fetch(object: Object) -> Contents {

@@ -1,12 +1,14 @@
 // Works out a catalog from what's left of a store. It's only given files that agree with each
 // other.
-import ./catalog { Bundle, Catalog, Extent, Stretch }
+import ./catalog { Bundle, Catalog, Condition, Extent, Layout, Stretch }
 import ./salvage
 import ./selection { Range, Selection }
 import ./survey { Survey }
 
-// A survey is assumed if the bundle wasn't read, and the catalog doesn't know its condition.
-pub data FoundBundle { fingerprint: u64, survey: Survey, is_assumed: Bool = false }
+// Whether a bundle's survey comes from its bytes, or from what the catalog says of it.
+pub type Basis = fetched | trusted(Condition)
+
+pub data FoundBundle { fingerprint: u64, survey: Survey, basis: Basis }
 
 pub data Remains {
   segments: List<Survey> = [],      // in order, and no two have the same record
@@ -106,14 +108,17 @@ pub fn rebuild(was: Catalog, remains: Remains) -> Catalog {
 
   candidates = candidates_of(remains.bundles, unverified, count)
   chosen = choose_verified(candidates, sealed, unverified)
-  spares = spares_for(chosen, candidates)
   intact = Selection.of(remains.files().flat_map(file => file.intact))
-  lost = intact.gaps_in(Range { first: 0, end: count })
-
-  suspects = candidates.filter(each => not each.is_intact()).map(each => each.bundle)
-  assumed_end = remains.bundles.last_where(each => each.is_assumed)?.survey.sound.end else 0
-
-  was.rebuilt(chosen.map(each => each.bundle), spares, sealed, open, lost, suspects, assumed_end)
+  last_unchecked = remains.bundles.last_where(each => each.basis is :trusted(:unchecked))
+  was.rebuilt(Layout {
+    bundles: chosen.map(each => each.bundle),
+    spares: spares_for(chosen, candidates),
+    sealed,
+    open,
+    lost: intact.gaps_in(Range { first: 0, end: count }),
+    damaged: candidates.filter(each => not each.is_intact()).map(each => each.bundle),
+    unchecked_end: last_unchecked?.survey.sound.end else 0,
+  })
 }
 
 // The last segment, if it ends the log with an intact record and nothing shows that it was sealed.

@@ -19,7 +19,11 @@ fn extent(first: Size, end: Size) -> Extent { Extent { first, end, size: 10 * (e
 
 fn found(files: [Survey]) -> List<FoundBundle> {
   sorted = files.sorted_by(each => each.sound.first)
-  List.filled_by(sorted.size, at => FoundBundle { fingerprint: u64(at), survey: sorted[at] })
+  List.filled_by(sorted.size, at => FoundBundle {
+    fingerprint: u64(at),
+    survey: sorted[at],
+    basis: :fetched,
+  })
 }
 
 fn from_nothing(remains: Remains) -> Catalog { rebuild(Catalog("bucket", default_policy), remains) }
@@ -108,6 +112,15 @@ test "the check refuses a catalog that would drop or overlook a record" {
   remains = Remains { segments: [file(2, 4)], bundles: found([file(0, 4, [3])]) }
   bundle = Bundle { records: extent(0, 4), fingerprint: 0 }
   bundles: List<Bundle> = if each(true, false) { [bundle] } else { [] }
-  catalog = Catalog("bucket", default_policy).rebuilt(bundles, [], [extent(2, 4)], extent(4, 4), [])
+  catalog = Catalog("bucket", default_policy).rebuilt(Layout {
+    bundles,
+    spares: [],
+    sealed: [extent(2, 4)],
+    open: extent(4, 4),
+    lost: [],
+    damaged: [],
+    unchecked_end: 0,
+  })
+
   expect not keeps_every_record(catalog, remains)
 }

@@ -20,6 +20,11 @@ pub data Survey {
   tail: Tail,
 }
 
+// The survey of a file that has these records, and no damage.
+pub fn Survey.of_intact(records: Extent) -> Survey {
+  Survey { sound: records, intact: [records.range()], size: records.size, tail: :whole(0) }
+}
+
 pub fn Survey.tail_size(self) -> Size { @size - @sound.size }
 
 // How many records the tail had. Where the bytes don't say, it's the most that they could hold.
