@@ -5,7 +5,7 @@ import ./selection { Range, Selection }
 
 fn intact_in(segment: Extent, stored: [u8]) -> List<Range> {
   head = salvage.first_run(segment, stored)
-  ([head] + salvage.later_runs(segment, stored, head)).map(run => run.records.range())
+  ([head] + salvage.later_runs(segment, stored, head)).map(run => run.range())
 }
 
 fn accounts_for_rest(catalog: Catalog, segment: Extent, intact: [Range]) -> Bool {

@@ -79,13 +79,13 @@ pub fn Delivery.deliver_from(edit self, extent: Extent, stored: [u8]) {
   if not @is_due_before(extent.end) { return }
 
   head = salvage.first_run(extent, stored)
-  @deliver_by_lengths(head.records, stored, sure_of: head.records.end)
+  @deliver_by_lengths(head.extent(), stored, sure_of: head.end)
 
   // The search is only of use for what's beyond the first run.
-  if not @is_due_before(extent.end) or @is_due_before(head.records.end) { return }
+  if not @is_due_before(extent.end) or @is_due_before(head.end) { return }
   for run in salvage.later_runs(extent, stored, head) {
-    if @is_due_before(run.records.first) { return }
-    @deliver_by_lengths(run.records, stored[run.offset..], sure_of: run.records.end)
+    if @is_due_before(run.first) { return }
+    @deliver_by_lengths(run.extent(), stored[run.offset..], sure_of: run.end)
   }
 }
 

@@ -32,7 +32,7 @@ pub fn Index.add_segment(edit self, segment: Extent, stored: [u8], block_size: S
   later = salvage.later_runs(segment, stored, head)
   for run in [head] + later.filter(run => salvage.is_outside_any_line(run, segment, stored)) {
     var input = cursor.new(stored[run.offset..])
-    for number in run.records.first..run.records.end {
+    for number in run.first..run.end {
       _ = frames.next(edit input)
       end_offset = run.offset + input.position()
       size = end_offset - block_offset
@@ -44,7 +44,7 @@ pub fn Index.add_segment(edit self, segment: Extent, stored: [u8], block_size: S
   }
 
   @entries.push(Entry { count: segment.end - block_first, size: segment.size - block_offset })
-  head.records.end == segment.end
+  head.end == segment.end
 }
 
 pub fn Index.encode(self) -> List<u8> { checksummed.wrap(bytes.encode(self)) }

@@ -11,6 +11,7 @@ import ./failure { Failure }
 import ./hot { HotFolder }
 import ./index { Block, Index, decode_blocks }
 import ./rebuild { FoundBundle }
+import ./runs { run_at }
 import ./salvage { Horizon }
 import ./selection { Selection }
 import ./survey { Contents, Survey }
@@ -218,5 +219,5 @@ fn Inventory.blocks_of(self, bundle: Bundle, stored: [u8]) -> List<Block> {
 
 fn begins_at_its_record(block: Block, stored: [u8]) -> Bool {
   first = block.records.first
-  not salvage.run_at(stored, block.offset, first, first + 1, stored.size).records.is_empty()
+  run_at(stored, block.offset, first, first + 1, stored.size).count() == 1
 }

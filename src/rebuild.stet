@@ -1,7 +1,7 @@
 // Works out a catalog from what's left of a store. It's only given files that agree with each
 // other.
 import ./catalog { Bundle, Catalog, Condition, Extent, Layout, Stretch }
-import ./salvage
+import ./runs { most_records_in }
 import ./selection { Range, Selection }
 import ./survey { Survey }
 
@@ -72,7 +72,7 @@ fn end_shown(file: Survey, certain: Size) -> Size {
 
 // The file with its damaged tail, as far as that has room for records that come before `limit`.
 fn extent_of(file: Survey, limit: Size) -> Extent {
-  count = min(file.tail_count(), salvage.most_records_in(file.tail_size()))
+  count = min(file.tail_count(), most_records_in(file.tail_size()))
   end = min(file.sound.end + count, limit)
   if end > file.sound.end { Extent { ..file.sound, end, size: file.size } } else { file.sound }
 }

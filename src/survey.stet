@@ -2,7 +2,7 @@
 import cursor
 import ./catalog { Extent }
 import ./frames
-import ./index { Block }
+import ./runs { Run, most_records_in, run_at }
 import ./salvage { Horizon }
 import ./selection { Range, Selection }
 
@@ -32,7 +32,7 @@ pub fn Survey.tail_count(self) -> Size {
   match @tail {
     :whole(count) => count
     :cut_off => 1
-    :blank | :garbled => max(salvage.most_records_in(@tail_size()), 1)
+    :blank | :garbled => max(most_records_in(@tail_size()), 1)
   }
 }
 
@@ -44,18 +44,14 @@ pub fn Survey.holds_all_of(self, other: Survey) -> Bool {
 const piece_records = 256
 
 // A file's bytes, and where its intact records are.
-pub type Contents {
-  pub readonly stored: List<u8>,
-  pub readonly survey: Survey,
-  pieces: List<Block>,
-}
+pub type Contents { pub readonly stored: List<u8>, pub readonly survey: Survey, pieces: List<Run> }
 
 pub fn Contents.new(first: Size, take stored: List<u8>, horizon: Horizon = Horizon {}) -> Contents {
   runs = salvage.runs_of_file(first, stored, horizon)
   last = runs[runs.size - 1]
   survey = Survey {
-    sound: Extent { first, end: last.records.end, size: last.end_offset() },
-    intact: runs.filter(run => not run.records.is_empty()).map(run => run.records.range()),
+    sound: Extent { first, end: last.end, size: last.end_offset() },
+    intact: runs.filter(run => run.count() > 0).map(run => run.range()),
     size: stored.size,
     tail: tail_of(stored[last.end_offset()..]),
   }
@@ -64,13 +60,12 @@ pub fn Contents.new(first: Size, take stored: List<u8>, horizon: Horizon = Horiz
   Contents { stored, survey, pieces }
 }
 
-fn pieces_of(run: Block, stored: [u8]) -> List<Block> {
-  var pieces = List<Block>(), input = cursor.new(stored[run.offset..])
-  for first in run.records.first..run.records.end by piece_records {
-    (start, end) = (input.position(), min(first + piece_records, run.records.end))
+fn pieces_of(run: Run, stored: [u8]) -> List<Run> {
+  var pieces = List<Run>(), input = cursor.new(stored[run.offset..])
+  for first in run.first..run.end by piece_records {
+    (start, end) = (input.position(), min(first + piece_records, run.end))
     for _ in first..end { _ = frames.next(edit input) }
-    records = Extent { first, end, size: input.position() - start }
-    pieces.push(Block { records, offset: run.offset + start })
+    pieces.push(Run { first, end, offset: run.offset + start, size: input.position() - start })
   }
 
   pieces
@@ -104,23 +99,22 @@ fn is_cut_off(bytes: [u8]) -> Bool {
 
 // Whether the bytes are sound frames from end to end.
 pub fn is_sound(first: Size, stored: [u8]) -> Bool {
-  salvage.run_at(stored, 0, first, first + stored.size, stored.size).records.size == stored.size
+  run_at(stored, 0, first, first + stored.size, stored.size).size == stored.size
 }
 
 // Returns where the record's frame begins, if it's intact.
 fn Contents.offset_of(self, number: Size) -> Size? {
-  piece = try @pieces.get(@pieces.partition_point(each => each.records.end <= number))
-  if piece.records.first > number { return none }
-  salvage.run_at(@stored, piece.offset, piece.records.first, number, @stored.size).end_offset()
+  piece = try @pieces.get(@pieces.partition_point(each => each.end <= number))
+  if piece.first > number { return none }
+  run_at(@stored, piece.offset, piece.first, number, @stored.size).end_offset()
 }
 
 // What the file would hold if it ended with its last intact record before `end`.
 pub fn Contents.survey_before(self, end: Size) -> Survey {
   var size = 0, stop = end
-  if @pieces.last_where(each => each.records.first < end) is some(piece) {
-    stop = min(end, piece.records.end)
-    size =
-      salvage.run_at(@stored, piece.offset, piece.records.first, stop, @stored.size).end_offset()
+  if @pieces.last_where(each => each.first < end) is some(piece) {
+    stop = min(end, piece.end)
+    size = run_at(@stored, piece.offset, piece.first, stop, @stored.size).end_offset()
   }
 
   Contents(@survey.sound.first, copy @stored[..size], Horizon { end: stop }).survey
@@ -129,12 +123,12 @@ pub fn Contents.survey_before(self, end: Size) -> Survey {
 // Returns the first record that's intact in both files, and isn't the same.
 pub fn Contents.first_difference(self, other: Contents) -> Size? {
   for piece in @pieces {
-    from = other.pieces.partition_point(each => each.records.end <= piece.records.first)
+    from = other.pieces.partition_point(each => each.end <= piece.first)
     for rival in other.pieces[from..] {
-      if rival.records.first >= piece.records.end { break }
-      first = max(piece.records.first, rival.records.first)
+      if rival.first >= piece.end { break }
+      first = max(piece.first, rival.first)
       var ours = cursor.new(@frames_from(first)), theirs = cursor.new(other.frames_from(first))
-      for number in first..min(piece.records.end, rival.records.end) {
+      for number in first..min(piece.end, rival.end) {
         if frames.next(edit ours)?.record(number) != frames.next(edit theirs)?.record(number) {
           return number
         }
