@@ -20,7 +20,7 @@ import ./trust { can_trust }
 pub data Note {
   bucket: Text,
   survey: Survey,
-  blocks: List<Block>,      // of the bundle's sound part
+  blocks: List<Block>,      // of the survey's span
   agrees_with: List<Text>,  // the bundles' names and the segments' digests
 }
 
@@ -77,8 +77,8 @@ pub fn Inventory.survey_segments(edit self) -> List<Survey> {
     @segments.push(Segment { survey: contents.survey, digest })
 
     var part = copy contents.survey
-    if parts.get(furthest) is some(earlier) and earlier.sound.end > file.first {
-      (parts[furthest], part) = @share_out(@read_segment(earlier.sound), contents)
+    if parts.get(furthest) is some(earlier) and earlier.span.end > file.first {
+      (parts[furthest], part) = @share_out(@read_segment(earlier.span), contents)
     }
 
     if not part.intact.is_empty() { furthest = parts.size }
@@ -90,10 +90,10 @@ pub fn Inventory.survey_segments(edit self) -> List<Survey> {
 
 // Either the later segment adds nothing, or the earlier one stops where that begins.
 fn Inventory.share_out(self, earlier: Contents, later: Contents) -> (Survey, Survey) {
-  (one, other) = (@hot.name_of(earlier.survey.sound), @hot.name_of(later.survey.sound))
+  (one, other) = (@hot.name_of(earlier.survey.span), @hot.name_of(later.survey.span))
   check_agreement(earlier, one, later, other)
 
-  first = later.survey.sound.first
+  first = later.survey.span.first
   if earlier.survey.holds_all_of(later.survey) {
     return (earlier.survey, later.survey_before(first))
   }
@@ -130,7 +130,7 @@ pub fn Inventory.survey_bundles(self) -> List<FoundBundle> {
     // The listing is in order, so these are all the earlier bundles that overlap this one. Bundles
     // that overlap have to be compared, so all of them are fetched, even those that could be
     // trusted.
-    rivals.retain(at => seen[at].found.survey.sound.end > first)
+    rivals.retain(at => seen[at].found.survey.span.end > first)
     for at in rivals {
       if seen[at].found.basis is :trusted(_) { seen[at].found = @examine(seen[at].object, []) }
     }
@@ -147,7 +147,7 @@ pub fn Inventory.survey_bundles(self) -> List<FoundBundle> {
 // Returns the object as the catalog has it, unless it has to be fetched.
 fn Inventory.on_trust(self, listed: Listed, known: [Bundle]) -> FoundBundle? {
   bundle = try known.last_where(each => {
-    local = @overlapping(each.records).map(segment => segment.survey.sound)
+    local = @overlapping(each.records).map(segment => segment.survey.span)
     can_trust(@hot, @was, each, listed, local)
   })
 
@@ -160,7 +160,7 @@ fn Inventory.on_trust(self, listed: Listed, known: [Bundle]) -> FoundBundle? {
 
 fn Inventory.overlapping(self, records: Extent) -> List<Segment> {
   @segments.filter(each => {
-    max(each.survey.sound.first, records.first) < min(each.survey.sound.end, records.end)
+    max(each.survey.span.first, records.first) < min(each.survey.span.end, records.end)
   })
 }
 
@@ -175,8 +175,8 @@ fn Inventory.examine(self, object: Object, rivals: [Object]) -> FoundBundle {
 
   contents = fetch(object)
   survey = contents.survey
-  for segment in @overlapping(survey.sound) {
-    file = segment.survey.sound
+  for segment in @overlapping(survey.span) {
+    file = segment.survey.span
     check_agreement(contents, @name_of(object), @read_segment(file), @hot.name_of(file))
   }
 
@@ -184,7 +184,7 @@ fn Inventory.examine(self, object: Object, rivals: [Object]) -> FoundBundle {
     check_agreement(fetch(rival), @name_of(rival), contents, @name_of(object))
   }
 
-  blocks = @blocks_of(Bundle { records: survey.sound, fingerprint }, contents.stored)
+  blocks = @blocks_of(Bundle { records: survey.span, fingerprint }, contents.stored)
   note = Note { bucket: @hot.bucket, survey, blocks, agrees_with: @witnesses(survey, rivals) }
   @hot.save_note(name, bytes.encode(note))
   FoundBundle { fingerprint, survey, basis: :fetched }
@@ -198,7 +198,7 @@ fn Inventory.name_of(self, object: Object) -> Text { "{@bucket_name}/{object.lis
 
 // All that the bundle has to agree with.
 fn Inventory.witnesses(self, bundle: Survey, rivals: [Object]) -> List<Text> {
-  @overlapping(bundle.sound).map(each => copy each.digest)
+  @overlapping(bundle.span).map(each => copy each.digest)
     + rivals.map(each => copy each.listed.name)
 }
 

@@ -36,7 +36,7 @@ fn take_stock() -> (List<Text>, List<Text>) {
   var inventory = Inventory(hot, was, "cold")
   segments = inventory.survey_segments().filter(each => not each.intact.is_empty())
   bundles = inventory.survey_bundles()
-  (segments.map(each => "{each.sound}"), bundles.map(each => "{each.survey.sound}"))
+  (segments.map(each => "{each.span}"), bundles.map(each => "{each.survey.span}"))
 }
 
 test "a bundle is fetched once, even by a second run" {

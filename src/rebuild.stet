@@ -22,8 +22,8 @@ fn Remains.files(self) -> List<Survey> { @segments + @bundles.map(bundle => bund
 pub spec fn Remains.shows_at_most(self, end: Int) -> Bool {
   (@count else 0) <= end
     and @indexed_end <= end
-    and (every segment in @segments { segment.sound.end <= end })
-    and every bundle in @bundles { bundle.survey.sound.end <= end }
+    and (every segment in @segments { segment.span.end <= end })
+    and every bundle in @bundles { bundle.survey.span.end <= end }
 }
 
 // The number that the next record gets.
@@ -31,8 +31,8 @@ pub fn next_number(was: Catalog, remains: Remains) -> Size {
   claim result >= was.record_count() and remains.shows_at_most(result)
 
   var certain = max(remains.count else 0, remains.indexed_end)
-  for segment in remains.segments { certain = max(certain, segment.sound.end) }
-  for bundle in remains.bundles { certain = max(certain, bundle.survey.sound.end) }
+  for segment in remains.segments { certain = max(certain, segment.span.end) }
+  for bundle in remains.bundles { certain = max(certain, bundle.survey.span.end) }
 
   var next = max(certain, was.record_count())
   for segment in remains.segments {
@@ -45,7 +45,7 @@ pub fn next_number(was: Catalog, remains: Remains) -> Size {
   known = was.cold_bundles().map(bundle => bundle.records)
   for bundle in remains.bundles {
     // No bundle was ever empty.
-    next = max(next, bundle.survey.sound.first + 1)
+    next = max(next, bundle.survey.span.first + 1)
     if bundle.survey.tail_size() > 0 and not has_bytes(known, bundle.survey) {
       next = max(next, end_shown(bundle.survey, certain))
     }
@@ -56,31 +56,31 @@ pub fn next_number(was: Catalog, remains: Remains) -> Size {
 
 // The count has all that was acknowledged, unless it's older than the segment.
 fn ends_with_leftovers(segment: Survey, count: Size?) -> Bool {
-  segment.tail is (:cut_off | :blank) or (count is some(known) and known >= segment.sound.first)
+  segment.tail is (:cut_off | :blank) or (count is some(known) and known >= segment.span.first)
 }
 
 // Whether the catalog has already counted the records in all of the file's bytes.
 fn has_bytes(known: [Extent], file: Survey) -> Bool {
-  known.any(extent => extent.first == file.sound.first and extent.size >= file.size)
+  known.any(extent => extent.first == file.span.first and extent.size >= file.size)
 }
 
 // A count that goes by size is far too high, so it's only used if nothing is known of what follows.
 fn end_shown(file: Survey, certain: Size) -> Size {
   is_guess = file.tail is :blank | :garbled
-  if is_guess and certain > file.sound.end { certain } else { file.sound.end + file.tail_count() }
+  if is_guess and certain > file.span.end { certain } else { file.span.end + file.tail_count() }
 }
 
 // The file with its damaged tail, as far as that has room for records that come before `limit`.
 fn extent_of(file: Survey, limit: Size) -> Extent {
   count = min(file.tail_count(), most_records_in(file.tail_size()))
-  end = min(file.sound.end + count, limit)
-  if end > file.sound.end { Extent { ..file.sound, end, size: file.size } } else { file.sound }
+  end = min(file.span.end + count, limit)
+  if end > file.span.end { Extent { ..file.span, end, size: file.size } } else { file.span }
 }
 
 fn is_verified(segment: Survey, bundles: [FoundBundle]) -> Bool {
   bundles.any(bundle => {
     copied = bundle.survey
-    copied.sound.first <= segment.sound.first < copied.sound.end + copied.tail_count()
+    copied.span.first <= segment.span.first < copied.span.end + copied.tail_count()
       and copied.holds_all_of(segment)
   })
 }
@@ -98,9 +98,8 @@ pub fn rebuild(was: Catalog, remains: Remains) -> Catalog {
   open = open_segment(was, remains, count)
   var sealed = List<Extent>(), unverified = open.first
   for at, segment in remains.segments {
-    following =
-      remains.segments[at + 1..].first_where(each => each.sound.first >= segment.sound.end)
-    extent = extent_of(segment, following?.sound.first else count)
+    following = remains.segments[at + 1..].first_where(each => each.span.first >= segment.span.end)
+    extent = extent_of(segment, following?.span.first else count)
     if extent.is_empty() or extent.first >= open.first { continue }
     sealed.push(extent)
     if not is_verified(segment, remains.bundles) { unverified = min(unverified, extent.first) }
@@ -117,7 +116,7 @@ pub fn rebuild(was: Catalog, remains: Remains) -> Catalog {
     open,
     lost: intact.gaps_in(Range { first: 0, end: count }),
     damaged: candidates.filter(each => not each.is_intact()).map(each => each.bundle),
-    unchecked_end: last_unchecked?.survey.sound.end else 0,
+    unchecked_end: last_unchecked?.survey.span.end else 0,
   })
 }
 
@@ -126,10 +125,10 @@ fn open_segment(was: Catalog, remains: Remains, count: Size) -> Extent {
   claim result.end == count
 
   if remains.segments.last() is some(last)
-      and last.sound.end == count
-      and last.sound.first >= was.open.first
-      and remains.bundles.all(each => each.survey.sound.end <= last.sound.first) {
-    return last.sound
+      and last.span.end == count
+      and last.span.first >= was.open.first
+      and remains.bundles.all(each => each.survey.span.end <= last.span.first) {
+    return last.span
   }
 
   Extent { first: count, end: count, size: 0 }
@@ -139,9 +138,9 @@ fn candidates_of(bundles: [FoundBundle], unverified: Size, count: Size) -> List<
   var candidates = List<Candidate>()
   for at, found in bundles {
     file = found.survey
-    following = bundles[at + 1..].first_where(each => each.survey.sound.first >= file.sound.end)
-    var limit = following?.survey.sound.first else count
-    if unverified >= file.sound.end { limit = min(limit, unverified) }
+    following = bundles[at + 1..].first_where(each => each.survey.span.first >= file.span.end)
+    var limit = following?.survey.span.first else count
+    if unverified >= file.span.end { limit = min(limit, unverified) }
     bundle = Bundle { records: extent_of(file, limit), fingerprint: found.fingerprint }
     if not bundle.records.is_empty() { candidates.push(Candidate { bundle, intact: file.intact }) }
   }
@@ -192,7 +191,7 @@ fn spares_for(chosen: [Candidate], candidates: [Candidate]) -> List<Stretch> {
 pub fn keeps_every_record(catalog: Catalog, remains: Remains) -> Bool {
   var safe = List<Range>(), files = Map<(Size, u64), List<Range>>()
   for found in remains.bundles {
-    files[(found.survey.sound.first, found.fingerprint)] = found.survey.intact
+    files[(found.survey.span.first, found.fingerprint)] = found.survey.intact
   }
 
   for bundle in catalog.bundles {
@@ -208,8 +207,8 @@ pub fn keeps_every_record(catalog: Catalog, remains: Remains) -> Bool {
   }
 
   for segment in catalog.local_segments().filter(each => each.end > catalog.verified_end()) {
-    file = remains.segments.first_where(each => each.sound.first == segment.first) else continue
-    if file.sound.size <= segment.size { safe += within(file.intact, segment.range()) }
+    file = remains.segments.first_where(each => each.span.first == segment.first) else continue
+    if file.span.size <= segment.size { safe += within(file.intact, segment.range()) }
   }
 
   Selection.of(safe).has_all(remains.files().flat_map(file => file.intact))

@@ -6,19 +6,19 @@ fn file(first: Size, end: Size, damaged: [Size] = []) -> Survey {
   numbers =
     List.filled_by(end - first, at => Size(first + at)).filter(each => not damaged.has(each))
   intact = copy Selection.of(numbers.map(each => Range { first: each, end: each + 1 })).ranges
-  sound_end = intact.last()?.end else first
+  span_end = intact.last()?.end else first
   Survey {
-    sound: extent(first, sound_end),
+    span: extent(first, span_end),
     intact,
     size: 10 * (end - first),
-    tail: :whole(end - sound_end),
+    tail: :whole(end - span_end),
   }
 }
 
 fn extent(first: Size, end: Size) -> Extent { Extent { first, end, size: 10 * (end - first) } }
 
 fn found(files: [Survey]) -> List<FoundBundle> {
-  sorted = files.sorted_by(each => each.sound.first)
+  sorted = files.sorted_by(each => each.span.first)
   List.filled_by(sorted.size, at => FoundBundle {
     fingerprint: u64(at),
     survey: sorted[at],

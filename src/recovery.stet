@@ -127,7 +127,7 @@ pub fn recover(
     report = report_on(was, catalog, untold_report(hot))
     hot.save_note("report", bytes.encode(report))
     if remains.segments.last() is some(newest) and may_have_leftovers(newest, was, remains) {
-      hot.rewrite_segment(newest.sound)
+      hot.rewrite_segment(newest.span)
     }
 
     hot.save_recovered(catalog)
@@ -184,7 +184,7 @@ fn can_go_on(hot: HotFolder, upload: Upload, was: Catalog, now: Catalog) -> Bool
 }
 
 fn may_have_leftovers(segment: Survey, was: Catalog, remains: Remains) -> Bool {
-  segment.sound.end > max(was.record_count(), remains.count else 0)
+  segment.span.end > max(was.record_count(), remains.count else 0)
 }
 
 // The report of a run that was interrupted, before or after it saved its catalog.

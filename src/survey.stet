@@ -1,4 +1,5 @@
 // Works out what a segment or a bundle holds from its bytes and its first number alone.
+import bytes { Bytes }
 import cursor
 import ./catalog { Extent }
 import ./frames
@@ -14,18 +15,21 @@ pub type Tail =
   | garbled
 
 pub data Survey {
-  sound: Extent,        // as far as the last intact record
+  span: Extent,         // as far as the last intact record, with any damage before it
   intact: List<Range>,  // in order
   size: Size,           // of the whole file
   tail: Tail,
 }
 
+// A recovery's notes hold surveys.
+pub Survey is Bytes { span as "sound" }
+
 // The survey of a file that has these records, and no damage.
 pub fn Survey.of_intact(records: Extent) -> Survey {
-  Survey { sound: records, intact: [records.range()], size: records.size, tail: :whole(0) }
+  Survey { span: records, intact: [records.range()], size: records.size, tail: :whole(0) }
 }
 
-pub fn Survey.tail_size(self) -> Size { @size - @sound.size }
+pub fn Survey.tail_size(self) -> Size { @size - @span.size }
 
 // How many records the tail had. Where the bytes don't say, it's the most that they could hold.
 pub fn Survey.tail_count(self) -> Size {
@@ -50,7 +54,7 @@ pub fn Contents.new(first: Size, take stored: List<u8>, horizon: Horizon = Horiz
   runs = salvage.runs_of_file(first, stored, horizon)
   last = runs[runs.size - 1]
   survey = Survey {
-    sound: Extent { first, end: last.end, size: last.end_offset() },
+    span: Extent { first, end: last.end, size: last.end_offset() },
     intact: runs.filter(run => run.count() > 0).map(run => run.range()),
     size: stored.size,
     tail: tail_of(stored[last.end_offset()..]),
@@ -117,7 +121,7 @@ pub fn Contents.survey_before(self, end: Size) -> Survey {
     size = run_at(@stored, piece.offset, piece.first, stop, @stored.size).end_offset()
   }
 
-  Contents(@survey.sound.first, copy @stored[..size], Horizon { end: stop }).survey
+  Contents(@survey.span.first, copy @stored[..size], Horizon { end: stop }).survey
 }
 
 // Returns the first record that's intact in both files, and isn't the same.

@@ -15,7 +15,7 @@ fn overwritten(take bytes: List<u8>, from: Size, to: Size, byte: u8) -> List<u8>
 test "a sound file gives its records" {
   expect is_sound(7, stored(7, 10)) and not is_sound(8, stored(7, 10))
   expect Contents(7, stored(7, 10)).survey == Survey {
-    sound: Extent { first: 7, end: 10, size: 30 },
+    span: Extent { first: 7, end: 10, size: 30 },
     intact: [Range { first: 7, end: 10 }],
     size: 30,
     tail: :whole(0),
@@ -33,7 +33,7 @@ test "a damaged end is counted by its lengths, or else by its size" {
 
   for (bytes, tail, count) in cases {
     survey = Contents(0, bytes).survey
-    expect survey.sound == Extent { first: 0, end: 3, size: 30 }
+    expect survey.span == Extent { first: 0, end: 3, size: 30 }
     expect survey.tail == tail and survey.tail_count() == count
   }
 }
