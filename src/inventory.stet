@@ -8,11 +8,11 @@ import ./catalog { Bundle, Catalog, Extent, parse_object_name }
 import ./cold { Listed }
 import ./download
 import ./failure { Failure }
+import ./horizon { Horizon }
 import ./hot { HotFolder }
 import ./index { Block, Index, decode_blocks }
 import ./rebuild { FoundBundle }
 import ./runs { run_at }
-import ./salvage { Horizon }
 import ./selection { Selection }
 import ./survey { Contents, Survey }
 import ./trust { can_trust }
@@ -55,12 +55,12 @@ pub fn Inventory.new(
 fn Inventory.horizon_of(self, first: Size, end: Size?) -> Horizon {
   given_out = max(@was.record_count(), @count else 0)
   limit = if @count is some(count) and count > first { given_out } else { none }
-  Horizon { end: end else given_out, limit }
+  :estimate(end else given_out, limit)
 }
 
 fn Inventory.read_segment(self, file: Extent) -> Contents {
   horizon = match @files.get(@files.partition_point(each => each.first <= file.first)) {
-    some(next) => Horizon { end: next.first, limit: next.first }
+    some(next) => Horizon.estimate(next.first, next.first)
     none => @horizon_of(file.first, none)
   }
 

@@ -10,6 +10,7 @@ import cursor
 import ./catalog { Extent }
 import ./crc_rewind { Rewinder }
 import ./frames
+import ./horizon { Horizon }
 import ./runs { Run, boundary, most_records_in, run_at }
 
 // Each offset and number that's tried has one chance in 2^32 of a false frame. A lone frame is
@@ -24,27 +25,10 @@ const reach_per_record = 1 << 14
 // Each number that's searched for slows the search through noise. These would take over a gigabyte.
 const max_removed = 1 << 28
 
-// What the catalog, the count and the other files' names say of a file's records.
-pub data Horizon {
-  end: Size = 0,        // where they're expected to end
-  limit: Size? = none,  // a run that begins here or later is a stray, if it's out of place too
-}
-
-// Whether an extent's `end` is its real one, or only as far as is worth searching.
-type Ending = known | unknown(Horizon)
-
-fn expected_end(extent: Extent, ending: Ending) -> Size {
-  if ending is :unknown(horizon) { horizon.end } else { extent.end }
-}
-
-fn reaches_end(run: Run, extent: Extent, ending: Ending) -> Bool {
-  (run.end == extent.end or ending is not :known) and run.end_offset() == extent.size
-}
-
 // A line has no LF, while about one checksum in 64 does. So all but short runs show by themselves
 // that they aren't the inside of a line.
 pub fn is_outside_any_line(run: Run, extent: Extent, stored: [u8]) -> Bool {
-  reaches_end(run, extent, :known) or run.has_line_feed(stored)
+  Horizon.exact(extent.end).is_reached_by(run, extent.size) or run.has_line_feed(stored)
 }
 
 // Checks that this record really starts at `offset`, without looking at what comes before. Returns
@@ -61,26 +45,31 @@ pub fn first_run(extent: Extent, stored: [u8]) -> Run {
 
 // Returns the runs that follow the first one, in order.
 pub fn later_runs(extent: Extent, stored: [u8], head: Run) -> List<Run> {
-  runs_after(head, extent, :known, stored)
+  runs_after(head, :exact(extent.end), extent.size, stored)
 }
 
-// Returns all the runs of a file, when nothing says for sure how many records it has. The first may
-// be empty.
+// Returns all the runs of a file. The first may be empty.
 pub fn runs_of_file(first: Size, stored: [u8], horizon: Horizon) -> List<Run> {
-  end = first + most_records_in(stored.size) + max_removed
-  extent = Extent { first, end, size: stored.size }
-  head = first_run(extent, stored)
-  [head] + runs_after(head, extent, :unknown(horizon), stored)
+  head = run_at(stored, 0, first, outer_edge(first, horizon, stored.size).end, stored.size)
+  [head] + runs_after(head, horizon, stored.size, stored)
 }
 
-fn runs_after(head: Run, extent: Extent, ending: Ending, all_bytes: [u8]) -> List<Run> {
-  if head.end == extent.end or reaches_end(head, extent, ending) { return [] }
-  stored = all_bytes.first_items(extent.size)
+// No run is looked for beyond this number or this offset.
+fn outer_edge(first: Size, horizon: Horizon, size: Size) -> Run {
+  removed = if horizon is :exact(_) { 0 } else { max_removed }
+  boundary(horizon.furthest_after(boundary(first, 0), size) + removed, size)
+}
+
+// The records should take `size` bytes, though `all_bytes` may have more or fewer.
+fn runs_after(head: Run, horizon: Horizon, size: Size, all_bytes: [u8]) -> List<Run> {
+  edge = outer_edge(head.first, horizon, size)
+  if head.end == edge.end or horizon.is_reached_by(head, size) { return [] }
+  stored = all_bytes.first_items(size)
   rewinder = Rewinder(stored)
-  expected = boundary(expected_end(extent, ending), stored.size)
+  expected = boundary(horizon.end(), stored.size)
   finds =
-    outside_damaged_lines(head, search(extent, ending, stored, rewinder, head), expected, stored)
-  runs = settle(head, finds, extent, expected.first, stored)
+    outside_damaged_lines(head, search(head, edge, horizon, stored, rewinder), expected, stored)
+  runs = settle(head, finds, edge, expected.first, stored)
 
   var later = List<Run>()
   for at, run in runs {
@@ -92,9 +81,9 @@ fn runs_after(head: Run, extent: Extent, ending: Ending, all_bytes: [u8]) -> Lis
 }
 
 // Returns the head and the finds that can be believed, in order.
-fn settle(head: Run, finds: [Find], extent: Extent, expected: Size, stored: [u8]) -> List<Run> {
+fn settle(head: Run, finds: [Find], edge: Run, expected: Size, stored: [u8]) -> List<Run> {
   // The longest come first, since a stray copy of a disk block is outside any line too.
-  var certain: List<Run> = [head, boundary(extent.end, extent.size)], uncertain = List<Find>()
+  var certain: List<Run> = [head, edge], uncertain = List<Find>()
   for find in finds.sorted_by(each => (not each.is_at_end, -each.run.count())) {
     if find.may_be_chance or not (find.is_at_end or find.run.has_line_feed(stored)) {
       uncertain.push(find)
@@ -144,13 +133,7 @@ fn agree_on(number: Size, one: Run, other: Run, stored: [u8]) -> Bool {
 // A run that may be chance isn't used, but it still casts doubt on those that it contradicts.
 data Find { run: Run, is_at_end: Bool, may_be_chance: Bool }
 
-fn search(
-  extent: Extent,
-  ending: Ending,
-  stored: [u8],
-  rewinder: Rewinder,
-  head: Run,
-) -> List<Find> {
+fn search(head: Run, edge: Run, horizon: Horizon, stored: [u8], rewinder: Rewinder) -> List<Find> {
   var finds = List<Find>(), previous = head, furthest = head, was_guess = false
   var at = head.end_offset(), offsets_tried = 0
 
@@ -159,22 +142,22 @@ fn search(
   while at <= last_start {
     // A stretch of one byte, as of zeros, is the same try again and again.
     if at == 0 or stored[at] != stored[at - 1] { offsets_tried += 1 }
-    found = run_found_at(stored, rewinder, at, head.end, extent.end)
+    found = run_found_at(stored, rewinder, at, head.end, edge.end)
     at += 1
     run = found else continue
 
-    if not is_within_reach(furthest, run, extent, ending) {
+    if not is_within_reach(furthest, run, horizon) {
       if run.count() > 2 { at = run.end_offset() }  // Chance makes none so long.
       continue
     }
 
     is_far = is_too_far(previous, run, offsets_tried)
-    is_at_end = reaches_end(run, extent, ending)
+    is_at_end = horizon.is_reached_by(run, edge.offset)
     is_guess = run.count() == 1 and not is_at_end and not lengths_lead(previous, run, stored)
     if is_guess and (is_far or not follows_or_rivals(previous, run)) { continue }
 
     // Few frames end with the file, but a lone one has too many earlier numbers to choose from.
-    if ending is not :known and run.count() == 1 and run.first < previous.first { continue }
+    if horizon is :estimate(_, _) and run.count() == 1 and run.first < previous.first { continue }
 
     if was_guess and is_far { finds[finds.size - 1].may_be_chance = true }
     finds.push(Find { run, is_at_end, may_be_chance: false })
@@ -182,12 +165,8 @@ fn search(
     if run.end > furthest.end { furthest = run }
   }
 
-  var end = extent.end
-  if ending is not :known {
-    end = previous.end + most_records_in(extent.size - previous.end_offset())
-  }
-
-  if was_guess and is_too_far(previous, boundary(end, extent.size), offsets_tried) {
+  end = horizon.furthest_after(previous, edge.offset)
+  if was_guess and is_too_far(previous, boundary(end, edge.offset), offsets_tried) {
     finds[finds.size - 1].may_be_chance = true
   }
 
@@ -218,13 +197,11 @@ fn frame_found_at(stored: [u8], rewinder: Rewinder, offset: Size, first: Size, e
 }
 
 // Whether the run is long enough to show that as many records were removed as its numbers imply.
-fn is_within_reach(earlier: Run, run: Run, extent: Extent, ending: Ending) -> Bool {
+fn is_within_reach(earlier: Run, run: Run, horizon: Horizon) -> Bool {
   room = most_records_in(run.offset - earlier.end_offset())
   removed = run.first - earlier.end - room
-  if removed <= 0 or run.end == expected_end(extent, ending) { return true }
-  if ending is :unknown(horizon) and horizon.limit is some(limit) and run.first >= limit {
-    return false
-  }
+  if removed <= 0 or run.end == horizon.end() { return true }
+  if horizon is :estimate(_, some(limit)) and run.first >= limit { return false }
 
   removed <= reach_per_record * run.count()
 }

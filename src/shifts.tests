@@ -3,7 +3,6 @@ import random
 import server/scenarios { read_file_bytes, remove_file, write_file }
 import ./frames
 import ./harness { files_in, first_segment, hotcold, output_of, with_store }
-import ./salvage { Horizon }
 import ./selection { Selection }
 import ./survey { Contents }
 
@@ -92,7 +91,7 @@ test "a file's bytes alone give no false record, and every whole one if the last
   written = frames_of(first, draw_lines(24, edit rng))
   damaged = spliced(written.flat_map(each => each), splices, edit rng)
 
-  intact = Contents(first, damaged).survey.intact
+  intact = Contents(first, damaged, :estimate(0, none)).survey.intact
   expect intact.all(run => first <= run.first and run.end <= Int(first) + 24)
   for at, is_whole in are_whole(written, damaged) {
     is_found = intact.any(run => run.first <= Int(first) + at < run.end)
@@ -154,8 +153,8 @@ fn stored(first: Size, end: Size) -> List<u8> {
   out
 }
 
-fn found_in(bytes: [u8], horizon: Horizon = Horizon {}) -> Text {
-  runs = Contents(0, copy bytes, horizon).survey.intact
+fn found_in(bytes: [u8], expected_end: Size = 0) -> Text {
+  runs = Contents(0, copy bytes, :estimate(expected_end, none)).survey.intact
   Selection.of(runs).ranges.map(run => "{run.first}-{run.end - 1}").join(" ")
 }
 
@@ -178,7 +177,7 @@ test "the more records were removed, the more it takes to show it" {
   bytes = stored(0, 3) + stored(first, first + count)
   both = "0-2 {first}-{first + count - 1}"
   expect found_in(bytes) == if is_found { both } else { "0-2" }
-  expect found_in(bytes, Horizon { end: first + count }) == both
+  expect found_in(bytes, expected_end: first + count) == both
 }
 
 test "records that were all edited alike don't pass for others" {
@@ -199,7 +198,7 @@ test "the frames in a damaged last line aren't taken for records that moved" {
     else => bytes.truncate(bytes.size - 4)
   }
 
-  expect found_in(bytes, Horizon { end: each(0, 3) }) == "0-2"
+  expect found_in(bytes, expected_end: each(0, 3)) == "0-2"
 }
 
 test "a stray block isn't taken for records that moved, if they'd be past the next file or the count"

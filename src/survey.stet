@@ -3,8 +3,9 @@ import bytes { Bytes }
 import cursor
 import ./catalog { Extent }
 import ./frames
+import ./horizon { Horizon }
 import ./runs { Run, most_records_in, run_at }
-import ./salvage { Horizon }
+import ./salvage
 import ./selection { Range, Selection }
 
 // The bytes after a file's last intact record.
@@ -50,7 +51,7 @@ const piece_records = 256
 // A file's bytes, and where its intact records are.
 pub type Contents { pub readonly stored: List<u8>, pub readonly survey: Survey, pieces: List<Run> }
 
-pub fn Contents.new(first: Size, take stored: List<u8>, horizon: Horizon = Horizon {}) -> Contents {
+pub fn Contents.new(first: Size, take stored: List<u8>, horizon: Horizon) -> Contents {
   runs = salvage.runs_of_file(first, stored, horizon)
   last = runs[runs.size - 1]
   survey = Survey {
@@ -121,7 +122,7 @@ pub fn Contents.survey_before(self, end: Size) -> Survey {
     size = run_at(@stored, piece.offset, piece.first, stop, @stored.size).end_offset()
   }
 
-  Contents(@survey.span.first, copy @stored[..size], Horizon { end: stop }).survey
+  Contents(@survey.span.first, copy @stored[..size], :estimate(stop, none)).survey
 }
 
 // Returns the first record that's intact in both files, and isn't the same.

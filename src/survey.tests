@@ -7,6 +7,10 @@ fn stored(first: Size, end: Size) -> List<u8> {
   out
 }
 
+fn by_bytes_alone(first: Size, take bytes: List<u8>) -> Contents {
+  Contents(first, bytes, :estimate(0, none))
+}
+
 fn overwritten(take bytes: List<u8>, from: Size, to: Size, byte: u8) -> List<u8> {
   for at in from..to { bytes[at] = byte }
   bytes
@@ -14,7 +18,7 @@ fn overwritten(take bytes: List<u8>, from: Size, to: Size, byte: u8) -> List<u8>
 
 test "a sound file gives its records" {
   expect is_sound(7, stored(7, 10)) and not is_sound(8, stored(7, 10))
-  expect Contents(7, stored(7, 10)).survey == Survey {
+  expect by_bytes_alone(7, stored(7, 10)).survey == Survey {
     span: Extent { first: 7, end: 10, size: 30 },
     intact: [Range { first: 7, end: 10 }],
     size: 30,
@@ -32,7 +36,7 @@ test "a damaged end is counted by its lengths, or else by its size" {
   ]
 
   for (bytes, tail, count) in cases {
-    survey = Contents(0, bytes).survey
+    survey = by_bytes_alone(0, bytes).survey
     expect survey.span == Extent { first: 0, end: 3, size: 30 }
     expect survey.tail == tail and survey.tail_count() == count
   }
@@ -56,7 +60,7 @@ test "the records that are found are exactly those whose bytes are as they were"
     }
   }
 
-  contents = Contents(base, damaged)
+  contents = by_bytes_alone(base, damaged)
   for at in 0..25 {
     is_intact = at < 24 and damaged.slice(10 * at, 10 * at + 10) == written[10 * at..10 * at + 10]
     expect contents.survey.intact.any(run => run.first <= base + at < run.end) == is_intact
@@ -69,7 +73,7 @@ test "a damaged line that holds frames doesn't hide the records after it" {
   for number in 2..5 { frames.put(edit line, number, "fake") }
   frames.put(edit bytes, 1, line)
   bytes[10] = 0
-  expect Contents(0, bytes + stored(2, 4)).survey.intact
+  expect by_bytes_alone(0, bytes + stored(2, 4)).survey.intact
     == [Range { first: 0, end: 1 }, Range { first: 2, end: 4 }]
 }
 
@@ -78,10 +82,10 @@ test "two files differ only where both are intact" {
   var other = stored(100, number)
   frames.put(edit other, number, "other")
   other += stored(number + 1, 700)
-  rival = Contents(100, other)
+  rival = by_bytes_alone(100, other)
 
-  whole = Contents(0, stored(0, 600))
+  whole = by_bytes_alone(0, stored(0, 600))
   expect whole.first_difference(rival) == number and rival.first_difference(whole) == number
-  damaged = Contents(0, overwritten(stored(0, 600), 10 * number, 10 * number + 3, 0))
+  damaged = by_bytes_alone(0, overwritten(stored(0, 600), 10 * number, 10 * number + 3, 0))
   expect damaged.first_difference(rival) is none and rival.first_difference(damaged) is none
 }
