@@ -2,9 +2,9 @@
 // may have been copied to the wrong place, so runs that aren't chance can still contradict each
 // other.
 import cursor
+import ./chance { Find }
 import ./frames
 import ./runs { Run }
-import ./salvage { Find }
 
 // Returns the head and the finds that can be believed, in order.
 pub fn settle(head: Run, finds: [Find], edge: Run, expected: Size, stored: [u8]) -> List<Run> {
