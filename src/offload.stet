@@ -15,41 +15,46 @@ import ./upload { PartHasher, Stage, Upload }
 // A part may be damaged on its way back, so it's fetched this often before the copy is blamed.
 const read_back_attempts = 3
 
-pub type Goal =
-  | full_bundles
-  | every_segment
-  | something_to_drop
-  | copy_of(record: Size, limit: Size)  // by segments that begin before the limit
+pub type Goal = full_bundles | every_segment
 
-// Takes the next bundle as far as verified, and returns it. Returns none if the goal has been met,
-// or if it's to free space and another run is uploading, in which case the caller has to look
-// again.
+// Takes the next bundle as far as verified, and returns it. Returns none once the goal has been
+// met. It waits for any other run that's uploading.
 pub fn upload_bundle(hot: HotFolder, goal: Goal, accepts_damage: Bool = false) -> Extent? {
-  _lock = try take_turn(hot, goal)
+  _lock = hot.lock_uploads()
   catalog = hot.load()
-
-  // Another run may have done the work while this one waited for the lock.
-  if goal is :something_to_drop and catalog.droppable() is not none { return none }
-  if goal is :copy_of(record, _) and record < catalog.verified_end() { return none }
   if catalog.upload is none {
-    end = if goal is :copy_of(_, limit) { limit } else { catalog.record_count() }
-    segments = catalog.segments_to_bundle(end)
-    last = try segments.last()
+    segments = catalog.segments_to_bundle(catalog.record_count())
+    if segments.is_empty() or (goal is :full_bundles and not is_full(catalog, segments)) {
+      return none
+    }
 
-    // One that stops at a gap will never be any larger.
-    is_full = segments.sum(segment => segment.size) >= catalog.policy.bundle_size
-      or last.end < catalog.open.first
-    if goal is :full_bundles and not is_full { return none }
     begin_upload(hot, catalog, segments, accepts_damage)
   }
 
   finish_upload(hot)
 }
 
-// A run with a long backlog hardly ever lets go of the lock, and may verify enough early on.
-fn take_turn(hot: HotFolder, goal: Goal) -> io.Lock? {
-  if goal is :full_bundles | :every_segment { return hot.lock_uploads() }
-  hot.lock_uploads(wait: 200ms) catch io.Error { reason: :busy, .. } { return none }
+// A bundle that stops at a gap will never be any larger.
+fn is_full(catalog: Catalog, segments: [Extent]) -> Bool {
+  segments.sum(segment => segment.size) >= catalog.policy.bundle_size
+    or segments[segments.size - 1].end < catalog.open.first
+}
+
+// Takes one step toward a verified copy of this record, so that its segment can be dropped. A new
+// bundle only takes segments that begin before `limit`. The caller then has to look at the catalog
+// again, since the step may only have been a short wait for another run that's uploading.
+pub fn step_toward_copy(hot: HotFolder, record: Size, limit: Size) {
+  // A run with a long backlog hardly ever lets go of the lock, and may verify enough early on.
+  _lock = hot.lock_uploads(wait: 200ms) catch io.Error { reason: :busy, .. } { return }
+  catalog = hot.load()
+  if record < catalog.verified_end() { return }  // Another run did it while this one waited.
+  if catalog.upload is none {
+    segments = catalog.segments_to_bundle(limit)
+    if segments.is_empty() { return }
+    begin_upload(hot, catalog, segments, accepts_damage: false)
+  }
+
+  _ = finish_upload(hot)
 }
 
 spec fn bytes_read() -> [u8] {
@@ -209,13 +214,13 @@ fn read_back(upload: Upload) -> List<Size> {
 
   var bad_parts = List<Size>()
   for part in 0..upload.digests.size {
-    if not is_intact(upload, part) { bad_parts.push(part) }
+    if not fetch_matches_digest(upload, part) { bad_parts.push(part) }
   }
 
   bad_parts
 }
 
-fn is_intact(upload: Upload, part: Size) -> Bool {
+fn fetch_matches_digest(upload: Upload, part: Size) -> Bool {
   claim if succeeds and result { was_fetched_intact(upload, part) }
 
   for _ in 0..read_back_attempts {

@@ -52,6 +52,13 @@ test "small segments become one object, which is sent in parts and read back" {
     == [(0, 15), (15, 15), (30, 10)]
 }
 
+test "a step toward a copy stops at its limit, and does nothing once there's a copy" {
+  hot = new_store()
+  for _ in 0..2 { step_toward_copy(hot, 0, limit: 2) }
+  step_toward_copy(hot, 0, limit: 4)
+  expect hot.load().verified_end() == 2 and sent_parts() == [0, 1]
+}
+
 test "an interrupted upload goes on from the part that failed" {
   hot = new_store()
   send_first_part(hot)

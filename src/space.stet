@@ -35,7 +35,7 @@ pub fn make_room(hot: HotFolder, shortfall: Int) {
   if catalog.droppable() is not none {
     drop_segments(hot, shortfall)
   } else if not catalog.sealed.is_empty() {
-    _ = offload.upload_bundle(hot, :something_to_drop)
+    offload.step_toward_copy(hot, catalog.first_local(), limit: catalog.record_count())
   } else {
     hot.seal()
   }

@@ -110,13 +110,13 @@ fn drop_excess(hot: HotFolder, edit catalog: Catalog, target: Target, edit dropp
 // Damage in a later segment of the bundle doesn't hold the oldest one back.
 fn upload_oldest(hot: HotFolder, catalog: Catalog) {
   oldest = catalog.first_local()
-  _ = offload.upload_bundle(hot, :copy_of(oldest, catalog.record_count())) catch e {
+  offload.step_toward_copy(hot, oldest, limit: catalog.record_count()) catch e {
     match e {
       Failure(:damaged_segment(first) | :overgrown_segment(first)) if first > oldest =>
-        offload.upload_bundle(hot, :copy_of(oldest, first))
+        offload.step_toward_copy(hot, oldest, limit: first)
 
       // An earlier run's upload has been canceled, so the next step bundles again.
-      Failure(:changed_since_bundled(_)) if catalog.upload is not none => return
+      Failure(:changed_since_bundled(_)) if catalog.upload is not none => {}
       else => fail e
     }
   }
