@@ -267,11 +267,15 @@ pub fn Catalog.record_verified(edit self, upload: Upload) {
   require @verified_end() <= upload.records.first < upload.records.end <= @open.first
 
   // No segment is passed over, which would then count as verified too.
-  require @sealed.all(each => each.end <= @verified_end() or each.first >= upload.records.first)
+  claim every each in @sealed {
+    each.end <= (old self).verified_end() or each.first >= upload.records.first
+  }
+
   claim @bundles
     == old @bundles + [Bundle { records: upload.records, fingerprint: upload.fingerprint }]
   claim upload.is_intact or @damaged.has(upload.bundle())
 
+  if @next_local(@verified_end()) < upload.records.first { panic("a segment was passed over") }
   @bundles.push(upload.bundle())
   if not upload.is_intact { @damaged.push(upload.bundle()) }
   @upload = none
