@@ -1,4 +1,5 @@
 import ./policy { default_policy }
+import ./samples { extent }
 import ./status
 
 // Sealed segments hold records 0-1 and 2-4, and the open one holds record 5.
@@ -57,8 +58,6 @@ test "a verified segment isn't bundled again" {
   expect catalog.verified_end() == 2 and catalog.upload is none
   expect catalog.segments_to_bundle(catalog.record_count()) == catalog.sealed[1..]
 }
-
-fn extent(first: Size, end: Size) -> Extent { Extent { first, end, size: 10 * (end - first) } }
 
 fn bundle(first: Size, end: Size) -> Bundle {
   Bundle { records: extent(first, end), fingerprint: u64(end) }

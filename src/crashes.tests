@@ -3,14 +3,14 @@ import random
 import sim
 import server/scenarios { CommandResult, check_all_or_nothing, power_loss }
 import ./harness {
-  command_line, files_in, hotcold, lines, local_segments, local_size, output_of, with_store,
+  command_line, files_in, first_segment, hotcold, lines, local_segments, local_size, output_of,
+  saved, set_failing_calls, with_no_store, with_store,
 }
-import ./main
 
 const policy = "--segment-size 20 --bundle-size 40 --part-size 25 --budget 50"
 
 test "a store is made whole or not at all" with scenarios {
-  scenarios.run(main.main, autostart: false, () => {
+  with_no_store(() => {
     result = simulate(() => hotcold("init"))
     if result.exit_code != 0 { _ = hotcold("init") }
     _ = output_of("append", lines(0, 0))
@@ -103,10 +103,6 @@ fn interrupted(how: Interruption, operation: Int, arguments: Str, input: Str) ->
   result
 }
 
-fn set_failing_calls(calls: [Int]) {
-  scenarios.main_host().edit_disk((edit disk) => { disk.failing_calls = copy calls })
-}
-
 fn crash_after_crash(interruptions: [Interruption], seed: u32) {
   with_store(policy, () => {
     _ = output_of("append", lines(0, 3))
@@ -149,8 +145,8 @@ test "what a killed append left behind stays cut off once its segment is sealed"
 test "leftovers stay cut off even if the first seal is interrupted" with scenarios {
   with_store("", () => {
     _ = output_of("append", lines(0, 0))
-    committed = scenarios.read_file_bytes(harness.first_segment) else panic("it was just written")
-    scenarios.write_file(harness.first_segment, concat([committed, "leftovers"]))
+    committed = saved(first_segment)
+    scenarios.write_file(first_segment, concat([committed, "leftovers"]))
     _ = simulate(() => hotcold("seal"))
     _ = output_of("seal")
     power_loss()

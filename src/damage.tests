@@ -1,10 +1,10 @@
 // Damages stored bytes, and reads the records around them.
-import server/scenarios { CommandResult, read_file_bytes, write_file }
+import server/scenarios { CommandResult, write_file }
 import ./frames
-import ./harness { files_in, first_segment, hotcold, lines, output_of, refusal, with_store }
+import ./harness { files_in, first_segment, hotcold, lines, output_of, refusal, saved, with_store }
 
 fn overwrite(path: Str, at: Size, bytes: [u8]) {
-  var contents = read_file_bytes(path) else panic("the test names a file that exists")
+  var contents = saved(path)
   for i, byte in bytes { contents[at + i] = byte }
   write_file(path, contents)
 }

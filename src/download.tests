@@ -2,19 +2,18 @@ import io
 import system { FakeDisk }
 import ./cold { Cold }
 import ./cold_folder { ColdFolder, Faults, Percent }
-import ./frames
+import ./samples
 
 with Fs, Disk, FileInfo, FileControl = FakeDisk.new(), Cold = ColdFolder("cold", Faults {}, 1)
 
 const object = Listed { name: "bundle", size: 30 }
 
 fn store_bundle(is_damaged: Bool) -> List<u8> {
-  var stored = List<u8>()
-  for number in 0..3 { frames.put(edit stored, number, "hello") }
-  if is_damaged { stored[13] = '?' }
+  var bytes = samples.stored(0, 3)
+  if is_damaged { bytes[13] = '?' }
   io.make_folders("cold")
-  io.save("cold/bundle", stored)
-  stored
+  io.save("cold/bundle", bytes)
+  bytes
 }
 
 test "a sound bundle is fetched once, and a damaged one four times" {

@@ -1,9 +1,10 @@
 // Makes a segment longer than the store left it, as an edit by hand does.
-import server/scenarios { read_file_bytes, write_file }
+import server/scenarios { write_file }
 import ./frames
-import ./harness { files_in, first_segment, hotcold, lines, output_of, with_store }
-
-fn saved(path: Str) -> List<u8> { read_file_bytes(path) else panic("the test made it") }
+import ./harness {
+  files_in, first_segment, hotcold, lines, output_of, saved, segment_path, with_no_store,
+  with_store,
+}
 
 fn expect_refusal(command: Str) {
   before = saved(first_segment)
@@ -40,7 +41,7 @@ test "so it does if its upload had begun, and trim still drops the segments befo
   with_store("--segment-size 20", () => {
     _ = output_of("append", lines(0, 4))
     if each(false, true) { _ = hotcold("--fail-percent 100 offload --all") }
-    second = "hot/segments/00000000000000002"
+    second = segment_path(2)
     write_file(second, saved(second).replace("r0002", "edited"))
 
     (command, printed) = each(("offload --all --accept-damage", ""), ("trim 0", "dropped 0-1\n"))
@@ -72,8 +73,8 @@ test "a crash's leftovers after damage are only cut once a recovery has told of 
 
 test "a block that's missing, a copy that's put back and a longer line cost one store no more than they touched"
     with scenarios {
-  harness.with_no_store(() => {
-    (sealed, open) = ("hot/segments/00000000000000010", "hot/segments/00000000000000013")
+  with_no_store(() => {
+    (sealed, open) = (segment_path(10), segment_path(13))
     good = "\u{8}view 4917FEb\nlogout 647tpjp\tlogin 688u1Cq"
     newest = "\u{8}view 928c26e\nlogout 922qe8R\tlogin 725oxV1"
     write_file(

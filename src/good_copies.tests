@@ -1,9 +1,10 @@
 // Puts a good copy of a damaged segment back. Once `recover` has seen it, its records are safe.
 import codec
 import server/scenarios { read_file_bytes, write_file }
-import ./harness { command_line, first_segment, flip_byte, hotcold, lines, output_of, with_store }
-
-fn saved(path: Str) -> List<u8> { read_file_bytes(path) else panic("the test made it") }
+import ./harness {
+  bytes_billed, command_line, first_segment, flip_byte, hotcold, lines, output_of, saved,
+  segment_path, with_no_store, with_store,
+}
 
 // Seals three records, damages the second, and returns the segment as it was.
 fn damage_one_of_three() -> List<u8> {
@@ -72,7 +73,7 @@ fn write_hex(path: Str, hex: Str) { write_file(path, codec.from_hex(hex) else pa
 
 test "a bundle from an earlier version is fetched once, before it stands in for a segment"
     with scenarios {
-  harness.with_no_store(() => {
+  with_no_store(() => {
     // That version left these after `offload --all --accept-damage`. It noted no damage.
     write_hex(
       "hot/catalog",
@@ -92,7 +93,7 @@ test "a bundle from an earlier version is fetched once, before it stands in for 
     )
 
     expect output_of("recover") == "next record 3\n"
-    if not is_damaged { expect harness.bytes_billed(hotcold("recover")) == 0 }
+    if not is_damaged { expect bytes_billed(hotcold("recover")) == 0 }
     expect output_of("trim 0") == "dropped 0-2\n" and output_of("read") == "aaa\nbbb\nccc\n"
   })
 }
@@ -114,7 +115,7 @@ data Round {
 type Rounds = List<Round> where 1 <= it.size <= 3
 
 // Each segment has two records, whose frames take 10 bytes each.
-fn segment_with(number: Number) -> Text { "hot/segments/{(number / 2 * 2).zero_pad(17)}" }
+fn segment_with(number: Number) -> Text { segment_path(number / 2 * 2) }
 
 fn set_letter(number: Number, letter: u8) {
   var contents = read_file_bytes(segment_with(number)) else return

@@ -1,11 +1,4 @@
-// Each record's frame takes 10 bytes.
-fn extent(first: Size, end: Size) -> Extent { Extent { first, end, size: 10 * (end - first) } }
-
-fn stored(segment: Extent) -> List<u8> {
-  var out = List<u8>()
-  for number in segment.first..segment.end { frames.put(edit out, number, "hello") }
-  out
-}
+import ./samples { extent, stored }
 
 // Each block's first record and offset.
 fn starts(index: Index, bundle: Extent) -> List<(Size, Size)>? {
@@ -15,7 +8,7 @@ fn starts(index: Index, bundle: Extent) -> List<(Size, Size)>? {
 test "blocks are cut at their size, and at the end of each segment" {
   var index = Index(4)
   for segment in [extent(4, 9), extent(9, 13)] {
-    expect index.add_segment(segment, stored(segment), 15)
+    expect index.add_segment(segment, stored(segment.first, segment.end), 15)
   }
 
   expect starts(index, extent(4, 13)) == [(4, 0), (6, 20), (8, 40), (9, 50), (11, 70)]
@@ -23,12 +16,12 @@ test "blocks are cut at their size, and at the end of each segment" {
 
 test "an index doesn't fit any other bundle" {
   var index = Index(4)
-  expect index.add_segment(extent(4, 9), stored(extent(4, 9)), 15)
+  expect index.add_segment(extent(4, 9), stored(4, 9), 15)
   expect starts(index, each(extent(5, 10), extent(4, 8), extent(4, 10))) is none
 }
 
 test "a damaged record is reported, and doesn't end a block" {
-  var index = Index(0), damaged = stored(extent(0, 4))
+  var index = Index(0), damaged = stored(0, 4)
   damaged[each(10, 13)] ^= 1  // That's its length, or its text.
   expect not index.add_segment(extent(0, 4), damaged, 1)
   expect starts(index, extent(0, 4)) == [(0, 0), (1, 10), (3, 30)]
@@ -36,6 +29,6 @@ test "a damaged record is reported, and doesn't end a block" {
 
 test "a segment that was cut short is reported, and its last block covers what's lost" {
   var index = Index(0)
-  expect not index.add_segment(extent(0, 4), stored(extent(0, 4))[..15], 1)
+  expect not index.add_segment(extent(0, 4), stored(0, 4)[..15], 1)
   expect starts(index, extent(0, 4)) == [(0, 0), (1, 10)]
 }

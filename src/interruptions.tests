@@ -1,21 +1,19 @@
 // Interrupts a recovery, and runs other commands beside one.
 import sim
-import server/scenarios { power_loss, read_file_bytes, remove_file, write_file }
+import server/scenarios { power_loss, remove_file, write_file }
 import ./harness {
-  bytes_billed, command_line, files_in, flip_byte, hotcold, lines, output_of, remove_folder,
-  with_store,
+  bytes_billed, command_line, files_in, first_segment, flip_byte, hotcold, lines, output_of,
+  remove_folder, saved, with_store,
 }
 
 const sizes = "--segment-size 20 --bundle-size 40 --budget 50"
-
-fn saved(path: Str) -> List<u8> { read_file_bytes(path) else panic("the test made it") }
 
 // The catalog and the count know of record 0 alone, and only cold storage has the others up to 11.
 // So nothing but the recovery itself can stop an append.
 fn with_unnoticed_restore(scene: fn()) {
   with_store(sizes, () => {
     _ = output_of("append", lines(0, 0))
-    backup = ["hot/catalog", "hot/count", harness.first_segment].map(path => (path, saved(path)))
+    backup = ["hot/catalog", "hot/count", first_segment].map(path => (path, saved(path)))
     _ = output_of("append", lines(1, 12))
     _ = output_of("offload")
     remove_folder("hot")
@@ -49,7 +47,7 @@ test "after a crash anywhere, a second run gives the same report and every recor
 test "after a crash anywhere, a loss that the catalog had is still reported" with scenarios {
   with_store(sizes, () => {
     _ = output_of("append", lines(0, 2))
-    remove_file(harness.first_segment)
+    remove_file(first_segment)
 
     report = "lost 0-1\nnext record 3\n"
     first = simulate(() => hotcold("recover"))
@@ -65,12 +63,12 @@ test "a file that's put back after a crash is only recovered if it had been give
     with scenarios {
   with_store(sizes, () => {
     _ = output_of("append", lines(0, 2))
-    contents = saved(harness.first_segment)
-    remove_file(harness.first_segment)
+    contents = saved(first_segment)
+    remove_file(first_segment)
     _ = simulate(only: [:crash], () => hotcold("recover"))
 
     gained = if output_of("status").contains("lost") { "recovered 0-1\n" } else { "" }
-    write_file(harness.first_segment, contents)
+    write_file(first_segment, contents)
     expect output_of("recover") == "{gained}next record 3\n"
   })
 }

@@ -3,20 +3,11 @@ import system { FakeDisk }
 import ./cold { Cold }
 import ./cold_folder { ColdFolder, Faults }
 import ./frames
+import ./harness { segment_file }
 import ./policy { default_policy }
+import ./samples { overwritten, stored }
 
 with Fs, Disk, FileInfo, FileControl = FakeDisk.new(), Cold = ColdFolder("cold", Faults {}, 1)
-
-// Each frame takes 10 bytes. The record `odd` is another store's, and `damaged` is damaged.
-fn stored(first: Size, end: Size, odd: Size? = none, damaged: Size? = none) -> List<u8> {
-  var out = List<u8>()
-  for number in first..end {
-    frames.put(edit out, number, if number == odd { "other" } else { "hello" })
-    if number == damaged { out[out.size - 5] = '?' }
-  }
-
-  out
-}
 
 fn put(path: Path, contents: [u8]) {
   for folder in ["segments", "index", "recovery"] { io.make_folders("hot/{folder}") }
@@ -24,7 +15,7 @@ fn put(path: Path, contents: [u8]) {
   io.save(path, contents)
 }
 
-fn put_segment(first: Size, contents: [u8]) { put("hot/segments/{first.zero_pad(17)}", contents) }
+fn put_segment(first: Size, contents: [u8]) { put(segment_file(first), contents) }
 
 fn put_bundle(first: Size, contents: [u8]) {
   put("cold/{first.zero_pad(17)}-00000000000000ff", contents)
@@ -68,7 +59,7 @@ test "segments that overlap are compared, and share out their records" {
 
   put_segment(4, stored(4, 8, odd: 5))
   expect take_stock() fails Failure(:copies_differ(5, _, _))
-  put_segment(4, stored(4, 8, damaged: 5))
+  put_segment(4, overwritten(stored(4, 8), 15, 16, '?'))
   expect take_stock() fails Failure(:tangled_segments(4, _, _))
 }
 

@@ -1,8 +1,8 @@
 // Copies a store with hard links, as `cp -al` does.
 import file_details
 import io
-import server/scenarios { CommandResult, main_host, run_command }
-import ./harness { hotcold, lines, output_of, with_store }
+import server/scenarios { CommandResult, main_host }
+import ./harness { hotcold, lines, output_of, run_in, segment_file, set_free_space, with_store }
 
 fn link_folder(from: Path, to: Path) {
   io.make_folders(to)
@@ -18,10 +18,6 @@ fn link_folder(from: Path, to: Path) {
 }
 
 fn link_hot_to_twin() { main_host().run_function(() => link_folder("hot", "twin")) }
-
-fn run_in(store: Str, arguments: Str, input: Str = "") -> CommandResult {
-  run_command("{store} cold --fail-percent 0 {arguments}", input: input)
-}
 
 test "a linked copy doesn't overwrite or cut off the original's new record" with scenarios {
   with_store("", () => {
@@ -39,7 +35,7 @@ type Changes = List<(Bool, Change)> where it.size <= 6
 
 // Adds what a killed append would have left in the first segment's file.
 fn leave_leftovers() {
-  main_host().run_function(() => io.open_to_write("hot/segments/00000000000000000").add("junk"))
+  main_host().run_function(() => io.open_to_write(segment_file(0)).add("junk"))
 }
 
 test "linked stores each keep their own records, whatever is done to the other" (
@@ -101,7 +97,7 @@ test "a snapshot doesn't stop the original, even with no room to copy a segment"
   with_store("--keep-free 1000", () => {
     _ = output_of("append", lines(0, 999))
     link_hot_to_twin()
-    main_host().edit_disk((edit disk) => { disk.free_bytes = 2000 })
+    set_free_space(2000)
     expect hotcold("append", "orig\n") == CommandResult { stdout: "appended 1000-1000\n" }
   })
 }

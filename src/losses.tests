@@ -1,28 +1,14 @@
 // Recovers stores whose files are damaged, missing or doubled, and goes on using them.
 import random
-import server/scenarios { CommandResult, read_file_bytes, remove_file, run_command, write_file }
+import server/scenarios { CommandResult, remove_file, write_file }
 import ./harness {
-  files_in, flip_byte, hotcold, lines, local_segments, output_of, remove_folder, with_store,
-}
-
-const sizes = "--segment-size 20 --bundle-size 40 --budget 90 --block-size 1"
-
-fn saved(path: Str) -> List<u8> { read_file_bytes(path) else panic("the test made it") }
-
-fn segment(first: Int) -> Text { "hot/segments/{first.zero_pad(17)}" }
-
-// Records 0-11 are in three bundles, and 6-14 are in local segments.
-fn with_history(scene: fn()) {
-  with_store(sizes, () => {
-    _ = output_of("append", lines(0, 14))
-    _ = output_of("offload")
-    scene()
-  })
+  copy_hot_to_twin, files_in, flip_byte, history_sizes, hotcold, lines, local_segments, local_size,
+  output_of, remove_folder, run_in, saved, segment_path, with_history, with_store,
 }
 
 fn recover_anew() -> Text {
   remove_file("hot/catalog")
-  hotcold("recover {sizes}").stdout
+  hotcold("recover {history_sizes}").stdout
 }
 
 test "a segment isn't dropped for a bundle that has lost one of its records" with scenarios {
@@ -37,7 +23,7 @@ test "a segment isn't dropped for a bundle that has lost one of its records" wit
     }
 
     if each(true, false) { remove_file("hot/catalog") } else { remove_folder("hot/index") }
-    _ = output_of("recover {sizes}")
+    _ = output_of("recover {history_sizes}")
 
     // The bundle that was cut short still has all of records 8-9, so their segment may go.
     (oldest, next) = if harm == 2 { (10, 18) } else { (8, 16) }
@@ -53,7 +39,7 @@ test "two copies that are damaged in different records lose neither, even once d
     with scenarios {
   with_history(() => {
     flip_byte(files_in("cold")[2], 3)
-    flip_byte(segment(8), 13)
+    flip_byte(segment_path(8), 13)
     expect recover_anew() == "recovered 0-14\nnext record 15\n"
     _ = output_of("append", lines(15, 29))
 
@@ -70,7 +56,7 @@ test "a lost record stops a read but not an upload, and comes back with its file
   with_history(() => {
     (bundle, contents) = (files_in("cold")[0], saved(files_in("cold")[0]))
     if each(true, false) { remove_file(bundle) } else { write_file(bundle, "?".repeat(40)) }
-    flip_byte(segment(12), 3)
+    flip_byte(segment_path(12), 3)
     expect recover_anew()
       == "lost 0-3\nrecovered 4-11\nlost 12-12\nrecovered 13-14\nnext record 15\n"
     _ = output_of("append", lines(15, 29))
@@ -86,16 +72,16 @@ test "a lost record stops a read but not an upload, and comes back with its file
 
 test "damage that comes after a recovery still stops uploads" with scenarios {
   with_history(() => {
-    flip_byte(segment(12), 3)
+    flip_byte(segment_path(12), 3)
     _ = recover_anew()
-    flip_byte(segment(12), 13)
+    flip_byte(segment_path(12), 13)
     expect hotcold("offload --all").stderr.contains("that starts at record 12 is damaged")
   })
 }
 
 test "a loss that the catalog had is reported once, and the store goes on" with scenarios {
   with_history(() => {
-    remove_file(segment(14))
+    remove_file(segment_path(14))
     expect hotcold("recover") == CommandResult {
       exit_code: 3,
       stdout: "lost 14-14\nnext record 15\n",
@@ -106,7 +92,7 @@ test "a loss that the catalog had is reported once, and the store goes on" with 
     expect output_of("append", "a\n") == "appended 15-15\n"
 
     // A new loss isn't joined to the one that was reported.
-    for first in [12, 15] { remove_file(segment(first)) }
+    for first in [12, 15] { remove_file(segment_path(first)) }
     expect hotcold("recover").stdout == "lost 12-13\nlost 15-15\nnext record 16\n"
   })
 }
@@ -137,7 +123,7 @@ test "whatever survives keeps its numbers from being used again" with scenarios 
     (path, kept, next) = each(
       ("hot/count", count, 15),
       ("hot/index/00000000000000008", index, 12),
-      (segment(14), List<u8>(), 14),
+      (segment_path(14), List<u8>(), 14),
       (bundle, List<u8>(), 9),
       (bundle, contents.map(byte => if byte == 'r' { 's' } else { byte }), 12),
     )
@@ -151,13 +137,13 @@ test "whatever survives keeps its numbers from being used again" with scenarios 
 
 test "a copy that went its own way is refused, and stops neither store" with scenarios {
   with_history(() => {
-    for path in files_in("hot") { write_file(path.replace("hot/", "twin/"), saved(path)) }
+    copy_hot_to_twin()
     _ = output_of("append", lines(15, 15))
-    expect run_command("twin cold --fail-percent 0 append", input: lines(100, 119)).exit_code == 0
+    expect run_in("twin", "append", lines(100, 119)).exit_code == 0
 
     result = hotcold("recover")
     expect result.exit_code == 1 and result.stdout == ""
-    expect result.stderr.contains("record 15 differs") and result.stderr.contains(segment(14))
+    expect result.stderr.contains("record 15 differs") and result.stderr.contains(segment_path(14))
     expect output_of("append", lines(16, 16)) == "appended 16-16\n"
   })
 }
@@ -165,19 +151,19 @@ test "a copy that went its own way is refused, and stops neither store" with sce
 test "segments that are tangled are recovered in two goes, as README.md says" with scenarios {
   with_store("", () => {
     _ = output_of("append", lines(0, 7))
-    whole = saved(segment(0))
-    write_file(segment(0), whole[..60])
-    write_file(segment(4), whole[40..])
-    flip_byte(segment(4), 13)
+    whole = saved(segment_path(0))
+    write_file(segment_path(0), whole[..60])
+    write_file(segment_path(4), whole[40..])
+    flip_byte(segment_path(4), 13)
     expect hotcold("recover").stderr.contains("each has records that the other has lost")
 
-    later = saved(segment(4))
-    remove_file(segment(4))
+    later = saved(segment_path(4))
+    remove_file(segment_path(4))
     result = hotcold("recover")
     expect result.stdout == "lost 6-7\nnext record 8\n" and result.exit_code == 3
     for command in ["seal", "offload --all"] { _ = output_of(command) }
-    remove_file(segment(0))
-    write_file(segment(4), later)
+    remove_file(segment_path(0))
+    write_file(segment_path(4), later)
     expect output_of("recover") == "recovered 6-7\nnext record 8\n"
     expect output_of("offload --all") == "verified 4-7\n" and output_of("read") == lines(0, 7)
   })
@@ -262,16 +248,16 @@ test "recovery agrees with a plain list, whatever was harmed" (
   fate: CatalogFate,
   seed: u16,
 ) with scenarios {
-  with_store(sizes, () => {
+  with_store(history_sizes, () => {
     _ = output_of("append", lines(0, earlier - 1))
     backup = saved("hot/catalog")
     count = earlier + later
 
     // A copy that's given the same records makes bundles that overlap the original's.
     if has_twin {
-      for path in files_in("hot") { write_file(path.replace("hot/", "twin/"), saved(path)) }
-      _ = run_command("twin cold set --segment-size 30 --bundle-size 30 --budget 30")
-      _ = run_command("twin cold --fail-percent 0 append", input: lines(earlier, count - 1))
+      copy_hot_to_twin()
+      _ = run_in("twin", "set --segment-size 30 --bundle-size 30 --budget 30")
+      _ = run_in("twin", "append", lines(earlier, count - 1))
     }
 
     _ = output_of("append", lines(earlier, count - 1))
@@ -288,7 +274,7 @@ test "recovery agrees with a plain list, whatever was harmed" (
     // With its index, a bundle that the catalog has wouldn't be looked at.
     remove_folder("hot/index")
     faults = "--fail-percent 10 --corrupt-percent 20 --seed {rng.below(1_000_000)}"
-    result = hotcold("{faults} recover {sizes}")
+    result = hotcold("{faults} recover {history_sizes}")
     expect result.stdout == report_for(known, count, intact)
     expect result.exit_code == if result.stdout.contains("lost") { 3 } else { 0 }
     expect_reads(count, intact)
@@ -299,7 +285,7 @@ test "recovery agrees with a plain list, whatever was harmed" (
     _ = output_of("seal")
     _ = output_of("offload --all")
     for number in count..count + 12 { intact.add(number) }
-    expect harness.local_size() <= 90 + 4 * harms.size
+    expect local_size() <= 90 + 4 * harms.size
     expect_reads(0, intact)
 
     remove_folder("hot")
@@ -313,12 +299,12 @@ test "a recovered store can be trimmed to nothing, whatever was harmed" (
   harms: Harms,
   keeps_catalog: Bool,
 ) with scenarios {
-  with_store(sizes, () => {
+  with_store(history_sizes, () => {
     _ = output_of("append", lines(0, count - 1))
     intact = do_harm(harms)
     remove_folder("hot/index")
     if not keeps_catalog { remove_file("hot/catalog") }
-    _ = hotcold("recover {sizes}")
+    _ = hotcold("recover {history_sizes}")
 
     _ = output_of("trim 0")
     expect output_of("status").contains("0 B in 0 segments")

@@ -1,6 +1,7 @@
 import server/scenarios { CommandResult, remove_file, start_command, wait, write_file }
 import ./harness {
-  command_line, first_segment, flip_byte, hotcold, lines, output_of, refusal, with_store,
+  command_line, copy_hot_to_twin, files_in, first_segment, flip_byte, hotcold, lines,
+  local_segments, output_of, refusal, with_store,
 }
 
 test "records are numbered in order, and acknowledged a segment at a time" with scenarios {
@@ -101,7 +102,7 @@ test "offload uploads full bundles, or all of them, and prints the bill" with sc
     }
 
     expect hotcold("offload --all") == CommandResult {}
-    expect harness.files_in("cold").size == 3
+    expect files_in("cold").size == 3
   })
 }
 
@@ -110,7 +111,7 @@ test "nothing is uploaded to the wrong cold folder" with scenarios {
     _ = output_of("append", lines(0, 1))
     result = scenarios.run_command("hot elsewhere offload --all")
     expect result.exit_code == 1 and result.stderr.contains("the cold folder isn't the one")
-    expect harness.files_in("elsewhere").is_empty()
+    expect files_in("elsewhere").is_empty()
   })
 }
 
@@ -140,7 +141,7 @@ test "a new budget and new prices apply from the next command" with scenarios {
     _ = output_of("append", lines(0, 9))
     _ = output_of("set --budget 20")
     _ = output_of("append", lines(10, 10))
-    expect harness.local_segments() == [10]
+    expect local_segments() == [10]
     expect hotcold("read 1 4").stderr
       == "cold storage: 1 request (0 failed), 40 bytes, cost 50040\n"
 
@@ -151,30 +152,21 @@ test "a new budget and new prices apply from the next command" with scenarios {
 
 test "a copy of a store can't overwrite the original's bundles" with scenarios {
   with_store("--budget 20", () => {
-    expect scenarios.run_command("twin cold init").exit_code == 0
-    write_file("twin/catalog", scenarios.read_file_bytes("hot/catalog") else panic("init made it"))
+    copy_hot_to_twin()
     _ = output_of("append", lines(0, 4))
     expect scenarios.run_command("twin cold append", input: lines(10, 14)).exit_code == 0
     expect output_of("read") == lines(0, 4)
   })
 }
 
-fn copy_store_to_twin() {
-  expect scenarios.run_command("twin cold init").exit_code == 0
-  for path in harness.files_in("hot") {
-    contents = scenarios.read_file_bytes(path) else panic("it was just listed")
-    write_file(path.replace("hot/", "twin/"), contents)
-  }
-}
-
 test "a copy's bad upload of the same records leaves the original's bundle alone" with scenarios {
   with_store("--budget 20", () => {
     _ = output_of("append", lines(0, 1))
     _ = output_of("seal")
-    copy_store_to_twin()
+    copy_hot_to_twin()
 
     _ = output_of("append", lines(2, 2))
-    expect harness.local_segments() == [2]
+    expect local_segments() == [2]
     upload = scenarios.run_command("twin cold --corrupt-percent 100 --seed 1 offload --all")
     expect upload.stderr.contains("keeps arriving damaged")
     expect output_of("read") == lines(0, 2)
@@ -194,10 +186,10 @@ test "a copy that was made during an upload can't damage the original's bundle" 
     _ = output_of("append", lines(0, 1))
     _ = output_of("seal")
     expect hotcold("--fail-percent 100 offload --all").exit_code == 1
-    copy_store_to_twin()
+    copy_hot_to_twin()
 
     _ = output_of("append", lines(2, 2))
-    expect harness.local_segments() == [2]
+    expect local_segments() == [2]
     _ = scenarios.run_command("twin cold --corrupt-percent 100 --seed 1 offload --all")
     expect output_of("read") == lines(0, 2)
   })

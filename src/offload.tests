@@ -2,11 +2,11 @@ import io
 import system { FakeDisk }
 import ./cold { Cold }
 import ./cold_folder { ColdFolder, Faults }
-import ./harness { IgnoredReceipts }
+import ./harness { IgnoredReceipts, first_segment, segment_path }
 import ./policy { Policy, default_policy }
 import ./writer { Receipts }
 
-const second_segment = "hot/segments/00000000000000002"
+const second_segment: Text = segment_path(2)
 
 with Fs, Disk, FileInfo, FileControl = FakeDisk.new(), Cold = ColdFolder("cold", Faults {}, 1)
 with Receipts = IgnoredReceipts {}
@@ -44,8 +44,7 @@ test "small segments become one object, which is sent in parts and read back" {
   expect upload_bundle(hot, :every_segment) == Extent { first: 0, end: 4, size: 40 }
   expect upload_bundle(hot, :every_segment) is none
 
-  expect Fs.files[first_in_bucket()]
-    == Fs.files["hot/segments/00000000000000000"] + Fs.files[second_segment]
+  expect Fs.files[first_in_bucket()] == Fs.files[first_segment] + Fs.files[second_segment]
   expect io.list_names("cold").size == 1
   expect sent_parts() == [0, 1, 2]
   expect Cold.fetch.calls.map(call => (call.args.offset, call.args.size))
@@ -121,7 +120,7 @@ test "an object only ever holds its segments' bytes, whatever is damaged on the 
     _ = upload_bundle(hot, :every_segment) catch Failure(:unverified(_)) { none }
   }
 
-  segments = Fs.files["hot/segments/00000000000000000"] + Fs.files[second_segment]
+  segments = Fs.files[first_segment] + Fs.files[second_segment]
   for path, contents in Fs.files {
     if path.starts_with("cold/") and not path.contains(".parts/") { expect contents == segments }
   }

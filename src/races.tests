@@ -4,7 +4,9 @@ import random
 import sim
 import tasks
 import server/scenarios { check_concurrent }
-import ./harness { command_line, hotcold, lines, local_segments, output_of, with_store }
+import ./harness {
+  command_line, files_in, lines, local_segments, local_size, output_of, with_store,
+}
 
 const policy = "--segment-size 20 --bundle-size 40 --part-size 25 --budget 50"
 
@@ -63,7 +65,7 @@ test "an append or an offload can be held up anywhere while another one runs" wi
 
     log = output_of("read")
     expect log.starts_with(lines(0, 4)) and log.count("\n") == 5 + added
-    expect harness.local_size() <= 50 and harness.files_in("cold").size == 1
+    expect local_size() <= 50 and files_in("cold").size == 1
   })
 }
 
@@ -113,7 +115,7 @@ test "an append takes no longer beside another upload than the bundles that it n
     // A bundle takes four requests, and some time on the disk.
     expect appending.wait_for_exit(4500ms * needed + 500ms) == 0
     expect slow.wait_for_exit(5m) == 0 and output_of("read") == lines(0, 7 + needed)
-    expect harness.files_in("cold").size >= 7
+    expect files_in("cold").size >= 7
   })
 }
 

@@ -3,9 +3,10 @@ import system { FakeDisk, FakeLog }
 import ./cold { Cold }
 import ./cold_folder { ColdFolder, Faults }
 import ./delivery { Output }
-import ./harness { IgnoredReceipts }
+import ./harness { IgnoredReceipts, first_segment, segment_file }
 import ./offload
 import ./policy { Policy, default_policy }
+import ./samples { first_records, record_for }
 import ./space
 import ./writer { Receipts }
 
@@ -14,7 +15,7 @@ fn object() -> Text { "cold/{io.list_names("cold")[0]}" }
 type CheckedOutput {}
 
 CheckedOutput is Output {
-  fn record(self, number: Size, bytes: [u8]) { expect bytes == record_for(number) }
+  fn record(self, number: Size, bytes: [u8]) { expect bytes == record_for(number).bytes }
 
   fn flush(self) {}
 }
@@ -23,9 +24,6 @@ with Fs, Disk, FileInfo, FileControl = FakeDisk.new(), Cold = ColdFolder("cold",
 with Receipts = IgnoredReceipts {}
 with Output = CheckedOutput {}, Log = FakeLog.new()
 
-// Its frame takes 10 bytes.
-fn record_for(number: Size) -> List<u8> { "r{number.zero_pad(4)}".into_bytes() }
-
 // Records 0-19 are in a bundle, in blocks of two, and 20-24 are in the open segment. A request
 // costs as much as two blocks.
 fn new_store() -> HotFolder {
@@ -33,7 +31,7 @@ fn new_store() -> HotFolder {
   prices = Prices { request: 40, byte: 1 }
   policy = Policy { ..default_policy, segment_size: 100, block_size: 20, prices }
   hot.create(Catalog("cold", policy), () => cold_folder.make_bucket("cold"))
-  writer.append(hot, List.filled_by(25, number => record_for(number)))
+  writer.append(hot, first_records(25))
   _ = offload.upload_bundle(hot, :every_segment)
   hot
 }
@@ -68,11 +66,7 @@ test "only the needed blocks are fetched, with the gaps that are cheaper than a 
 
 test "the part of a bundle that's still local isn't fetched" {
   hot = new_store()
-  if each(true, false) {
-    space.make_room(hot, 1)
-  } else {
-    io.remove("hot/segments/00000000000000000")
-  }
+  if each(true, false) { space.make_room(hot, 1) } else { io.remove(segment_file(0)) }
 
   expect_read(hot, [9, 10, 11])
   expect fetches() == [(80, 20)]
@@ -80,8 +74,7 @@ test "the part of a bundle that's still local isn't fetched" {
 
 test "the cold copy stands in for a local one that's damaged or unreadable" {
   hot = new_store()
-  segment = "hot/segments/00000000000000000"
-  if each(true, false) { Fs.files[segment][53] ^= 1 } else { Fs.denied = [segment] }
+  if each(true, false) { Fs.files[first_segment][53] ^= 1 } else { Fs.denied = [first_segment] }
   expect_read(hot, [4, 5, 6, 10])
   expect fetches() == [(40, 40)]
 }

@@ -1,4 +1,5 @@
 import ./policy { default_policy }
+import ./samples { extent }
 import ./survey { Tail }
 
 // A file whose frames take 10 bytes each, and keep their lengths where they're damaged.
@@ -14,8 +15,6 @@ fn file(first: Size, end: Size, damaged: [Size] = []) -> Survey {
     tail: :whole(end - span_end),
   }
 }
-
-fn extent(first: Size, end: Size) -> Extent { Extent { first, end, size: 10 * (end - first) } }
 
 fn found(files: [Survey]) -> List<FoundBundle> {
   sorted = files.sorted_by(each => each.span.first)

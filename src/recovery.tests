@@ -1,6 +1,7 @@
 import server/scenarios { CommandResult, read_file_bytes, remove_file, write_file }
 import ./harness {
-  files_in, hotcold, lines, output_of, refusal, remove_folder, with_no_store, with_store,
+  files_in, history_sizes, hotcold, lines, local_size, output_of, refusal, remove_folder, saved,
+  segment_path, with_history, with_no_store,
 }
 
 const aa = "cold/00000000000000aa"
@@ -27,7 +28,7 @@ test "overlapping bundles count once, and parts not at all" with scenarios {
 test "a gap is lost, and a torn record isn't" with scenarios {
   with_no_store(() => {
     write_file("{aa}/00000000000000000-1111111111111111", "\tlogin 177RkX2\u{8}view 101HdqM")
-    write_file("hot/segments/00000000000000004", "\u{8}view 411NkDQ\nlogout 190GWRH\tlog")
+    write_file(segment_path(4), "\u{8}view 411NkDQ\nlogout 190GWRH\tlog")
     result = hotcold("recover")
     expect result.stdout == "recovered 0-1\nlost 2-3\nrecovered 4-5\nnext record 6\n"
     expect result.exit_code == 3
@@ -77,17 +78,6 @@ test "it refuses to guess between stores, or between two copies of a record" wit
   })
 }
 
-const sizes = "--segment-size 20 --bundle-size 40 --budget 90 --block-size 1"
-
-// Records 0-11 are in three bundles, and 6-14 are in local segments.
-fn with_history(scene: fn()) {
-  with_store(sizes, () => {
-    _ = output_of("append", lines(0, 14))
-    _ = output_of("offload")
-    scene()
-  })
-}
-
 test "a healthy store is listed, and stays as it was" with scenarios {
   with_history(() => {
     if each(false, true) { _ = hotcold("--fail-percent 100 offload --all") }
@@ -105,7 +95,7 @@ test "a lost catalog comes back as it was, and only a lost index is fetched for"
   with_history(() => {
     (before, bill) = (catalog_and_segments(), hotcold("read 1").stderr)
     remove_file("hot/catalog")
-    expect output_of("recover {sizes}") == "recovered 0-14\nnext record 15\n"
+    expect output_of("recover {history_sizes}") == "recovered 0-14\nnext record 15\n"
     expect catalog_and_segments() == before
 
     remove_file("hot/index/00000000000000000")
@@ -133,7 +123,7 @@ test "after the disk dies, the log goes on from its bundles with the given setti
 
 test "an old catalog gains the newer records, and keeps its settings" with scenarios {
   with_history(() => {
-    backup = read_file_bytes("hot/catalog") else panic("init made it")
+    backup = saved("hot/catalog")
     _ = output_of("append", lines(15, 24))
     write_file("hot/catalog", backup)
     if each(false, true) { remove_file("hot/count") }
@@ -143,7 +133,7 @@ test "an old catalog gains the newer records, and keeps its settings" with scena
     }
 
     _ = output_of("append", lines(25, 34))
-    expect output_of("read") == lines(0, 34) and harness.local_size() <= 90
+    expect output_of("read") == lines(0, 34) and local_size() <= 90
   })
 }
 
@@ -155,7 +145,7 @@ test "an upload goes on unless its index has gone, or its segments aren't next a
     match change {
       0 => {}
       1 => remove_file("hot/index/00000000000000012")
-      2 => remove_file("hot/segments/00000000000000012")
+      2 => remove_file(segment_path(12))
       else => remove_file(files_in("cold")[2])
     }
 

@@ -1,14 +1,15 @@
 // Puts a store back from a backup of its catalog.
 import io
-import server/scenarios { main_host, power_loss, read_file_bytes, remove_file, write_file }
-import ./harness { command_line, hotcold, lines, output_of, refusal, with_store }
-
-fn saved_catalog() -> List<u8> { read_file_bytes("hot/catalog") else panic("init made it") }
+import server/scenarios { main_host, power_loss, remove_file, write_file }
+import ./harness {
+  command_line, first_segment, flip_byte, hotcold, lines, output_of, refusal, remove_folder, saved,
+  segment_path, with_store,
+}
 
 test "an append under an old catalog doesn't cut off the records that came later" with scenarios {
   with_store("--segment-size 30", () => {
     _ = output_of("append", lines(0, 0))
-    backup = saved_catalog()
+    backup = saved("hot/catalog")
     _ = output_of("append", lines(1, 4))
     write_file("hot/catalog", backup)
     expect hotcold("append", "new\n")
@@ -20,9 +21,9 @@ test "an append under an old catalog doesn't cut off the records that came later
 test "an old catalog is refused even if no segment was begun since" with scenarios {
   with_store("", () => {
     _ = output_of("append", lines(0, 9))
-    backup = saved_catalog()
+    backup = saved("hot/catalog")
     _ = output_of("append", lines(10, 19))
-    latest = saved_catalog()
+    latest = saved("hot/catalog")
 
     write_file("hot/catalog", backup)
     for command in ["append", "seal", "offload --all", "set --budget 1M"] {
@@ -41,12 +42,12 @@ test "no command destroys records that an old catalog doesn't know of" with scen
     backed_up = each(0..=8)
     _ = output_of("append", lines(0, backed_up - 1))
     if each(false, true) { _ = output_of("seal") }
-    backup = saved_catalog()
+    backup = saved("hot/catalog")
 
     // The log may stay in its segment, go on into another, or drop all that the backup knows of.
     last = backed_up + each(0, 2, 9)
     _ = output_of("append", lines(backed_up, last))
-    latest = saved_catalog()
+    latest = saved("hot/catalog")
     before = output_of("read")
 
     write_file("hot/catalog", backup)
@@ -66,10 +67,10 @@ test "no command destroys records that an old catalog doesn't know of" with scen
 test "no crash hides from an old catalog what was acknowledged, or stops the store" with scenarios {
   with_store("", () => {
     _ = output_of("append", lines(0, 0))
-    backup = saved_catalog()
+    backup = saved("hot/catalog")
     result = simulate(() => hotcold("append", lines(1, 2)))
     if each(false, true) { power_loss() }
-    latest = saved_catalog()
+    latest = saved("hot/catalog")
 
     if result.stdout != "" {
       write_file("hot/catalog", backup)
@@ -87,11 +88,11 @@ test "no crash hides from an old catalog what was acknowledged, or stops the sto
 test "an append that's already running stops when an old catalog is put back" with scenarios {
   with_store("--segment-size {each(20, 999)}", () => {
     _ = output_of("append", lines(0, 0))
-    backup = saved_catalog()
+    backup = saved("hot/catalog")
     running = scenarios.start_command(command_line("append"))
     running.type_text(lines(1, 4))
     scenarios.wait(2s)
-    latest = saved_catalog()
+    latest = saved("hot/catalog")
 
     write_file("hot/catalog", backup)
     running.type_text("x\n")
@@ -105,11 +106,11 @@ test "an append that's already running stops when an old catalog is put back" wi
 test "the newer records can be given up, as README.md says" with scenarios {
   with_store("--segment-size 30", () => {
     _ = output_of("append", lines(0, 0))
-    backup = saved_catalog()
+    backup = saved("hot/catalog")
     _ = output_of("append", lines(100, 103))
     write_file("hot/catalog", backup)
 
-    remove_file("hot/segments/00000000000000003")
+    remove_file(segment_path(3))
     expect hotcold("seal").stderr.contains("the catalog is older")
     remove_file("hot/count")
     _ = output_of("append", lines(1, 2))
@@ -119,9 +120,9 @@ test "the newer records can be given up, as README.md says" with scenarios {
 
 test "a store whose count is missing or damaged goes on, and makes it again" with scenarios {
   with_store("", () => {
-    backup = saved_catalog()
+    backup = saved("hot/catalog")
     _ = output_of("append", lines(0, 1))
-    if each(true, false) { remove_file("hot/count") } else { harness.flip_byte("hot/count", 3) }
+    if each(true, false) { remove_file("hot/count") } else { flip_byte("hot/count", 3) }
     _ = output_of(each("seal", "set --budget 1M"))
     write_file("hot/catalog", backup)
     expect hotcold("seal")
@@ -132,7 +133,7 @@ test "a store whose count is missing or damaged goes on, and makes it again" wit
 test "a new store doesn't inherit a count" with scenarios {
   with_store("", () => {
     _ = output_of("append", lines(0, 1))
-    for path in ["hot/catalog", harness.first_segment] { remove_file(path) }
+    for path in ["hot/catalog", first_segment] { remove_file(path) }
     _ = output_of("init")
     expect output_of("append", "a\n") == "appended 0-0\n"
   })
@@ -143,8 +144,8 @@ test "a store goes on from its catalog alone, as on a new disk" with scenarios {
     _ = output_of("append", lines(0, 1))
     _ = output_of("seal")
     _ = output_of("offload --all")
-    backup = saved_catalog()
-    main_host().run_function(() => io.remove_tree("hot"))
+    backup = saved("hot/catalog")
+    remove_folder("hot")
     write_file("hot/catalog", backup)
 
     _ = output_of("append", lines(2, 6))
@@ -187,7 +188,7 @@ test "nothing is changed while a recovery is unfinished, even by a running appen
     }
 
     expect output_of("read") == lines(0, 0)
-    for path in ["hot/catalog", harness.first_segment] { remove_file(path) }
+    for path in ["hot/catalog", first_segment] { remove_file(path) }
     expect hotcold("init") == unfinished
   })
 }

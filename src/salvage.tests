@@ -14,6 +14,7 @@ import ./hot { HotFolder }
 import ./offload
 import ./policy { Policy, default_policy }
 import ./reader
+import ./samples { first_records }
 import ./selection { Range }
 import ./space
 import ./writer { Receipts }
@@ -136,7 +137,7 @@ test "with two copies, a record is lost only if it's damaged in both" (
   remote: Set<Number>,
   block_size: u8,
 ) {
-  records = numbered_lines(8)
+  records = first_records(8)
   hot = HotFolder("hot", "cold")
   _ = store_damaged(hot, records, :local, 1 + Int(block_size) % 50, (edit _stored) => {})
   _ = offload.upload_bundle(hot, :every_segment)
@@ -201,10 +202,6 @@ test "an index doesn't begin a block inside such a line" {
   expect_no_impostor(lines_with_frames(0, 0, 3), [0, 1, 2, 4], :uploaded_with_damage)
 }
 
-fn numbered_lines(count: Size) -> List<List<u8>> {
-  List.filled_by(count, number => "r{number.zero_pad(4)}".into_bytes())
-}
-
 // Those of the records, each asked for alone, that read as they should. The others have to fail.
 fn readable(hot: HotFolder, records: [List<u8>], numbers: [Size]) -> List<Size> {
   numbers.filter(number => {
@@ -215,7 +212,7 @@ fn readable(hot: HotFolder, records: [List<u8>], numbers: [Size]) -> List<Size> 
 }
 
 test "a stray copy of other records costs only those that it fell on" {
-  records = numbered_lines(1000)
+  records = first_records(1000)
   hot = HotFolder("hot", "cold")
   (from, to) = each((3000, 2000), (2000, 3000))
   _ = store_damaged(hot, records, :local, 1, (edit stored) => {
@@ -228,7 +225,7 @@ test "a stray copy of other records costs only those that it fell on" {
 }
 
 test "a lone record is read between zeros, but between noise only if there's little" {
-  records = numbered_lines(4001)
+  records = first_records(4001)
   hot = HotFolder("hot", "cold")
   (fill, size, is_read) =
     each((Fill.zeros, 19_000, true), (Fill.noise, 4096, true), (Fill.noise, 19_000, false))
@@ -246,7 +243,7 @@ test "a lone record is read between zeros, but between noise only if there's lit
 }
 
 test "a frame in a lot of noise is taken for chance, even close to one edge" {
-  records = numbered_lines(4000)
+  records = first_records(4000)
   hot = HotFolder("hot", "cold")
   var rng = random.new(1), fluke = List<u8>()
   (number, offset) = each((101, 1010), (3898, 38_980))
@@ -260,7 +257,7 @@ test "a frame in a lot of noise is taken for chance, even close to one edge" {
 }
 
 test "a chance frame with an earlier number doesn't hide the lone record after it" {
-  records = numbered_lines(40)
+  records = first_records(40)
   hot = HotFolder("hot", "cold")
   var fluke = List<u8>()
   frames.put(edit fluke, 2, "")

@@ -1,12 +1,14 @@
 // Removes bytes from a file or adds some, so that the records after them move.
 import random
-import server/scenarios { read_file_bytes, remove_file, write_file }
+import server/scenarios { remove_file, write_file }
 import ./frames
-import ./harness { files_in, first_segment, hotcold, output_of, with_store }
+import ./harness {
+  files_in, first_segment, hotcold, lines, output_of, remove_folder, saved, segment_path,
+  with_store,
+}
+import ./samples { stored }
 import ./selection { Selection }
 import ./survey { Contents }
-
-fn saved(path: Str) -> List<u8> { read_file_bytes(path) else panic("the test made it") }
 
 fn numbered(first: Int, end: Int) -> Text {
   List.filled_by(end - first, at => "line {first + at}\n").join("")
@@ -124,7 +126,7 @@ test "bytes that are added or removed cost exactly the records that they touched
     if not has_catalog { remove_file("hot/catalog") }
 
     // With its index and its size, a bundle that the catalog has wouldn't be looked at.
-    harness.remove_folder("hot/index")
+    remove_folder("hot/index")
     _ = hotcold("recover {sizes}")
 
     is_whole = are_whole(frames_of(0, lines), damaged)
@@ -141,16 +143,6 @@ test "bytes that are added or removed cost exactly the records that they touched
       }
     }
   })
-}
-
-// Each record's frame takes 10 bytes.
-fn stored(first: Size, end: Size) -> List<u8> {
-  var out = List<u8>()
-  for number in first..end {
-    frames.put(edit out, number, "r{(number % 10_000).zero_pad(4)}")
-  }
-
-  out
 }
 
 fn found_in(bytes: [u8], expected_end: Size = 0) -> Text {
@@ -204,10 +196,10 @@ test "the frames in a damaged last line aren't taken for records that moved" {
 test "a stray block isn't taken for records that moved, if they'd be past the next file or the count"
     with scenarios {
   with_store("--segment-size 100", () => {
-    _ = output_of("append", harness.lines(0, 39))
+    _ = output_of("append", lines(0, 39))
     write_file(first_segment, stored(0, 7) + stored(33, 36))
-    write_file("hot/segments/00000000000000030", stored(30, 37) + stored(50, 53))
+    write_file(segment_path(30), stored(30, 37) + stored(50, 53))
     expect hotcold("recover").stdout == "lost 7-9\nlost 37-39\nnext record 40\n"
-    expect output_of("read 0-6 10-36") == harness.lines(0, 6) + harness.lines(10, 36)
+    expect output_of("read 0-6 10-36") == lines(0, 6) + lines(10, 36)
   })
 }

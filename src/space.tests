@@ -1,8 +1,6 @@
-import server/scenarios { CommandResult, main_host, start_command }
-import ./harness { command_line, hotcold, lines, local_segments, output_of, refusal, with_store }
-
-fn set_free_space(bytes: Int) {
-  main_host().edit_disk((edit disk) => { disk.free_bytes = bytes })
+import server/scenarios { CommandResult, start_command }
+import ./harness {
+  command_line, hotcold, lines, local_segments, output_of, refusal, set_free_space, with_store,
 }
 
 test "verified segments stay until their space is needed, and go oldest first" with scenarios {

@@ -1,19 +1,8 @@
 import random
-
-// Each record's frame takes 10 bytes.
-fn stored(first: Size, end: Size) -> List<u8> {
-  var out = List<u8>()
-  for number in first..end { frames.put(edit out, number, "r{number.zero_pad(4)}") }
-  out
-}
+import ./samples { overwritten, stored }
 
 fn by_bytes_alone(first: Size, take bytes: List<u8>) -> Contents {
   Contents(first, bytes, :estimate(0, none))
-}
-
-fn overwritten(take bytes: List<u8>, from: Size, to: Size, byte: u8) -> List<u8> {
-  for at in from..to { bytes[at] = byte }
-  bytes
 }
 
 test "a sound file gives its records" {
@@ -79,10 +68,7 @@ test "a damaged line that holds frames doesn't hide the records after it" {
 
 test "two files differ only where both are intact" {
   number = each(100, 255, 256, 599)
-  var other = stored(100, number)
-  frames.put(edit other, number, "other")
-  other += stored(number + 1, 700)
-  rival = by_bytes_alone(100, other)
+  rival = by_bytes_alone(100, stored(100, 700, odd: number))
 
   whole = by_bytes_alone(0, stored(0, 600))
   expect whole.first_difference(rival) == number and rival.first_difference(whole) == number

@@ -1,10 +1,8 @@
 import sim
-import server/scenarios {
-  CommandResult, main_host, power_loss, remove_file, start_command, write_file,
-}
+import server/scenarios { CommandResult, power_loss, remove_file, start_command, write_file }
 import ./harness {
   command_line, files_in, flip_byte, hotcold, lines, local_segments, local_size, output_of, refusal,
-  with_store,
+  saved, segment_path, set_failing_calls, set_free_space, with_store,
 }
 
 test "it drops the oldest segments, and no more than it has to" with scenarios {
@@ -19,7 +17,7 @@ test "it drops the oldest segments, and no more than it has to" with scenarios {
     expect result.stdout == "5\tlogin 105\n6\tlogin 106\n"
     expect result.stderr.starts_with("cold storage: 1 request ")
 
-    write_file("hot/segments/00000000000000006", "")
+    write_file(segment_path(6), "")
     recovery = hotcold("recover")
     expect recovery.stdout == "lost 6-6\nnext record 7\n" and recovery.exit_code == 3
   })
@@ -73,7 +71,7 @@ test "a damaged segment stays, and doesn't hold back those before it" with scena
   with_store("--segment-size 20", () => {
     _ = output_of("append", lines(0, 6))
     if each(false, true) { _ = hotcold("--fail-percent 100 offload --all") }
-    flip_byte("hot/segments/00000000000000004", 3)
+    flip_byte(segment_path(4), 3)
 
     size = each(30, 29, 0)
     result = hotcold("trim {size}")
@@ -90,7 +88,7 @@ test "a damaged segment stays, and doesn't hold back those before it" with scena
 test "a gap in the segments ends a run" with scenarios {
   with_store("--segment-size 20", () => {
     _ = output_of("append", lines(0, 6))
-    remove_file("hot/segments/00000000000000002")
+    remove_file(segment_path(2))
     expect hotcold("recover").stdout == "lost 2-3\nnext record 7\n"
     expect output_of("trim 0") == "dropped 0-1\ndropped 4-6\n"
     expect output_of("read 0-1 4-") == lines(0, 1) + lines(4, 6)
@@ -101,7 +99,7 @@ test "it works on a disk that's completely full" with scenarios {
   with_store("--segment-size 2000 --bundle-size 2000", () => {
     _ = output_of("append", lines(0, 299))
     _ = output_of("offload")
-    main_host().edit_disk((edit disk) => { disk.free_bytes = 0 })
+    set_free_space(0)
     expect hotcold("trim 3000") == CommandResult {}
     expect hotcold("trim 1000") == CommandResult { stdout: "dropped 0-199\n" }
   })
@@ -124,7 +122,7 @@ test "it's refused under an old catalog, or while a recovery is unfinished" with
   with_store("--segment-size 20", () => {
     _ = output_of("append", lines(0, 2))
     _ = output_of("offload --all")
-    backup = scenarios.read_file_bytes("hot/catalog") else panic("init made it")
+    backup = saved("hot/catalog")
     _ = output_of("append", lines(3, 3))
     write_file("hot/catalog", backup)
     expect hotcold("trim 0")
@@ -249,9 +247,9 @@ test "after a disk error, it prints what it removed" with scenarios {
     _ = output_of("append", lines(0, 3))
     _ = output_of("offload --all")
     call = each(0..100)
-    main_host().edit_disk((edit disk) => { disk.failing_calls = [call] })
+    set_failing_calls([call])
     result = hotcold("trim 10")
-    main_host().edit_disk((edit disk) => { disk.failing_calls = [] })
+    set_failing_calls([])
 
     removed = 4 - local_segments().size
     expect result.stdout == if removed == 0 { "" } else { "dropped 0-{removed - 1}\n" }
