@@ -1,74 +1,148 @@
-// Damages stored bytes, and reads the records around them.
-import server/scenarios { CommandResult, write_file }
+// A command that would cut, write to or upload a segment stops at damage that no recovery has told
+// of. Most of these make a segment longer than the store left it, as an edit by hand does.
+import server/scenarios { remove_file, write_file }
 import ./frames
-import ./harness { files_in, first_segment, hotcold, lines, output_of, refusal, saved, with_store }
-
-fn overwrite(path: Str, at: Size, bytes: [u8]) {
-  var contents = saved(path)
-  for i, byte in bytes { contents[at + i] = byte }
-  write_file(path, contents)
+import ./harness {
+  files_in, first_segment, flip_byte, history_sizes, hotcold, lines, output_of, saved, segment_path,
+  with_history, with_store,
 }
 
-fn zeros(count: Size) -> List<u8> { List.filled(count, u8(0)) }
-
-test "an overwritten record hides no others, locally or in cold storage" with scenarios {
-  with_store("--budget 70 --segment-size 55", () => {
-    expect output_of("append", "login 177\nlogin 200\nlogout 128\n") == "appended 0-2\n"
-    write_file(first_segment, "\tlogin 177RkX2XXXXXXXXXXXXXX\nlogout 128xjgG")
-    expect output_of("append", "d\ne\nf\n") == "appended 3-4\nappended 5-5\n"
-    expect output_of("read -n 0 2-5") == "0\tlogin 177\n2\tlogout 128\n3\td\n4\te\n5\tf\n"
-    expect hotcold("read")
-      == CommandResult { ..refusal("record 1 is damaged"), stdout: "login 177\n" }
-
-    expect output_of("offload --all --accept-damage") == "verified 0-4\n"
-    expect output_of("append", "logout 200\n") == "appended 6-6\n"
-    expect hotcold("read -n 2-") == CommandResult {
-      stdout: "2\tlogout 128\n3\td\n4\te\n5\tf\n6\tlogout 200\n",
-      stderr: "cold storage: 1 request (0 failed), 55 bytes, cost 50055\n",
-    }
-  })
+fn expect_refusal(command: Str) {
+  before = saved(first_segment)
+  result = hotcold(command, "ddd\n")
+  expect result.exit_code == 1 and result.stdout == "" and result.stderr.contains("run `recover`")
+  expect saved(first_segment) == before
 }
 
-test "a zeroed disk block costs only the records in it" with scenarios {
+test "a line that's made longer stops what would cut another, until a recovery" with scenarios {
   with_store("", () => {
-    _ = output_of("append", lines(0, 1999))
-    overwrite(first_segment, 4096, zeros(4096))
-    _ = output_of("append", lines(2000, 2000))
-    expect output_of("read 0-408 820-") == lines(0, 408) + lines(820, 2000)
-    for number in [409, 600, 819] {
-      expect hotcold("read {number}-") == refusal("record {number} is damaged")
-    }
+    _ = output_of("append", "aaa\nbbb\nccc\n")
+    (command, is_sealed) = each(
+      ("append", false),
+      ("seal", false),
+      ("trim 24", false),
+      ("trim 0", each(false, true)),
+      ("offload --all", true),
+      ("offload --all --accept-damage", true),
+    )
+
+    if is_sealed { _ = output_of("seal") }
+    write_file(first_segment, saved(first_segment).replace("aaa", "aaaaa"))
+    expect_refusal(command)
+
+    expect hotcold("recover").stdout == "lost 0-0\nnext record 3\n"
+    _ = output_of(command, "ddd\n")
+    _ = output_of("trim 0")
+    expect output_of("read 1-2") == "bbb\nccc\n"
   })
 }
 
-test "a length that's damaged in cold storage doesn't hide the rest of its block" with scenarios {
-  with_store("--budget 100", () => {
-    _ = output_of("append", lines(0, 10))
-    overwrite(files_in("cold")[0], 30, [99])
-    expect hotcold("read 0-2 4-") == CommandResult {
-      stdout: lines(0, 2) + lines(4, 10),
-      stderr: "cold storage: 1 request (0 failed), 100 bytes, cost 50100\n",
-    }
+test "so it does if its upload had begun, and trim still drops the segments before it"
+    with scenarios {
+  with_store("--segment-size 20", () => {
+    _ = output_of("append", lines(0, 4))
+    if each(false, true) { _ = hotcold("--fail-percent 100 offload --all") }
+    second = segment_path(2)
+    write_file(second, saved(second).replace("r0002", "edited"))
+
+    (command, printed) = each(("offload --all --accept-damage", ""), ("trim 0", "dropped 0-1\n"))
+    result = hotcold(command)
+    expect result.exit_code == 1 and result.stdout == printed
+    expect result.stderr.ends_with(
+      "record 2 is damaged, and longer than the store left it; run `recover`\n"
+    )
+    expect hotcold("recover").stdout == "lost 2-2\nnext record 5\n"
+    _ = output_of("trim 0")
+    expect output_of("read 0-1 3-") == lines(0, 1) + lines(3, 4)
   })
 }
 
-test "a damaged length doesn't pass off part of a line as the next record" with scenarios {
+test "a crash's leftovers after damage are only cut once a recovery has told of that"
+    with scenarios {
   with_store("", () => {
-    var line = copy "skip".bytes
-    frames.put(edit line, 2, "fake")
-    _ = scenarios.run_command("hot cold append", input: concat(["zero\n", line, "\ntwo\nthree\n"]))
-    overwrite(first_segment, 9, [0])
-    expect output_of("read 2-") == "two\nthree\n"
+    _ = output_of("append", "aaa\nbbb\nccc\n")
+    write_file(first_segment, concat([
+      saved(first_segment).replace("aaa", each("a", "aXa", "aaaaa")),
+      "\u{9}torn",
+    ]))
+    expect_refusal("append")
+    expect hotcold("recover").stdout == "lost 0-0\nnext record 3\n"
+    expect output_of("append", "ddd\n") == "appended 3-3\n"
+    expect output_of("read 1-") == "bbb\nccc\nddd\n"
   })
 }
 
-test "a record that's damaged in cold storage is read from its local copy" with scenarios {
-  with_store("", () => {
-    _ = output_of("append", lines(0, 9))
-    _ = output_of("seal")
-    _ = output_of("offload --all")
-    overwrite(first_segment, 23, "?")
-    overwrite(files_in("cold")[0], 63, "?")
-    expect output_of("read") == lines(0, 9)
+test "damage that comes after a recovery still stops uploads" with scenarios {
+  with_history(() => {
+    flip_byte(segment_path(12), 3)
+    remove_file("hot/catalog")
+    _ = hotcold("recover {history_sizes}")
+    flip_byte(segment_path(12), 13)
+    expect hotcold("offload --all").stderr.contains("that starts at record 12 is damaged")
+  })
+}
+
+type Few = Int where 0 <= it <= 12
+type Command = append | seal | trim(size: u8) | offload | failed_offload | recover
+
+// Some bytes of a segment are replaced by others, or are added at its end, and a command runs.
+data Step { file: u8, position: u8, removed: Few, added: Few, command: Command }
+
+type Steps = List<Step> where 1 <= it.size <= 6
+
+fn edit_segment(step: Step) {
+  paths = files_in("hot/segments")
+  if paths.is_empty() { return }
+  path = paths[paths.size - 1 - Int(step.file) % paths.size]
+  was = saved(path)
+  at = min(Int(step.position) % 40, was.size)
+  write_file(path, concat([
+    was[..at],
+    "?".repeat(step.added),
+    was[min(at + step.removed / 2, was.size)..],
+  ]))
+}
+
+// Those of the first eight records that some segment or bundle has whole, wherever in it they are.
+fn whole_records() -> List<Size> {
+  paths = files_in("hot/segments") + files_in("cold").filter(path => not path.contains(".parts"))
+  files = paths.map(path => saved(path))
+  List.filled_by(8, number => Size(number)).filter(number => {
+    var frame = List<u8>()
+    frames.put(edit frame, number, lines(number, number).trim())
+    files.any(file => file.contains(frame))
+  })
+}
+
+test "no command destroys a record that edits have spared, and all work after a recovery" (
+  steps: Steps,
+) with scenarios {
+  with_store("--segment-size 30 --bundle-size 60 --part-size 25 --budget 100", () => {
+    _ = output_of("append", lines(0, 7))
+    for step in steps {
+      edit_segment(step)
+      spared = whole_records()
+      _ = hotcold(
+        match step.command {
+          :append => "append"
+          :seal => "seal"
+          :trim(size) => "trim {size % 100}"
+          :offload => "offload --all --accept-damage"
+          :failed_offload => "--fail-percent 100 offload --all --accept-damage"
+          :recover => "recover"
+        },
+        "later\n",
+      )
+
+      expect Set.of(whole_records()).has_all(Set.of(spared))
+    }
+
+    spared = whole_records()
+    expect hotcold("recover").exit_code is 0 | 3
+    for command in ["append", "seal", "offload --all", "trim 0"] {
+      _ = output_of(command, "last\n")
+    }
+
+    for number in spared { expect output_of("read {number}") == lines(number, number) }
   })
 }

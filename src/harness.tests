@@ -73,6 +73,22 @@ pub fn flip_byte(path: Str, at: Int) {
   write_file(path, contents)
 }
 
+// Seals three records, damages the second, and returns the segment as it was.
+pub fn damage_one_of_three() -> List<u8> {
+  _ = output_of("append", "aaa\nbbb\nccc\n")
+  _ = output_of("seal")
+  good = saved(first_segment)
+  flip_byte(first_segment, 10)
+  good
+}
+
+// Each of the command's requests takes a second.
+pub fn kill_after(delay: Duration, arguments: Str) {
+  _running = scenarios.start_command(command_line("--latency 1s {arguments}"))
+  scenarios.wait(delay)
+  scenarios.kill()
+}
+
 // The paths of the files below a folder, in order.
 pub fn files_in(folder: Str) -> List<Text> {
   paths = scenarios.main_host().edit_disk((edit disk) => disk.files.keys())

@@ -1,10 +1,13 @@
-// Recovers stores whose files are damaged, missing or doubled, and goes on using them.
+// Recovers stores whose files are damaged, missing or doubled, or have gained or lost bytes, and
+// goes on using them.
 import random
 import server/scenarios { CommandResult, remove_file, write_file }
 import ./harness {
-  copy_hot_to_twin, files_in, flip_byte, history_sizes, hotcold, lines, local_segments, local_size,
-  output_of, remove_folder, run_in, saved, segment_path, with_history, with_store,
+  copy_hot_to_twin, files_in, first_segment, flip_byte, history_sizes, hotcold, lines,
+  local_segments, local_size, output_of, remove_folder, run_in, saved, segment_path, with_history,
+  with_no_store, with_store,
 }
+import ./samples { Splices, are_whole, draw_lines, frames_of, spliced, stored }
 
 fn recover_anew() -> Text {
   remove_file("hot/catalog")
@@ -67,15 +70,6 @@ test "a lost record stops a read but not an upload, and comes back with its file
     write_file(bundle, contents)
     expect output_of("recover") == "recovered 0-3\nnext record 30\n"
     expect output_of("read 0-11 13-") == lines(0, 11) + lines(13, 29)
-  })
-}
-
-test "damage that comes after a recovery still stops uploads" with scenarios {
-  with_history(() => {
-    flip_byte(segment_path(12), 3)
-    _ = recover_anew()
-    flip_byte(segment_path(12), 13)
-    expect hotcold("offload --all").stderr.contains("that starts at record 12 is damaged")
   })
 }
 
@@ -166,6 +160,81 @@ test "segments that are tangled are recovered in two goes, as README.md says" wi
     write_file(segment_path(4), later)
     expect output_of("recover") == "recovered 6-7\nnext record 8\n"
     expect output_of("offload --all") == "verified 4-7\n" and output_of("read") == lines(0, 7)
+  })
+}
+
+fn numbered(first: Int, end: Int) -> Text {
+  List.filled_by(end - first, at => "line {first + at}\n").join("")
+}
+
+test "a missing block costs only the records in it" with scenarios {
+  with_store("", () => {
+    _ = output_of("append", numbered(0, 10_000))
+    _ = output_of("seal")
+    (is_cold, has_catalog) = (each(false, true), each(true, false))
+    if is_cold { _ = output_of("trim 0") }
+    if not has_catalog { remove_file("hot/catalog") }
+
+    path = if is_cold { files_in("cold")[0] } else { first_segment }
+    write_file(path, saved(path)[..4096] + saved(path)[8192..])
+    (before, after) = if has_catalog {
+      ("", "")
+    } else {
+      ("recovered 0-322\n", "recovered 639-9999\n")
+    }
+
+    expect hotcold("recover").stdout == "{before}lost 323-638\n{after}next record 10000\n"
+
+    for command in ["status", "trim 0", "recover"] {
+      _ = output_of(command)
+      expect output_of("read 0-322 639-") == numbered(0, 323) + numbered(639, 10_000)
+    }
+  })
+}
+
+test "a stray block isn't taken for records that moved, if they'd be past the next file or the count"
+    with scenarios {
+  with_store("--segment-size 100", () => {
+    _ = output_of("append", lines(0, 39))
+    write_file(first_segment, stored(0, 7) + stored(33, 36))
+    write_file(segment_path(30), stored(30, 37) + stored(50, 53))
+    expect hotcold("recover").stdout == "lost 7-9\nlost 37-39\nnext record 40\n"
+    expect output_of("read 0-6 10-36") == lines(0, 6) + lines(10, 36)
+  })
+}
+
+test "a block that's missing, a copy that's put back and a longer line cost one store no more than they touched"
+    with scenarios {
+  with_no_store(() => {
+    (sealed, open) = (segment_path(10), segment_path(13))
+    good = "\u{8}view 4917FEb\nlogout 647tpjp\tlogin 688u1Cq"
+    newest = "\u{8}view 928c26e\nlogout 922qe8R\tlogin 725oxV1"
+    write_file(
+      "cold/00000000000000aa/00000000000000000-1111111111111111",
+      "\tlogin 177RkX2\u{8}view 236IhrG\nlogYy\u{8}view 566m4ZI\nlogout 4276uqG\tlogin 721CPz3",
+    )
+    write_file(sealed, good)
+    write_file(open, newest)
+    first = hotcold("recover")
+    expect first.stdout == "recovered 0-1\nlost 2-6\nrecovered 7-15\nnext record 16\n"
+      and first.exit_code == 3
+    expect output_of("read -n 1 7-10")
+      == "1\tview 236\n7\tview 566\n8\tlogout 427\n9\tlogin 721\n10\tview 491\n"
+
+    write_file(sealed, good.replace("logout", "lXgout"))
+    expect output_of("offload --all --accept-damage") == "verified 10-12\n"
+    write_file(sealed, good)
+    expect output_of("recover") == "next record 16\n"
+
+    write_file(open, newest.replace("view", "viewed"))
+    refused = hotcold("append", "after\n")
+    expect refused.exit_code == 1 and refused.stdout == "" and refused.stderr.contains("recover")
+    second = hotcold("recover")
+    expect second.stdout == "lost 13-13\nnext record 16\n" and second.exit_code == 3
+    expect output_of("trim 0") == "dropped 10-15\n"
+    expect output_of("read -n 0-1 7-12 14-")
+      == "0\tlogin 177\n1\tview 236\n7\tview 566\n8\tlogout 427\n9\tlogin 721\n"
+        + "10\tview 491\n11\tlogout 647\n12\tlogin 688\n14\tlogout 922\n15\tlogin 725\n"
   })
 }
 
@@ -313,5 +382,49 @@ test "a recovered store can be trimmed to nothing, whatever was harmed" (
     expect files_in("hot/segments").all(path => saved(path).size < 10)
     expect_reads(count, intact)
     expect output_of("append", "a\n") == "appended {count}-{count}\n"
+  })
+}
+
+type Place = open | sealed | cold
+
+test "bytes that are added or removed cost exactly the records that they touched" (
+  splices: Splices,
+  place: Place,
+  has_catalog: Bool,
+  block_size: u8,
+  seed: u32,
+) with scenarios {
+  sizes = "--block-size {1 + Int(block_size)}"
+  with_store(sizes, () => {
+    var rng = random.new(seed)
+    texts = draw_lines(16, edit rng)
+    _ = output_of("append", texts[..12].map(line => "{line}\n").join(""))
+    if place is not :open {
+      _ = output_of(if place is :cold { "trim 0" } else { "seal" })
+      _ = output_of("append", texts[12..].map(line => "{line}\n").join(""))
+    }
+
+    path = if place is :cold { files_in("cold")[0] } else { first_segment }
+    damaged = spliced(saved(path), splices, edit rng)
+    write_file(path, damaged)
+    if not has_catalog { remove_file("hot/catalog") }
+
+    // With its index and its size, a bundle that the catalog has wouldn't be looked at.
+    remove_folder("hot/index")
+    _ = hotcold("recover {sizes}")
+
+    is_whole = are_whole(frames_of(0, texts), damaged)
+    count = if place is :open { 12 } else { 16 }
+    for command in ["status", "trim 0"] {
+      _ = output_of(command)
+      for number, line in texts[..count] {
+        result = hotcold("read {number}")
+        if number >= 12 or is_whole[number] {
+          expect result.stdout == "{line}\n"
+        } else {
+          expect result.stdout == "" and result.stderr.contains("record {number} is lost")
+        }
+      }
+    }
   })
 }

@@ -1,7 +1,8 @@
 import server/scenarios { CommandResult, read_file_bytes, remove_file, write_file }
 import ./harness {
-  files_in, history_sizes, hotcold, lines, local_size, output_of, refusal, remove_folder, saved,
-  segment_path, with_history, with_no_store,
+  damage_one_of_three, files_in, first_segment, flip_byte, history_sizes, hotcold, kill_after,
+  lines, local_size, output_of, refusal, remove_folder, saved, segment_path, with_history,
+  with_no_store, with_store,
 }
 
 const aa = "cold/00000000000000aa"
@@ -151,5 +152,32 @@ test "an upload goes on unless its index has gone, or its segments aren't next a
 
     _ = hotcold("recover")
     expect output_of("status").contains("uploading  12-13") == (change == 0)
+  })
+}
+
+test "a record that was recovered outlives an unfinished upload of its damage" with scenarios {
+  with_store("", () => {
+    good = damage_one_of_three()
+    expect hotcold("recover").stdout == "lost 1-1\nnext record 3\n"
+    kill_after(each(1500ms, 2500ms), "offload --all")
+    write_file(first_segment, good)
+    expect output_of("recover") == "recovered 1-1\nnext record 3\n"
+    expect output_of("trim 0") == "dropped 0-2\n" and output_of("read") == "aaa\nbbb\nccc\n"
+  })
+}
+
+test "an upload goes on after a recovery if its segment is no better than it was" with scenarios {
+  with_store("", () => {
+    good = damage_one_of_three()
+    was_intact = each(true, false)
+    if was_intact { write_file(first_segment, good) }
+    kill_after(1500ms, "offload --all --accept-damage")
+    if was_intact { flip_byte(first_segment, 10) }
+
+    expect hotcold("recover").stdout == "lost 1-1\nnext record 3\n"
+    expect output_of("status").contains("1 of 1 part sent")
+    _ = output_of("trim 0")
+    expect output_of("recover")
+      == "{if was_intact { "recovered 1-1\n" } else { "" }}next record 3\n"
   })
 }

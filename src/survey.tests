@@ -1,5 +1,5 @@
 import random
-import ./samples { overwritten, stored }
+import ./samples { Splices, are_whole, draw_lines, frames_of, overwritten, spliced, stored }
 
 fn by_bytes_alone(first: Size, take bytes: List<u8>) -> Contents {
   Contents(first, bytes, :estimate(0, none))
@@ -74,4 +74,69 @@ test "two files differ only where both are intact" {
   expect whole.first_difference(rival) == number and rival.first_difference(whole) == number
   damaged = by_bytes_alone(0, overwritten(stored(0, 600), 10 * number, 10 * number + 3, 0))
   expect damaged.first_difference(rival) is none and rival.first_difference(damaged) is none
+}
+
+test "a file's bytes alone give no false record, and every whole one if the last is whole" (
+  splices: Splices,
+  first: u16,
+  seed: u32,
+) {
+  var rng = random.new(seed)
+  written = frames_of(first, draw_lines(24, edit rng))
+  damaged = spliced(written.flat_map(each => each), splices, edit rng)
+
+  intact = by_bytes_alone(first, damaged).survey.intact
+  expect intact.all(run => first <= run.first and run.end <= Int(first) + 24)
+  for at, is_whole in are_whole(written, damaged) {
+    is_found = intact.any(run => run.first <= Int(first) + at < run.end)
+    if is_found or damaged.ends_with(written[23]) { expect is_found == is_whole }
+  }
+}
+
+fn found_in(bytes: [u8], expected_end: Size = 0) -> Text {
+  runs = Contents(0, copy bytes, :estimate(expected_end, none)).survey.intact
+  Selection.of(runs).ranges.map(run => "{run.first}-{run.end - 1}").join(" ")
+}
+
+test "a block that was copied twice costs nothing, even between other damage" {
+  (count, size) = each((20, 45), (2000, 4096))
+  var bytes = stored(0, count)
+  (bytes[13], bytes[bytes.size - 13]) = ('?', '?')
+  at = 5 * count + each(0, 3)
+  expect found_in(bytes[..at] + bytes[at - size..]) == "0-0 2-{count - 3} {count - 1}-{count - 1}"
+}
+
+test "the more records were removed, the more it takes to show it" {
+  (first, count, is_found) = each(
+    (16_000, 1, true),
+    (17_000, 1, false),
+    (17_000, 2, true),
+    (1_000_000, 50, false),
+    (1_000_000, 70, true),
+  )
+  bytes = stored(0, 3) + stored(first, first + count)
+  both = "0-2 {first}-{first + count - 1}"
+  expect found_in(bytes) == if is_found { both } else { "0-2" }
+  expect found_in(bytes, expected_end: first + count) == both
+}
+
+test "records that were all edited alike don't pass for others" {
+  var bytes = stored(0, 200)
+  (position, change) = (each(1..10), each(1, 2, 32, 255))
+  for number in 100..200 { bytes[10 * number + position] ^= u8(change) }
+  expect found_in(bytes) == "0-99"
+}
+
+test "the frames in a damaged last line aren't taken for records that moved" {
+  var bytes = stored(0, 3)
+  first = each(3, 50)
+  frames.put(edit bytes, 3, concat(["skip", stored(first, first + each(1, 2)), "!"]))
+  expect not bytes[30..].has('\n')
+  match each(0..3) {
+    0 => bytes[30] = 0
+    1 => bytes[31] = '?'
+    else => bytes.truncate(bytes.size - 4)
+  }
+
+  expect found_in(bytes, expected_end: each(0, 3)) == "0-2"
 }

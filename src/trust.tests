@@ -1,51 +1,10 @@
-// Puts a good copy of a damaged segment back. Once `recover` has seen it, its records are safe.
+// A bundle that may be damaged isn't trusted, so a good copy that `recover` has seen is never
+// dropped for it.
 import codec
 import server/scenarios { read_file_bytes, write_file }
 import ./harness {
-  bytes_billed, command_line, first_segment, flip_byte, hotcold, lines, output_of, saved,
+  bytes_billed, damage_one_of_three, first_segment, hotcold, kill_after, lines, output_of,
   segment_path, with_no_store, with_store,
-}
-
-// Seals three records, damages the second, and returns the segment as it was.
-fn damage_one_of_three() -> List<u8> {
-  _ = output_of("append", "aaa\nbbb\nccc\n")
-  _ = output_of("seal")
-  good = saved(first_segment)
-  flip_byte(first_segment, 10)
-  good
-}
-
-fn kill_after(delay: Duration, arguments: Str) {
-  _running = scenarios.start_command(command_line("--latency 1s {arguments}"))
-  scenarios.wait(delay)
-  scenarios.kill()
-}
-
-test "a record that was recovered outlives an unfinished upload of its damage" with scenarios {
-  with_store("", () => {
-    good = damage_one_of_three()
-    expect hotcold("recover").stdout == "lost 1-1\nnext record 3\n"
-    kill_after(each(1500ms, 2500ms), "offload --all")
-    write_file(first_segment, good)
-    expect output_of("recover") == "recovered 1-1\nnext record 3\n"
-    expect output_of("trim 0") == "dropped 0-2\n" and output_of("read") == "aaa\nbbb\nccc\n"
-  })
-}
-
-test "an upload goes on after a recovery if its segment is no better than it was" with scenarios {
-  with_store("", () => {
-    good = damage_one_of_three()
-    was_intact = each(true, false)
-    if was_intact { write_file(first_segment, good) }
-    kill_after(1500ms, "offload --all --accept-damage")
-    if was_intact { flip_byte(first_segment, 10) }
-
-    expect hotcold("recover").stdout == "lost 1-1\nnext record 3\n"
-    expect output_of("status").contains("1 of 1 part sent")
-    _ = output_of("trim 0")
-    expect output_of("recover")
-      == "{if was_intact { "recovered 1-1\n" } else { "" }}next record 3\n"
-  })
 }
 
 test "a record that's put back outlives the damage that was accepted" with scenarios {
