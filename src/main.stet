@@ -22,6 +22,181 @@ import ./status
 import ./trim
 import ./writer { Receipts }
 
+fn main() -> u8 {
+  options = cli.read<Options>("hotcold") catch e { return cli.report(e) }
+  run(options) catch e { io.report(1, "hotcold: {e}") }
+}
+
+fn run(options: Options) -> u8 {
+  if options.command is :recover(chosen, settings) {
+    return recover_store(options, chosen.store, settings)
+  }
+
+  hot_path = options.hot.path()
+  cold_path = options.cold.path()
+  if options.command is :init(chosen) {
+    create_store(hot_path, cold_path, chosen.applied_to(default_policy))
+  }
+
+  catalog = read_catalog(hot_path)
+  hot = HotFolder(hot_path, catalog.bucket)
+  var storage = open_cold("{cold_path}/{hot.bucket}", options)
+  with Cold = edit storage { run_on_store(hot, options.command) } catch e {
+    print_bill(storage.usage, catalog.policy.prices)  // A command that fails still has to pay.
+    fail e
+  }
+
+  print_bill(storage.usage, catalog.policy.prices)
+  0
+}
+
+fn run_on_store(hot: HotFolder, command: Command) {
+  if command is not (:status | :read(_, _)) {
+    hot.make_subfolders()
+    hot.check_catalog_is_current()
+  }
+
+  match command {
+    :init(_) => {}  // It's done once the store exists.
+    :recover(_, _) => panic("`recover_store` runs this one, since it needs no catalog")
+    :set(chosen) =>
+      hot.change((edit catalog) => { catalog.policy = chosen.applied_to(catalog.policy) })
+    :status => Stdout.write(status.report(hot.load()))
+    :append => append_input(hot)
+    :seal => hot.seal()
+    :offload(options) => upload_bundles(hot, options)
+    :trim(size) => trim_store(hot, size.bytes)
+    :read(ranges, options) => print_records(hot, ranges, options.numbers)
+  }
+
+  flush_output()
+}
+
+// Prints are buffered and never fail, so this is where lost output is noticed.
+fn flush_output() {
+  if Stdout.flush() is :failed(reason) { fail io.error("standard output", reason) }
+}
+
+type LinePrinter { shows_numbers: Bool }
+
+LinePrinter is Output {
+  fn record(self, number: Size, bytes: [u8]) {
+    claim io.printed() == (if @shows_numbers { "{number}\t".bytes } else { [] }) + bytes + ['\n']
+
+    if @shows_numbers { Stdout.write("{number}\t") }
+    Stdout.write(bytes)
+    Stdout.write("\n")
+  }
+
+  fn flush(self) { flush_output() }
+}
+
+fn print_records(hot: HotFolder, asked: [RecordRange], shows_numbers: Bool) {
+  claim reader.read_records.calls.size <= 1
+  claim if succeeds { reader.read_records returned _ }
+  claim never uses Stdout except [LinePrinter.record, Stdout.flush]
+
+  record_count = hot.load().record_count()
+  var ranges = asked.map(range => range.resolved(record_count))
+  if asked.is_empty() { ranges.push(Range { first: 0, end: record_count }) }
+  with Output = LinePrinter { shows_numbers } {
+    reader.read_records(hot, ranges)
+  } catch Failure(:damaged_record(number)) {
+    if hot.load().is_lost(number) { fail Failure.lost_record(number) }
+    fail Failure.damaged_record(number)
+  }
+}
+
+fn create_store(hot_path: Path, cold_path: Path, policy: Policy) {
+  bucket = codec.hex(Random.bytes(8))  // A random name lets several stores share one cold folder.
+  hot = HotFolder(hot_path, bucket)
+  hot.create(Catalog(bucket, policy), () => cold_folder.make_bucket("{cold_path}/{bucket}"))
+}
+
+fn upload_bundles(hot: HotFolder, options: OffloadOptions) {
+  goal: offload.Goal = if options.all { :every_segment } else { :full_bundles }
+  while offload.upload_bundle(hot, goal, options.accept_damage) is some(bundle) {
+    Console.print("verified {bundle}")
+  }
+}
+
+fn trim_store(hot: HotFolder, size: Size) {
+  var dropped = List<Range>()
+  trim.trim(hot, size, edit dropped) catch e {
+    Stdout.write(trim.report(dropped))
+    flush_output()
+    fail e
+  }
+
+  Stdout.write(trim.report(dropped))
+}
+
+type ReceiptPrinter {}
+
+ReceiptPrinter is Receipts {
+  fn acknowledge(self, added: Extent) {
+    Console.print("appended {added}")
+    flush_output()
+  }
+}
+
+fn append_input(hot: HotFolder) {
+  claim never uses Stdout except [ReceiptPrinter.acknowledge]
+
+  with Receipts = ReceiptPrinter {} {
+    input.for_each_batch(() => hot.load().policy.budget, records => writer.append(hot, records))
+  } catch input.LineTooLong(_) {
+    fail Failure.record_too_large(hot.load().record_count())
+  }
+}
+
+fn print_bill(usage: Usage, prices: Prices) {
+  if usage.requests == 0 { return }
+  requests = "{usage.requests.with_noun("request", "requests")} ({usage.failures} failed)"
+  cost = prices.cost(usage.requests, usage.bytes)
+  io.print_error("cold storage: {requests}, {usage.bytes} bytes, cost {cost}")
+}
+
+fn open_cold(folder: Path, options: Options) -> ColdFolder {
+  faults = Faults {
+    latency: options.latency,
+    fail_percent: options.fail_percent,
+    corrupt_percent: options.corrupt_percent,
+  }
+
+  ColdFolder(folder, faults, options.seed else Random.below(1 << 62))
+}
+
+fn print_report(report: recovery.Report) {
+  Stdout.write(report.text())
+  flush_output()
+}
+
+fn recover_store(options: Options, named: Text?, settings: PolicyOptions) -> u8 {
+  hot_path = options.hot.path()
+  cold_path = options.cold.path()
+  catalog = find_catalog(hot_path)
+  prices = settings.applied_to(catalog?.policy else default_policy).prices
+  var storage = open_cold(cold_path, options)
+  report = {
+    bucket = with Cold = edit storage { recovery.choose_store(catalog, named) }
+    folder: Path = "{cold_path}/{bucket}"
+    storage = storage.at(folder)
+    with Cold = edit storage {
+      recovery.recover(HotFolder(hot_path, bucket), folder.display(), settings, print_report)
+    }
+  } catch e {
+    print_bill(storage.usage, prices)
+    fail e
+  }
+
+  print_bill(storage.usage, prices)
+  if report.lost.is_empty() { 0 } else { 3 }
+}
+
+// The rest of this file is the rules that the whole program keeps, whichever command it runs. Stet
+// only takes those in main's own file.
+
 // A segment is only removed if the saved catalog has a verified copy of it.
 claim before HotFolder.remove_segment(_, segment) {
   last HotFolder.load returned catalog
@@ -53,14 +228,21 @@ claim before cold.assemble(object, digests) {
     and digests == upload.digests
 }
 
+// What has to be so whenever a segment's file is changed.
+claim before HotFolder.extend_segment(_, open, _) inside HotFolder.change { may_write_to(open) }
+claim before HotFolder.cut_leftovers(_, open) inside HotFolder.change { may_write_to(open) }
+claim before HotFolder.seal_open(_, sealing) inside HotFolder.change { may_write_to(sealing.open) }
+claim before HotFolder.remove_segment(_, _) inside HotFolder.change { may_change_segments() }
+
+// No segment is touched while a recovery is unfinished, or under a catalog that's behind the count.
+spec fn may_change_segments() -> Bool {
+  last HotFolder.is_recovering returned false and is_catalog_current()
+}
+
 // Only the open segment is cut or written to, and only past what the latest catalog has of it.
-claim before HotFolder.extend_segment(_, open, _) inside HotFolder.change { is_open_now(open) }
-
-claim before HotFolder.seal_open(_, sealing) inside HotFolder.change { is_open_now(sealing.open) }
-claim before HotFolder.cut_leftovers(_, open) inside HotFolder.change { is_open_now(open) }
-
-spec fn is_open_now(segment: Extent) -> Bool {
-  last HotFolder.load returned catalog
+spec fn may_write_to(segment: Extent) -> Bool {
+  may_change_segments()
+    and last HotFolder.load returned catalog
     and segment == catalog.open
     and not HotFolder.extend_segment called
     and not HotFolder.save called
@@ -74,12 +256,7 @@ spec fn was_checked(segment: Extent) -> Bool {
   last HotFolder.check_not_overgrown(_, _, segment) returned _
 }
 
-// No segment is touched, and no catalog saved, under a catalog that's behind the count.
-claim before HotFolder.extend_segment(_, _, _) inside HotFolder.change { is_catalog_current() }
-claim before HotFolder.seal_open(_, _) inside HotFolder.change { is_catalog_current() }
-claim before HotFolder.cut_leftovers(_, _) inside HotFolder.change { is_catalog_current() }
-claim before HotFolder.remove_segment(_, _) inside HotFolder.change { is_catalog_current() }
-
+// No catalog is saved over one that's behind the count.
 claim before HotFolder.save(_, _) inside HotFolder.change,
   HotFolder.create,
   HotFolder.save_recovered { not HotFolder.load called or is_catalog_current() }
@@ -89,14 +266,6 @@ spec fn is_catalog_current() -> Bool {
     and last HotFolder.load_count returned count
     and Int(count) <= catalog.record_count()
 }
-
-// Nor while a recovery is unfinished.
-claim before HotFolder.extend_segment(_, _, _) inside HotFolder.change { is_recovered() }
-claim before HotFolder.seal_open(_, _) inside HotFolder.change { is_recovered() }
-claim before HotFolder.cut_leftovers(_, _) inside HotFolder.change { is_recovered() }
-claim before HotFolder.remove_segment(_, _) inside HotFolder.change { is_recovered() }
-
-spec fn is_recovered() -> Bool { last HotFolder.is_recovering returned false }
 
 // The count never gets ahead of the saved catalog, so a crash can't make that look old.
 claim before HotFolder.save_count(_, count) {
@@ -161,6 +330,12 @@ claim before reader.read_records(_, ranges) {
   }
 }
 
+// With no ranges, the whole log is asked for.
+spec fn is_asked_for(number: Int, asked: [RecordRange], record_count: Int) -> Bool {
+  if asked.is_empty() { return 0 <= number < record_count }
+  any range in asked { range.names(number, record_count) }
+}
+
 // A trim is to the size that the command line names.
 claim before trim.trim(_, size, _) {
   any cli.read<Options>(_, _, _, _, _) returned options {
@@ -178,181 +353,3 @@ claim never uses HotFolder.end_recovery except [recovery.recover]
 claim never uses HotFolder.extend_segment except [writer.fill_segment]
 claim never uses Receipts except [writer.append]
 claim never uses Output except [reader.read_records]
-
-// Prints are buffered and never fail, so this is where lost output is noticed.
-fn flush_output() {
-  if Stdout.flush() is :failed(reason) { fail io.error("standard output", reason) }
-}
-
-type LinePrinter { shows_numbers: Bool }
-
-LinePrinter is Output {
-  fn record(self, number: Size, bytes: [u8]) {
-    claim io.printed() == (if @shows_numbers { "{number}\t".bytes } else { [] }) + bytes + ['\n']
-
-    if @shows_numbers { Stdout.write("{number}\t") }
-    Stdout.write(bytes)
-    Stdout.write("\n")
-  }
-
-  fn flush(self) { flush_output() }
-}
-
-// With no ranges, the whole log is asked for.
-spec fn is_asked_for(number: Int, asked: [RecordRange], record_count: Int) -> Bool {
-  if asked.is_empty() { return 0 <= number < record_count }
-  any range in asked { range.names(number, record_count) }
-}
-
-fn print_records(hot: HotFolder, asked: [RecordRange], shows_numbers: Bool) {
-  claim reader.read_records.calls.size <= 1
-  claim if succeeds { reader.read_records returned _ }
-  claim never uses Stdout except [LinePrinter.record, Stdout.flush]
-
-  record_count = hot.load().record_count()
-  var ranges = asked.map(range => range.resolved(record_count))
-  if asked.is_empty() { ranges.push(Range { first: 0, end: record_count }) }
-  with Output = LinePrinter { shows_numbers } {
-    reader.read_records(hot, ranges)
-  } catch Failure(:damaged_record(number)) {
-    if hot.load().is_lost(number) { fail Failure.lost_record(number) }
-    fail Failure.damaged_record(number)
-  }
-}
-
-fn create_store(hot_path: Path, cold_path: Path, policy: Policy) {
-  bucket = codec.hex(Random.bytes(8))  // A random name lets several stores share one cold folder.
-  hot = HotFolder(hot_path, bucket)
-  hot.create(Catalog(bucket, policy), () => cold_folder.make_bucket("{cold_path}/{bucket}"))
-}
-
-fn upload_bundles(hot: HotFolder, options: OffloadOptions) {
-  goal: offload.Goal = if options.all { :every_segment } else { :full_bundles }
-  while offload.upload_bundle(hot, goal, options.accept_damage) is some(bundle) {
-    Console.print("verified {bundle}")
-  }
-}
-
-fn trim_store(hot: HotFolder, size: Size) {
-  var dropped = List<Range>()
-  trim.trim(hot, size, edit dropped) catch e {
-    Stdout.write(trim.report(dropped))
-    flush_output()
-    fail e
-  }
-
-  Stdout.write(trim.report(dropped))
-}
-
-type ReceiptPrinter {}
-
-ReceiptPrinter is Receipts {
-  fn acknowledge(self, added: Extent) {
-    Console.print("appended {added}")
-    flush_output()
-  }
-}
-
-fn append_input(hot: HotFolder) {
-  claim never uses Stdout except [ReceiptPrinter.acknowledge]
-
-  with Receipts = ReceiptPrinter {} {
-    input.for_each_batch(() => hot.load().policy.budget, records => writer.append(hot, records))
-  } catch input.LineTooLong(_) {
-    fail Failure.record_too_large(hot.load().record_count())
-  }
-}
-
-fn run_on_store(hot: HotFolder, command: Command) {
-  if command is not (:status | :read(_, _)) {
-    hot.make_subfolders()
-    hot.check_catalog_is_current()
-  }
-
-  match command {
-    :init(_) => {}  // It's done once the store exists.
-    :recover(_, _) => panic("`recover_store` runs this one, since it needs no catalog")
-    :set(chosen) =>
-      hot.change((edit catalog) => { catalog.policy = chosen.applied_to(catalog.policy) })
-    :status => Stdout.write(status.report(hot.load()))
-    :append => append_input(hot)
-    :seal => hot.seal()
-    :offload(options) => upload_bundles(hot, options)
-    :trim(size) => trim_store(hot, size.bytes)
-    :read(ranges, options) => print_records(hot, ranges, options.numbers)
-  }
-
-  flush_output()
-}
-
-fn print_bill(usage: Usage, prices: Prices) {
-  if usage.requests == 0 { return }
-  requests = "{usage.requests.with_noun("request", "requests")} ({usage.failures} failed)"
-  cost = prices.cost(usage.requests, usage.bytes)
-  io.print_error("cold storage: {requests}, {usage.bytes} bytes, cost {cost}")
-}
-
-fn open_cold(folder: Path, options: Options) -> ColdFolder {
-  faults = Faults {
-    latency: options.latency,
-    fail_percent: options.fail_percent,
-    corrupt_percent: options.corrupt_percent,
-  }
-
-  ColdFolder(folder, faults, options.seed else Random.below(1 << 62))
-}
-
-fn print_report(report: recovery.Report) {
-  Stdout.write(report.text())
-  flush_output()
-}
-
-fn recover_store(options: Options, named: Text?, settings: PolicyOptions) -> u8 {
-  hot_path = options.hot.path()
-  cold_path = options.cold.path()
-  catalog = find_catalog(hot_path)
-  prices = settings.applied_to(catalog?.policy else default_policy).prices
-  var storage = open_cold(cold_path, options)
-  report = {
-    bucket = with Cold = edit storage { recovery.choose_store(catalog, named) }
-    folder: Path = "{cold_path}/{bucket}"
-    storage = storage.at(folder)
-    with Cold = edit storage {
-      recovery.recover(HotFolder(hot_path, bucket), folder.display(), settings, print_report)
-    }
-  } catch e {
-    print_bill(storage.usage, prices)
-    fail e
-  }
-
-  print_bill(storage.usage, prices)
-  if report.lost.is_empty() { 0 } else { 3 }
-}
-
-fn run(options: Options) -> u8 {
-  if options.command is :recover(chosen, settings) {
-    return recover_store(options, chosen.store, settings)
-  }
-
-  hot_path = options.hot.path()
-  cold_path = options.cold.path()
-  if options.command is :init(chosen) {
-    create_store(hot_path, cold_path, chosen.applied_to(default_policy))
-  }
-
-  catalog = read_catalog(hot_path)
-  hot = HotFolder(hot_path, catalog.bucket)
-  var storage = open_cold("{cold_path}/{hot.bucket}", options)
-  with Cold = edit storage { run_on_store(hot, options.command) } catch e {
-    print_bill(storage.usage, catalog.policy.prices)  // A command that fails still has to pay.
-    fail e
-  }
-
-  print_bill(storage.usage, catalog.policy.prices)
-  0
-}
-
-fn main() -> u8 {
-  options = cli.read<Options>("hotcold") catch e { return cli.report(e) }
-  run(options) catch e { io.report(1, "hotcold: {e}") }
-}
