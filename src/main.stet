@@ -7,13 +7,13 @@ import codec
 import io
 import ./catalog { Catalog, Extent }
 import ./cold { Cold }
-import ./cold_folder { ColdFolder, Faults, Usage }
+import ./cold_folder { ColdFolder, Faults }
 import ./delivery { Output }
 import ./failure { Failure }
 import ./hot { HotFolder, find_catalog, read_catalog }
 import ./input
 import ./offload
-import ./options { Command, OffloadOptions, Options, PolicyOptions, RecordRange }
+import ./options { Command, OffloadOptions, Options, RecordRange }
 import ./policy { Policy, Prices, default_policy }
 import ./reader
 import ./recovery
@@ -24,41 +24,74 @@ import ./writer { Receipts }
 
 fn main() -> u8 {
   options = cli.read<Options>("hotcold") catch e { return cli.report(e) }
-  run(options) catch e { io.report(1, "hotcold: {e}") }
+  var account = Account(options)
+  var complaint: LogLine? = none
+  code = run(options, edit account) catch e {
+    complaint = "hotcold: {e}"
+    1
+  }
+
+  account.print_bill()  // A command that fails still has to pay.
+  if complaint is some(message) { io.report(code, message) } else { code }
 }
 
-fn run(options: Options) -> u8 {
-  if options.command is :recover(chosen, settings) {
-    return recover_store(options, chosen.store, settings)
+// Cold storage, and the prices that this command is charged at.
+type Account { storage: ColdFolder, prices: Prices = default_policy.prices }
+
+fn Account.new(options: Options) -> Account {
+  faults = Faults {
+    latency: options.latency,
+    fail_percent: options.fail_percent,
+    corrupt_percent: options.corrupt_percent,
   }
 
-  hot_path = options.hot.path()
-  cold_path = options.cold.path()
-  if options.command is :init(chosen) {
-    create_store(hot_path, cold_path, chosen.applied_to(default_policy))
+  Account {
+    storage: ColdFolder(options.cold.path(), faults, options.seed else Random.below(1 << 62)),
   }
-
-  catalog = read_catalog(hot_path)
-  hot = HotFolder(hot_path, catalog.bucket)
-  var storage = open_cold("{cold_path}/{hot.bucket}", options)
-  with Cold = edit storage { run_on_store(hot, options.command) } catch e {
-    print_bill(storage.usage, catalog.policy.prices)  // A command that fails still has to pay.
-    fail e
-  }
-
-  print_bill(storage.usage, catalog.policy.prices)
-  0
 }
 
-fn run_on_store(hot: HotFolder, command: Command) {
-  if command is not (:status | :read(_, _)) {
+fn Account.print_bill(self) {
+  usage = @storage.usage
+  if usage.requests == 0 { return }
+  requests = "{usage.requests.with_noun("request", "requests")} ({usage.failures} failed)"
+  cost = @prices.cost(usage.requests, usage.bytes)
+  io.print_error("cold storage: {requests}, {usage.bytes} bytes, cost {cost}")
+}
+
+fn run(options: Options, edit account: Account) -> u8 {
+  hot = HotFolder(options.hot.path(), choose_bucket(options, edit account))
+  bucket: Path = "{options.cold.path()}/{hot.bucket}"
+  account.storage = account.storage.at(bucket)
+  with Cold = edit account.storage { run_command(options.command, hot, bucket) }
+}
+
+// Returns the name of the store's folder in cold storage, and gives the account the store's prices.
+fn choose_bucket(options: Options, edit account: Account) -> Text {
+  match options.command {
+    // A random name lets several stores share a cold folder.
+    :init(_) => codec.hex(Random.bytes(8))
+    :recover(chosen, settings) => {
+      catalog = find_catalog(options.hot.path())
+      account.prices = settings.applied_to(catalog?.policy else default_policy).prices
+      with Cold = edit account.storage { recovery.choose_store(catalog, chosen.store) }
+    }
+    else => {
+      catalog = read_catalog(options.hot.path())
+      account.prices = catalog.policy.prices
+      catalog.bucket
+    }
+  }
+}
+
+// Returns the exit code.
+fn run_command(command: Command, hot: HotFolder, bucket: Path) -> u8 {
+  if command.needs_current_catalog() {
     hot.make_subfolders()
     hot.check_catalog_is_current()
   }
 
   match command {
-    :init(_) => {}  // It's done once the store exists.
-    :recover(_, _) => panic("`recover_store` runs this one, since it needs no catalog")
+    :init(chosen) => create_store(hot, bucket, chosen.applied_to(default_policy))
     :set(chosen) =>
       hot.change((edit catalog) => { catalog.policy = chosen.applied_to(catalog.policy) })
     :status => Stdout.write(status.report(hot.load()))
@@ -67,14 +100,60 @@ fn run_on_store(hot: HotFolder, command: Command) {
     :offload(options) => upload_bundles(hot, options)
     :trim(size) => trim_store(hot, size.bytes)
     :read(ranges, options) => print_records(hot, ranges, options.numbers)
+    :recover(_, settings) => {
+      report = recovery.recover(hot, bucket.display(), settings, print_report)
+      if not report.lost.is_empty() { return 3 }
+    }
   }
 
   flush_output()
+  0
 }
 
 // Prints are buffered and never fail, so this is where lost output is noticed.
 fn flush_output() {
   if Stdout.flush() is :failed(reason) { fail io.error("standard output", reason) }
+}
+
+fn create_store(hot: HotFolder, bucket: Path, policy: Policy) {
+  hot.create(Catalog(hot.bucket, policy), () => cold_folder.make_bucket(bucket))
+}
+
+type ReceiptPrinter {}
+
+ReceiptPrinter is Receipts {
+  fn acknowledge(self, added: Extent) {
+    Console.print("appended {added}")
+    flush_output()
+  }
+}
+
+fn append_input(hot: HotFolder) {
+  claim never uses Stdout except [ReceiptPrinter.acknowledge]
+
+  with Receipts = ReceiptPrinter {} {
+    input.for_each_batch(() => hot.load().policy.budget, records => writer.append(hot, records))
+  } catch input.LineTooLong(_) {
+    fail Failure.record_too_large(hot.load().record_count())
+  }
+}
+
+fn upload_bundles(hot: HotFolder, options: OffloadOptions) {
+  goal: offload.Goal = if options.all { :every_segment } else { :full_bundles }
+  while offload.upload_bundle(hot, goal, options.accept_damage) is some(bundle) {
+    Console.print("verified {bundle}")
+  }
+}
+
+fn trim_store(hot: HotFolder, size: Size) {
+  var dropped = List<Range>()
+  trim.trim(hot, size, edit dropped) catch e {
+    Stdout.write(trim.report(dropped))
+    flush_output()
+    fail e
+  }
+
+  Stdout.write(trim.report(dropped))
 }
 
 type LinePrinter { shows_numbers: Bool }
@@ -107,91 +186,9 @@ fn print_records(hot: HotFolder, asked: [RecordRange], shows_numbers: Bool) {
   }
 }
 
-fn create_store(hot_path: Path, cold_path: Path, policy: Policy) {
-  bucket = codec.hex(Random.bytes(8))  // A random name lets several stores share one cold folder.
-  hot = HotFolder(hot_path, bucket)
-  hot.create(Catalog(bucket, policy), () => cold_folder.make_bucket("{cold_path}/{bucket}"))
-}
-
-fn upload_bundles(hot: HotFolder, options: OffloadOptions) {
-  goal: offload.Goal = if options.all { :every_segment } else { :full_bundles }
-  while offload.upload_bundle(hot, goal, options.accept_damage) is some(bundle) {
-    Console.print("verified {bundle}")
-  }
-}
-
-fn trim_store(hot: HotFolder, size: Size) {
-  var dropped = List<Range>()
-  trim.trim(hot, size, edit dropped) catch e {
-    Stdout.write(trim.report(dropped))
-    flush_output()
-    fail e
-  }
-
-  Stdout.write(trim.report(dropped))
-}
-
-type ReceiptPrinter {}
-
-ReceiptPrinter is Receipts {
-  fn acknowledge(self, added: Extent) {
-    Console.print("appended {added}")
-    flush_output()
-  }
-}
-
-fn append_input(hot: HotFolder) {
-  claim never uses Stdout except [ReceiptPrinter.acknowledge]
-
-  with Receipts = ReceiptPrinter {} {
-    input.for_each_batch(() => hot.load().policy.budget, records => writer.append(hot, records))
-  } catch input.LineTooLong(_) {
-    fail Failure.record_too_large(hot.load().record_count())
-  }
-}
-
-fn print_bill(usage: Usage, prices: Prices) {
-  if usage.requests == 0 { return }
-  requests = "{usage.requests.with_noun("request", "requests")} ({usage.failures} failed)"
-  cost = prices.cost(usage.requests, usage.bytes)
-  io.print_error("cold storage: {requests}, {usage.bytes} bytes, cost {cost}")
-}
-
-fn open_cold(folder: Path, options: Options) -> ColdFolder {
-  faults = Faults {
-    latency: options.latency,
-    fail_percent: options.fail_percent,
-    corrupt_percent: options.corrupt_percent,
-  }
-
-  ColdFolder(folder, faults, options.seed else Random.below(1 << 62))
-}
-
 fn print_report(report: recovery.Report) {
   Stdout.write(report.text())
   flush_output()
-}
-
-fn recover_store(options: Options, named: Text?, settings: PolicyOptions) -> u8 {
-  hot_path = options.hot.path()
-  cold_path = options.cold.path()
-  catalog = find_catalog(hot_path)
-  prices = settings.applied_to(catalog?.policy else default_policy).prices
-  var storage = open_cold(cold_path, options)
-  report = {
-    bucket = with Cold = edit storage { recovery.choose_store(catalog, named) }
-    folder: Path = "{cold_path}/{bucket}"
-    storage = storage.at(folder)
-    with Cold = edit storage {
-      recovery.recover(HotFolder(hot_path, bucket), folder.display(), settings, print_report)
-    }
-  } catch e {
-    print_bill(storage.usage, prices)
-    fail e
-  }
-
-  print_bill(storage.usage, prices)
-  if report.lost.is_empty() { 0 } else { 3 }
 }
 
 // The rest of this file is the rules that the whole program keeps, whichever command it runs. Stet

@@ -30,6 +30,14 @@ pub type Command =
   // rebuild the catalog and the indexes from what's left
   | recover(RecoverOptions, PolicyOptions)
 
+// Whether the command changes the store by its catalog, and so mustn't be given an old one.
+pub fn Command.needs_current_catalog(self) -> Bool {
+  match self {
+    :set(_) | :append | :seal | :offload(_) | :trim(_) => true
+    :init(_) | :status | :read(_, _) | :recover(_, _) => false
+  }
+}
+
 pub data RecoverOptions {
   store: Text?,  // the store's folder in COLD, if the catalog can't say and there are several
 }
