@@ -3,7 +3,7 @@ import cli
 import settings
 import ./cold_folder { Percent }
 import ./failure { Failure }
-import ./policy { ByteCount, Policy, Prices }
+import ./policy { Policy, Prices }
 import ./selection { Range }
 
 // Keeps a log whose older segments move to slow bulk storage.
@@ -24,7 +24,7 @@ pub type Command =
   | append                   // add each line of standard input as a record
   | seal                     // close the open segment
   | offload(OffloadOptions)  // bundle, upload and verify sealed segments
-  | trim(size: SizeToKeep)   // drop the oldest local segments until the rest take at most SIZE
+  | trim(size: Amount<0>)    // drop the oldest local segments until the rest take at most SIZE
   // print records, as in 7, 10-19 or 20-, or all of them
   | read(ranges: List<RecordRange>, ReadOptions)
   // rebuild the catalog and the indexes from what's left
@@ -55,21 +55,18 @@ pub data ReadOptions {
 pub data RecordRange { first: RecordNumber, last: RecordNumber? }
 pub type RecordNumber = Size where it < 1 << 56
 
-// A size such as 4096, 16K or 1.5G.
-pub data Amount { bytes: ByteCount }
-
-// The same, or 0.
-pub data SizeToKeep { bytes: Size }
+// A size such as 4096, 16K or 1.5G. A setting's is at least 1 byte, while `trim` may keep none.
+pub data Amount<least> { bytes: Size } where bytes >= least
 
 pub data PolicyOptions {
-  budget: Amount?,        // keep at most this much in local segments (1G at first)
-  keep_free: Amount?,     // leave this much of the local disk free (16M at first)
-  segment_size: Amount?,  // seal a segment at this size (8M at first)
-  bundle_size: Amount?,   // bundle segments until they reach this size (64M at first)
-  part_size: Amount?,     // upload this much in each request (8M at first)
-  block_size: Amount?,    // index a block of records of about this size (16K at first)
-  request_price: u32?,    // what cold storage charges for a request (50000 at first)
-  byte_price: u32?,       // what it charges for each byte moved (1 at first)
+  budget: Amount<1>?,        // keep at most this much in local segments (1G at first)
+  keep_free: Amount<1>?,     // leave this much of the local disk free (16M at first)
+  segment_size: Amount<1>?,  // seal a segment at this size (8M at first)
+  bundle_size: Amount<1>?,   // bundle segments until they reach this size (64M at first)
+  part_size: Amount<1>?,     // upload this much in each request (8M at first)
+  block_size: Amount<1>?,    // index a block of records of about this size (16K at first)
+  request_price: u32?,       // what cold storage charges for a request (50000 at first)
+  byte_price: u32?,          // what it charges for each byte moved (1 at first)
 }
 
 pub Options is cli.Cli { hot as "HOT", cold as "COLD", command as "COMMAND" }
@@ -86,23 +83,20 @@ pub PolicyOptions is cli.Cli {
   block_size as "--block-size SIZE"
 }
 
-pub Amount is Shown, FromText {
-  misfit = "must be a size of at least 1 byte, such as 4096, 16K or 1.5G"
+pub Amount<least> is Shown, FromText {
+  misfit = if least == 0 {
+    "must be a size, such as 0, 4096, 16K or 1.5G"
+  } else {
+    "must be a size of at least 1 byte, such as 4096, 16K or 1.5G"
+  }
 
   fn text(self) -> Text { "{@bytes}" }
 
-  fn read(text: Str) -> Amount? { Amount { bytes: try ByteCount.of(try parse_size(text)) } }
+  fn read(text: Str) -> Amount<least>? {
+    bytes = try Size.of(try settings.SizeBase.binary.parse_size(text))
+    if bytes >= least { Amount { bytes } } else { none }
+  }
 }
-
-pub SizeToKeep is Shown, FromText {
-  misfit = "must be a size, such as 0, 4096, 16K or 1.5G"
-
-  fn text(self) -> Text { "{@bytes}" }
-
-  fn read(text: Str) -> SizeToKeep? { SizeToKeep { bytes: try parse_size(text) } }
-}
-
-fn parse_size(text: Str) -> Size? { Size.of(try settings.SizeBase.binary.parse_size(text)) }
 
 spec fn spells(text: [u8], number: Int) -> Bool {
   not text.is_empty()

@@ -113,7 +113,9 @@ test "a missing or malformed size is a wrong command line, and 0 is still no bud
       expect hotcold("trim {size}").exit_code == 2
     }
 
-    expect hotcold("set --budget 0").exit_code == 2
+    expect hotcold("trim x").stderr.contains("must be a size, such as 0,")
+    no_budget = hotcold("set --budget 0")
+    expect no_budget.exit_code == 2 and no_budget.stderr.contains("a size of at least 1 byte")
     expect output_of("trim 1.5G") == "" and local_size() == 10
   })
 }
