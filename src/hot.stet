@@ -232,13 +232,21 @@ fn HotFolder.unshare(self, open: Extent) {
   io.save(path, committed)
 }
 
+spec fn HotFolder.is_end_of(self, segment: Extent, file: io.File, offset: Int) -> Bool {
+  @is_file_of(segment, file) and offset == segment.size
+}
+
+spec fn was_checked(segment: Extent) -> Bool {
+  last HotFolder.check_not_overgrown(_, _, segment) returned _
+}
+
 // Durably writes frames after the open segment's committed bytes. Call it inside `change`.
-pub fn HotFolder.extend_segment(self, open: Extent, frames: [u8]) {
-  // It changes nothing but what follows this segment's committed bytes.
-  claim before io.File.resize(file, size) { @is_file_of(open, file) and size == open.size }
-  claim before io.File.write_at(file, at, _) { @is_file_of(open, file) and at == open.size }
-  claim before io.open_to_write(_, _, _) { HotFolder.unshare(self, open) returned _ }
-  claim before HotFolder.unshare(_, segment) { segment == open }
+pub fn HotFolder.extend_segment(self, catalog: Catalog, frames: [u8]) {
+  // It changes nothing but what follows those bytes, and only if no record has been pushed there.
+  claim before io.File.resize(file, size) { @is_end_of(catalog.open, file, size) }
+  claim before io.File.write_at(file, at, _) { @is_end_of(catalog.open, file, at) }
+  claim before io.open_to_write(_, _, _) { HotFolder.unshare(self, catalog.open) returned _ }
+  claim before HotFolder.unshare(_, segment) { segment == catalog.open and was_checked(segment) }
   claim never uses files except [
     files.read,
     HotFolder.unshare,
@@ -250,18 +258,22 @@ pub fn HotFolder.extend_segment(self, open: Extent, frames: [u8]) {
   ]
 
   claim if succeeds {
-    last io.File.write_at(file, open.size, frames) returned _ and @is_file_of(open, file)
+    last io.File.write_at(file, at, frames) returned _ and @is_end_of(catalog.open, file, at)
   }
 
   // The sync comes last, and a new file's name is durable too.
   claim if succeeds {
-    after io.File.write_at(_, _, _) returned _ { @was_synced(open) and io.File.resize never called }
+    after io.File.write_at(_, _, _) returned _ {
+      @was_synced(catalog.open) and io.File.resize never called
+    }
   }
 
-  claim if succeeds and open.is_empty() {
-    io.open_to_write(@segment_path(open), create: true, durable: true) returned _
+  claim if succeeds and catalog.open.is_empty() {
+    io.open_to_write(@segment_path(catalog.open), create: true, durable: true) returned _
   }
 
+  open = catalog.open
+  @check_not_overgrown(catalog, open)
   @unshare(open)
 
   // A run that replaced the file may have been killed before its new name was durable.
@@ -278,16 +290,15 @@ pub fn HotFolder.extend_segment(self, open: Extent, frames: [u8]) {
 
 pub fn HotFolder.seal(self) { @change((edit catalog) => @seal_open(edit catalog)) }
 
-// This also frees what a crash left after the segment's committed bytes. Call it inside `change`.
+// This also cuts off the segment's leftovers. Call it inside `change`.
 pub fn HotFolder.seal_open(self, edit catalog: Catalog) {
-  claim before HotFolder.cut_leftovers(_, segment) { segment == old catalog.open }
+  claim before HotFolder.cut_leftovers(_, sealing) { sealing.open == old catalog.open }
   claim before Catalog.seal(_) { io.sync(@segment_path(old catalog.open)) returned _ }
   claim never uses files except [files.read, HotFolder.cut_leftovers]
   claim catalog.policy == old catalog.policy
   claim catalog.record_count() == (old catalog).record_count()
 
-  @check_not_overgrown(catalog, catalog.open)
-  @cut_leftovers(catalog.open)
+  @cut_leftovers(catalog)
   catalog.seal()
 }
 
@@ -298,6 +309,7 @@ pub fn HotFolder.leftover_size(self, segment: Extent) -> Size {
 }
 
 // Damage that adds bytes pushes records past the committed size, where they'd pass for leftovers.
+// `extend_segment`, `cut_leftovers` and `read_to_bundle` call this, so their callers needn't.
 pub fn HotFolder.check_not_overgrown(self, catalog: Catalog, segment: Extent) {
   if @leftover_size(segment) == 0 { return }
   stored = @read_segment_bytes(segment, 0, segment.size)
@@ -306,12 +318,15 @@ pub fn HotFolder.check_not_overgrown(self, catalog: Catalog, segment: Extent) {
   }
 }
 
-// Call it inside `change`.
-pub fn HotFolder.cut_leftovers(self, open: Extent) {
-  claim before io.File.resize(file, size) { @is_file_of(open, file) and size == open.size }
-  claim before io.open_to_write(_, _, _) { HotFolder.unshare(self, open) returned _ }
-  claim before HotFolder.unshare(_, segment) { segment == open }
-  claim if succeeds { io.sync(@segment_path(open)) returned _ }
+// Frees what a crash left after the open segment's committed bytes. Call it inside `change`.
+pub fn HotFolder.cut_leftovers(self, catalog: Catalog) {
+  claim before io.File.resize(file, size) { @is_end_of(catalog.open, file, size) }
+  claim before io.open_to_write(_, _, _) { HotFolder.unshare(self, catalog.open) returned _ }
+  claim before HotFolder.unshare(_, segment) { segment == catalog.open and was_checked(segment) }
+  claim if succeeds {
+    was_checked(catalog.open) and io.sync(@segment_path(catalog.open)) returned _
+  }
+
   claim never uses files except [
     files.read,
     HotFolder.unshare,
@@ -321,6 +336,8 @@ pub fn HotFolder.cut_leftovers(self, open: Extent) {
     io.sync_parent,
   ]
 
+  open = catalog.open
+  @check_not_overgrown(catalog, open)
   path = @segment_path(open)
   if @leftover_size(open) > 0 {
     @unshare(open)
@@ -358,6 +375,12 @@ pub fn HotFolder.read_segment(self, segment: Extent) -> List<u8> {
   }
 
   @read_segment_bytes(segment, 0, segment.size)
+}
+
+// Only a segment's committed bytes are uploaded, so this fails unless they're all that it needs.
+pub fn HotFolder.read_to_bundle(self, catalog: Catalog, segment: Extent) -> List<u8> {
+  @check_not_overgrown(catalog, segment)
+  @read_segment(segment)
 }
 
 // If the file is missing or has been cut short, the lost bytes read as 0xff. Every caller tests

@@ -226,9 +226,12 @@ claim before cold.assemble(object, digests) {
 }
 
 // What has to be so whenever a segment's file is changed.
-claim before HotFolder.extend_segment(_, open, _) inside HotFolder.change { may_write_to(open) }
-claim before HotFolder.cut_leftovers(_, open) inside HotFolder.change { may_write_to(open) }
-claim before HotFolder.seal_open(_, sealing) inside HotFolder.change { may_write_to(sealing.open) }
+claim before HotFolder.extend_segment(_, given, _) inside HotFolder.change {
+  may_write_to(given.open)
+}
+
+claim before HotFolder.cut_leftovers(_, given) inside HotFolder.change { may_write_to(given.open) }
+claim before HotFolder.seal_open(_, given) inside HotFolder.change { may_write_to(given.open) }
 claim before HotFolder.remove_segment(_, _) inside HotFolder.change { may_change_segments() }
 
 // No segment is touched while a recovery is unfinished, or under a catalog that's behind the count.
@@ -243,14 +246,6 @@ spec fn may_write_to(segment: Extent) -> Bool {
     and segment == catalog.open
     and not HotFolder.extend_segment called
     and not HotFolder.save called
-}
-
-// Nor before it's known that damage hasn't pushed records past that.
-claim before HotFolder.extend_segment(_, open, _) inside HotFolder.change { was_checked(open) }
-claim before HotFolder.cut_leftovers(_, open) inside HotFolder.change { was_checked(open) }
-
-spec fn was_checked(segment: Extent) -> Bool {
-  last HotFolder.check_not_overgrown(_, _, segment) returned _
 }
 
 // No catalog is saved over one that's behind the count.
@@ -304,7 +299,8 @@ claim before HotFolder.save(hot, now) inside HotFolder.change,
 
 spec fn is_written(was: Catalog, now: Catalog) -> Bool {
   now.record_count() == was.record_count()
-    or (last HotFolder.extend_segment(_, was.open, framed) returned _
+    or (last HotFolder.extend_segment(_, given, framed) returned _
+      and given.open == was.open
       and now.open.first == was.open.first
       and now.open.size == was.open.size + framed.size)
 }

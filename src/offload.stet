@@ -96,8 +96,7 @@ fn begin_upload(hot: HotFolder, catalog: Catalog, segments: [Extent], accepts_da
     invariant HotFolder.read_segment.calls.size == at and hasher.added == bytes_read()
     invariant hasher.added.size == segments[..at].sum(each => each.size)
 
-    hot.check_not_overgrown(catalog, segment)
-    stored = hot.read_segment(segment)
+    stored = hot.read_to_bundle(catalog, segment)
     is_sound = index.add_segment(segment, stored, catalog.policy.block_size)
     if not (is_sound or accepts_damage or is_damage_known(catalog, segment, stored)) {
       fail Failure.damaged_segment(segment.first)
@@ -164,6 +163,8 @@ fn send_part(hot: HotFolder, catalog: Catalog, upload: Upload, part: Size) {
     // This upload could never be verified. Bundling again will name the damaged segment.
     cold.discard_parts(upload.object_name())
     hot.change((edit latest) => latest.cancel_upload())
+
+    // This only chooses the message, since a segment that has grown calls for `recover`.
     for segment in catalog.segments_of(upload) { hot.check_not_overgrown(catalog, segment) }
     fail Failure.changed_since_bundled(upload.records.first)
   }

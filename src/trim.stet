@@ -74,10 +74,7 @@ pub fn trim(hot: HotFolder, size: Size, edit dropped: List<Range>) {
 
   // The catalog doesn't count what a crashed append left, but the disk does.
   if target.excess(catalog) + hot.leftover_size(catalog.open) > 0 {
-    hot.change((edit latest) => {
-      hot.check_not_overgrown(latest, latest.open)
-      hot.cut_leftovers(latest.open)
-    })
+    hot.change((edit latest) => hot.cut_leftovers(latest))
   }
 }
 

@@ -16,13 +16,13 @@ spec fn acknowledged_count() -> Int {
 // The latest write put the group's frames at the end of the log, and the latest catalog and
 // count have them.
 spec fn was_committed(hot: HotFolder, added: Extent, group: [List<u8>]) -> Bool {
-  last HotFolder.extend_segment(hot, open, framed) returned _
-    and open.end == added.first
+  last HotFolder.extend_segment(hot, was, framed) returned _
+    and was.open.end == added.first
     and framed == frames.frames_of(added.first, group)
     and last HotFolder.save(hot, saved) returned _
-    and saved.open.first == open.first
+    and saved.open.first == was.open.first
     and saved.open.end == added.end
-    and saved.open.size == open.size + framed.size
+    and saved.open.size == was.open.size + framed.size
     and last HotFolder.save_count(hot, added.end) returned _
 }
 
@@ -95,8 +95,7 @@ fn fill_segment(hot: HotFolder, edit catalog: Catalog, records: [List<u8>]) -> E
   }
 
   space.check_room(catalog, framed.size, free)
-  hot.check_not_overgrown(catalog, open)
-  hot.extend_segment(open, framed)
+  hot.extend_segment(catalog, framed)
   catalog.add_records(count, framed.size)
   Extent { first: open.end, end: open.end + count, size: framed.size }
 }
