@@ -21,11 +21,11 @@ pub type HotFolder { path: Path, pub readonly bucket: Text }
 pub fn HotFolder.new(path: Path, bucket: Str) -> HotFolder { HotFolder { path, bucket } }
 
 // The padding makes a listing come out in order.
-fn file_name(extent: Extent) -> Text { extent.first.zero_pad(17) }
+fn file_name(first: Size) -> Text { first.zero_pad(17) }
 
 // So a claim that only one segment's file is changed leaves the others out.
-pub proof fn segments_have_their_own_names(a: Extent, b: Extent) {
-  claim if a.first != b.first { file_name(a) != file_name(b) }
+pub proof fn segments_have_their_own_names(a: Size, b: Size) {
+  claim if a != b { file_name(a) != file_name(b) }
 }
 
 fn catalog_in(folder: Path) -> Path { "{folder}/catalog" }
@@ -38,9 +38,11 @@ fn HotFolder.recovery_path(self) -> Path { "{@path}/recovery" }
 
 fn HotFolder.note_path(self, name: Str) -> Path { "{@path}/recovery/{name}" }
 
-fn HotFolder.segment_path(self, segment: Extent) -> Path { "{@path}/segments/{file_name(segment)}" }
+fn HotFolder.segment_path_at(self, first: Size) -> Path { "{@path}/segments/{file_name(first)}" }
 
-fn HotFolder.index_path(self, bundle: Extent) -> Path { "{@path}/index/{file_name(bundle)}" }
+fn HotFolder.segment_path(self, segment: Extent) -> Path { @segment_path_at(segment.first) }
+
+fn HotFolder.index_path(self, bundle: Extent) -> Path { "{@path}/index/{file_name(bundle.first)}" }
 
 fn HotFolder.spare_index_path(self, spare: Bundle) -> Path { "{@path}/index/{spare.object_name()}" }
 
@@ -122,7 +124,7 @@ pub fn HotFolder.check_catalog_is_current(self) {
 
   // These come first, as others may be appending.
   names = io.list_names("{@path}/segments")
-  count = @load_count()
+  count = @find_count() else 0
 
   catalog = @load()
   if names.filter_map(name => name.to_int()).first_where(first => first > catalog.open.first)
@@ -153,8 +155,6 @@ pub fn HotFolder.find_count(self) -> u64? {
   (try checksummed.unwrap(saved)).le64(0)
 }
 
-fn HotFolder.load_count(self) -> u64 { @find_count() else 0 }
-
 // The file is replaced and not written in place, since a snapshot may share it by a hard link.
 fn HotFolder.save_count(self, count: Size) {
   claim before io.save(path, _, durable) { path == @count_path() and durable }
@@ -183,7 +183,7 @@ pub fn HotFolder.change<T: Owned, E>(self, apply: fn(edit Catalog) -> T fails E)
   _lock = io.lock("{@path}/") catch io.Error { reason: :missing, .. } { fail Failure.no_store }
   @check_not_recovering()
   var catalog = @load()
-  count = @load_count()
+  count = @find_count() else 0
   check_count(catalog, count)  // An old catalog may have been put back since the command began.
   outcome = apply(edit catalog)
   @save(catalog)
@@ -470,23 +470,22 @@ pub fn HotFolder.end_recovery(self) {
   io.remove_tree(@recovery_path())
 }
 
-// The files in the segments' folder, in order, whatever the catalog says. Only `first` is known.
-pub fn HotFolder.list_segments(self) -> List<Extent> {
-  firsts = io.list_names("{@path}/segments").filter_map(name => parse_first(name))
-  firsts.map(first => Extent { first, end: first, size: 0 })
+// The first record of each file in the segments' folder, in order, whatever the catalog says.
+pub fn HotFolder.list_segments(self) -> List<Size> {
+  io.list_names("{@path}/segments").filter_map(name => parse_first(name))
 }
 
-pub fn HotFolder.name_of(self, segment: Extent) -> Text { @segment_path(segment).display() }
+pub fn HotFolder.name_of_segment(self, first: Size) -> Text { @segment_path_at(first).display() }
 
-pub fn HotFolder.read_whole_segment(self, segment: Extent) -> List<u8> {
-  io.read(@segment_path(segment))
+pub fn HotFolder.read_whole_segment(self, first: Size) -> List<u8> {
+  io.read(@segment_path_at(first))
 }
 
 // Makes a crash's leftovers durable. A sync wouldn't do, since a block whose sync once failed may
 // never be saved.
-pub fn HotFolder.rewrite_segment(self, segment: Extent) {
+pub fn HotFolder.rewrite_segment(self, first: Size) {
   claim before io.save(path, saved, durable) {
-    path == @segment_path(segment)
+    path == @segment_path_at(first)
       and durable
       and last io.read(from, _) returned contents
       and from == path
@@ -495,7 +494,7 @@ pub fn HotFolder.rewrite_segment(self, segment: Extent) {
 
   claim never uses files except [files.read, io.save]
 
-  io.save(@segment_path(segment), @read_whole_segment(segment))
+  io.save(@segment_path_at(first), @read_whole_segment(first))
 }
 
 pub fn HotFolder.save_note(self, name: Str, take note: List<u8>) {

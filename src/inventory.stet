@@ -36,18 +36,13 @@ data Segment { survey: Survey, digest: Text }
 pub type Inventory {
   hot: read HotFolder,
   was: read Catalog,
-  bucket_name: Str,  // the store's folder in cold storage, for messages
-  count: Size?,      // from the count's file
-  files: List<Extent> = [],
+  bucket_name: Str,         // the store's folder in cold storage, for messages
+  count: Size?,             // from the count's file
+  firsts: List<Size> = [],  // of the segments' files
   segments: List<Segment> = [],
 }
 
-pub fn Inventory.new(
-  hot: HotFolder,
-  was: Catalog,
-  bucket_name: Str,
-  count: Size? = none,
-) -> Inventory {
+pub fn Inventory.new(hot: HotFolder, was: Catalog, bucket_name: Str, count: Size?) -> Inventory {
   Inventory { hot, was, bucket_name, count }
 }
 
@@ -58,27 +53,27 @@ fn Inventory.horizon_of(self, first: Size, end: Size?) -> Horizon {
   :estimate(end else given_out, limit)
 }
 
-fn Inventory.read_segment(self, file: Extent) -> Contents {
-  horizon = match @files.get(@files.partition_point(each => each.first <= file.first)) {
-    some(next) => Horizon.estimate(next.first, next.first)
-    none => @horizon_of(file.first, none)
+fn Inventory.read_segment(self, first: Size) -> Contents {
+  horizon = match @firsts.get(@firsts.partition_point(each => each <= first)) {
+    some(next) => Horizon.estimate(end: next, limit: next)
+    none => @horizon_of(first, none)
   }
 
-  Contents(file.first, @hot.read_whole_segment(file), horizon)
+  Contents(first, @hot.read_whole_segment(first), horizon)
 }
 
 // Returns the part of each segment that's needed, so that no two have the same record.
 pub fn Inventory.survey_segments(edit self) -> List<Survey> {
   var parts = List<Survey>(), furthest: Size = 0
-  @files = @hot.list_segments()
-  for file in @files {
-    contents = @read_segment(file)
+  @firsts = @hot.list_segments()
+  for first in @firsts {
+    contents = @read_segment(first)
     digest = codec.hex(sha256.sha256(contents.stored))
     @segments.push(Segment { survey: contents.survey, digest })
 
     var part = copy contents.survey
-    if parts.get(furthest) is some(earlier) and earlier.span.end > file.first {
-      (parts[furthest], part) = @share_out(@read_segment(earlier.span), contents)
+    if parts.get(furthest) is some(earlier) and earlier.span.end > first {
+      (parts[furthest], part) = @share_out(@read_segment(earlier.span.first), contents)
     }
 
     if not part.intact.is_empty() { furthest = parts.size }
@@ -90,10 +85,10 @@ pub fn Inventory.survey_segments(edit self) -> List<Survey> {
 
 // Either the later segment adds nothing, or the earlier one stops where that begins.
 fn Inventory.share_out(self, earlier: Contents, later: Contents) -> (Survey, Survey) {
-  (one, other) = (@hot.name_of(earlier.survey.span), @hot.name_of(later.survey.span))
+  first = later.survey.span.first
+  (one, other) = (@hot.name_of_segment(earlier.survey.span.first), @hot.name_of_segment(first))
   check_agreement(earlier, one, later, other)
 
-  first = later.survey.span.first
   if earlier.survey.holds_all_of(later.survey) {
     return (earlier.survey, later.survey_before(first))
   }
@@ -176,8 +171,8 @@ fn Inventory.examine(self, object: Object, rivals: [Object]) -> FoundBundle {
   contents = fetch(object)
   survey = contents.survey
   for segment in @overlapping(survey.span) {
-    file = segment.survey.span
-    check_agreement(contents, @name_of(object), @read_segment(file), @hot.name_of(file))
+    first = segment.survey.span.first
+    check_agreement(contents, @name_of(object), @read_segment(first), @hot.name_of_segment(first))
   }
 
   for rival in rivals {

@@ -24,7 +24,7 @@ fn put_bundle(first: Size, contents: [u8]) {
 // The records of the segments, and of the bundles.
 fn take_stock() -> (List<Text>, List<Text>) {
   (hot, was) = (HotFolder("hot", "cold"), Catalog("cold", default_policy))
-  var inventory = Inventory(hot, was, "cold")
+  var inventory = Inventory(hot, was, "cold", count: none)
   segments = inventory.survey_segments().filter(each => not each.intact.is_empty())
   bundles = inventory.survey_bundles()
   (segments.map(each => "{each.span}"), bundles.map(each => "{each.survey.span}"))

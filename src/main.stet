@@ -255,8 +255,8 @@ claim before HotFolder.save(_, _) inside HotFolder.change,
 
 spec fn is_catalog_current() -> Bool {
   last HotFolder.load returned catalog
-    and last HotFolder.load_count returned count
-    and Int(count) <= catalog.record_count()
+    and last HotFolder.find_count returned count
+    and Int(count else 0) <= catalog.record_count()
 }
 
 // The count never gets ahead of the saved catalog, so a crash can't make that look old.

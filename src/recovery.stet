@@ -127,7 +127,7 @@ pub fn recover(
     report = report_on(was, catalog, untold_report(hot))
     hot.save_note("report", bytes.encode(report))
     if remains.segments.last() is some(newest) and may_have_leftovers(newest, was, remains) {
-      hot.rewrite_segment(newest.span)
+      hot.rewrite_segment(newest.span.first)
     }
 
     hot.save_recovered(catalog)
